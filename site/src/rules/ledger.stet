@@ -1,0 +1,133 @@
+// The books of the day: where the mortar is, and which tiles went down too late. Everything that
+// the page shows about a moment is read from a Ledger.
+
+// A length of time, or a time of day counted from midnight.
+pub type Seconds = Int
+
+// Mortar is counted in the same tenths that are shown, so the figures on the page add up too.
+pub type Kilos = Decimal(1)
+
+// How long mortar stays good in its bucket, and uncovered on the floor.
+pub data Limits { bucket: Seconds, patch: Seconds }
+
+// Buckets and patches are numbered from 0, in the order that they were made.
+pub type Change =
+  | mix(tiler: Size, mortar: Kilos)
+  | spread(bucket: Size, tiles: List<Size>, mortar: Kilos)
+  | lay(patch: Size, tile: Size)
+  | scrape(patch: Size, mortar: Kilos)
+  | discard(bucket: Size)
+
+pub data Event { at: Seconds, change: Change }
+
+pub data Bucket { tiler: Size, mixed_at: Seconds, mortar: Kilos }
+pub data Patch { bucket: Size, spread_at: Seconds, mortar: Kilos, uncovered: List<Size> }
+pub data LaidTile { tile: Size, patch: Size, laid_at: Seconds, is_flagged: Bool }
+
+pub type Ledger {
+  pub readonly limits: Limits,
+  pub readonly buckets: List<Bucket> = [],
+  pub readonly patches: List<Patch> = [],
+  pub readonly laid: List<LaidTile> = [],
+  pub readonly mixed: Kilos = 0.0,
+  pub readonly thrown_away: Kilos = 0.0,
+}
+  // Mortar mixed always equals what is in buckets, on the floor or thrown away.
+  claim @mixed == @buckets.sum(it => it.mortar) + @patches.sum(it => it.mortar) + @thrown_away
+  // The books are never balanced by a negative amount.
+  claim @thrown_away >= 0.0
+  claim every bucket in @buckets { bucket.mortar >= 0.0 }
+  claim every patch in @patches { patch.mortar >= 0.0 and patch.bucket < @buckets.size }
+  // A tile is flagged exactly when either clock had passed its limit as it was laid.
+  claim every tile in @laid { tile.patch < @patches.size }
+  claim every tile in @laid {
+    patch = @patches[tile.patch]
+    patch_age = tile.laid_at - patch.spread_at
+    bucket_age = tile.laid_at - @buckets[patch.bucket].mixed_at
+    tile.is_flagged == (patch_age > @limits.patch or bucket_age > @limits.bucket)
+  }
+
+pub fn Ledger.new(limits: Limits) -> Ledger { Ledger { limits } }
+
+pub fn Ledger.in_buckets(self) -> Kilos { @buckets.sum(it => it.mortar) }
+
+pub fn Ledger.on_floor(self) -> Kilos {
+  claim @mixed == @in_buckets() + result + @thrown_away
+
+  @patches.sum(it => it.mortar)
+}
+
+pub fn Ledger.flagged(self) -> List<LaidTile> { @laid.filter(it => it.is_flagged) }
+
+// Whether the mortar that a change needs is really there.
+pub fn Ledger.allows(self, change: Change) -> Bool {
+  match change {
+    :mix(_, mortar) => mortar > 0.0
+    :spread(bucket, _, mortar) => bucket < @buckets.size and 0.0 < mortar <= @buckets[bucket].mortar
+    :lay(patch, tile) => patch < @patches.size and @patches[patch].uncovered.has(tile)
+    :scrape(patch, mortar) => patch < @patches.size and 0.0 < mortar <= @patches[patch].mortar
+    :discard(bucket) => bucket < @buckets.size
+  }
+}
+
+pub fn Ledger.record(edit self, event: Event) {
+  require @allows(event.change)
+
+  // Nothing that happens later clears a flag, or winds back a clock.
+  claim @limits == old @limits
+  claim every i, tile in old @laid { @laid.get(i) == tile }
+  claim every i, bucket in old @buckets { @buckets.get(i)?.mixed_at == bucket.mixed_at }
+  claim every i, patch in old @patches { @patches.get(i)?.spread_at == patch.spread_at }
+
+  match event.change {
+    :mix(tiler, mortar) => {
+      @buckets.push(Bucket { tiler, mixed_at: event.at, mortar })
+      @mixed += mortar
+    }
+    :spread(bucket, tiles, mortar) => {
+      @buckets[bucket].mortar -= mortar
+      @patches.push(Patch { bucket, spread_at: event.at, mortar, uncovered: tiles })
+    }
+    :lay(patch, tile) => {
+      is_flagged = event.at > @good_until(@patches[patch])
+      @patches[patch].uncovered.retain(other => other != tile)
+      @laid.push(LaidTile { tile, patch, laid_at: event.at, is_flagged })
+    }
+    :scrape(patch, mortar) => {
+      @patches[patch].mortar -= mortar
+      @patches[patch].uncovered.clear()
+      @thrown_away += mortar
+    }
+    :discard(bucket) => {
+      @thrown_away += @buckets[bucket].mortar
+      @buckets[bucket].mortar = 0.0
+    }
+  }
+}
+
+// The last second at which a tile can go onto this patch without being flagged.
+pub fn Ledger.good_until(self, patch: Patch) -> Seconds {
+  min(patch.spread_at + @limits.patch, @buckets[patch.bucket].mixed_at + @limits.bucket)
+}
+
+// The books as they stood at `now`. They're worked out afresh from the start of the day, so they
+// can't depend on which moment was looked at before.
+pub fn replay(events: [Event], limits: Limits, now: Seconds) -> Ledger {
+  // Each bucket, patch and tile up to now is there, with the time of its event, and no others are.
+  spec past = events.filter(it => it.at <= now)
+  spec mixes = past.filter(it => it.change is :mix(..))
+  spec spreads = past.filter(it => it.change is :spread(..))
+  spec lays = past.filter(it => it.change is :lay(..))
+  claim result.buckets.map(it => it.mixed_at) == mixes.map(it => it.at)
+  claim result.patches.map(it => it.spread_at) == spreads.map(it => it.at)
+  claim result.laid.map(it => it.laid_at) == lays.map(it => it.at)
+  claim result.limits == limits
+
+  var ledger = Ledger(limits)
+  for event in events {
+    // allow(slow-guard): The check only looks through the few tiles of one patch.
+    if event.at <= now { ledger.record(event) }
+  }
+
+  ledger
+}
