@@ -1,0 +1,93 @@
+// The job: its room, its crew and its working times. All of the defaults are invented.
+import json { Json }
+import ./floor { Floor, Room }
+import ./ledger { Limits, Seconds }
+
+pub const minute = 60
+pub const hour = 3600
+pub const largest_crew = 3
+pub const extra_warmth = 10
+
+pub type Width = Int where 300 <= it <= 800, "Use 300 to 800 cm."
+pub type Depth = Int where 200 <= it <= 600, "Use 200 to 600 cm."
+pub type TileSize = Int where 30 <= it <= 60, "Use 30 to 60 cm."
+pub type Name = Text where not it.is_blank() and it.char_count() <= 16, "Use 1 to 16 letters."
+pub type Pace = Int where 5 <= it <= 300, "Use 5 to 300 seconds."
+pub type MixingTime = Int where 1 <= it <= 30, "Use 1 to 30 minutes."
+pub type StopTime = Int where 0 <= it <= 90, "Use 0 to 90 minutes."
+pub type BucketSize = Int where 3 <= it <= 40, "Use 3 to 40 kg."
+pub type PatchSize = Int where 2 <= it <= 24, "Use 2 to 24 tiles."
+pub type BucketLimit = Int where 20 <= it <= 300, "Use 20 to 300 minutes."
+pub type PatchLimit = Int where 5 <= it <= 60, "Use 5 to 60 minutes."
+pub type Celsius = Int where 5 <= it <= 30, "Use 5 to 30 °C."
+
+pub data Tiler is Json { key id: Int, name: Name, lay_seconds: Pace = 110 }
+
+pub type Crew = List<Tiler> where 1 <= it.size <= largest_crew, "Have 1 to 3 tilers."
+
+pub data Job is Json {
+  room: Room = :kitchen,
+  width_cm: Width = Room.kitchen.width_cm,
+  depth_cm: Depth = Room.kitchen.depth_cm,
+  tile_cm: TileSize = 40,
+  crew: Crew = [
+    Tiler { id: 1, name: "Marta", lay_seconds: 100 },
+    Tiler { id: 2, name: "Dev", lay_seconds: 115 },
+  ],
+  bucket_kilos: BucketSize = 20,
+  patch_tiles: PatchSize = 10,
+  air: Celsius = 20,
+  bucket_limit_minutes: BucketLimit = 120,
+  patch_limit_minutes: PatchLimit = 20,
+  mix_minutes: MixingTime = 8,
+  spread_seconds: Pace = 20,
+  walk_seconds: Pace = 60,
+  cut_seconds: Pace = 50,
+  coffee_minutes: StopTime = 15,
+  lunch_minutes: StopTime = 40,
+  phone_minutes: StopTime = 14,
+  delivery_minutes: StopTime = 25,
+}
+
+pub fn Job.floor(self) -> Floor {
+  floor.set_out(@room, @width_cm * 10, @depth_cm * 10, @tile_cm * 10)
+}
+
+// What's done differently when the same day is played again.
+pub data WhatIf {
+  smaller_patches: Bool = false,
+  warmer_air: Bool = false,
+  cuts_beforehand: Bool = false,
+}
+
+pub fn Job.patch_size(self, what_if: WhatIf) -> Int {
+  claim if what_if.smaller_patches { 1 <= result < @patch_tiles } else { result == @patch_tiles }
+
+  if what_if.smaller_patches { @patch_tiles.ceil_div(2) } else { @patch_tiles }
+}
+
+pub fn Job.temperature(self, what_if: WhatIf) -> Int {
+  if what_if.warmer_air { @air + extra_warmth } else { @air }
+}
+
+// The job gives its limits for 20 °C. Each degree above that takes 3% off, and each below adds 3%.
+pub fn Job.limits(self, what_if: WhatIf) -> Limits {
+  percent = 100 - 3 * (@temperature(what_if) - 20)
+  Limits {
+    bucket: to_nearest_minute(@bucket_limit_minutes, percent),
+    patch: to_nearest_minute(@patch_limit_minutes, percent),
+  }
+}
+
+fn to_nearest_minute(minutes: Int, percent: Int) -> Seconds {
+  (minutes * percent + 50) / 100 * minute
+}
+
+// Warmer air shortens both limits, but never to nothing. The other two changes leave them alone.
+pub proof fn only_warmth_moves_the_limits(job: Job, what_if: WhatIf) {
+  spec usual = job.limits(WhatIf {})
+  spec changed = job.limits(what_if)
+  claim if what_if.warmer_air { 0 < changed.bucket < usual.bucket }
+  claim if what_if.warmer_air { 0 < changed.patch < usual.patch }
+  claim if not what_if.warmer_air { changed == usual }
+}
