@@ -34,14 +34,14 @@ pub data Job is Json {
     Tiler { id: 1, name: "Marta", lay_seconds: 100 },
     Tiler { id: 2, name: "Dev", lay_seconds: 115 },
   ],
-  bucket_kilos: BucketSize = 20,
-  patch_tiles: PatchSize = 10,
+  bucket_kilos: BucketSize = 22,
+  patch_tiles: PatchSize = 9,
   air: Celsius = 20,
   bucket_limit_minutes: BucketLimit = 120,
   patch_limit_minutes: PatchLimit = 20,
   mix_minutes: MixingTime = 8,
   spread_seconds: Pace = 20,
-  walk_seconds: Pace = 60,
+  walk_seconds: Pace = 90,
   cut_seconds: Pace = 50,
   coffee_minutes: StopTime = 15,
   lunch_minutes: StopTime = 40,

@@ -1,0 +1,225 @@
+// Invents a day by having the crew work through the job. Like a real crew, they don't watch the
+// clocks. They only throw mortar away once it looks bad, which is well after it has gone bad.
+import random
+import ./day { Activity, Day, Stop, Task, Trip }
+import ./floor { Floor }
+import ./job { Job, WhatIf, minute }
+import ./ledger { Change, Event, Kilos, Ledger, Seconds }
+
+const grams_per_square_meter = 5000
+const washing_time = 3 * minute
+
+// The crew notice these at a percentage of the limit.
+const stiff_bucket_percent = 125
+const crusted_patch_percent = 200
+
+type Worker {
+  // The tiles that are still to lay, in order.
+  route: List<Size>,
+  stops_to_come: List<Stop>,
+  bucket: Size? = none,
+  patch: Size? = none,
+  task: Task? = none,
+}
+
+type Site { day: Day, workers: List<Worker>, cut: Set<Size> = Set(), saw_free_at: Seconds = 0 }
+
+pub fn work(job: Job, what_if: WhatIf) -> Day {
+  var site = Site(job, what_if)
+  for tiler in 0..job.crew.size { site.begin_next(tiler, day.start) }
+  while site.first_to_finish() is some((tiler, task)) {
+    site.complete(tiler, task)
+    site.begin_next(tiler, task.to)
+  }
+
+  site.day
+}
+
+fn Site.new(job: Job, what_if: WhatIf) -> Site {
+  floor = job.floor()
+  routes = floor.routes(job.crew.size)
+  workers = List.filled_by(routes.size, tiler => {
+    Worker { route: routes[tiler], stops_to_come: stops_for(job, tiler) }
+  })
+
+  shifts = List.filled(workers.size, List<Task>())
+  closing = Ledger(job.limits(what_if))
+  Site { day: Day { job, what_if, floor, shifts, events: [], closing, finish: day.start }, workers }
+}
+
+// Everyone has the breaks. The first tiler takes the call, and the last unloads the delivery.
+fn stops_for(job: Job, tiler: Int) -> List<Stop> {
+  Stop.all.filter(stop => stop_length(job, stop) > 0).filter(stop => match stop {
+    :phone_call => tiler == 0
+    :delivery => tiler == job.crew.size - 1
+    :coffee | :lunch => true
+  })
+}
+
+fn stop_length(job: Job, stop: Stop) -> Seconds {
+  match stop {
+    :phone_call => job.phone_minutes * minute
+    :coffee => job.coffee_minutes * minute
+    :delivery => job.delivery_minutes * minute
+    :lunch => job.lunch_minutes * minute
+  }
+}
+
+fn mortar_for(floor: Floor, tiles: [Size]) -> Kilos {
+  tiles.sum(tile => {
+    grams = floor.tiles[tile].area() * grams_per_square_meter / 1_000_000
+    Kilos.units(max(1, grams.ceil_div(100)))
+  })
+}
+
+fn Site.first_to_finish(self) -> (Size, Task)? {
+  var busy = List<(Size, Task)>()
+  for tiler, worker in @workers {
+    if worker.task is some(task) { busy.push((tiler, task)) }
+  }
+
+  busy.min_by(((_, task)) => task.to)
+}
+
+fn Site.begin_next(edit self, tiler: Size, now: Seconds) {
+  @workers[tiler].task = none
+  activity = @choose(tiler, now) else return
+  to = now + @time_for(tiler, activity)
+  if activity is :sawing(_) { @saw_free_at = to - @day.job.walk_seconds }
+  @workers[tiler].task = Task { activity, from: now, to }
+}
+
+// It's none when the tiler has nothing left to do.
+fn Site.choose(self, tiler: Size, now: Seconds) -> Activity? {
+  worker = @workers[tiler]
+  if now == day.start and @day.what_if.cuts_beforehand {
+    cuts = @day.floor.tiles.count(tile => tile.needs_cut)
+    if cuts > 0 { return :cutting_ahead(cuts) }
+  }
+
+  if worker.route.is_empty() {
+    return :washing(@day.closing.buckets[try worker.bucket].mortar)
+  }
+
+  // A break waits until the patch is covered, but a call or a delivery doesn't.
+  for stop in worker.stops_to_come {
+    if stop.due <= now and (worker.patch is none or not stop.is_break) { return :stopped(stop) }
+  }
+
+  if worker.patch is some(patch) { @cover(patch, now) } else { @prepare(worker, now) }
+}
+
+// What to do with a patch that's open.
+fn Site.cover(self, number: Size, now: Seconds) -> Activity {
+  patch = @day.closing.patches[number]
+  if (now - patch.spread_at) * 100 > @day.closing.limits.patch * crusted_patch_percent {
+    return :scraping(mortar_for(@day.floor, patch.uncovered))
+  }
+
+  if not @needs_saw(patch.uncovered[0]) { return :laying(patch.uncovered[0]) }
+  wait = max(0, @saw_free_at - (now + @day.job.walk_seconds))
+  :sawing(Trip { tiles: patch.uncovered.filter(tile => @needs_saw(tile)), wait })
+}
+
+fn Site.needs_saw(self, tile: Size) -> Bool {
+  @day.floor.tiles[tile].needs_cut and not @day.what_if.cuts_beforehand and not @cut.has(tile)
+}
+
+// What to do between patches.
+fn Site.prepare(self, worker: Worker, now: Seconds) -> Activity {
+  number = worker.bucket else return :mixing(@batch_for(worker.route))
+  bucket = @day.closing.buckets[number]
+  is_stiff = (now - bucket.mixed_at) * 100 > @day.closing.limits.bucket * stiff_bucket_percent
+  tiles = @next_patch(worker.route, bucket.mortar)
+  if is_stiff or tiles.is_empty() { :washing(bucket.mortar) } else { :spreading(tiles) }
+}
+
+// A full bucket, or for the last few tiles, enough whole kilos to finish.
+fn Site.batch_for(self, route: [Size]) -> Kilos {
+  kilos_needed = mortar_for(@day.floor, route).units.ceil_div(10)
+  Kilos.units(min(kilos_needed, @day.job.bucket_kilos) * 10)
+}
+
+// A patch ends early where the mortar runs out, or where the route jumps past a fixture.
+fn Site.next_patch(self, route: [Size], mortar: Kilos) -> List<Size> {
+  floor = @day.floor
+  var tiles = List<Size>()
+  for i in 0..min(route.size, @day.job.patch_size(@day.what_if)) {
+    if mortar_for(floor, route[..=i]) > mortar { break }
+    if i > 0 and not tiles.any(tile => floor.tiles[tile].touches(floor.tiles[route[i]])) { break }
+    tiles.push(route[i])
+  }
+
+  tiles
+}
+
+fn Site.time_for(self, tiler: Size, activity: Activity) -> Seconds {
+  job = @day.job
+  match activity {
+    :cutting_ahead(count) => count * job.cut_seconds
+    :mixing(_) => job.mix_minutes * minute
+    // Fetching the trowel and lining up takes a minute, however small the patch is.
+    :spreading(tiles) => minute + tiles.size * job.spread_seconds
+    :laying(tile) => job.crew[tiler].lay_seconds * awkwardness(tile) / 100
+    :sawing(trip) => 2 * job.walk_seconds + trip.wait + trip.tiles.size * job.cut_seconds
+    :stopped(stop) => stop_length(job, stop)
+    :scraping(mortar) => minute + mortar.units * 6
+    :washing(_) => washing_time
+  }
+}
+
+// Some tiles take longer to bed than others. It's a percentage that goes by the tile alone, so that
+// each replay has the same luck.
+fn awkwardness(tile: Size) -> Int {
+  var luck = random.new(tile)
+  80 + luck.below(41)
+}
+
+// A task changes the books at the moment that it ends.
+fn Site.complete(edit self, tiler: Size, task: Task) {
+  if @change_made_by(tiler, task.activity) is some(change) {
+    event = Event { at: task.to, change }
+
+    // allow(slow-guard): The check only looks through the few tiles of one patch.
+    @day.closing.record(event)
+    @day.events.push(event)
+  }
+
+  @workers[tiler].move_on(task.activity, @day.closing)
+  if task.activity is :sawing(trip) {
+    for tile in trip.tiles { _ = @cut.add(tile) }
+  }
+
+  @day.shifts[tiler].push(task)
+  @day.finish = task.to
+}
+
+fn Site.change_made_by(self, tiler: Size, activity: Activity) -> Change? {
+  worker = @workers[tiler]
+  match activity {
+    :mixing(mortar) => :mix(tiler, mortar)
+    :spreading(tiles) => :spread(worker.bucket_in_hand(), tiles, mortar_for(@day.floor, tiles))
+    :laying(tile) => :lay(worker.open_patch(), tile)
+    :scraping(mortar) => :scrape(worker.open_patch(), mortar)
+    :washing(_) => :discard(worker.bucket_in_hand())
+    :cutting_ahead(_) | :sawing(_) | :stopped(_) => none
+  }
+}
+
+fn Worker.bucket_in_hand(self) -> Size { @bucket else panic("the tiler has no bucket") }
+fn Worker.open_patch(self) -> Size { @patch else panic("the tiler has no open patch") }
+
+fn Worker.move_on(edit self, done: Activity, books: Ledger) {
+  match done {
+    :mixing(_) => @bucket = books.buckets.size - 1
+    :spreading(_) => @patch = books.patches.size - 1
+    :laying(tile) => {
+      @route.retain(other => other != tile)
+      if books.patches[@open_patch()].uncovered.is_empty() { @patch = none }
+    }
+    :scraping(_) => @patch = none
+    :washing(_) => @bucket = none
+    :stopped(stop) => @stops_to_come.retain(other => other != stop)
+    :cutting_ahead(_) | :sawing(_) => {}
+  }
+}

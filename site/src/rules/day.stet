@@ -1,0 +1,50 @@
+// A day's record: what each tiler did, and what happened to the mortar.
+import ./floor { Floor }
+import ./job { Job, WhatIf, hour, minute }
+import ./ledger { Event, Kilos, Ledger, Seconds }
+
+pub const start = 8 * hour
+
+// Each of these falls due at the same time however the day is replayed.
+pub table Stop | due: Seconds            | is_break: Bool {
+  phone_call   | 9 * hour + 10 * minute  | false
+  coffee       | 10 * hour               | true
+  delivery     | 10 * hour + 50 * minute | false
+  lunch        | 12 * hour               | true
+}
+
+// A trip to the saw is a walk there, a wait for the saw to be free, the cuts and a walk back.
+pub data Trip { tiles: List<Size>, wait: Seconds }
+
+pub type Activity =
+  | cutting_ahead(count: Int)
+  | mixing(mortar: Kilos)
+  | spreading(tiles: List<Size>)
+  | laying(tile: Size)
+  | sawing(Trip)
+  | stopped(Stop)
+  | scraping(mortar: Kilos)
+  | washing(mortar: Kilos)
+
+pub data Task { activity: Activity, from: Seconds, to: Seconds }
+
+pub fn Task.length(self) -> Seconds { @to - @from }
+
+pub data Day {
+  job: Job,
+  what_if: WhatIf,
+  floor: Floor,
+  // Each tiler's tasks follow one another from the start of the day, with no gaps.
+  shifts: List<List<Task>>,
+  events: List<Event>,
+  // The books as they stand when the last bucket has been washed, which is at `finish`.
+  closing: Ledger,
+  finish: Seconds,
+}
+
+pub fn Day.ledger_at(self, now: Seconds) -> Ledger { ledger.replay(@events, @closing.limits, now) }
+
+// It's none once the tiler has finished for the day.
+pub fn Day.task_at(self, tiler: Size, now: Seconds) -> Task? {
+  @shifts[tiler].first_where(task => task.from <= now < task.to)
+}
