@@ -1,0 +1,47 @@
+// How times and tasks are put into words.
+import ./day { Activity, Stop }
+import ./floor { Floor }
+import ./job { hour, minute }
+import ./ledger { Seconds }
+
+// A slow crew in a large room can work past midnight.
+pub fn time_of_day(time: Seconds) -> Text {
+  clock = "{(time / hour % 24).zero_pad(2)}:{(time / minute % 60).zero_pad(2)}"
+  days = time / (24 * hour)
+  if days == 0 { clock } else { "day {days + 1}, {clock}" }
+}
+
+pub fn exact_time(time: Seconds) -> Text { "{time_of_day(time)}:{(time % minute).zero_pad(2)}" }
+
+// Nothing is rounded, or a tile could be flagged at what looks like exactly its limit.
+pub fn length(seconds: Seconds) -> Text {
+  match (seconds / minute, seconds % minute) {
+    (minutes, 0) => "{minutes} min"
+    (0, rest) => "{rest} s"
+    (minutes, rest) => "{minutes} min {rest} s"
+  }
+}
+
+pub fn doing(activity: Activity, floor: Floor) -> Text {
+  match activity {
+    :cutting_ahead(count) => "Cutting {count.with_noun("tile", "tiles")} beforehand"
+    :mixing(mortar) => "Mixing {mortar} kg"
+    :spreading(tiles) => "Spreading for {tiles.size.with_noun("tile", "tiles")}"
+    :laying(tile) => "Laying {floor.tiles[tile].name()}"
+    :sawing(trip) => "Saw trip with {trip.tiles.size.with_noun("tile", "tiles")}"
+    :stopped(stop) => stopped_for(stop)
+    :scraping(mortar) => "Scraping up {mortar} kg"
+    :washing(mortar) => if mortar == 0.0 { "Washing the bucket" } else { "Dumping {mortar} kg" }
+  }
+}
+
+table stopped_for(stop: Stop) -> Str {
+  :phone_call => "On the phone"
+  :coffee     => "Coffee break"
+  :delivery   => "Unloading a delivery"
+  :lunch      => "Lunch break"
+}
+
+expect time_of_day(8 * 3600 + 5 * 60 + 59) == "08:05"
+expect exact_time(25 * 3600 + 7) == "day 2, 01:00:07"
+expect [0, 45, 1200, 7201].map(length) == ["0 min", "45 s", "20 min", "120 min 1 s"]
