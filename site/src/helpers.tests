@@ -1,0 +1,3 @@
+import test_tabs { BrowserTab, css }
+
+pub fn time_shown(tab: BrowserTab) -> Text { tab.texts(css(".controls time"))[0] }

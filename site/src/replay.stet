@@ -1,0 +1,57 @@
+// The state of the replay. A moment is the day and a second in it, and the rest follows from those.
+import ./rules/crew
+import ./rules/day { start }
+import ./rules/job { Job, WhatIf, minute }
+import ./rules/ledger { Seconds }
+import ./rules/playhead { Playhead }
+
+// The page opens well into the day, where there's something to see.
+const opening_time = start + 195 * minute
+
+pub table Speed | minutes_a_second: Int {
+  slow          | 1
+  steady        | 4
+  fast          | 15
+}
+
+pub var speed = Speed.steady
+var head = Playhead(opening_time, opening_time)
+
+pub live today = crew.work(Job {}, WhatIf {})
+pub live now = min(@head.now(), @today.finish)
+pub live books = @today.ledger_at(@now)
+pub live is_playing = @head.is_playing()
+
+pub fn skip_to(time: Seconds) { @head = Playhead(time, @today.finish) }
+
+// A short skip doesn't interrupt the playing.
+pub fn skip_by(seconds: Seconds) {
+  was_playing = @is_playing
+  skip_to(@now + seconds)
+  if was_playing { @head = @head.playing_until(@today.finish) }
+}
+
+pub fn pause() { skip_to(@now) }
+
+pub fn play_or_pause() {
+  if @is_playing { return pause() }
+  if @now == @today.finish { skip_to(start) }
+  @head = @head.playing_until(@today.finish)
+}
+
+pub fn set_speed(chosen: Speed) { @speed = chosen }
+
+task play {
+  run while @is_playing
+
+  var last_frame = await Window.next_frame()
+  loop {
+    frame = await Window.next_frame()
+
+    // A hidden tab gets no frames, and the day shouldn't run on without its audience.
+    elapsed = (frame - last_frame).clamp(0.0, 250.0)
+    last_frame = frame
+    day_ms = elapsed * F64(@speed.minutes_a_second * minute)
+    @head = @head.advanced(u32(day_ms.round().to_int() else panic("a frame has no time")))
+  }
+}

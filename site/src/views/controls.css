@@ -1,0 +1,5 @@
+.controls { display: flex; flex-wrap: wrap; align-items: center; gap: 0.4rem 0.9rem; }
+.play { min-width: 6.2rem; }
+.skips { display: flex; }
+time { font-size: 1.7rem; font-weight: 500; line-height: 1; }
+select { width: auto; }

@@ -1,0 +1,49 @@
+// The buttons that play, skip and rewind, and the time of day.
+import icons { Icon }
+import ../replay { Speed }
+import ../rules/day
+import ../rules/job { minute }
+import ../rules/words
+
+pub view Controls() {
+  <div class="controls">
+    <button class="primary play" on.click={replay.play_or_pause()}>
+      if replay.is_playing {
+        <Icon name={icons.pause}/>
+        "Pause"
+      } else if replay.now == replay.today.finish {
+        <Icon name={icons.rotate_ccw}/>
+        "Replay"
+      } else {
+        <Icon name={icons.play}/>
+        "Play"
+      }
+    </button>
+    <time>{words.exact_time(replay.now)}</time>
+    <div class="skips">
+      <Skip label="Start of the day" on.press={replay.skip_to(day.start)}>
+        <Icon name={icons.skip_back}/>
+      </Skip>
+      <Skip label="Back 10 minutes" on.press={replay.skip_by(-10 * minute)}>
+        <Icon name={icons.rewind}/>
+      </Skip>
+      <Skip label="Forward 10 minutes" on.press={replay.skip_by(10 * minute)}>
+        <Icon name={icons.fast_forward}/>
+      </Skip>
+      <Skip label="End of the day" on.press={replay.skip_to(replay.today.finish)}>
+        <Icon name={icons.skip_forward}/>
+      </Skip>
+    </div>
+    <select aria-label="Speed" value={replay.speed} on.change={replay.set_speed(value)}>
+      for speed in Speed.all {
+        <option value={speed.name}>"{speed.minutes_a_second} min a second"</option>
+      }
+    </select>
+  </div>
+}
+
+view Skip(label: Str, children: view(), on.press) {
+  <button class="ghost icon" aria-label={label} data-tip={label} on.click={on.press()}>
+    children()
+  </button>
+}

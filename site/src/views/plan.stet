@@ -1,0 +1,109 @@
+// The floor plan, which fills in as the day goes on.
+import extra/zoomable { Zoomable }
+import ../replay
+import ../rules/clocks { Freshness }
+import ../rules/floor { Floor }
+import ../rules/ledger { LaidTile }
+import ./room { Box, Dimensions, Walls }
+import ./sheet { Sheet, largest_piece, outline, sheet_height, sheet_width }
+
+// With this off, the floor looks as it does to the crew.
+var shows_risk = true
+
+live ground = replay.today.floor
+live paper = Sheet(@ground)
+
+pub view Plan() {
+  <section class="plan" aria-label="The floor">
+    <Zoomable label="Floor plan" most={4.0}>
+      <svg class="drawing" viewBox="0 0 {sheet_width} {sheet_height}">
+        <g transform="translate({@paper.left} {@paper.top}) scale({@paper.scale})">
+          <ChalkLines floor={@ground}/>
+          <OpenMortar/>
+          for laid in replay.books.laid key laid.tile { <Laid laid={laid}/> }
+        </g>
+        <Walls floor={@ground} paper={@paper}/>
+        <Dimensions floor={@ground} paper={@paper}/>
+      </svg>
+    </Zoomable>
+    <Key/>
+  </section>
+}
+
+view ChalkLines(floor: Floor) {
+  for i, tile in floor.tiles key i { <Box class="chalk" of={outline(floor, tile)}/> }
+}
+
+view OpenMortar() {
+  <pattern id="comb" width="50" height="50" patternUnits="userSpaceOnUse">
+    <path class="ridge" d="M 0 25 H 50"/>
+  </pattern>
+  for i, patch in replay.books.patches key i {
+    for number in patch.uncovered {
+      tile = @ground.tiles[number]
+      state = if @shows_risk {
+        clocks.worse_of(replay.books, patch, replay.now)
+      } else {
+        Freshness.fresh
+      }
+      <Box class="mortar is-{state.name}" data-tile={tile.name()} of={outline(@ground, tile)}/>
+      <Box fill="url(#comb)" of={outline(@ground, tile)}/>
+    }
+  }
+}
+
+view Laid(laid: LaidTile) {
+  tile = @ground.tiles[laid.tile]
+
+  if laid.is_flagged and @shows_risk {
+    <Doubtful laid={laid}/>
+  } else {
+    <Box class="tile" data-tile={tile.name()} of={outline(@ground, tile)}/>
+  }
+}
+
+view Doubtful(laid: LaidTile) {
+  tile = @ground.tiles[laid.tile]
+  (bucket, patch) = clocks.when_laid(replay.today.closing, laid)
+  piece = largest_piece(tile)
+  size = F64(min(piece.width, piece.height)) / 20.0
+
+  <g class="doubtful" data-tile={tile.name()}>
+    <Box class="tile flagged" data-tile={tile.name()} of={outline(@ground, tile)}/>
+    <g transform="translate({piece.x + piece.width / 2} {piece.y + piece.height / 2}) scale({size})">
+      <Marks for_bucket={bucket.is_over()} for_patch={patch.is_over()}/>
+    </g>
+  </g>
+}
+
+// These say which clock had run out, without relying on color.
+view Marks(for_bucket: Bool = false, for_patch: Bool = false) {
+  if for_bucket { <circle class="mark" r="4"/> }
+  if for_patch { <path class="mark" d="M -4.5 4.5 L 4.5 -4.5"/> }
+}
+
+view Key() {
+  <div class="key aside">
+    <Sample look="mortar is-fresh" label="Fresh"/>
+    if @shows_risk {
+      <Sample look="mortar is-near_limit" label="Near limit"/>
+      <Sample look="mortar is-over_limit" label="Past limit"/>
+    }
+    <Sample look="tile" label="Laid"/>
+    if @shows_risk {
+      <Sample look="tile flagged" label="Patch too old" for_patch={true}/>
+      <Sample look="tile flagged" label="Bucket too old" for_bucket={true}/>
+    }
+    <label><input type="checkbox" role="switch" checked={edit @shows_risk}/>"Show risk"</label>
+  </div>
+}
+
+view Sample(look: Literal, label: Str, for_bucket: Bool = false, for_patch: Bool = false) {
+  <span>
+    <svg viewBox="-8 -8 16 16" width="14" aria-hidden="true">
+      <rect class={look} x="-8" y="-8" width="16" height="16"/>
+      <Marks for_bucket={for_bucket} for_patch={for_patch}/>
+    </svg>
+    {label}
+  </span>
+}

@@ -1,0 +1,51 @@
+// Where things go on the drawing sheet, which is the same size whatever the room is.
+import ../rules/floor { Floor, Rect, Tile }
+
+pub const sheet_width = 1000.0
+pub const sheet_height = 660.0
+
+// The margins hold the dimensions, and on the right, the yard with the saw and the mixer.
+const left_margin = 76.0
+const top_margin = 72.0
+const widest_room = 780.0
+const deepest_room = 570.0
+const door_width = 800
+
+pub data Point { x: F64, y: F64 }
+
+pub fn Point.moved(self, right: F64, down: F64) -> Point { Point { x: @x + right, y: @y + down } }
+
+// The room's place on the sheet. `scale` is the length there of a millimeter.
+pub data Sheet { scale: F64, left: F64, top: F64, right: F64, bottom: F64 }
+
+pub fn Sheet.new(floor: Floor) -> Sheet {
+  (width, depth) = (F64(floor.walls.width), F64(floor.walls.height))
+  scale = min(widest_room / width, deepest_room / depth)
+  left = left_margin + (widest_room - width * scale) / 2.0
+  top = top_margin + (deepest_room - depth * scale) / 2.0
+  Sheet { scale, left, top, right: left + width * scale, bottom: top + depth * scale }
+}
+
+pub fn Sheet.point(self, x: Int, y: Int) -> Point {
+  Point { x: @left + F64(x) * @scale, y: @top + F64(y) * @scale }
+}
+
+pub fn Sheet.middle_of(self, rect: Rect) -> Point {
+  @point(rect.x + rect.width / 2, rect.y + rect.height / 2)
+}
+
+pub fn Sheet.door_size(self) -> F64 { F64(door_width) * @scale }
+
+// The middle of the doorway, which is low on the right wall.
+pub fn Sheet.door(self) -> Point { Point { x: @right, y: @bottom - 10.0 - @door_size() / 2.0 } }
+
+// A tile's square, as far as the walls. Fixtures are drawn over it, which makes its notches.
+pub fn outline(floor: Floor, tile: Tile) -> Rect {
+  size = floor.tile_size
+  (x, y) = (tile.column * size, tile.row * size)
+  Rect { x, y, width: min(size, floor.walls.width - x), height: min(size, floor.walls.height - y) }
+}
+
+pub fn largest_piece(tile: Tile) -> Rect {
+  tile.pieces.max_by(piece => piece.area()) else panic("a tile covers no floor")
+}
