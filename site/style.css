@@ -20,7 +20,7 @@
   --crew: light-dark(#1f5673, #9fd2ee);
 }
 
-body {
+html, body {
   background: var(--desk);
   color: var(--ink);
   font-variant-numeric: tabular-nums;

@@ -3,6 +3,8 @@
 import widgets/tooltips
 import ./views/controls { Controls }
 import ./views/plan { Plan }
+import ./views/tilers { Tilers }
+import ./views/totals { Totals }
 
 view Page() {
   <main>
@@ -13,7 +15,9 @@ view Page() {
       </hgroup>
     </header>
     <div class="board">
+      <Tilers/>
       <Plan/>
+      <div class="findings"><Totals/></div>
       <section class="player" aria-label="Playback"><Controls/></section>
     </div>
     <tooltips.Tooltips/>

@@ -19,7 +19,7 @@ test "the floor is bare at the start, and tiled at the end" {
 test "skipping stops at both ends of the day" {
   tab = open_tab("/")
   tab.click("Forward 10 minutes")
-  expect time_shown(tab) == "11:25:00"
+  expect time_shown(tab) == "11:15:00"
   tab.click("Start of the day")
   tab.click("Back 10 minutes")
   tab.click("Forward 10 minutes")
@@ -37,7 +37,7 @@ test "the day plays at the chosen speed, and stays where it's paused" {
   wait(3500ms)
   tab.click("Pause")
   wait(5s)
-  expect time_shown(tab).starts_with("11:18:")
+  expect time_shown(tab).starts_with("11:08:")
 }
 
 test "playing stops at the end, and can start over" {

@@ -6,7 +6,7 @@ import ./rules/ledger { Seconds }
 import ./rules/playhead { Playhead }
 
 // The page opens well into the day, where there's something to see.
-const opening_time = start + 195 * minute
+const opening_time = start + 185 * minute
 
 pub table Speed | minutes_a_second: Int {
   slow          | 1

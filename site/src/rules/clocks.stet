@@ -1,5 +1,5 @@
 // The two clocks: the age of a bucket, and how long a patch has lain uncovered.
-import ./ledger { LaidTile, Ledger, Patch, Seconds }
+import ./ledger { Bucket, LaidTile, Ledger, Patch, Seconds }
 
 pub type Freshness = fresh | near_limit | over_limit
 
@@ -12,28 +12,45 @@ pub fn Reading.freshness(self) -> Freshness {
   if @is_over() { :over_limit } else if @age * 4 > @limit * 3 { :near_limit } else { :fresh }
 }
 
-// What the bucket's clock and the patch's clock say of a patch's mortar at `time`.
-pub fn of_patch(books: Ledger, patch: Patch, time: Seconds) -> (Reading, Reading) {
-  (
-    Reading { age: time - books.buckets[patch.bucket].mixed_at, limit: books.limits.bucket },
-    Reading { age: time - patch.spread_at, limit: books.limits.patch },
-  )
+pub fn of_bucket(books: Ledger, bucket: Bucket, time: Seconds) -> Reading {
+  Reading { age: time - bucket.mixed_at, limit: books.limits.bucket }
 }
 
+pub fn of_patch(books: Ledger, patch: Patch, time: Seconds) -> Reading {
+  Reading { age: time - patch.spread_at, limit: books.limits.patch }
+}
+
+fn both(books: Ledger, patch: Patch, time: Seconds) -> (Reading, Reading) {
+  (of_bucket(books, books.buckets[patch.bucket], time), of_patch(books, patch, time))
+}
+
+// The bucket's clock and then the patch's, as the tile went down.
 pub fn when_laid(books: Ledger, laid: LaidTile) -> (Reading, Reading) {
   // The clocks that are shown for a tile always bear out its flag.
   claim if books.laid.has(laid) {
     laid.is_flagged == (result.0.is_over() or result.1.is_over())
   }
 
-  of_patch(books, books.patches[laid.patch], laid.laid_at)
+  both(books, books.patches[laid.patch], laid.laid_at)
 }
 
 pub fn worse_of(books: Ledger, patch: Patch, now: Seconds) -> Freshness {
   // Open mortar is shown as past its limit just when a tile laid on it would be flagged.
   claim (result == :over_limit) == (now > books.good_until(patch))
 
-  (of_bucket, of_floor) = of_patch(books, patch, now)
-  (first, second) = (of_bucket.freshness(), of_floor.freshness())
+  (in_bucket, on_floor) = both(books, patch, now)
+  (first, second) = (in_bucket.freshness(), on_floor.freshness())
   if Int(first) > Int(second) { first } else { second }
+}
+
+pub fn open_patch(books: Ledger, tiler: Size) -> Patch? {
+  books.patches.last_where(
+    it => not it.uncovered.is_empty() and books.buckets[it.bucket].tiler == tiler
+  )
+}
+
+// An empty bucket's clock still matters while the last of its mortar lies uncovered.
+pub fn bucket_in_use(books: Ledger, tiler: Size) -> Bucket? {
+  if open_patch(books, tiler) is some(patch) { return books.buckets[patch.bucket] }
+  books.buckets.last_where(it => it.tiler == tiler and it.mortar > 0.0)
 }

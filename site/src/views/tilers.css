@@ -1,0 +1,24 @@
+.tilers { display: grid; grid-auto-rows: 1fr; border-right: 1px solid var(--rule); }
+article { display: grid; align-content: start; gap: 0.7rem; padding: 0.8rem 1rem; }
+article + article { box-shadow: -1px -1px var(--rule); }
+h2 { font-size: 1.2rem; line-height: 1.2; overflow-wrap: anywhere; }
+.doing { color: var(--crew); }
+
+.clock { --tone: var(--wet); display: grid; grid-template-columns: 1fr auto; gap: 0.1rem 0.4rem; }
+.clock[data-state=near_limit] { --tone: var(--drying); }
+.clock[data-state=over_limit] { --tone: var(--late); }
+.clock[data-state=over_limit] :is(.age, .limit) { color: var(--late); }
+h3, .age, .gauge { grid-column: 1 / -1; }
+.age { font-size: clamp(1.4rem, 3.8vh, 2.6rem); line-height: 1.1; }
+.age small { color: inherit; font-size: 0.85rem; line-height: 0; }
+.gauge { background: var(--rule); }
+.gauge div { height: 3px; background: var(--tone); }
+
+/* Three tilers only fit beside the plan with each figure on the line of its title. */
+@media (width >= 70rem) {
+  .tilers:has(article:nth-child(3)) {
+    & article { gap: 0.3rem; padding-block: 0.5rem; }
+    & h3 { grid-area: 1 / 1 / 2 / -1; align-self: center; letter-spacing: 0; }
+    & .age { grid-row: 1; justify-self: end; font-size: 1.25rem; }
+  }
+}
