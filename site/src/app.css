@@ -3,5 +3,5 @@ header { display: flex; flex-wrap: wrap; align-items: center; justify-content: s
 h1 { font-size: 1.7rem; font-weight: 600; line-height: 1.1; }
 
 .board { display: grid; grid-template-columns: 16rem minmax(0, 1fr) 20rem; background: var(--paper); border: 1px solid var(--rule); border-radius: var(--radius); }
-.player { grid-column: 1 / -1; padding: 0.6rem 1rem; border-top: 1px solid var(--rule); }
+.player { display: flex; flex-wrap: wrap; align-items: center; justify-content: space-between; gap: 0.6rem 1rem; grid-column: 1 / -1; padding: 0.6rem 1rem; border-top: 1px solid var(--rule); }
 .findings { display: grid; align-content: start; border-left: 1px solid var(--rule); }

@@ -4,6 +4,7 @@ import widgets/tooltips
 import ./views/controls { Controls }
 import ./views/plan { Plan }
 import ./views/tilers { Tilers }
+import ./views/timeline { Timeline, TimelineKey }
 import ./views/totals { Totals }
 
 view Page() {
@@ -18,7 +19,7 @@ view Page() {
       <Tilers/>
       <Plan/>
       <div class="findings"><Totals/></div>
-      <section class="player" aria-label="Playback"><Controls/></section>
+      <section class="player" aria-label="Playback"><Controls/><TimelineKey/><Timeline/></section>
     </div>
     <tooltips.Tooltips/>
   </main>

@@ -52,3 +52,9 @@ test "playing stops at the end, and can start over" {
   tab.click("Forward 10 minutes")
   expect time_shown(tab).starts_with("08:1") and tab.is_visible("Pause")
 }
+
+test "an arrow key moves the slider by a minute" {
+  tab = open_tab("/")
+  tab.press_in("Time of day", "right")
+  expect time_shown(tab) == "11:06:00"
+}

@@ -60,3 +60,30 @@ test "the plan marks the clock that ran out, unless the risk is hidden" {
   tab.click("Show risk")
   expect tab.count(css(".drawing .flagged")) == 0 and tab.count(css(".drawing .tile")) == 179
 }
+
+// Marta's first patch lay open from 08:12:00 to 08:36:22, which is 121% of 20 minutes. Her first
+// bucket lasted from 08:08:00 to 09:40:18, which is 76% of 120 minutes.
+test "the timeline draws each clock against its limit" {
+  tab = open_tab("/")
+  drawn = [
+    "M 29520 0 L 30982 -121 V 0 Z",
+    "M 30720 -100 L 30982 -121 V -100 Z",
+    "M 29280 0 L 34818 -76",
+  ]
+
+  for path in drawn { expect tab.count(css(".lane:first-child [d='{path}']")) == 1 }
+  expect attributes(tab, ".lane:first-child [x='29520']", ["data-band", "width"]) == ["saw", "580"]
+  expect tab.count(css(".lane [data-band=late]")) == 31
+  expect tab.count(css(".lane [data-band=away]")) == 6
+  expect tab.count(css(".lane .bucket.over")) == 1
+  expect tab.texts(css(".hours span")).join(" ") == "08:00 09:00 10:00 11:00 12:00 13:00 14:00"
+}
+
+test "a clock is only past its limit from the second after it" {
+  tab = open_tab("/")
+  go_to(tab, 8, 32)
+  expect tab.count(css(".clock[data-state=over_limit], .drawing .is-over_limit")) == 0
+  go_to(tab, 8, 32, seconds: 1)
+  expect tab.count(css(".clock[data-state=over_limit]")) == 2
+  expect tab.count(css(".drawing .is-over_limit")) == 3 + 6
+}

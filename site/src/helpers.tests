@@ -6,7 +6,6 @@ pub fn attributes(tab: BrowserTab, selector: Str, names: [Str]) -> List<Text> {
   names.map(name => tab.attribute(css(selector), name) else "")
 }
 
-pub fn go_to(tab: BrowserTab, hours: Int, minutes: Int) {
-  tab.click("Start of the day")
-  for _ in 0..((hours - 8) * 60 + minutes) / 10 { tab.click("Forward 10 minutes") }
+pub fn go_to(tab: BrowserTab, hours: Int, minutes: Int, seconds: Int = 0) {
+  tab.type("Time of day", "{hours * 3600 + minutes * 60 + seconds}")
 }

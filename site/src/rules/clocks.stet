@@ -1,4 +1,5 @@
 // The two clocks: the age of a bucket, and how long a patch has lain uncovered.
+import ./day { Task }
 import ./ledger { Bucket, LaidTile, Ledger, Patch, Seconds }
 
 pub type Freshness = fresh | near_limit | over_limit
@@ -53,4 +54,26 @@ pub fn open_patch(books: Ledger, tiler: Size) -> Patch? {
 pub fn bucket_in_use(books: Ledger, tiler: Size) -> Bucket? {
   if open_patch(books, tiler) is some(patch) { return books.buckets[patch.bucket] }
   books.buckets.last_where(it => it.tiler == tiler and it.mortar > 0.0)
+}
+
+// The time for which one bucket's clock, or one patch's, was running.
+pub data Run { from: Seconds, to: Seconds }
+
+// The runs of a tiler's buckets, and then those of their patches.
+pub fn runs(shift: [Task]) -> (List<Run>, List<Run>) {
+  var buckets = List<Run>(), patches = List<Run>()
+  for task in shift {
+    match task.activity {
+      :mixing(_) => buckets.push(Run { from: task.to, to: task.to })
+      :spreading(_) => patches.push(Run { from: task.to, to: task.to })
+      :laying(_) | :scraping(_) => {
+        buckets[buckets.size - 1].to = task.to
+        patches[patches.size - 1].to = task.to
+      }
+      :washing(mortar) if mortar > 0.0 => buckets[buckets.size - 1].to = task.to
+      else => {}
+    }
+  }
+
+  (buckets, patches)
 }

@@ -1,0 +1,40 @@
+.timeline { display: grid; grid-template-columns: fit-content(4.5rem) minmax(0, 1fr); column-gap: 0.7rem; width: 100%; }
+.names, .track { display: grid; grid-auto-rows: minmax(0, 1fr); height: 7rem; }
+.names span { align-self: end; overflow: hidden; text-overflow: ellipsis; white-space: nowrap; }
+.track { position: relative; }
+.lane { width: 100%; height: 100%; }
+
+path { vector-effect: non-scaling-stroke; }
+.patch { fill: color-mix(in srgb, var(--wet) 65%, var(--paper)); }
+.patch.over { fill: var(--late); }
+.bucket { stroke: var(--ink); }
+.bucket.over { stroke: var(--late); stroke-width: 3; }
+.limit-line { stroke: var(--late); stroke-dasharray: 2 3; stroke-width: 0.8; }
+
+rect { shape-rendering: crispEdges; }
+[data-band=tiling] { fill: var(--tile); }
+[data-band=mortar] { fill: var(--grout); }
+[data-band=saw] { fill: var(--crew); }
+[data-band=away] { fill: var(--away); }
+[data-band=late] { fill: var(--late); }
+
+.future {
+  position: absolute;
+  inset: 0;
+  border-left: 2px solid var(--ink);
+  background: color-mix(in srgb, var(--paper) 55%, transparent);
+}
+
+.future::before { content: ""; position: absolute; top: -4px; left: -7px; padding: 6px; border-radius: 50%; background: var(--ink); }
+
+/* The slider takes the pointer and the keys, and the edge of the future stands in for its thumb. */
+input { position: absolute; inset: 0; width: 100%; height: 100%; margin: 0; padding: 0; border: 0; appearance: none; opacity: 0; cursor: ew-resize; }
+input::-webkit-slider-thumb { appearance: none; width: 1px; height: 7rem; border: 0; }
+input::-moz-range-thumb { width: 1px; height: 7rem; border: 0; }
+.track:has(:focus-visible) { outline: 2px solid var(--crew); outline-offset: 2px; }
+
+.hours { position: relative; grid-column: 2; height: 1.1rem; font-size: 0.72rem; }
+.hours span { position: absolute; translate: -50% 2px; }
+
+.key { display: flex; flex-wrap: wrap; gap: 0.1rem 0.8rem; font-size: 0.75rem; }
+.key span { display: flex; align-items: center; gap: 0.3rem; }

@@ -1,0 +1,133 @@
+// The whole day at a glance, with a lane for each tiler. A slider lies over it, for skipping about.
+import ../replay
+import ../rules/clocks { Run }
+import ../rules/day { Activity, Day, start }
+import ../rules/job { hour, minute }
+import ../rules/ledger { Seconds }
+import ../rules/words
+
+table Band | label: Str {
+  tiling   | "Tiling"
+  mortar   | "Mixing, clearing"
+  saw      | "Saw"
+  away     | "Away"
+  late     | "Laid too late"
+}
+
+fn band_for(activity: Activity, today: Day) -> Band {
+  match activity {
+    :laying(tile) if today.closing.laid.any(it => it.tile == tile and it.is_flagged) => :late
+    :laying(_) | :spreading(_) => :tiling
+    :mixing(_) | :scraping(_) | :washing(_) => :mortar
+    :sawing(_) | :cutting_ahead(_) => :saw
+    :stopped(_) => :away
+  }
+}
+
+fn percent_through(time: Seconds) -> F64 {
+  F64(time - start) * 100.0 / F64(replay.today.finish - start)
+}
+
+// The slider can stop at any second, which is too fine a step for the arrow keys.
+table seconds_for(key: Str) -> Seconds? {
+  "ArrowLeft" or "ArrowDown" => -minute
+  "ArrowRight" or "ArrowUp"  => minute
+  else                       => none
+}
+
+pub view Timeline() {
+  <div class="timeline">
+    <div class="names aside">
+      for i, tiler in replay.today.job.crew key i { <span>{tiler.name}</span> }
+    </div>
+    <div class="track">
+      for tiler in 0..replay.today.shifts.size { <Lane tiler={tiler}/> }
+      <div class="future" style.left="{percent_through(replay.now)}%"></div>
+      <input
+        type="range"
+        aria-label="Time of day"
+        aria-valuetext={words.exact_time(replay.now)}
+        min={start}
+        max={replay.today.finish}
+        value={replay.now}
+        on.input={replay.skip_to(value)}
+        on.keydown={
+          replay.skip_by(seconds_for(event.key) else return)
+          event.prevent_default()
+          event.stop_propagation()
+        }
+      />
+    </div>
+    <Hours/>
+  </div>
+}
+
+// Across a lane, the unit is a second. Upward, it's a percentage of the clock's limit.
+view Lane(tiler: Size) {
+  today = replay.today
+  shift = today.shifts.get(tiler) else return
+  limits = today.closing.limits
+  (buckets, patches) = clocks.runs(shift)
+
+  <svg
+    class="lane"
+    viewBox="{start} -165 {today.finish - start} 215"
+    preserveAspectRatio="none"
+    aria-hidden="true"
+  >
+    for run in patches key run.from {
+      <path class="patch" d="{climb(run, run.from, limits.patch)} V 0 Z"/>
+      if run.to > run.from + limits.patch {
+        <path class="patch over" d="{climb(run, run.from + limits.patch, limits.patch)} V -100 Z"/>
+      }
+    }
+    for run in buckets key run.from {
+      <path class="bucket" d={climb(run, run.from, limits.bucket)}/>
+      if run.to > run.from + limits.bucket {
+        <path class="bucket over" d={climb(run, run.from + limits.bucket, limits.bucket)}/>
+      }
+    }
+    <path class="limit-line" d="M {start} -100 H {today.finish}"/>
+    for task in shift key task.from {
+      <rect
+        data-band={band_for(task.activity, today)}
+        x={task.from}
+        y="8"
+        width={task.length()}
+        height="38"
+      />
+    }
+  </svg>
+}
+
+// The line of a clock's reading, from `time` to the end of its run.
+fn climb(run: Run, time: Seconds, limit: Seconds) -> Text {
+  "M {time} {(run.from - time) * 100 / limit} L {run.to} {(run.from - run.to) * 100 / limit}"
+}
+
+view Hours() {
+  finish = replay.today.finish
+  step = (finish - start).ceil_div(8 * hour) * hour
+
+  <div class="hours aside" aria-hidden="true">
+    for i in 0..(finish - start).ceil_div(step) {
+      time = start + i * step
+      <span style.left="{percent_through(time)}%">{words.time_of_day(time % (24 * hour))}</span>
+    }
+  </div>
+}
+
+pub view TimelineKey() {
+  <div class="key aside" aria-hidden="true">
+    <Sample label="Patch clock"><path class="patch" d="M 0 12 L 12 0 V 12 Z"/></Sample>
+    <Sample label="Bucket clock"><path class="bucket" d="M 0 10 L 12 2"/></Sample>
+    <Sample label="Limit"><path class="limit-line" d="M 0 6 H 12"/></Sample>
+    for band in Band.all {
+      <Sample label={band.label}><rect data-band={band} y="2" width="12" height="8"/></Sample>
+    }
+  </div>
+}
+
+view Sample(label: Str, children: view()) {
+  <span><svg viewBox="0 0 12 12" width="12">children()</svg>{label}</span>
+}
