@@ -27,6 +27,8 @@ html, body {
   font-variant-numeric: tabular-nums;
 }
 
+h1, h2, h3, p, dl, dd, ol { margin: 0; }
+
 .caption {
   color: var(--pencil);
   font: 600 0.7rem/1.4 var(--font-sans);

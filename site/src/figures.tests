@@ -87,3 +87,15 @@ test "a clock is only past its limit from the second after it" {
   expect tab.count(css(".clock[data-state=over_limit]")) == 2
   expect tab.count(css(".drawing .is-over_limit")) == 3 + 6
 }
+
+test "Marta goes from her patch, through the door to the saw, and back" {
+  tab = open_tab("/")
+  places = [(12, 0), (12, 45), (16, 0), (20, 55), (21, 40)].map(((minutes, seconds)) => {
+    go_to(tab, 8, minutes, seconds: seconds)
+    tab.attribute(css(".marker[data-name=Marta]"), "transform") else ""
+  })
+
+  // The room is drawn at 780 units to 6.3 m, with its corner at (76, 72.2).
+  (patch, door, saw) = ("100.8 158.9", "856.0 582.2", "921.0 496.0")
+  expect places == [patch, door, saw, door, patch].map(place => "translate({place})")
+}

@@ -6,6 +6,7 @@ import ../rules/floor { Floor }
 import ../rules/ledger { LaidTile }
 import ./room { Box, Dimensions, Walls }
 import ./sheet { Sheet, largest_piece, outline, sheet_height, sheet_width }
+import ./yard { Markers, Yard }
 
 // With this off, the floor looks as it does to the crew.
 var shows_risk = true
@@ -24,6 +25,8 @@ pub view Plan() {
         </g>
         <Walls floor={@ground} paper={@paper}/>
         <Dimensions floor={@ground} paper={@paper}/>
+        <Yard paper={@paper}/>
+        <Markers paper={@paper}/>
       </svg>
     </Zoomable>
     <Key/>

@@ -1,5 +1,4 @@
 .totals { display: grid; gap: 0.5rem; padding: 0.8rem 1rem; border-bottom: 1px solid var(--rule); }
-dd { margin: 0; }
 
 .counts { display: grid; grid-template-columns: 1fr 1fr; }
 .counts div { display: block; }

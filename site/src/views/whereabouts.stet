@@ -1,0 +1,71 @@
+// Where each tiler is on the sheet. Even a walk is worked out from the time alone, so it runs
+// backward when the day does.
+import ../rules/day { Day, Task }
+import ../rules/ledger { Seconds }
+import ./sheet { Point, Sheet, largest_piece }
+
+// A change of place that isn't a trip to the saw is drawn as taking this long.
+const moving_time = 40
+
+pub table Station | label: Str {
+  saw             | "Saw"
+  mixer           | "Mixer"
+  van             | "Van"
+}
+
+// The stations stand in a line outside the door.
+pub fn station_on(paper: Sheet, station: Station) -> Point {
+  Point { x: paper.right + 82.0, y: 450.0 - F64(Int(station)) * 160.0 }
+}
+
+// It's none once the tiler has gone home.
+pub fn position(today: Day, paper: Sheet, tiler: Size, now: Seconds) -> Point? {
+  shift = try today.shifts.get(tiler)
+  index = try shift.find_where(task => now < task.to)
+  task = shift[index]
+  here = place_for(today, paper, tiler, task)
+  last_stay = shift[..index].last_where(it => it.activity is not :sawing(_)) else return here
+  before = place_for(today, paper, tiler, last_stay)
+
+  // A trip to the saw ends where it began, and the way back is the way there in reverse.
+  if task.activity is :sawing(_) {
+    walk(paper, before, here, min(now - task.from, task.to - now), today.job.walk_seconds)
+  } else {
+    walk(paper, before, here, now - task.from, min(moving_time, task.length()))
+  }
+}
+
+fn place_for(today: Day, paper: Sheet, tiler: Size, task: Task) -> Point {
+  station: Station = match task.activity {
+    :laying(tile) => return paper.middle_of(largest_piece(today.floor.tiles[tile]))
+    :spreading(tiles) => return paper.middle_of(largest_piece(today.floor.tiles[tiles[0]]))
+    :scraping(_) => {
+      next =
+        today.shifts[tiler].first_where(it => it.from >= task.to and it.activity is :spreading(_))
+      return place_for(today, paper, tiler, next else panic("a scraped patch wasn't spread again"))
+    }
+    :sawing(_) | :cutting_ahead(_) => :saw
+    :mixing(_) | :washing(_) => :mixer
+    :stopped(_) => :van
+  }
+
+  // Tilers at one station stand side by side.
+  offset = F64(2 * tiler + 1 - today.shifts.size) * 17.0
+  station_on(paper, station).moved(offset, 46.0)
+}
+
+// Anyone who goes in or out does so by the door.
+fn walk(paper: Sheet, from: Point, to: Point, elapsed: Seconds, length: Seconds) -> Point {
+  if elapsed >= length { return to }
+  share = F64(elapsed) / F64(length)
+  if (from.x > paper.right) == (to.x > paper.right) { return between(from, to, share) }
+  if share < 0.5 {
+    between(from, paper.door(), share * 2.0)
+  } else {
+    between(paper.door(), to, share * 2.0 - 1.0)
+  }
+}
+
+fn between(from: Point, to: Point, share: F64) -> Point {
+  from.moved((to.x - from.x) * share, (to.y - from.y) * share)
+}

@@ -1,0 +1,48 @@
+// The saw, the mixer and the van, and the tilers who go between them and the floor.
+import ../replay
+import ./sheet { Sheet }
+import ./whereabouts { Station, station_on }
+
+pub view Yard(paper: Sheet) {
+  for station in Station.all {
+    place = station_on(paper, station)
+    <g class="station" transform="translate({place.x} {place.y})">
+      <text y="-32">{station.label}</text>
+      <Sketch station={station}/>
+    </g>
+  }
+}
+
+view Sketch(station: Station) {
+  match station {
+    :saw => {
+      <path d="M -26 8 H 26 M -20 8 V 22 M 20 8 V 22 M -14 8 A 15 15 0 1 1 14 8"/>
+      <circle cy="2" r="2.5"/>
+    }
+    :mixer => <path d="M -16 -4 H 16 L 12 22 H -12 Z M 0 14 V -18 m -9 0 h 18 M -6 10 l 12 7 v -7 l -12 7 Z"/>
+    :van => {
+      <path d="M -27 15 V -12 H 12 L 21 1 L 27 4 V 15 Z M 6 -12 V 1 H 21"/>
+      <circle cx="-14" cy="15" r="6"/>
+      <circle cx="15" cy="15" r="6"/>
+    }
+  }
+}
+
+pub view Markers(paper: Sheet) {
+  for number, tiler in replay.today.job.crew key number {
+    place = whereabouts.position(replay.today, paper, number, replay.now) else continue
+    <g
+      class="marker"
+      data-name={tiler.name}
+      transform="translate({place.x.to_fixed(1)} {place.y.to_fixed(1)})"
+    >
+      <circle r="15"/>
+      <text>{initial(tiler.name)}</text>
+    </g>
+  }
+}
+
+fn initial(name: Str) -> Text {
+  for letter in name.trim().chars { return "{letter}" }
+  ""
+}
