@@ -59,9 +59,9 @@ test "an arrow key moves the slider by a minute" {
   expect time_shown(tab) == "11:06:00"
 }
 
-// All of the page's text, and each part of its drawings that changes with the time.
+// All of the page's text, the slider, the tilers' places and the state of each row of the plan.
 fn appearance(tab: BrowserTab) -> List<Text> {
-  var seen = tab.texts(css("main")) + attributes(tab, ".future", ["style"])
+  var seen = tab.texts(css("main")) + [tab.value("Time of day")]
   for name in ["Marta", "Dev"] { seen += attributes(tab, "[data-name={name}]", ["transform"]) }
   for row in "ABCDEFGHIJKL".chars {
     for look in ["tile", "flagged", "is-fresh", "is-near_limit", "is-over_limit"] {
@@ -95,4 +95,20 @@ test "a moment looks the same whether it's reached by playing, skipping or rewin
   expect appearance(played) != expected
   played.click("Back 10 minutes")
   expect appearance(played) == expected
+}
+
+test "the timeline's line goes where it's pressed, from either direction" {
+  tab = open_tab("/")
+  tab.resize(1440, 1000)
+  track = tab.bounding_box(css(".track"))
+  for from in ["Start of the day", "End of the day"] {
+    tab.click(from)
+    tab.point_at("Time of day", track.width / 4.0, 20.0)
+    tab.pointer_down()
+    tab.pointer_up()
+
+    // A quarter of the way from 08:00:00 to 14:52:37 is 09:43:09, and a pixel is 19 seconds.
+    expect "09:42:45" < time_shown(tab) < "09:43:30"
+    expect (tab.bounding_box(css(".future")).x - track.x - track.width / 4.0).abs() < 1.5
+  }
 }
