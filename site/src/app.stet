@@ -1,8 +1,10 @@
 // A replay of an invented day of floor tiling, which shows the tiles that went onto mortar that had
 // been left too long.
 import widgets/tooltips
+import ./replay
 import ./views/controls { Controls }
 import ./views/plan { Plan }
+import ./views/story { Diary, Story }
 import ./views/tilers { Tilers }
 import ./views/timeline { Timeline, TimelineKey }
 import ./views/totals { Totals }
@@ -18,7 +20,10 @@ view Page() {
     <div class="board">
       <Tilers/>
       <Plan/>
-      <div class="findings"><Totals/></div>
+      <div class="findings">
+        <Totals/>
+        if replay.finding is some(finding) { <Story finding={finding}/> } else { <Diary/> }
+      </div>
       <section class="player" aria-label="Playback"><Controls/><TimelineKey/><Timeline/></section>
     </div>
     <tooltips.Tooltips/>

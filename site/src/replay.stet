@@ -1,6 +1,7 @@
 // The state of the replay. A moment is the day and a second in it, and the rest follows from those.
 import ./rules/crew
 import ./rules/day { start }
+import ./rules/delay
 import ./rules/job { Job, WhatIf, minute }
 import ./rules/ledger { Seconds }
 import ./rules/playhead { Playhead }
@@ -16,11 +17,13 @@ pub table Speed | minutes_a_second: Int {
 
 pub var speed = Speed.steady
 var head = Playhead(opening_time, opening_time)
+var selected_tile: Size? = none
 
 pub live today = crew.work(Job {}, WhatIf {})
 pub live now = min(@head.now(), @today.finish)
 pub live books = @today.ledger_at(@now)
 pub live is_playing = @head.is_playing()
+pub live finding = if @selected_tile is some(tile) { delay.behind(@today, tile) } else { none }
 
 pub fn skip_to(time: Seconds) { @head = Playhead(time, @today.finish) }
 
@@ -40,6 +43,25 @@ pub fn play_or_pause() {
 }
 
 pub fn set_speed(chosen: Speed) { @speed = chosen }
+
+// Selecting a doubtful tile jumps to the delay behind it.
+pub fn select(tile: Size) {
+  found = delay.behind(@today, tile) else return
+  @selected_tile = tile
+  skip_to(found.cause.from)
+
+  // The tile hasn't been laid at that time, so it can't keep the focus.
+  Window.focus("story")
+}
+
+pub fn clear_selection() { @selected_tile = none }
+
+// Plays from the delay until the selected tile is down.
+pub fn watch_finding() {
+  found = @finding else return
+  skip_to(found.cause.from)
+  @head = @head.playing_until(found.laid.laid_at)
+}
 
 task play {
   run while @is_playing

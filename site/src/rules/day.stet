@@ -48,3 +48,18 @@ pub fn Day.ledger_at(self, now: Seconds) -> Ledger { ledger.replay(@events, @clo
 pub fn Day.task_at(self, tiler: Size, now: Seconds) -> Task? {
   @shifts[tiler].first_where(task => task.from <= now < task.to)
 }
+
+// The last few tasks to have begun, each with its tiler, newest first. Laying would crowd out the
+// rest, so it's left out.
+pub fn Day.latest_tasks(self, now: Seconds, count: Size) -> List<(Size, Task)> {
+  var begun = List<(Size, Task)>()
+  for tiler, shift in @shifts {
+    for task in shift {
+      if task.from <= now and task.activity is not :laying(_) { begun.push((tiler, task)) }
+    }
+  }
+
+  begun.sort_by(((_, task)) => -task.from)
+  begun.truncate(count)
+  begun
+}

@@ -15,3 +15,7 @@
 .key { display: flex; flex-wrap: wrap; align-items: center; justify-content: center; gap: 0.2rem 0.8rem; font-size: 0.75rem; }
 .key span { display: flex; align-items: center; gap: 0.3rem; }
 .key label { font-size: inherit; }
+
+.doubtful { cursor: pointer; outline: none; }
+.doubtful:hover .tile { fill: color-mix(in srgb, var(--late) 75%, var(--ink)); }
+.selection { fill: none; stroke: var(--ink); stroke-width: 3; vector-effect: non-scaling-stroke; pointer-events: none; }

@@ -13,18 +13,20 @@ var shows_risk = true
 
 live ground = replay.today.floor
 live paper = Sheet(@ground)
+live to_millimeters = "translate({@paper.left} {@paper.top}) scale({@paper.scale})"
 
 pub view Plan() {
   <section class="plan" aria-label="The floor">
     <Zoomable label="Floor plan" most={4.0}>
       <svg class="drawing" viewBox="0 0 {sheet_width} {sheet_height}">
-        <g transform="translate({@paper.left} {@paper.top}) scale({@paper.scale})">
+        <g transform={@to_millimeters}>
           <ChalkLines floor={@ground}/>
           <OpenMortar/>
           for laid in replay.books.laid key laid.tile { <Laid laid={laid}/> }
         </g>
         <Walls floor={@ground} paper={@paper}/>
         <Dimensions floor={@ground} paper={@paper}/>
+        <Selection/>
         <Yard paper={@paper}/>
         <Markers paper={@paper}/>
       </svg>
@@ -71,11 +73,27 @@ view Doubtful(laid: LaidTile) {
   piece = largest_piece(tile)
   size = F64(min(piece.width, piece.height)) / 20.0
 
-  <g class="doubtful" data-tile={tile.name()}>
+  <g
+    class="doubtful"
+    role="button"
+    tabindex="-1"
+    aria-label="Doubtful tile {tile.name()}"
+    data-tile={tile.name()}
+    on.click={replay.select(laid.tile)}
+  >
     <Box class="tile flagged" data-tile={tile.name()} of={outline(@ground, tile)}/>
     <g transform="translate({piece.x + piece.width / 2} {piece.y + piece.height / 2}) scale({size})">
       <Marks for_bucket={bucket.is_over()} for_patch={patch.is_over()}/>
     </g>
+  </g>
+}
+
+// The selected tile is outlined even before it's laid.
+view Selection() {
+  finding = replay.finding else return
+
+  <g transform={@to_millimeters}>
+    <Box class="selection" of={outline(@ground, @ground.tiles[finding.laid.tile])}/>
   </g>
 }
 

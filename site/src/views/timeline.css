@@ -17,6 +17,7 @@ rect { shape-rendering: crispEdges; }
 [data-band=saw] { fill: var(--crew); }
 [data-band=away] { fill: var(--away); }
 [data-band=late] { fill: var(--late); }
+.cause { fill: var(--drying); fill-opacity: 0.25; stroke: var(--ink); stroke-width: 2; vector-effect: non-scaling-stroke; }
 
 .future {
   position: absolute;

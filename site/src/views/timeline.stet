@@ -97,6 +97,15 @@ view Lane(tiler: Size) {
         height="38"
       />
     }
+    if replay.finding is some(finding) and finding.tiler == tiler {
+      <rect
+        class="cause"
+        x={finding.cause.from}
+        y="-162"
+        width={finding.cause.length()}
+        height="209"
+      />
+    }
   </svg>
 }
 

@@ -40,9 +40,9 @@ fn place_for(today: Day, paper: Sheet, tiler: Size, task: Task) -> Point {
     :laying(tile) => return paper.middle_of(largest_piece(today.floor.tiles[tile]))
     :spreading(tiles) => return paper.middle_of(largest_piece(today.floor.tiles[tiles[0]]))
     :scraping(_) => {
-      next =
-        today.shifts[tiler].first_where(it => it.from >= task.to and it.activity is :spreading(_))
-      return place_for(today, paper, tiler, next else panic("a scraped patch wasn't spread again"))
+      shift = today.shifts[tiler]
+      next = shift.find_where(it => it.from >= task.to and it.activity is :spreading(_))
+      return place_for(today, paper, tiler, shift[next else panic("nothing was spread again")])
     }
     :sawing(_) | :cutting_ahead(_) => :saw
     :mixing(_) | :washing(_) => :mixer

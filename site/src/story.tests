@@ -1,0 +1,61 @@
+import test_tabs { css, open_tab, wait }
+import ./helpers { attributes, go_to, time_shown }
+
+with test_tabs
+
+test "selecting a doubtful tile jumps to the delay behind it" {
+  tab = open_tab("/")
+  tab.click("Play")
+  tab.click("Doubtful tile E2")
+  wait(1s)
+  expect time_shown(tab) == "09:10:27" and tab.texts(css(".doing"))[0] == "On the phone"
+  expect tab.is_focused(css("#story"))
+
+  // The patch was ready at 08:58:52, and the tile was down at 09:28:00.
+  expect tab.texts(css(".verdict"))
+    == ["Its patch had lain uncovered for 29 min 8 s. The limit is 20 min."]
+  expect tab.texts(css("#story time")) == ["08:58", "09:10", "09:18", "09:28"]
+  expect tab.texts(css(".cost")) == ["14 min lost"]
+  expect attributes(tab, ".selection", ["x", "y"]) == ["400", "1600"]
+  expect attributes(tab, ".lane:first-child .cause", ["x", "width"]) == ["33027", "840"]
+}
+
+test "a tile on an old bucket leads back to the delivery, an hour before" {
+  tab = open_tab("/")
+  tab.click("End of the day")
+  tab.click("Doubtful tile H13")
+  expect time_shown(tab) == "10:51:11"
+  expect tab.texts(css(".verdict"))
+    == ["Its bucket had stood for 121 min 11 s. The limit is 120 min."]
+  tab.click(css("#story li:first-child button"))
+  expect time_shown(tab) == "09:47:23"
+  tab.click("Close the story")
+  expect tab.count(css("#story, .selection, .cause")) == 0
+}
+
+test "watching it happen stops as the tile is laid, and Play then goes on" {
+  tab = open_tab("/")
+  tab.click("Doubtful tile A11")
+  expect tab.texts(css(".cost")) == ["12 min 10 s lost, 6 min 40 s of it queuing"]
+  tab.click("Watch it happen")
+  wait(2s)
+  tab.click("Watch it happen")
+  wait(8s)
+  expect time_shown(tab) == "08:32:30" and tab.is_visible("Doubtful tile A11")
+  tab.click("Play")
+  wait(1s)
+  expect time_shown(tab).starts_with("08:36")
+}
+
+test "the diary lists what has begun, newest first" {
+  tab = open_tab("/")
+  go_to(tab, 8, 37)
+  expect tab.texts(css(".diary li")) == [
+    "08:36 Marta: Spreading for 9 tiles",
+    "08:12 Marta: Saw trip with 8 tiles",
+    "08:12 Dev: Saw trip with 3 tiles",
+    "08:08 Marta: Spreading for 9 tiles",
+    "08:08 Dev: Spreading for 9 tiles",
+    "08:00 Marta: Mixing 22.0 kg",
+  ]
+}

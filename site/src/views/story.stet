@@ -1,0 +1,104 @@
+// The story of the selected tile, or when there's none, a diary of what has just happened.
+import icons { Icon }
+import ../replay
+import ../rules/clocks { Reading }
+import ../rules/day { Task }
+import ../rules/delay { Finding }
+import ../rules/ledger { Seconds }
+import ../rules/words
+
+const diary_length = 6
+
+pub view Story(finding: Finding) {
+  tile = replay.today.floor.tiles[finding.laid.tile].name()
+  name = replay.today.job.crew[finding.tiler].name
+  cause = finding.cause
+  was_too_much = cause.from < finding.started_at
+
+  <section id="story" tabindex="-1" aria-label="What went wrong with tile {tile}">
+    <header>
+      <h2>"Tile {tile}"</h2>
+      <button class="small" on.click={replay.watch_finding()}>
+        <Icon name={icons.play}/>"Watch it happen"
+      </button>
+      <button
+        class="ghost icon small"
+        aria-label="Close the story"
+        on.click={replay.clear_selection()}
+      >
+        <Icon name={icons.x}/>
+      </button>
+    </header>
+    <Verdict lead="Its bucket had stood for" reading={finding.bucket}/>
+    <Verdict lead="Its patch had lain uncovered for" reading={finding.patch}/>
+    <ol>
+      if was_too_much { <Cause task={cause}/> }
+      <Entry time={finding.started_at}>"{name}’s {finding.culprit.name} is ready"</Entry>
+      if not was_too_much { <Cause task={cause}/> }
+      <Entry time={finding.started_at + finding.reading().limit}>
+        "The {finding.culprit.name} reaches its limit"
+      </Entry>
+      <Entry time={finding.laid.laid_at}>"{tile} is laid, and looks fine"</Entry>
+    </ol>
+  </section>
+}
+
+view Verdict(lead: Str, reading: Reading) {
+  if reading.is_over() {
+    <p class="verdict">
+      "{lead} "
+      <strong>{words.length(reading.age)}</strong>
+      ". The limit is {words.length(reading.limit)}."
+    </p>
+  }
+}
+
+view Cause(task: Task) {
+  <Entry time={task.from}>
+    <strong>{words.doing(task.activity, replay.today.floor)}</strong>
+    <span class="cost aside">{cost_of(task)}</span>
+  </Entry>
+}
+
+fn cost_of(task: Task) -> Text {
+  lost = "{words.length(task.length())} lost"
+  match task.activity {
+    :mixing(_) => "More than could be used in time"
+    :spreading(_) => "More than could be covered in time"
+    :sawing(trip) if trip.wait > 0 => "{lost}, {words.length(trip.wait)} of it queuing"
+    else => lost
+  }
+}
+
+pub view Diary() {
+  today = replay.today
+
+  <section class="diary" aria-label="Diary">
+    <p class="hint">
+      if today.closing.flagged().is_empty() {
+        "Every tile goes down in time on this day."
+      } else if replay.books.flagged().is_empty() {
+        "Nothing is at risk yet. Play on, and watch the clocks."
+      } else {
+        "Select a red tile to jump to the delay behind it."
+      }
+    </p>
+    <ol>
+      for (tiler, task) in today.latest_tasks(replay.now, diary_length) key (tiler, task.from) {
+        <Entry time={task.from}>
+          "{today.job.crew[tiler].name}: {words.doing(task.activity, today.floor)}"
+        </Entry>
+      }
+    </ol>
+  </section>
+}
+
+// Pressing an entry skips to its time.
+view Entry(time: Seconds, children: view()) {
+  <li class.reached={time <= replay.now}>
+    <button class="plain" on.click={replay.skip_to(time)}>
+      <time>"{words.time_of_day(time)} "</time>
+      <span>children()</span>
+    </button>
+  </li>
+}
