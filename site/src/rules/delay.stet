@@ -21,9 +21,9 @@ pub fn Finding.reading(self) -> Reading {
   if @culprit == :bucket { @bucket } else { @patch }
 }
 
-// Whether a task kept the tiler from using up their mortar between two times.
+// Whether a task began between two times, and kept the tiler from using up their mortar.
 fn holds_up(task: Task, from: Seconds, to: Seconds) -> Bool {
-  from <= task.from and task.to <= to and task.activity is :sawing(_) | :stopped(_) | :scraping(_)
+  from <= task.from < to and task.activity is :sawing(_) | :stopped(_) | :scraping(_)
 }
 
 fn longest_hold_up(shift: [Task], from: Seconds, to: Seconds) -> Task? {
@@ -34,8 +34,8 @@ fn longest_hold_up(shift: [Task], from: Seconds, to: Seconds) -> Task? {
     }
   }
 
-  // Nobody is blamed for what they did before the clock started, or after the tile was down.
-  claim if result is some(longest) { from <= longest.from and longest.to <= to }
+  // Nobody is blamed for laying tiles, or for something that began outside those times.
+  claim if result is some(it) { from <= it.from < to and it.activity is not :laying(_) }
 
   shift.filter(task => holds_up(task, from, to)).max_by(task => task.length())
 }
@@ -57,15 +57,14 @@ pub fn behind(today: Day, tile: Size) -> Finding? {
   Finding { laid, tiler, bucket, patch, culprit, started_at, cause }
 }
 
-// The longest hold-up is blamed, unless steady work alone would have overrun the limit by more than
-// that. Then the fault was in the task that started the clock.
+// The longest hold-up to begin while the mortar was still good is blamed, unless steady work alone
+// would have overrun the limit by more than that. Then the fault was in the task that started the
+// clock.
 fn cause_of(shift: [Task], started_at: Seconds, reading: Reading) -> Task {
   laid_at = started_at + reading.age
   lost = shift.filter(task => holds_up(task, started_at, laid_at)).sum(task => task.length())
   overrun = reading.age - lost - reading.limit
-  if longest_hold_up(shift, started_at, laid_at) is some(longest) and longest.length() >= overrun {
-    return longest
-  }
-
+  hold_up = longest_hold_up(shift, started_at, started_at + reading.limit)
+  if hold_up is some(task) and task.length() >= overrun { return task }
   shift.first_where(task => task.to == started_at) else panic("no task started the clock")
 }

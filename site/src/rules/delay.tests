@@ -33,6 +33,18 @@ test "a patch or a bucket that was too large is blamed itself" {
   expect cause_of(shift, 10, Reading { age: 105, limit: 94 }) == shift[0]
 }
 
+test "a hold-up isn't blamed if the mortar was already past its limit" {
+  shift = [
+    Task { activity: :spreading([0]), from: 0, to: 10 },
+    Task { activity: :stopped(:phone_call), from: 10, to: 35 },
+    Task { activity: :stopped(:delivery), from: 35, to: 70 },
+    Task { activity: :laying(0), from: 70, to: 75 },
+  ]
+
+  expect cause_of(shift, 10, Reading { age: 65, limit: 20 }) == shift[1]
+  expect cause_of(shift, 10, Reading { age: 65, limit: 40 }) == shift[2]
+}
+
 test "when both clocks have run out, the first to do so is blamed" {
   // The bucket is four minutes older than the patch, whose limit is 20 minutes.
   expect blame(Job { bucket_limit_minutes: 23 }, "C8")?.starts_with("Marta's bucket") == true
