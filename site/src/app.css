@@ -5,3 +5,7 @@ h1 { font-size: 1.7rem; font-weight: 600; line-height: 1.1; }
 .board { display: grid; grid-template-columns: 16rem minmax(0, 1fr) 20rem; background: var(--paper); border: 1px solid var(--rule); border-radius: var(--radius); }
 .player { display: flex; flex-wrap: wrap; align-items: center; justify-content: space-between; gap: 0.6rem 1rem; grid-column: 1 / -1; padding: 0.6rem 1rem; border-top: 1px solid var(--rule); }
 .findings { display: grid; align-content: start; border-left: 1px solid var(--rule); }
+
+.chapter { display: grid; grid-template-columns: minmax(0, 1fr); gap: 0.6rem; margin-top: 1.25rem; }
+h1, h2 { font-family: var(--font-heading); }
+h2 { font-size: 1.45rem; }

@@ -2,6 +2,7 @@
 // been left too long.
 import widgets/tooltips
 import ./replay
+import ./views/compare { Comparison, Switches }
 import ./views/controls { Controls }
 import ./views/plan { Plan }
 import ./views/story { Diary, Story }
@@ -10,7 +11,7 @@ import ./views/timeline { Timeline, TimelineKey }
 import ./views/totals { Totals }
 
 view Page() {
-  <main>
+  <main id="top">
     <header>
       <hgroup>
         <h1>"Tiling Day Replay"</h1>
@@ -18,6 +19,7 @@ view Page() {
       </hgroup>
     </header>
     <div class="board">
+      <Switches/>
       <Tilers/>
       <Plan/>
       <div class="findings">
@@ -26,6 +28,19 @@ view Page() {
       </div>
       <section class="player" aria-label="Playback"><Controls/><TimelineKey/><Timeline/></section>
     </div>
+    <Chapter
+      title="The same day, eight ways"
+      lead="The room, the crew and the interruptions stay the same. Tiles at risk, mortar wasted and finishing time are each compared with the day as it happened."
+    >
+      <Comparison/>
+    </Chapter>
     <tooltips.Tooltips/>
   </main>
+}
+
+view Chapter(title: Str, lead: Str, children: view()) {
+  <section class="chapter">
+    <hgroup><h2>{title}</h2><p class="aside">{lead}</p></hgroup>
+    children()
+  </section>
 }

@@ -15,11 +15,13 @@ pub table Speed | minutes_a_second: Int {
   fast          | 15
 }
 
+pub var job = Job {}
+pub var what_if = WhatIf {}
 pub var speed = Speed.steady
 var head = Playhead(opening_time, opening_time)
 var selected_tile: Size? = none
 
-pub live today = crew.work(Job {}, WhatIf {})
+pub live today = crew.work(@job, @what_if)
 pub live now = min(@head.now(), @today.finish)
 pub live books = @today.ledger_at(@now)
 pub live is_playing = @head.is_playing()
@@ -28,9 +30,11 @@ pub live finding = if @selected_tile is some(tile) { delay.behind(@today, tile) 
 pub fn skip_to(time: Seconds) { @head = Playhead(time, @today.finish) }
 
 // A short skip doesn't interrupt the playing.
-pub fn skip_by(seconds: Seconds) {
+pub fn skip_by(seconds: Seconds) { carry_on_from(@now + seconds) }
+
+fn carry_on_from(time: Seconds) {
   was_playing = @is_playing
-  skip_to(@now + seconds)
+  skip_to(time)
   if was_playing { @head = @head.playing_until(@today.finish) }
 }
 
@@ -43,6 +47,21 @@ pub fn play_or_pause() {
 }
 
 pub fn set_speed(chosen: Speed) { @speed = chosen }
+
+// The other day is shown at the same time, or if this one was over, at its own end.
+pub fn suppose(change: WhatIf) {
+  (time, was_over) = (@now, @now == @today.finish)
+  @what_if = change
+  clear_selection()
+  carry_on_from(if was_over { @today.finish } else { time })
+}
+
+pub fn play_from_start(change: WhatIf) {
+  suppose(change)
+  skip_to(start)
+  play_or_pause()
+  Window.scroll_to("top")
+}
 
 // Selecting a doubtful tile jumps to the delay behind it.
 pub fn select(tile: Size) {

@@ -1,0 +1,74 @@
+import test_tabs { css, open_tab, wait }
+import ./helpers { go_to, time_shown }
+import ./rules/crew
+import ./rules/job { Job, WhatIf }
+
+with test_tabs
+
+const smaller_patches = "input[aria-label='Smaller patches']"
+const warmer_air = "input[aria-label='Warmer air']"
+const cuts_beforehand = "input[aria-label='Cuts beforehand']"
+
+test "each switch changes the day, and keeps the time" {
+  tab = open_tab("/")
+  go_to(tab, 8, 9)
+  tab.click(css(smaller_patches))
+  expect tab.texts(css(".doing"))[0] == "Spreading for 5 tiles"
+  go_to(tab, 8, 11)
+  tab.click(css(warmer_air))
+  expect tab.texts(css(".limit"))[..2] == ["limit 84 min", "limit 14 min"]
+  tab.click(css(cuts_beforehand))
+  expect tab.texts(css(".doing"))[0] == "Cutting 52 tiles beforehand"
+  expect time_shown(tab) == "08:11:00"
+}
+
+test "a card agrees with the end of its own replay" {
+  what_if = WhatIf {
+    smaller_patches: each(false, true),
+    warmer_air: each(false, true),
+    cuts_beforehand: each(false, true),
+  }
+
+  tab = open_tab("/")
+  tab.click("End of the day")
+  if what_if.smaller_patches { tab.click(css(smaller_patches)) }
+  if what_if.warmer_air { tab.click(css(warmer_air)) }
+  if what_if.cuts_beforehand { tab.click(css(cuts_beforehand)) }
+
+  at_risk = crew.work(Job {}, what_if).closing.laid.count(tile => tile.is_flagged)
+  ending = ["{at_risk} tiles", tab.texts(css(".balance dd"))[2], time_shown(tab)[..5]]
+  expect tab.texts(css("[aria-current=true] b")) == ending and tab.texts(css(".ending b")) == ending
+  expect tab.count(css("[aria-current=true] .hollow")) == at_risk
+  expect tab.count(css(".drawing .flagged")) == at_risk
+}
+
+test "the cards say how each day differs from the first" {
+  tab = open_tab("/")
+  figures = tab.texts(css(".comparison dd"))
+  expect figures[0..3] == ["31 tiles", "3.6 kg", "14:52"]
+  expect figures[3..6] == ["8 tiles −23", "2.6 kg −1.0 kg", "15:00 +8 min"]
+  expect figures[6..9] == ["8 tiles −23", "2.6 kg −1.0 kg", "14:31 −21 min"]
+  expect figures[12..15] == ["95 tiles +64", "9.6 kg +6.0 kg", "14:46 −6 min"]
+  expect tab.texts(css("h4"))[..5] == [
+    "As it happened", "Smaller patches", "Cuts beforehand", "Both precautions", "Warmer air alone",
+  ]
+  expect tab.count(css("article:first-of-type .hollow[x='400'][y='1600']")) == 1
+}
+
+test "a card plays its day from the start, and drops the other day's story" {
+  tab = open_tab("/")
+  tab.click("Doubtful tile E2")
+  tab.double_click("Play: Both precautions at 30 °C")
+  wait(1100ms)
+  expect time_shown(tab).starts_with("08:04") and tab.count(css("#story")) == 0
+  expect [smaller_patches, warmer_air, cuts_beforehand].all(it => tab.is_checked(css(it)))
+}
+
+test "a switch that's flipped while playing plays on to the new day's end" {
+  tab = open_tab("/")
+  go_to(tab, 14, 45)
+  tab.click("Play")
+  tab.click(css(smaller_patches))
+  wait(6s)
+  expect time_shown(tab).starts_with("15:00") and tab.is_visible("Replay")
+}

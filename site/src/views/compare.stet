@@ -1,0 +1,147 @@
+// The switches that replay the day differently, and all eight endings side by side.
+import ../replay
+import ../rules/job { WhatIf, extra_warmth }
+import ../rules/outcome { Outcome }
+import ../rules/words
+import ./room { Box }
+import ./sheet { outline }
+
+live outcomes = outcome.of_every_replay(replay.job)
+
+pub view Switches() {
+  (job, what_if) = (replay.job, replay.what_if)
+  smaller = job.patch_size(WhatIf { smaller_patches: true })
+  cuts = replay.today.floor.tiles.count(tile => tile.needs_cut)
+
+  <section class="switches" aria-label="Replay the same day with a change">
+    <h2 class="caption">"Same day, with"</h2>
+    <Switch
+      label="Smaller patches"
+      detail="{smaller.with_noun("tile", "tiles")}, not {job.patch_tiles}"
+      is_on={what_if.smaller_patches}
+      on.flip={replay.suppose(WhatIf { ..replay.what_if, smaller_patches: value })}
+    />
+    <Switch
+      label="Warmer air"
+      detail="{job.air + extra_warmth} °C, not {job.air}"
+      is_on={what_if.warmer_air}
+      on.flip={replay.suppose(WhatIf { ..replay.what_if, warmer_air: value })}
+    />
+    <Switch
+      label="Cuts beforehand"
+      detail="{cuts.with_noun("cut", "cuts")}, then mix"
+      is_on={what_if.cuts_beforehand}
+      on.flip={replay.suppose(WhatIf { ..replay.what_if, cuts_beforehand: value })}
+    />
+    <div class="ending">
+      <h2 class="caption">"By the end"</h2>
+      <Figures ending={Outcome(replay.today)}/>
+    </div>
+  </section>
+}
+
+view Switch(label: Str, detail: Str, is_on: Bool, on.flip: Bool) {
+  <label>
+    <input
+      type="checkbox"
+      role="switch"
+      aria-label={label}
+      checked={is_on}
+      on.change={on.flip(checked)}
+    />
+    <span class="switch-words">{label} <span class="aside">{detail}</span></span>
+  </label>
+}
+
+pub view Comparison() {
+  <div class="comparison">
+    for warmer_air in [false, true] {
+      limits = replay.job.limits(WhatIf { warmer_air })
+      <h3>
+        "At {replay.job.temperature(WhatIf { warmer_air })} °C "
+        <span class="aside">
+          "a bucket lasts {words.length(limits.bucket)}, and a patch {words.length(limits.patch)}"
+        </span>
+      </h3>
+      for ending in @outcomes.filter(it => it.what_if.warmer_air == warmer_air) key ending.what_if {
+        <Card ending={ending}/>
+      }
+    }
+  </div>
+}
+
+table title_for(warmer_air: Bool, smaller_patches: Bool, cuts_beforehand: Bool) -> Str {
+  false | false | false => "As it happened"
+  true  | false | false => "Warmer air alone"
+  _     | true  | false => "Smaller patches"
+  _     | false | true  => "Cuts beforehand"
+  _     | true  | true  => "Both precautions"
+}
+
+view Card(ending: Outcome) {
+  what_if = ending.what_if
+  title = title_for(what_if.warmer_air, what_if.smaller_patches, what_if.cuts_beforehand)
+
+  <article aria-current={what_if == replay.what_if}>
+    <header>
+      <h4>{title}</h4>
+      <button
+        class="small"
+        aria-label="Play: {title} at {replay.job.temperature(what_if)} °C"
+        on.click={replay.play_from_start(what_if)}
+      >
+        "Play"
+      </button>
+    </header>
+    <Thumbnail at_risk={ending.at_risk}/>
+    <Figures ending={ending}/>
+  </article>
+}
+
+view Thumbnail(at_risk: [Size]) {
+  floor = replay.today.floor
+  (width, depth, size) = (floor.walls.width, floor.walls.height, floor.tile_size)
+  across = List.filled_by(floor.rows(), row => "M 0 {row * size} H {width}")
+  down = List.filled_by(floor.columns(), column => "M {column * size} 0 V {depth}")
+
+  <svg viewBox="0 0 {width} {depth}" aria-hidden="true">
+    <Box class="sound" of={floor.walls}/>
+    for tile in at_risk {
+      <Box class="hollow" of={outline(floor, floor.tiles[tile])}/>
+    }
+    <path class="joints" d={(across + down).join(" ")}/>
+    for fixture in floor.fixtures key fixture.name { <Box class="built-in" of={fixture.rect}/> }
+    <Box class="walls" of={floor.walls}/>
+  </svg>
+}
+
+// Each figure is compared with the day as it happened.
+view Figures(ending: Outcome) {
+  original = @outcomes[0]
+  tiles = ending.at_risk.size - original.at_risk.size
+  mortar = ending.wasted - original.wasted
+  minutes = ending.minutes_after(original)
+  is_replay = ending.what_if != original.what_if
+
+  <dl class="figures">
+    <Figure title="At risk" amount={ending.at_risk.size.with_noun("tile", "tiles")}>
+      if is_replay { <Difference by={tiles} size="{tiles.abs()}"/> }
+    </Figure>
+    <Figure title="Wasted" amount="{ending.wasted} kg">
+      if is_replay { <Difference by={mortar.units} size="{mortar.abs()} kg"/> }
+    </Figure>
+    <Figure title="Finish" amount={words.time_of_day(ending.finish)}>
+      if is_replay { <Difference by={minutes} size="{minutes.abs()} min"/> }
+    </Figure>
+  </dl>
+}
+
+view Figure(title: Str, amount: Str, children: view()) {
+  <div><dt class="caption">{title}</dt><dd><b>"{amount} "</b>children()</dd></div>
+}
+
+view Difference(by: Int, size: Str) {
+  <span class="aside" class.better={by < 0} class.worse={by > 0}>
+    if by == 0 { "same" } else if by < 0 { "−{size}" } else { "+{size}" }
+  </span>
+}
