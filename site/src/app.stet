@@ -4,6 +4,7 @@ import widgets/tooltips
 import ./replay
 import ./views/compare { Comparison, Switches }
 import ./views/controls { Controls }
+import ./views/doubtful { DoubtfulTiles }
 import ./views/plan { Plan }
 import ./views/story { Diary, Story }
 import ./views/tilers { Tilers }
@@ -33,6 +34,12 @@ view Page() {
       lead="The room, the crew and the interruptions stay the same. Tiles at risk, mortar wasted and finishing time are each compared with the day as it happened."
     >
       <Comparison/>
+    </Chapter>
+    <Chapter
+      title="Every doubtful tile of this day"
+      lead="A tile is flagged when either clock had passed its limit as it was laid. Select one to jump to the delay behind it."
+    >
+      <DoubtfulTiles/>
     </Chapter>
     <tooltips.Tooltips/>
   </main>

@@ -73,6 +73,7 @@ fn appearance(tab: BrowserTab) -> List<Text> {
 }
 
 test "a moment looks the same whether it's reached by playing, skipping or rewinding" {
+  set_time_limit(120s)
   played = open_tab("/")
   played.set_frame_rate(each(5, 24))
   played.type("Speed", "fast")

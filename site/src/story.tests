@@ -59,3 +59,15 @@ test "the diary lists what has begun, newest first" {
     "08:00 Marta: Mixing 22.0 kg",
   ]
 }
+
+test "the table lists the day's doubtful tiles, even those that aren't laid yet" {
+  tab = open_tab("/")
+  tab.click("Start of the day")
+  first_row = css("tbody tr:has([aria-label='Explain tile A11']) > *")
+  expect tab.texts(css(".row-link"))[..4] == ["A11", "B7", "B11", "B8"]
+  expect tab.texts(first_row)
+    == ["A11", "08:32", "Dev", "Saw trip with 3 tiles, at 08:12", "24 min 30 s", "20 min 30 s"]
+  expect tab.texts(css("tbody strong"))[..2] == ["20 min 30 s", "21 min 10 s"]
+  tab.click("Explain tile B7")
+  expect time_shown(tab) == "08:12:00" and tab.texts(css("#story h2")) == ["Tile B7"]
+}

@@ -1,0 +1,87 @@
+// A table of the whole day's doubtful tiles. It's also the way to select one from the keyboard.
+import fields
+import extra/data_table
+import ../replay
+import ../rules/clocks { Reading }
+import ../rules/day { Day }
+import ../rules/delay { Finding }
+import ../rules/ledger { Seconds }
+import ../rules/words
+
+pub data Line {
+  number: Size,
+  tile: Text,
+  laid_at: Seconds,
+  tiler: Text,
+  bucket_age: Seconds,
+  patch_age: Seconds,
+  cause: Text,
+}
+
+pub Line is fields.Fields
+
+const columns = [
+  data_table.column("tile", "Tile"),
+  data_table.column("laid_at", "Laid at"),
+  data_table.column("tiler", "Tiler"),
+  data_table.column("cause", "Delay behind it"),
+  data_table.column("bucket_age", "Bucket age", numeric: true),
+  data_table.column("patch_age", "Patch uncovered", numeric: true),
+]
+
+fn line_for(today: Day, finding: Finding) -> Line {
+  cause = finding.cause
+  Line {
+    number: finding.laid.tile,
+    tile: today.floor.tiles[finding.laid.tile].name(),
+    laid_at: finding.laid.laid_at,
+    tiler: today.job.crew[finding.tiler].name,
+    bucket_age: finding.bucket.age,
+    patch_age: finding.patch.age,
+    cause: "{words.doing(cause.activity, today.floor)}, at {words.time_of_day(cause.from)}",
+  }
+}
+
+fn lines_for(today: Day) -> List<Line> {
+  findings = today.closing.flagged().filter_map(laid => delay.behind(today, laid.tile))
+  findings.map(finding => line_for(today, finding))
+}
+
+pub view DoubtfulTiles() {
+  live lines = lines_for(replay.today)
+  live table =
+    data_table.table(@lines, line => line.tile, columns, default_sort: "laid_at", is_paged: false)
+
+  <data_table.Table
+    class="doubtful-tiles"
+    table={@table}
+    label="Doubtful tiles"
+    cards={false}
+    empty="No tile is at risk on this day."
+  >
+    view cell(line, field) {
+      limits = replay.today.closing.limits
+      match field {
+        "tile" => {
+          <button
+            class="link row-link"
+            aria-label="Explain tile {line.tile}"
+            on.click={replay.select(line.number)}
+          >
+            {line.tile}
+          </button>
+        }
+        "laid_at" => "{words.time_of_day(line.laid_at)}"
+        "bucket_age" => <Age reading={Reading { age: line.bucket_age, limit: limits.bucket }}/>
+        "patch_age" => <Age reading={Reading { age: line.patch_age, limit: limits.patch }}/>
+        else => "{@table.cell_text(line, field)}"
+      }
+    }
+  </data_table.Table>
+}
+
+view Age(reading: Reading) {
+  age = words.length(reading.age)
+
+  if reading.is_over() { <strong>{age}</strong> } else { {age} }
+}
