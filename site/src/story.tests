@@ -71,3 +71,10 @@ test "the table lists the day's doubtful tiles, even those that aren't laid yet"
   tab.click("Explain tile B7")
   expect time_shown(tab) == "08:12:00" and tab.texts(css("#story h2")) == ["Tile B7"]
 }
+
+test "the table still has rows when a better day has fewer pages" {
+  tab = open_tab("/")
+  tab.click("Next page")
+  tab.click("Play: Both precautions at 20 °C")
+  expect tab.count(css(".row-link")) == 4
+}

@@ -48,36 +48,45 @@ fn lines_for(today: Day) -> List<Line> {
 }
 
 pub view DoubtfulTiles() {
+  var query = data_table.Query { page_size: 10 }
   live lines = lines_for(replay.today)
-  live table =
-    data_table.table(@lines, line => line.tile, columns, default_sort: "laid_at", is_paged: false)
+  live table = data_table.table(
+    @lines,
+    line => line.tile,
+    columns,
+    @query,
+    default_sort: "laid_at",
+    on.query: @query = value,
+  )
 
-  <data_table.Table
-    class="doubtful-tiles"
-    table={@table}
-    label="Doubtful tiles"
-    cards={false}
-    empty="No tile is at risk on this day."
-  >
-    view cell(line, field) {
-      limits = replay.today.closing.limits
-      match field {
-        "tile" => {
-          <button
-            class="link row-link"
-            aria-label="Explain tile {line.tile}"
-            on.click={replay.select(line.number)}
-          >
-            {line.tile}
-          </button>
+  <div class="doubtful-tiles">
+    <data_table.Table
+      table={@table}
+      label="Doubtful tiles"
+      cards={false}
+      empty="No tile is at risk on this day."
+    >
+      view cell(line, field) {
+        limits = replay.today.closing.limits
+        match field {
+          "tile" => {
+            <button
+              class="link row-link"
+              aria-label="Explain tile {line.tile}"
+              on.click={replay.select(line.number)}
+            >
+              {line.tile}
+            </button>
+          }
+          "laid_at" => "{words.time_of_day(line.laid_at)}"
+          "bucket_age" => <Age reading={Reading { age: line.bucket_age, limit: limits.bucket }}/>
+          "patch_age" => <Age reading={Reading { age: line.patch_age, limit: limits.patch }}/>
+          else => "{@table.cell_text(line, field)}"
         }
-        "laid_at" => "{words.time_of_day(line.laid_at)}"
-        "bucket_age" => <Age reading={Reading { age: line.bucket_age, limit: limits.bucket }}/>
-        "patch_age" => <Age reading={Reading { age: line.patch_age, limit: limits.patch }}/>
-        else => "{@table.cell_text(line, field)}"
       }
-    }
-  </data_table.Table>
+    </data_table.Table>
+    <data_table.Footer table={@table}/>
+  </div>
 }
 
 view Age(reading: Reading) {
