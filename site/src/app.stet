@@ -1,10 +1,12 @@
 // A replay of an invented day of floor tiling, which shows the tiles that went onto mortar that had
 // been left too long.
+import icons { Icon }
 import widgets/tooltips
 import ./replay
 import ./views/compare { Comparison, Switches }
 import ./views/controls { Controls }
 import ./views/doubtful { DoubtfulTiles }
+import ./views/job_form { JobForm }
 import ./views/plan { Plan }
 import ./views/story { Diary, Story }
 import ./views/tilers { Tilers }
@@ -12,12 +14,20 @@ import ./views/timeline { Timeline, TimelineKey }
 import ./views/totals { Totals }
 
 view Page() {
+  var is_changing_job = false
+
   <main id="top">
     <header>
       <hgroup>
         <h1>"Tiling Day Replay"</h1>
         <p class="aside">"How a floor goes wrong, hours before anyone can tell."</p>
       </hgroup>
+      <div class="row">
+        <p class="aside">"An invented day. The room, crew and times are illustrative."</p>
+        <button on.click={@is_changing_job = true}>
+          <Icon name={icons.pencil_ruler}/>"Change them"
+        </button>
+      </div>
     </header>
     <div class="board">
       <Switches/>
@@ -41,6 +51,7 @@ view Page() {
     >
       <DoubtfulTiles/>
     </Chapter>
+    if @is_changing_job { <JobForm on.close={@is_changing_job = false}/> }
     <tooltips.Tooltips/>
   </main>
 }

@@ -1,4 +1,5 @@
 // The state of the replay. A moment is the day and a second in it, and the rest follows from those.
+import storage
 import ./rules/crew
 import ./rules/day { start }
 import ./rules/delay
@@ -15,7 +16,9 @@ pub table Speed | minutes_a_second: Int {
   fast          | 15
 }
 
-pub var job = Job {}
+live saved_job = storage.slot("job", Job {}, on.outside_change: start_over())
+pub live job = @saved_job.value
+
 pub var what_if = WhatIf {}
 pub var speed = Speed.steady
 var head = Playhead(opening_time, opening_time)
@@ -57,10 +60,21 @@ pub fn suppose(change: WhatIf) {
 }
 
 pub fn play_from_start(change: WhatIf) {
-  suppose(change)
-  skip_to(start)
+  @what_if = change
+  start_over()
   play_or_pause()
   Window.scroll_to("top")
+}
+
+pub fn change_job(changed: Job) {
+  if changed == @job { return }
+  @saved_job.set(changed)
+  start_over()
+}
+
+fn start_over() {
+  clear_selection()
+  @head = Playhead(start, start)
 }
 
 // Selecting a doubtful tile jumps to the delay behind it.

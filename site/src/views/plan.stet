@@ -80,6 +80,7 @@ view Doubtful(laid: LaidTile) {
     aria-label="Doubtful tile {tile.name()}"
     data-tile={tile.name()}
     on.click={replay.select(laid.tile)}
+    on.keydown.enter={replay.select(laid.tile)}
   >
     <Box class="tile flagged" data-tile={tile.name()} of={outline(@ground, tile)}/>
     <g transform="translate({piece.x + piece.width / 2} {piece.y + piece.height / 2}) scale({size})">

@@ -1,0 +1,110 @@
+import json
+import test_tabs { BrowserTab, css, open_blank_tab, open_tab }
+import ./helpers { time_shown }
+import ./rules/job { Job }
+
+with test_tabs
+
+fn open_form() -> BrowserTab {
+  tab = open_tab("/")
+  tab.click("Change them")
+  tab
+}
+
+fn dimensions(tab: BrowserTab) -> Text { tab.texts(css(".drawing .length")).join(" by ") }
+
+test "another room and crew start a new day, and are kept after a reload" {
+  tab = open_tab("/")
+  tab.click("Doubtful tile E2")
+  tab.click("Change them")
+  tab.type("Layout", "bathroom")
+  tab.click("Add a tiler")
+  expect not tab.is_visible("Add a tiler")
+  tab.type("Tiler 3", "Zoë")
+  tab.click("Save")
+  expect time_shown(tab) == "08:00:00" and tab.count(css("#story, dialog")) == 0
+  tab.reload()
+  expect dimensions(tab) == "4.30 m by 3.40 m"
+  expect tab.texts(css(".tilers h2")) == ["Marta", "Dev", "Zoë"]
+}
+
+test "each field changes the figure that it names" {
+  tab = open_form()
+  entries: List<(Str, Int)> = [
+    ("Width, cm", 310), ("Depth, cm", 220), ("Tile, cm", 55), ("Air, °C", 18),
+    ("Bucket, kg", 12), ("Bucket limit, min", 95), ("Patch, tiles", 4), ("Patch limit, min", 17),
+    ("Mix a bucket, min", 6), ("Spread for a tile, s", 31), ("Walk to the saw, s", 32),
+    ("Cut a tile, s", 33),
+    ("Phone call, min", 0), ("Coffee, min", 1), ("Delivery, min", 2), ("Lunch, min", 3),
+  ]
+
+  for (label, number) in entries { tab.type(label, "{number}") }
+  tab.click("Save")
+  expect json.try_decode<Job>(tab.stored(:local, "job") else "") == Job {
+    width_cm: 310,
+    depth_cm: 220,
+    tile_cm: 55,
+    air: 18,
+    bucket_kilos: 12,
+    bucket_limit_minutes: 95,
+    patch_tiles: 4,
+    patch_limit_minutes: 17,
+    mix_minutes: 6,
+    spread_seconds: 31,
+    walk_seconds: 32,
+    cut_seconds: 33,
+    phone_minutes: 0,
+    coffee_minutes: 1,
+    delivery_minutes: 2,
+    lunch_minutes: 3,
+  }
+}
+
+test "a figure that doesn't fit is explained, and Cancel forgets it" {
+  tab = open_form()
+  tab.type("Width, cm", "9000")
+  tab.type("Tiler 1", "  ")
+  tab.click("Save")
+  expect tab.is_visible("Use 300 to 800 cm.") and tab.count(css(".field-error")) == 2
+  tab.click("Cancel")
+  expect dimensions(tab) == "6.30 m by 4.60 m" and time_shown(tab) == "11:05:00"
+  tab.click("Change them")
+  expect tab.value("Width, cm") == "630"
+}
+
+test "one tiler has to stay, and the example can be restored" {
+  tab = open_form()
+  tab.click("Remove tiler 1")
+  expect tab.is_disabled("Remove tiler 1")
+  tab.click("Save")
+  expect tab.texts(css(".tilers h2")) == ["Dev"] and tab.count(css(".lane")) == 1
+  tab.click("Change them")
+  tab.click("Restore the example")
+  tab.click("Save")
+  expect tab.texts(css(".tilers h2")) == ["Marta", "Dev"]
+}
+
+test "a job that's saved in another tab replaces this one, and its story" {
+  first = open_tab("/")
+  first.click("Doubtful tile E2")
+  second = open_form()
+  second.type("Patch limit, min", "10")
+  second.click("Save")
+  expect first.count(css("#story")) == 0 and time_shown(first) == "08:00:00"
+  expect first.texts(css(".ending b")) == second.texts(css(".ending b"))
+}
+
+test "a saved job that breaks a limit gives way to the example" {
+  tab = open_blank_tab()
+  tab.store(:local, "job", `{"width_cm":400,"tile_cm":0}`)
+  tab.visit("/")
+  expect dimensions(tab) == "6.30 m by 4.60 m"
+}
+
+test "the job can still be changed when the browser can't save it" {
+  tab = open_form()
+  tab.set_storage_full(true)
+  tab.type("Layout", "hall")
+  tab.click("Save")
+  expect dimensions(tab) == "7.50 m by 3.80 m"
+}

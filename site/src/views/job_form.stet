@@ -1,0 +1,124 @@
+// The form that changes the room, the crew and the working times. Nothing changes until it's sent.
+import editing { Draft }
+import icons { Icon }
+import widgets/dialog
+import ../replay
+import ../rules/floor { Room }
+import ../rules/job { Job, largest_crew }
+
+pub view JobForm(on.close) {
+  var draft = Draft.of(replay.job)
+
+  fn save(job: Job) {
+    replay.change_job(job)
+    on.close()
+  }
+
+  <dialog.Dialog class="job" aria-label="The job" on.close={on.close()}>
+    <form edits={edit @draft} key="job" on.submit={save(form)}>
+      <hgroup>
+        <h2>"The room, the crew and the times"</h2>
+        <p class="aside">
+          "These are all illustrative. Take real limits from your mortar’s data sheet."
+        </p>
+      </hgroup>
+      <RoomFields draft={edit @draft}/>
+      <CrewFields draft={edit @draft}/>
+      <MortarFields draft={edit @draft}/>
+      <TimeFields draft={edit @draft}/>
+      <footer>
+        <button type="button" class="ghost restore" on.click={@draft.set(Job {})}>
+          "Restore the example"
+        </button>
+        <button type="button" on.click={on.close()}>"Cancel"</button>
+        <button class="primary">"Save"</button>
+      </footer>
+    </form>
+  </dialog.Dialog>
+}
+
+view RoomFields(edit draft: Draft<Job>) {
+  fn use_usual_size() {
+    room = @draft.room.value() else return
+    @draft.width_cm.set(room.width_cm)
+    @draft.depth_cm.set(room.depth_cm)
+  }
+
+  <fieldset>
+    <legend class="caption">"Room"</legend>
+    <label>
+      "Layout"
+      <select value={edit @draft.room} on.change={use_usual_size()}>
+        for room in Room.all { <option value={room.name}>{room.label}</option> }
+      </select>
+    </label>
+    <label>"Width, cm" <input inputmode="numeric" value={edit @draft.width_cm}/></label>
+    <label>"Depth, cm" <input inputmode="numeric" value={edit @draft.depth_cm}/></label>
+    <label>"Tile, cm" <input inputmode="numeric" value={edit @draft.tile_cm}/></label>
+    <label>"Air, °C" <input inputmode="numeric" value={edit @draft.air}/></label>
+  </fieldset>
+}
+
+view CrewFields(edit draft: Draft<Job>) {
+  <fieldset class="crew">
+    <legend class="caption">"Crew"</legend>
+    for i, _tiler in @draft.crew {
+      <div class="tiler">
+        <label>"Tiler {i + 1}" <input value={edit @draft.crew[i].name}/></label>
+        <label>
+          "Lays a tile in, s"
+          <input inputmode="numeric" value={edit @draft.crew[i].lay_seconds}/>
+        </label>
+        <button
+          type="button"
+          class="ghost icon"
+          aria-label="Remove tiler {i + 1}"
+          disabled={@draft.crew.size == 1}
+          on.click={_ = @draft.crew.remove(i)}
+        >
+          <Icon name={icons.x}/>
+        </button>
+      </div>
+    }
+    if @draft.crew.size < largest_crew {
+      <button type="button" class="add" on.click={@draft.crew.add().id.set(Random.below(1 << 50))}>
+        "Add a tiler"
+      </button>
+    }
+  </fieldset>
+}
+
+view MortarFields(edit draft: Draft<Job>) {
+  <fieldset>
+    <legend class="caption">"Mortar, and its limits at 20 °C"</legend>
+    <label>"Bucket, kg" <input inputmode="numeric" value={edit @draft.bucket_kilos}/></label>
+    <label>
+      "Bucket limit, min" <input inputmode="numeric" value={edit @draft.bucket_limit_minutes}/>
+    </label>
+    <label>"Patch, tiles" <input inputmode="numeric" value={edit @draft.patch_tiles}/></label>
+    <label>
+      "Patch limit, min" <input inputmode="numeric" value={edit @draft.patch_limit_minutes}/>
+    </label>
+  </fieldset>
+}
+
+view TimeFields(edit draft: Draft<Job>) {
+  <fieldset>
+    <legend class="caption">"Working times"</legend>
+    <label>"Mix a bucket, min" <input inputmode="numeric" value={edit @draft.mix_minutes}/></label>
+    <label>
+      "Spread for a tile, s" <input inputmode="numeric" value={edit @draft.spread_seconds}/>
+    </label>
+    <label>
+      "Walk to the saw, s" <input inputmode="numeric" value={edit @draft.walk_seconds}/>
+    </label>
+    <label>"Cut a tile, s" <input inputmode="numeric" value={edit @draft.cut_seconds}/></label>
+  </fieldset>
+  <fieldset>
+    <legend class="caption">"Stops, or 0 for none"</legend>
+    <label>"Phone call, min" <input inputmode="numeric" value={edit @draft.phone_minutes}/></label>
+    <label>"Coffee, min" <input inputmode="numeric" value={edit @draft.coffee_minutes}/></label>
+    <label>"Delivery, min" <input inputmode="numeric" value={edit @draft.delivery_minutes}/></label>
+    <label>"Lunch, min" <input inputmode="numeric" value={edit @draft.lunch_minutes}/></label>
+  </fieldset>
+}
