@@ -1,11 +1,14 @@
 // A replay of an invented day of floor tiling, which shows the tiles that went onto mortar that had
 // been left too long.
 import icons { Icon }
+import widgets/shortcuts
 import widgets/tooltips
+import ./keys
 import ./replay
 import ./views/compare { Comparison, Switches }
 import ./views/controls { Controls }
 import ./views/doubtful { DoubtfulTiles }
+import ./views/help { Help }
 import ./views/job_form { JobForm }
 import ./views/plan { Plan }
 import ./views/story { Diary, Story }
@@ -14,21 +17,13 @@ import ./views/timeline { Timeline, TimelineKey }
 import ./views/totals { Totals }
 
 view Page() {
-  var is_changing_job = false
+  var listener = shortcuts.Listener()
 
-  <main id="top">
-    <header>
-      <hgroup>
-        <h1>"Tiling Day Replay"</h1>
-        <p class="aside">"How a floor goes wrong, hours before anyone can tell."</p>
-      </hgroup>
-      <div class="row">
-        <p class="aside">"An invented day. The room, crew and times are illustrative."</p>
-        <button on.click={@is_changing_job = true}>
-          <Icon name={icons.pencil_ruler}/>"Change them"
-        </button>
-      </div>
-    </header>
+  <main
+    id="top"
+    on.keydown={if @listener.press(event, keys.commands) is some(chosen) { keys.perform(chosen) }}
+  >
+    <Masthead/>
     <div class="board">
       <Switches/>
       <Tilers/>
@@ -51,9 +46,29 @@ view Page() {
     >
       <DoubtfulTiles/>
     </Chapter>
-    if @is_changing_job { <JobForm on.close={@is_changing_job = false}/> }
     <tooltips.Tooltips/>
   </main>
+}
+
+view Masthead() {
+  var is_changing_job = false
+  var shows_help = false
+
+  <header>
+    <hgroup>
+      <h1>"Tiling Day Replay"</h1>
+      <p class="aside">"How a floor goes wrong, hours before anyone can tell."</p>
+    </hgroup>
+    <div class="row">
+      <p class="aside">"An invented day. The room, crew and times are illustrative."</p>
+      <button on.click={@is_changing_job = true}>
+        <Icon name={icons.pencil_ruler}/>"Change them"
+      </button>
+      <button class="ghost" on.click={@shows_help = true}>"How it works"</button>
+    </div>
+  </header>
+  if @is_changing_job { <JobForm on.close={@is_changing_job = false}/> }
+  if @shows_help { <Help on.close={@shows_help = false}/> }
 }
 
 view Chapter(title: Str, lead: Str, children: view()) {

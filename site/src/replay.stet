@@ -87,6 +87,15 @@ pub fn select(tile: Size) {
   Window.focus("story")
 }
 
+// Steps through the doubtful tiles in the order that they were laid, going round at the ends.
+pub fn select_neighbor(step: Int) {
+  flagged = @today.closing.flagged()
+  if flagged.is_empty() { return }
+  current = flagged.find_where(laid => laid.tile == @selected_tile)
+  next = if current is some(index) { index + step } else { min(step, 0) }
+  select(flagged[next.floor_mod(flagged.size)].tile)
+}
+
 pub fn clear_selection() { @selected_tile = none }
 
 // Plays from the delay until the selected tile is down.

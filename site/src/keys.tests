@@ -1,0 +1,39 @@
+import test_tabs { css, open_tab, wait }
+import ./helpers { time_shown }
+
+with test_tabs
+
+test "the keys skip, play and step through the doubtful tiles" {
+  tab = open_tab("/")
+  for key in ["l", "l", "j"] { tab.press(key) }
+  expect time_shown(tab) == "11:15:00"
+  tab.press("k")
+  expect tab.is_visible("Pause")
+  titles = ["n", "n", "p", "p", "n"].map(key => {
+    tab.press(key)
+    tab.texts(css("#story h2"))[0]
+  })
+
+  expect titles == ["Tile A11", "Tile B7", "Tile A11", "Tile L13", "Tile A11"]
+  tab.press("w")
+  wait(6s)
+  expect time_shown(tab) == "08:32:30"
+  tab.press("escape")
+  expect tab.count(css("#story")) == 0
+}
+
+test "keys that are pressed in a dialog leave the replay alone" {
+  tab = open_tab("/")
+  tab.click(each("Change them", "How it works"))
+  tab.press("l")
+  tab.press("escape")
+  expect time_shown(tab) == "11:05:00" and tab.count(css("dialog")) == 0
+}
+
+test "a day with nothing at risk says so, and has no tile to step to" {
+  tab = open_tab("/")
+  tab.store(:local, "job", `{"bucket_limit_minutes":300,"patch_limit_minutes":60}`)
+  tab.press("n")
+  expect tab.is_visible("Every tile goes down in time on this day.")
+  expect tab.is_visible("No tile is at risk on this day.")
+}

@@ -1,0 +1,2 @@
+.help { width: min(38rem, 100vw - 1.5rem); }
+p { margin-block: 0.7rem; }

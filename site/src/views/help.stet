@@ -1,0 +1,28 @@
+// What the invented day takes for granted, and the keyboard shortcuts.
+import widgets/dialog
+import widgets/shortcuts
+import ../keys
+
+pub view Help(on.close) {
+  <dialog.Dialog class="help" aria-label="How it works" on.close={on.close()}>
+    <h2 tabindex="-1" autofocus>"How it works"</h2>
+    <p>
+      <strong>"Mortar has two clocks. "</strong>
+      "It stiffens in the bucket once it’s mixed, and skins over on the floor once it’s spread. "
+      "A tile that goes down after either limit looks like any other, but may never bond."
+    </p>
+    <p>
+      <strong>"This crew doesn’t watch them. "</strong>
+      "They only dump a bucket that’s a quarter past its limit, and only scrape up a patch that has "
+      "lain for twice its limit. They share one saw. They cover a patch before a break, but leave "
+      "it for a call or a delivery."
+    </p>
+    <p>
+      <strong>"Each replay has the same luck. "</strong>
+      "The stops fall due at the same times, though they may catch the crew at a better or a worse "
+      "moment. Each degree above 20 °C takes 3% off both limits. Every figure is illustrative."
+    </p>
+    <shortcuts.Sheet commands={keys.commands}/>
+    <button on.click={on.close()}>"Close"</button>
+  </dialog.Dialog>
+}
