@@ -1,6 +1,6 @@
 @import "stet/look";
 
-@palette { color: #2c5f7c; gray: warm; buttons: ink }
+@palette { color: #2c5f7c; gray: neutral; buttons: ink }
 
 /* Ink on drafting paper by day, and a blueprint by night. Red is kept for mortar past its limit. */
 :root {
@@ -19,6 +19,11 @@
   --better: light-dark(#22704a, #72cf9e);
   --away: light-dark(#a08bc4, #9a82c9);
   --crew: light-dark(#1f5673, #9fd2ee);
+}
+
+/* The board should fill a projector's screen, and still fit on a small laptop's. */
+@media (width >= 70rem) {
+  html { font-size: clamp(87.5%, min(1.8vh, 1.12vw), 150%); }
 }
 
 html, body {

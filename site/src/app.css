@@ -2,9 +2,23 @@ main { display: grid; grid-template-columns: minmax(0, 1fr); gap: 0.75rem; max-w
 header { display: flex; flex-wrap: wrap; align-items: center; justify-content: space-between; gap: 0.6rem 1.5rem; }
 h1 { font-size: 1.7rem; font-weight: 600; line-height: 1.1; }
 
-.board { display: grid; grid-template-columns: 16rem minmax(0, 1fr) 20rem; background: var(--paper); border: 1px solid var(--rule); border-radius: var(--radius); }
-.player { display: flex; flex-wrap: wrap; align-items: center; justify-content: space-between; gap: 0.6rem 1rem; grid-column: 1 / -1; padding: 0.6rem 1rem; border-top: 1px solid var(--rule); }
-.findings { display: grid; align-content: start; border-left: 1px solid var(--rule); }
+.board { display: grid; grid-template-columns: minmax(0, 1fr); background: var(--paper); border: 1px solid var(--rule); border-radius: var(--radius); }
+.player { grid-column: 1 / -1; display: flex; flex-wrap: wrap; align-items: center; justify-content: space-between; gap: 0.6rem 1rem; padding: 0.6rem 1rem; border-top: 1px solid var(--rule); }
+
+/* In one column, a tile's story comes straight after the plan, so both can be seen as it plays. */
+@media (width < 70rem) {
+  main { padding-inline: 0.6rem; }
+  .findings { display: contents; }
+  .board :global(:is(.switches, .plan, #story)) { order: -1; }
+}
+
+@media (width >= 70rem) {
+  .board { grid-template-columns: 16rem minmax(0, 1fr) 20rem; }
+  .player { grid-row: 3; }
+
+  /* A long story scrolls, so that the timeline never moves under the pointer. */
+  .findings { contain: size; overflow-y: auto; border-left: 1px solid var(--rule); }
+}
 
 .chapter { display: grid; grid-template-columns: minmax(0, 1fr); gap: 0.6rem; margin-top: 1.25rem; }
 h1, h2 { font-family: var(--font-heading); }

@@ -26,13 +26,13 @@ view Page() {
     <Masthead/>
     <div class="board">
       <Switches/>
-      <Tilers/>
       <Plan/>
+      <section class="player" aria-label="Playback"><Controls/><TimelineKey/><Timeline/></section>
+      <Tilers/>
       <div class="findings">
         <Totals/>
         if replay.finding is some(finding) { <Story finding={finding}/> } else { <Diary/> }
       </div>
-      <section class="player" aria-label="Playback"><Controls/><TimelineKey/><Timeline/></section>
     </div>
     <Chapter
       title="The same day, eight ways"

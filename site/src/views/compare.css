@@ -30,3 +30,21 @@ svg { width: 100%; max-height: 13rem; overflow: visible; }
 .joints { stroke: var(--paper); stroke-width: 0.6; }
 .built-in { fill: var(--paper); stroke: var(--ink); stroke-width: 0.7; }
 .walls { fill: none; stroke: var(--ink); stroke-width: 1.2; }
+
+@media (width < 70rem) {
+  .comparison { grid-template-columns: repeat(2, minmax(0, 1fr)); }
+  .ending { width: 100%; }
+  .ending h2 { flex: none; width: 5.5rem; }
+  .ending .figures { flex: 1; grid-template-columns: repeat(3, 1fr); }
+}
+
+@media (width < 45rem) {
+  .switches { display: grid; grid-template-columns: repeat(3, 1fr); align-items: start; gap: 0.5rem 0.3rem; }
+  .switches > h2, .ending { grid-column: 1 / -1; width: 100%; }
+  .switches label { display: grid; grid-template-columns: 1fr; gap: 0.2rem; font-size: 0.82rem; }
+  .ending h2 { width: 3.6rem; }
+  .ending b { display: block; }
+  article { padding: 0.6rem; }
+  article .figures { grid-template-columns: 1fr; }
+  article b { display: inline; }
+}

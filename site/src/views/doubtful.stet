@@ -60,12 +60,7 @@ pub view DoubtfulTiles() {
   )
 
   <div class="doubtful-tiles">
-    <data_table.Table
-      table={@table}
-      label="Doubtful tiles"
-      cards={false}
-      empty="No tile is at risk on this day."
-    >
+    <data_table.Table table={@table} label="Doubtful tiles" empty="No tile is at risk on this day.">
       view cell(line, field) {
         limits = replay.today.closing.limits
         match field {

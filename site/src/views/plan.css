@@ -1,5 +1,5 @@
 .plan { display: grid; align-content: center; gap: 0.25rem; min-width: 0; padding: 0.25rem 0.75rem 0.6rem; }
-.drawing { display: block; width: 100%; max-height: max(20rem, 100dvh - 23rem); }
+.drawing { display: block; width: 100%; max-height: max(24rem, 100dvh - 23.5rem); }
 
 .chalk, .tile { vector-effect: non-scaling-stroke; stroke-width: 0.7; }
 .chalk { fill: none; stroke: var(--rule); }
@@ -19,3 +19,13 @@
 .doubtful { cursor: pointer; outline: none; }
 .doubtful:hover .tile { fill: color-mix(in srgb, var(--late) 75%, var(--ink)); }
 .selection { fill: none; stroke: var(--ink); stroke-width: 3; vector-effect: non-scaling-stroke; pointer-events: none; }
+
+/* The zoom buttons mustn't cover a tile. */
+@media (width >= 45rem) {
+  .plan :global(button) { width: 1.5rem; min-width: 0; height: 1.5rem; min-height: 0; padding: 0; }
+}
+
+@media (width < 45rem) {
+  .plan { padding-inline: 0.25rem; }
+  .drawing { padding-bottom: 3rem; }
+}

@@ -1,4 +1,4 @@
-.tilers { display: grid; grid-auto-rows: 1fr; border-right: 1px solid var(--rule); }
+.tilers { display: grid; grid-template-columns: repeat(auto-fit, minmax(10rem, 1fr)); border-block: 1px solid var(--rule); }
 article { display: grid; align-content: start; gap: 0.7rem; padding: 0.8rem 1rem; }
 article + article { box-shadow: -1px -1px var(--rule); }
 h2 { font-size: 1.2rem; line-height: 1.2; overflow-wrap: anywhere; }
@@ -14,8 +14,16 @@ h3, .age, .gauge { grid-column: 1 / -1; }
 .gauge { background: var(--rule); }
 .gauge div { height: 3px; background: var(--tone); }
 
-/* Three tilers only fit beside the plan with each figure on the line of its title. */
+@media (width < 45rem) {
+  .clock { grid-template-columns: 1fr; grid-template-rows: auto auto auto 1.1rem 1.1rem; }
+  .doing { font-size: 0.82rem; }
+}
+
 @media (width >= 70rem) {
+  .tilers { grid-area: 2 / 1; grid-auto-rows: 1fr; border-block: 0; border-right: 1px solid var(--rule); }
+  article { gap: 1.2vh; padding-block: 1.3vh; }
+
+  /* Three tilers only fit beside the plan with each figure on the line of its title. */
   .tilers:has(article:nth-child(3)) {
     & article { gap: 0.3rem; padding-block: 0.5rem; }
     & h3 { grid-area: 1 / 1 / 2 / -1; align-self: center; letter-spacing: 0; }

@@ -1,5 +1,5 @@
 .timeline { display: grid; grid-template-columns: fit-content(4.5rem) minmax(0, 1fr); column-gap: 0.7rem; width: 100%; }
-.names, .track { display: grid; grid-auto-rows: minmax(0, 1fr); height: 7rem; }
+.names, .track { display: grid; grid-auto-rows: minmax(0, 1fr); height: clamp(5.5rem, 12vh, 7rem); }
 .names span { align-self: end; overflow: hidden; text-overflow: ellipsis; white-space: nowrap; }
 .track { position: relative; }
 .lane { width: 100%; height: 100%; }
@@ -39,3 +39,7 @@ input::-moz-range-thumb { width: 1px; height: 7rem; border: 0; }
 
 .key { display: flex; flex-wrap: wrap; gap: 0.1rem 0.8rem; font-size: 0.75rem; }
 .key span { display: flex; align-items: center; gap: 0.3rem; }
+
+@media (width < 45rem) {
+  .hours span:nth-child(even) { visibility: hidden; }
+}

@@ -1,0 +1,26 @@
+import test_tabs { css, open_tab }
+import ./helpers { time_shown }
+
+with test_tabs
+
+test "the page fits a phone, a tablet and a laptop, where a tile can be pressed" {
+  tab = open_tab("/")
+  tab.resize(each(360, 800, 1280), 720)
+  tab.click("Doubtful tile E2")
+  expect time_shown(tab) == "09:10:27"
+  expect not tab.overflows_horizontally(css("html"))
+}
+
+test "the whole board shows on a small laptop without scrolling" {
+  tab = open_tab("/")
+  tab.resize(1280, 720)
+  board = tab.bounding_box(css(".board"))
+  expect board.y + board.height <= 720.0
+}
+
+test "the buttons further down the page bring the plan back into view" {
+  tab = open_tab("/")
+  tab.resize(1280, 720)
+  tab.click(each("Explain tile B7", "Play: Both precautions at 30 °C"))
+  expect tab.bounding_box(css(".plan")).y >= 0.0
+}
