@@ -13,9 +13,9 @@ pub view Help(on.close) {
     </p>
     <p>
       <strong>"This crew doesn’t watch them. "</strong>
-      "They only dump a bucket that’s a quarter past its limit, and only scrape up a patch that has "
+      "They go on using a bucket until it’s a quarter past its limit, and a patch until it has "
       "lain for twice its limit. They share one saw. They cover a patch before a break, but leave "
-      "it for a call or a delivery."
+      "it for a call or a delivery. Old mortar and leftovers both count as waste."
     </p>
     <p>
       <strong>"Each replay has the same luck. "</strong>

@@ -52,10 +52,10 @@ view RoomFields(edit draft: Draft<Job>) {
         for room in Room.all { <option value={room.name}>{room.label}</option> }
       </select>
     </label>
-    <label>"Width, cm" <input inputmode="numeric" value={edit @draft.width_cm}/></label>
-    <label>"Depth, cm" <input inputmode="numeric" value={edit @draft.depth_cm}/></label>
-    <label>"Tile, cm" <input inputmode="numeric" value={edit @draft.tile_cm}/></label>
-    <label>"Air, °C" <input inputmode="numeric" value={edit @draft.air}/></label>
+    <Field label="Width, cm"><input inputmode="numeric" value={edit @draft.width_cm}/></Field>
+    <Field label="Depth, cm"><input inputmode="numeric" value={edit @draft.depth_cm}/></Field>
+    <Field label="Tile, cm"><input inputmode="numeric" value={edit @draft.tile_cm}/></Field>
+    <Field label="Air, °C"><input inputmode="numeric" value={edit @draft.air}/></Field>
   </fieldset>
 }
 
@@ -64,11 +64,10 @@ view CrewFields(edit draft: Draft<Job>) {
     <legend class="caption">"Crew"</legend>
     for i, _tiler in @draft.crew {
       <div class="tiler">
-        <label>"Tiler {i + 1}" <input value={edit @draft.crew[i].name}/></label>
-        <label>
-          "Lays a tile in, s"
+        <Field label="Tiler {i + 1}"><input value={edit @draft.crew[i].name}/></Field>
+        <Field label="Lays a tile in, s">
           <input inputmode="numeric" value={edit @draft.crew[i].lay_seconds}/>
-        </label>
+        </Field>
         <button
           type="button"
           class="ghost icon"
@@ -91,34 +90,49 @@ view CrewFields(edit draft: Draft<Job>) {
 view MortarFields(edit draft: Draft<Job>) {
   <fieldset>
     <legend class="caption">"Mortar, and its limits at 20 °C"</legend>
-    <label>"Bucket, kg" <input inputmode="numeric" value={edit @draft.bucket_kilos}/></label>
-    <label>
-      "Bucket limit, min" <input inputmode="numeric" value={edit @draft.bucket_limit_minutes}/>
-    </label>
-    <label>"Patch, tiles" <input inputmode="numeric" value={edit @draft.patch_tiles}/></label>
-    <label>
-      "Patch limit, min" <input inputmode="numeric" value={edit @draft.patch_limit_minutes}/>
-    </label>
+    <Field label="Bucket, kg"><input inputmode="numeric" value={edit @draft.bucket_kilos}/></Field>
+    <Field label="Bucket limit, min">
+      <input inputmode="numeric" value={edit @draft.bucket_limit_minutes}/>
+    </Field>
+    <Field label="Patch, tiles"><input inputmode="numeric" value={edit @draft.patch_tiles}/></Field>
+    <Field label="Patch limit, min">
+      <input inputmode="numeric" value={edit @draft.patch_limit_minutes}/>
+    </Field>
   </fieldset>
 }
 
 view TimeFields(edit draft: Draft<Job>) {
   <fieldset>
     <legend class="caption">"Working times"</legend>
-    <label>"Mix a bucket, min" <input inputmode="numeric" value={edit @draft.mix_minutes}/></label>
-    <label>
-      "Spread for a tile, s" <input inputmode="numeric" value={edit @draft.spread_seconds}/>
-    </label>
-    <label>
-      "Walk to the saw, s" <input inputmode="numeric" value={edit @draft.walk_seconds}/>
-    </label>
-    <label>"Cut a tile, s" <input inputmode="numeric" value={edit @draft.cut_seconds}/></label>
+    <Field label="Mix a bucket, min">
+      <input inputmode="numeric" value={edit @draft.mix_minutes}/>
+    </Field>
+    <Field label="Spread for a tile, s">
+      <input inputmode="numeric" value={edit @draft.spread_seconds}/>
+    </Field>
+    <Field label="Walk to the saw, s">
+      <input inputmode="numeric" value={edit @draft.walk_seconds}/>
+    </Field>
+    <Field label="Cut a tile, s">
+      <input inputmode="numeric" value={edit @draft.cut_seconds}/>
+    </Field>
   </fieldset>
   <fieldset>
     <legend class="caption">"Stops, or 0 for none"</legend>
-    <label>"Phone call, min" <input inputmode="numeric" value={edit @draft.phone_minutes}/></label>
-    <label>"Coffee, min" <input inputmode="numeric" value={edit @draft.coffee_minutes}/></label>
-    <label>"Delivery, min" <input inputmode="numeric" value={edit @draft.delivery_minutes}/></label>
-    <label>"Lunch, min" <input inputmode="numeric" value={edit @draft.lunch_minutes}/></label>
+    <Field label="Phone call, min">
+      <input inputmode="numeric" value={edit @draft.phone_minutes}/>
+    </Field>
+    <Field label="Coffee, min">
+      <input inputmode="numeric" value={edit @draft.coffee_minutes}/>
+    </Field>
+    <Field label="Delivery, min">
+      <input inputmode="numeric" value={edit @draft.delivery_minutes}/>
+    </Field>
+    <Field label="Lunch, min"><input inputmode="numeric" value={edit @draft.lunch_minutes}/></Field>
   </fieldset>
+}
+
+// A mistake's message goes after the label, so the two need a box to share in the grid.
+view Field(label: Str, children: view()) {
+  <div><label>{label} children()</label></div>
 }
