@@ -7,6 +7,7 @@ import ../rules/floor { Room }
 import ../rules/job { Job, largest_crew }
 
 pub view JobForm(on.close) {
+  // allow(unchecked-edit): Only this person's other tabs can change it, and the last save wins.
   var draft = Draft.of(replay.job)
 
   fn save(job: Job) {

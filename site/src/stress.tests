@@ -1,0 +1,51 @@
+import json
+import test_tabs { css, open_tab, wait }
+import ./rules/crew
+import ./rules/job { Job, WhatIf }
+import ./rules/ledger { Kilos }
+
+with test_tabs
+
+test "the mortar on the page adds up, at any time of any job" (job: Job, through: u8) {
+  set_time_limit(120s)
+  tab = open_tab("/")
+  tab.store(:local, "job", json.encode(job))
+  worked = crew.work(job, WhatIf {})
+  now = 8 * 3600 + (worked.finish - 8 * 3600) * through / 255
+  tab.type("Time of day", "{now}")
+
+  shown = tab.texts(css(".balance dd")).filter_map(text => Kilos.read(text.replace(" kg", "")))
+  done = worked.shifts.flat_map(shift => shift).filter(task => task.to <= now)
+  mixed = done.filter_map(task => if task.activity is :mixing(mortar) { mortar } else { none })
+  expect shown[3] == mixed.sum() and shown[3] == shown[0] + shown[1] + shown[2]
+  expect tab.count(css(".drawing .tile")) == done.count(task => task.activity is :laying(_))
+}
+
+test "the largest floor plays, and then gives way to the smallest" {
+  tab = open_tab("/")
+  tab.store(:local, "job", `{"width_cm":800,"depth_cm":600,"tile_cm":30}`)
+  tab.press("p")
+  tab.click("Play")
+  wait(2s)
+  tab.store(
+    :local,
+    "job",
+    `{"width_cm":300,"depth_cm":200,"tile_cm":60,"crew":[{"id":1,"name":"Al"}]}`,
+  )
+  tab.click("End of the day")
+  expect tab.count(css(".drawing .tile")) == 20
+}
+
+test "the slider follows a day that gets longer, and leaves the shortcuts working" {
+  tab = open_tab("/")
+  tab.click("End of the day")
+  tab.click("Smaller patches")
+  expect tab.value("Time of day") == tab.attribute("Time of day", "max")
+  tab.press_in("Time of day", "k")
+  expect tab.is_visible("Pause")
+}
+
+test "pressing things at random breaks nothing" {
+  set_time_limit(120s)
+  open_tab("/").run_random_steps(120)
+}
