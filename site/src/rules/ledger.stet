@@ -123,6 +123,9 @@ pub fn replay(events: [Event], limits: Limits, now: Seconds) -> Ledger {
   claim result.laid.map(it => it.laid_at) == lays.map(it => it.at)
   claim result.limits == limits
 
+  // The mortar that the books account for is just what the crew has mixed.
+  claim result.mixed == past.sum(it => if it.change is :mix(_, mortar) { mortar } else { 0.0 })
+
   var ledger = Ledger(limits)
   for event in events {
     // allow(slow-guard): The check only looks through the few tiles of one patch.
