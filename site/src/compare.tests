@@ -72,3 +72,13 @@ test "a switch that's flipped while playing plays on to the new day's end" {
   wait(6s)
   expect time_shown(tab).starts_with("15:00") and tab.is_visible("Replay")
 }
+
+test "the switches and the headings say what changes" {
+  tab = open_tab("/")
+  expect tab.texts(css(".switch-words .aside"))
+    == ["5 tiles, not 9", "30 °C, not 20", "52 cuts, then mix"]
+  expect tab.texts(css(".comparison h3")) == [
+    "At 20 °C a bucket lasts 120 min, and a patch 20 min",
+    "At 30 °C a bucket lasts 84 min, and a patch 14 min",
+  ]
+}

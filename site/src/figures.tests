@@ -99,3 +99,13 @@ test "Marta goes from her patch, through the door to the saw, and back" {
   (patch, door, saw) = ("100.8 158.9", "856.0 582.2", "921.0 496.0")
   expect places == [patch, door, saw, door, patch].map(place => "translate({place})")
 }
+
+test "an empty bucket's clock runs until the last of its mortar is covered" {
+  tab = open_tab("/")
+  go_to(tab, 11, 50)
+  expect tab.texts(css(".age"))[2] == "122 min 37 s"
+    and tab.texts(css(".detail"))[2] == "0.0 kg left"
+  expect tab.count(css(".drawing .is-over_limit")) == 3
+  go_to(tab, 11, 58)
+  expect tab.texts(css(".age"))[2..] == ["–", "–"]
+}

@@ -1,5 +1,5 @@
 import test_tabs { css, open_tab }
-import ./helpers { time_shown }
+import ./helpers { go_to, time_shown }
 
 with test_tabs
 
@@ -23,4 +23,12 @@ test "the buttons further down the page bring the plan back into view" {
   tab.resize(1280, 720)
   tab.click(each("Explain tile B7", "Play: Both precautions at 30 °C"))
   expect tab.bounding_box(css(".plan")).y >= 0.0
+}
+
+test "a gauge fills by its clock's share of the limit" {
+  tab = open_tab("/")
+  go_to(tab, 8, 30)
+  whole = tab.bounding_boxes(css(".gauge"))[0].width
+  filled = tab.bounding_boxes(css(".gauge div")).map(box => (box.width * 100.0 / whole).round())
+  expect filled[..2] == [18.0, 90.0]
 }

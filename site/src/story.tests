@@ -78,3 +78,15 @@ test "the table still has rows when a better day has fewer pages" {
   tab.click("Play: Both precautions at 20 °C")
   expect tab.count(css(".row-link")) == 4
 }
+
+test "a story starts with the spreading only if the patch was too large" {
+  tab = open_tab("/")
+  tab.click("Doubtful tile B7")
+  expect tab.texts(css("#story li"))[0] == "08:12 Marta’s patch is ready"
+  tab.store(:local, "job", `{"patch_limit_minutes":13}`)
+  go_to(tab, 9, 0)
+  tab.click("Doubtful tile D4")
+  expect time_shown(tab) == "08:36:22"
+  expect tab.texts(css("#story time")) == ["08:36", "08:40", "08:53", "08:54"]
+  expect tab.texts(css(".cost")) == ["More than could be covered in time"]
+}
