@@ -23,7 +23,7 @@ view Tiler(number: Size, name: Str) {
     <Clock
       title="Bucket age"
       reading={bucket.map(it => clocks.of_bucket(replay.books, it, replay.now))}
-      detail={bucket.map(it => "{it.mortar} kg left") else "No mortar mixed"}
+      detail={bucket.map(it => "{it.mortar} kg left") else "No bucket in use"}
     />
     <Clock
       title="Patch uncovered"
