@@ -79,6 +79,50 @@ pub fn Ledger.record(edit self, event: Event) {
   claim every i, bucket in old @buckets { @buckets.get(i)?.mixed_at == bucket.mixed_at }
   claim every i, patch in old @patches { @patches.get(i)?.spread_at == patch.spread_at }
 
+  // An event moves just its own mortar, books just its own tile, and leaves all else as it was.
+  spec before = old self
+  claim if event.change is :mix(tiler, mortar) {
+    @buckets == before.buckets + [Bucket { tiler, mixed_at: event.at, mortar }]
+      and @patches == before.patches
+      and @thrown_away == before.thrown_away
+  }
+
+  claim if event.change is :spread(bucket, tiles, mortar) {
+    is_drawn_from(before.buckets, @buckets, bucket, mortar)
+      and @patches
+        == before.patches + [Patch { bucket, spread_at: event.at, mortar, uncovered: tiles }]
+      and @thrown_away == before.thrown_away
+  }
+
+  claim if event.change is :lay(patch, tile) {
+    is_worked_on(before.patches, @patches, patch, 0.0)
+      and @patches[patch].uncovered == before.patches[patch].uncovered.filter(it => it != tile)
+      and @buckets == before.buckets
+      and @thrown_away == before.thrown_away
+  }
+
+  claim if event.change is :scrape(patch, mortar) {
+    is_worked_on(before.patches, @patches, patch, mortar)
+      and @patches[patch].uncovered.is_empty()
+      and @buckets == before.buckets
+      and @thrown_away == before.thrown_away + mortar
+  }
+
+  claim if event.change is :discard(bucket) {
+    left = before.buckets[bucket].mortar
+    is_drawn_from(before.buckets, @buckets, bucket, left)
+      and @patches == before.patches
+      and @thrown_away == before.thrown_away + left
+  }
+
+  claim if event.change is :lay(patch, tile) {
+    @laid.size == before.laid.size + 1
+      and @laid.last() is some(it)
+      and (it.tile, it.patch, it.laid_at) == (tile, patch, event.at)
+  } else {
+    @laid == before.laid
+  }
+
   match event.change {
     :mix(tiler, mortar) => {
       @buckets.push(Bucket { tiler, mixed_at: event.at, mortar })
@@ -105,6 +149,27 @@ pub fn Ledger.record(edit self, event: Event) {
   }
 }
 
+// One bucket holds `mortar` less than it did, and nothing else about the buckets has changed.
+spec fn is_drawn_from(before: [Bucket], after: [Bucket], bucket: Size, mortar: Kilos) -> Bool {
+  after.size == before.size and every i, was in before {
+    (after[i].tiler, after[i].mixed_at) == (was.tiler, was.mixed_at)
+      and after[i].mortar == if i == bucket { was.mortar - mortar } else { was.mortar }
+  }
+}
+
+// One patch holds `mortar` less than it did, and keeps its bucket and its clock. No other has
+// changed.
+spec fn is_worked_on(before: [Patch], after: [Patch], patch: Size, mortar: Kilos) -> Bool {
+  after.size == before.size and every i, was in before {
+    if i == patch {
+      (after[i].bucket, after[i].spread_at) == (was.bucket, was.spread_at)
+        and after[i].mortar == was.mortar - mortar
+    } else {
+      after[i] == was
+    }
+  }
+}
+
 // The last second at which a tile can go onto this patch without being flagged.
 pub fn Ledger.good_until(self, patch: Patch) -> Seconds {
   min(patch.spread_at + @limits.patch, @buckets[patch.bucket].mixed_at + @limits.bucket)
@@ -123,8 +188,21 @@ pub fn replay(events: [Event], limits: Limits, now: Seconds) -> Ledger {
   claim result.laid.map(it => it.laid_at) == lays.map(it => it.at)
   claim result.limits == limits
 
+  // Each is booked to the tiler, the bucket or the patch that its event names.
+  claim result.buckets.map(it => it.tiler) == mixes.map(it => subject_of(it.change))
+  claim result.patches.map(it => it.bucket) == spreads.map(it => subject_of(it.change))
+  claim result.laid.map(it => Change.lay(it.patch, it.tile)) == lays.map(it => it.change)
+
   // The mortar that the books account for is just what the crew has mixed.
   claim result.mixed == past.sum(it => if it.change is :mix(_, mortar) { mortar } else { 0.0 })
+
+  // The floor holds what was spread and not scraped up, and a dumped bucket holds nothing.
+  claim result.patches.sum(it => it.mortar) == past.sum(it => added_to_floor(it.change))
+  claim every event in events {
+    if event.at <= now and event.change is :discard(bucket) {
+      result.buckets.get(bucket)?.mortar == 0.0
+    }
+  }
 
   var ledger = Ledger(limits)
   for event in events {
@@ -133,4 +211,20 @@ pub fn replay(events: [Event], limits: Limits, now: Seconds) -> Ledger {
   }
 
   ledger
+}
+
+spec fn subject_of(change: Change) -> Size {
+  match change {
+    :mix(tiler, _) => tiler
+    :spread(bucket, ..) | :discard(bucket) => bucket
+    :lay(patch, _) | :scrape(patch, _) => patch
+  }
+}
+
+spec fn added_to_floor(change: Change) -> Kilos {
+  match change {
+    :spread(_, _, mortar) => mortar
+    :scrape(_, mortar) => -mortar
+    else => 0.0
+  }
 }

@@ -46,5 +46,24 @@ test "mortar that isn't there can't be spread, scraped or tiled" {
   ledger.record(Event { at: 2, change: :lay(0, 3) })
   expect ledger.allows(:spread(0, [5], 3.0)) and not ledger.allows(:spread(0, [5], 3.1))
   expect ledger.allows(:lay(0, 4)) and not ledger.allows(:lay(0, 3))
-  expect not ledger.allows(:scrape(0, 2.1))
+  expect ledger.allows(:scrape(0, 2.0)) and not ledger.allows(:scrape(0, 2.1))
+}
+
+test "a change needs some mortar, and a bucket or a patch that's still in use" {
+  var ledger = Ledger(limits)
+  ledger.record(Event { at: 0, change: :mix(0, 5.0) })
+  ledger.record(Event { at: 1, change: :spread(0, [3, 4], 2.0) })
+  of_nothing: List<Change> = [:mix(0, 0.0), :spread(0, [5], 0.0), :scrape(0, 0.0)]
+  unknown: List<Change> = [
+    :spread(1, [5], 1.0),
+    :lay(1, 3),
+    :lay(0, 5),
+    :scrape(1, 1.0),
+    :discard(1),
+  ]
+  for change in of_nothing + unknown { expect not ledger.allows(change) }
+
+  ledger.record(Event { at: 2, change: :scrape(0, 2.0) })
+  ledger.record(Event { at: 3, change: :discard(0) })
+  expect not ledger.allows(:lay(0, 3)) and not ledger.allows(:spread(0, [3], 0.1))
 }
