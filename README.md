@@ -35,7 +35,7 @@ Only tested, on examples and generated jobs: setting out the room, and the inven
 ## What was decided
 
 - A bucket's clock starts when the mixing ends, and a patch's when the spreading ends. A tile is laid at the end of its laying, and one that's laid exactly on a limit is sound.
-- The delay behind a tile is looked for on the clock that ran out first. It's the longest saw trip, stop or scraping that began while that clock was within its limit. If there's none, or steady work alone would have overrun by more, the size of the patch or the bucket is blamed.
+- The delay behind a tile is looked for on the clock that ran out first, or on the patch's if both ran out in the same second. It's the longest saw trip, stop or scraping that began while that clock was within its limit or right on it, and the earliest if several are as long. If there's none, or steady work alone would have overrun by more, the size of the patch or the bucket is blamed.
 - Smaller patches are half the size, rounded up. Warmer air is 10 °C more, and each degree above 20 °C takes 3% off the limits. Cuts made beforehand take the whole crew's time before the first mix.
 - A precaution can make a day worse, since it changes what the crew are doing when a stop falls due.
 - Some times are fixed: the start at 08:00, when each stop falls due, a minute to line up a patch, and the time to wash or scrape. A job that's too large for one day runs on through the night.

@@ -64,7 +64,8 @@ fn cause_of(shift: [Task], started_at: Seconds, reading: Reading) -> Task {
   laid_at = started_at + reading.age
   lost = shift.filter(task => holds_up(task, started_at, laid_at)).sum(task => task.length())
   overrun = reading.age - lost - reading.limit
-  hold_up = longest_hold_up(shift, started_at, started_at + reading.limit)
+  spoiled_at = started_at + reading.limit + 1
+  hold_up = longest_hold_up(shift, started_at, spoiled_at)
   if hold_up is some(task) and task.length() >= overrun { return task }
   shift.first_where(task => task.to == started_at) else panic("no task started the clock")
 }

@@ -1,5 +1,7 @@
 import ./crew
+import ./day { Activity, Trip }
 import ./job { Job, WhatIf }
+import ./ledger { Limits }
 import ./words
 
 fn blame(job: Job, name: Str) -> Text? {
@@ -45,14 +47,69 @@ test "a hold-up isn't blamed if the mortar was already past its limit" {
   expect cause_of(shift, 10, Reading { age: 65, limit: 40 }) == shift[2]
 }
 
+test "a hold-up that begins right on the limit can be blamed, since the mortar is still good" {
+  // Dev's patch is ready at 09:17:52, and he leaves for the saw just six minutes later.
+  expect blame(Job { patch_limit_minutes: 6 }, "D16")
+    == "Dev's patch: Saw trip with 1 tile at 09:23"
+}
+
+test "saw trips, stops and scraping are hold-ups, and the first of two equal ones is blamed" {
+  activity = each(
+    Activity.sawing(Trip { tiles: [0], wait: 0 }),
+    Activity.stopped(:lunch),
+    Activity.scraping(1.0),
+  )
+  shift = [
+    Task { activity: :mixing(20.0), from: 0, to: 10 },
+    Task { activity: :spreading([0]), from: 10, to: 40 },
+    Task { activity, from: 40, to: 50 },
+    Task { activity: :stopped(:coffee), from: 50, to: 60 },
+    Task { activity: :laying(0), from: 60, to: 90 },
+  ]
+
+  expect cause_of(shift, 10, Reading { age: 80, limit: 70 }) == shift[2]
+}
+
 test "when both clocks have run out, the first to do so is blamed" {
   // The bucket is four minutes older than the patch, whose limit is 20 minutes.
   expect blame(Job { bucket_limit_minutes: 23 }, "C8")?.starts_with("Marta's bucket") == true
   expect blame(Job { bucket_limit_minutes: 25 }, "C8")?.starts_with("Marta's patch") == true
 }
 
-test "every flagged tile has a cause earlier in its tiler's day" (job: Job, what_if: WhatIf) {
-  set_time_limit(120s)
+test "when both clocks run out in the same second, the patch is blamed" {
+  // The bucket is ready at 08:08 and the patch at 08:12, so both reach their limits at 08:32.
+  expect blame(Job { bucket_limit_minutes: 24 }, "B7")
+    == "Marta's patch: Saw trip with 8 tiles at 08:12"
+}
+
+// README.md's rule, worked with a stopwatch. `shift` ends with the laying of a late tile, and the
+// answer is the clock that ran out, the task that started it and the task that's blamed.
+fn blame_by_stopwatch(shift: [Task], limits: Limits) -> (Culprit, Task, Task)? {
+  mix = try shift.find_last_where(task => task.activity is :mixing(_))
+  spread = try shift.find_last_where(task => task.activity is :spreading(_))
+  (culprit, first, limit) = if shift[mix].to + limits.bucket < shift[spread].to + limits.patch {
+    (Culprit.bucket, mix, limits.bucket)
+  } else {
+    (Culprit.patch, spread, limits.patch)
+  }
+
+  var stopwatch = 0, steady_work = 0, longest = 0, blamed = shift[first]
+  for task in shift[first + 1..] {
+    length = task.to - task.from
+    if task.activity is :spreading(_) | :laying(_) {
+      steady_work += length
+    } else if stopwatch <= limit and length > longest {
+      longest = length
+      blamed = task
+    }
+
+    stopwatch += length
+  }
+
+  (culprit, shift[first], if steady_work - limit > longest { shift[first] } else { blamed })
+}
+
+fn expect_the_right_blame(job: Job, what_if: WhatIf) {
   today = crew.work(job, what_if)
   for laid in today.closing.laid {
     found = behind(today, laid.tile)
@@ -60,6 +117,25 @@ test "every flagged tile has a cause earlier in its tiler's day" (job: Job, what
     finding = found else continue
     shift = today.shifts[finding.tiler]
     expect shift.has(finding.cause) and finding.cause.to < laid.laid_at
-    expect shift.any(task => task.activity == :laying(laid.tile))
+
+    until_laid = shift.filter(task => task.to <= laid.laid_at)
+    expect until_laid.last()?.activity == :laying(laid.tile) and finding.laid == laid
+    (culprit, starter, cause) = blame_by_stopwatch(until_laid, job.limits(what_if))
+      else panic("a tile was laid without mortar")
+    expect (finding.culprit, finding.started_at, finding.cause) == (culprit, starter.to, cause)
   }
+}
+
+test "every flagged tile is put down to the delay that the rule names" (job: Job, what_if: WhatIf) {
+  set_time_limit(120s)
+  expect_the_right_blame(job, what_if)
+}
+
+// Generated jobs tend to extremes, so these stay close to the example.
+test "the blame follows the rule on the example job, whatever its patch limit" {
+  expect_the_right_blame(Job { patch_limit_minutes: each(5..=30) }, WhatIf {})
+}
+
+test "the blame follows the rule on the example job, whatever its bucket limit" {
+  expect_the_right_blame(Job { bucket_limit_minutes: each(20..=130) }, WhatIf {})
 }
