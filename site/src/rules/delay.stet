@@ -40,8 +40,39 @@ fn longest_hold_up(shift: [Task], from: Seconds, to: Seconds) -> Task? {
   shift.filter(task => holds_up(task, from, to)).max_by(task => task.length())
 }
 
-// It's none for a tile that isn't flagged.
 pub fn behind(today: Day, tile: Size) -> Finding? {
+  // Every flagged tile has a finding of its own, and no other tile has one.
+  spec closing = today.closing
+  claim (result is not none) == any it in closing.laid { it.tile == tile and it.is_flagged }
+  claim if result is some(found) { closing.laid.has(found.laid) and found.laid.tile == tile }
+
+  // It has the clocks of the tile's own patch and bucket, and the tiler who mixed that bucket. The
+  // first clock to run out is the culprit, and if they run out together, that's the patch.
+  claim if result is some(found) {
+    under = closing.patches[found.laid.patch]
+    source = closing.buckets[under.bucket]
+    limits = closing.limits
+    found.tiler == source.tiler
+      and (found.bucket.age, found.bucket.limit)
+        == (found.laid.laid_at - source.mixed_at, limits.bucket)
+      and (found.patch.age, found.patch.limit)
+        == (found.laid.laid_at - under.spread_at, limits.patch)
+      and if source.mixed_at + limits.bucket < under.spread_at + limits.patch {
+        found.culprit == :bucket and found.started_at == source.mixed_at
+      } else {
+        found.culprit == :patch and found.started_at == under.spread_at
+      }
+  }
+
+  claim if result is some(found) {
+    is_to_blame(found.cause, today.shifts[found.tiler], found.started_at, found.reading())
+  }
+
+  // Nobody is blamed for a clock that hadn't run out, or for another tiler's task.
+  claim if result is some(found) {
+    found.reading().age > found.reading().limit and today.shifts[found.tiler].has(found.cause)
+  }
+
   books = today.closing
   laid = try books.laid.first_where(it => it.tile == tile and it.is_flagged)
   tiler = books.buckets[books.patches[laid.patch].bucket].tiler
@@ -61,6 +92,8 @@ pub fn behind(today: Day, tile: Size) -> Finding? {
 // would have overrun the limit by more than that. Then the fault was in the task that started the
 // clock.
 fn cause_of(shift: [Task], started_at: Seconds, reading: Reading) -> Task {
+  claim shift.has(result) and is_to_blame(result, shift, started_at, reading)
+
   laid_at = started_at + reading.age
   lost = shift.filter(task => holds_up(task, started_at, laid_at)).sum(task => task.length())
   overrun = reading.age - lost - reading.limit
@@ -68,4 +101,25 @@ fn cause_of(shift: [Task], started_at: Seconds, reading: Reading) -> Task {
   hold_up = longest_hold_up(shift, started_at, spoiled_at)
   if hold_up is some(task) and task.length() >= overrun { return task }
   shift.first_where(task => task.to == started_at) else panic("no task started the clock")
+}
+
+// README.md's rule. It calls none of the code above, so that one slip can't change both.
+spec fn is_to_blame(cause: Task, shift: [Task], started_at: Seconds, reading: Reading) -> Bool {
+  lost =
+    shift.filter(it => is_delay_within(it, started_at, reading.age - 1)).sum(it => it.to - it.from)
+  overrun = reading.age - lost - reading.limit
+  suspects = shift.filter(it => is_delay_within(it, started_at, reading.limit))
+  if any it in suspects { it.to - it.from >= overrun } {
+    suspects.has(cause) and every it in suspects { it.to - it.from <= cause.to - cause.from }
+  } else {
+    cause.to == started_at
+  }
+}
+
+// Whether a task is a saw trip, a stop or a scraping that began as a clock read from 0 to `latest`.
+spec fn is_delay_within(task: Task, started_at: Seconds, latest: Seconds) -> Bool {
+  match task.activity {
+    :sawing(_) | :stopped(_) | :scraping(_) => 0 <= task.from - started_at <= latest
+    :cutting_ahead(_) | :mixing(_) | :spreading(_) | :laying(_) | :washing(_) => false
+  }
 }
