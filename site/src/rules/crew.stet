@@ -47,8 +47,13 @@ fn Site.new(job: Job, what_if: WhatIf) -> Site {
   Site { day: Day { job, what_if, floor, shifts, events: [], closing, finish: day.start }, workers }
 }
 
-// Everyone has the breaks. The first tiler takes the call, and the last unloads the delivery.
 fn stops_for(job: Job, tiler: Int) -> List<Stop> {
+  // Everyone has the breaks. The first tiler takes the call, and the last unloads the delivery.
+  claim result.has(:coffee) == (job.coffee_minutes > 0)
+  claim result.has(:lunch) == (job.lunch_minutes > 0)
+  claim result.has(:phone_call) == (job.phone_minutes > 0 and tiler == 0)
+  claim result.has(:delivery) == (job.delivery_minutes > 0 and tiler + 1 == job.crew.size)
+
   Stop.all.filter(stop => stop_length(job, stop) > 0).filter(stop => match stop {
     :phone_call => tiler == 0
     :delivery => tiler == job.crew.size - 1
@@ -91,6 +96,16 @@ fn Site.begin_next(edit self, tiler: Size, now: Seconds) {
 
 // It's none when the tiler has nothing left to do.
 fn Site.choose(self, tiler: Size, now: Seconds) -> Activity? {
+  // Nobody stops early, leaves a patch open for a break, or goes home with tiles or a bucket left.
+  spec them = @workers[tiler]
+  claim if result is some(:stopped(stop)) {
+    them.stops_to_come.has(stop)
+      and stop.due <= now
+      and (them.patch is none or stop is :phone_call | :delivery)
+  }
+
+  claim if result is none { them.route.is_empty() and them.bucket is none }
+
   worker = @workers[tiler]
   if now == day.start and @day.what_if.cuts_beforehand {
     cuts = @day.floor.tiles.count(tile => tile.needs_cut)
@@ -111,6 +126,10 @@ fn Site.choose(self, tiler: Size, now: Seconds) -> Activity? {
 
 // What to do with a patch that's open.
 fn Site.cover(self, number: Size, now: Seconds) -> Activity {
+  // It's scraped up just when it has lain for more than twice its limit.
+  spec age = now - @day.closing.patches[number].spread_at
+  claim (result is :scraping(_)) == (age > 2 * @day.closing.limits.patch)
+
   patch = @day.closing.patches[number]
   if (now - patch.spread_at) * 100 > @day.closing.limits.patch * crusted_patch_percent {
     return :scraping(mortar_for(@day.floor, patch.uncovered))
@@ -127,6 +146,18 @@ fn Site.needs_saw(self, tile: Size) -> Bool {
 
 // What to do between patches.
 fn Site.prepare(self, worker: Worker, now: Seconds) -> Activity {
+  // A bucket is dumped just when it's more than a quarter past its limit, or too low for a tile.
+  claim (result is :mixing(_)) == (worker.bucket is none)
+  claim if worker.bucket is some(held) and not worker.route.is_empty() {
+    it = @day.closing.buckets[held]
+    is_too_old = 4 * (now - it.mixed_at) > 5 * @day.closing.limits.bucket
+    if is_too_old or it.mortar < mortar_for(@day.floor, worker.route[..1]) {
+      result == :washing(it.mortar)
+    } else {
+      result is :spreading(_)
+    }
+  }
+
   number = worker.bucket else return :mixing(@batch_for(worker.route))
   bucket = @day.closing.buckets[number]
   is_stiff = (now - bucket.mixed_at) * 100 > @day.closing.limits.bucket * stiff_bucket_percent

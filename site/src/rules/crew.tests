@@ -1,4 +1,4 @@
-import ./job { Tiler }
+import ./job { Tiler, hour }
 
 fn tasks_of(worked: Day) -> List<Task> { worked.shifts.flat_map(shift => shift) }
 
@@ -37,6 +37,15 @@ fn expect_fair_use_of_the_saw(worked: Day) {
 
   turns.sort()
   for i in 1..turns.size { expect turns[i - 1].1 <= turns[i].0 }
+
+  // Nobody queues at a saw that's free.
+  for task in tasks_of(worked) {
+    if task.activity is :sawing(trip) and trip.wait != 0 {
+      expect trip.wait > 0
+        and turns.any(turn => turn.1 == task.from + worked.job.walk_seconds + trip.wait)
+    }
+  }
+
   for laid in worked.closing.laid {
     was_cut = cut_at.get(laid.tile) is some(time) and time < laid.laid_at
     expect was_cut
@@ -62,12 +71,135 @@ fn expect_flags_by_stopwatch(worked: Day) {
   expect worked.closing.flagged().map(it => it.tile).sorted() == late.sorted()
 }
 
+// 5 kg to the square meter is a gram for each 200 mm². A tile's whole grams are rounded up to 0.1
+// kg.
+fn needed_for(worked: Day, tiles: [Size]) -> Kilos {
+  Kilos.units(tiles.sum(tile => (worked.floor.tiles[tile].area() / 200).ceil_div(100)))
+}
+
+// Follows one tiler's mortar without the ledger, and holds each task to the crew's habits.
+fn expect_the_habits_with_mortar(worked: Day, tiler: Size) {
+  limits = worked.job.limits(worked.what_if)
+  var to_lay = copy worked.floor.routes(worked.shifts.size)[tiler], open = List<Size>()
+  var left: Kilos = 0.0, mixed_at = 0, spread_at = 0
+  for task in worked.shifts[tiler] {
+    is_stiff = 4 * (task.from - mixed_at) > 5 * limits.bucket
+    is_crusted = task.from - spread_at > 2 * limits.patch
+    match task.activity {
+      :mixing(mortar) => {
+        kilos = min(worked.job.bucket_kilos, needed_for(worked, to_lay).units.ceil_div(10))
+        expect left == 0.0 and open.is_empty() and mortar == Kilos.units(kilos * 10)
+        left = mortar
+        mixed_at = task.to
+      }
+      :spreading(tiles) => {
+        expect not is_stiff and open.is_empty()
+        expect_a_full_patch(worked, tiles, to_lay, left)
+        left -= needed_for(worked, tiles)
+        open = tiles
+        spread_at = task.to
+      }
+      :laying(tile) => expect not is_crusted and open.remove(0) == tile and to_lay.remove(0) == tile
+      :sawing(trip) => expect not is_crusted and trip.tiles[0] == open[0]
+      :scraping(mortar) => {
+        expect is_crusted and mortar == needed_for(worked, open)
+        open.clear()
+      }
+      :washing(mortar) => {
+        expect mortar == left and open.is_empty()
+        expect is_stiff or to_lay.is_empty() or left < needed_for(worked, to_lay[..1])
+        left = 0.0
+      }
+      :stopped(stop) => expect open.is_empty() or stop is :phone_call | :delivery
+      :cutting_ahead(_) => expect worked.what_if.cuts_beforehand and task.from == day.start
+    }
+  }
+}
+
+// A patch is all in one piece, and takes as many of the next tiles as it can.
+fn expect_a_full_patch(worked: Day, tiles: [Size], to_lay: [Size], mortar: Kilos) {
+  expect tiles == to_lay[..tiles.size] and can_be_a_patch(worked, tiles, mortar)
+  expect tiles == to_lay or not can_be_a_patch(worked, to_lay[..=tiles.size], mortar)
+}
+
+fn can_be_a_patch(worked: Day, tiles: [Size], mortar: Kilos) -> Bool {
+  places = tiles.map(tile => (worked.floor.tiles[tile].column, worked.floor.tiles[tile].row))
+  for i, (x, y) in places {
+    is_joined = places[..i].any(((column, row)) => max((column - x).abs(), (row - y).abs()) == 1)
+    if i > 0 and not is_joined { return false }
+  }
+
+  tiles.size <= worked.job.patch_size(worked.what_if) and needed_for(worked, tiles) <= mortar
+}
+
+// A tiler takes each of their stops at the first chance once it's due, until their last tile is
+// down.
+fn expect_stops_on_time(worked: Day, tiler: Size) {
+  (job, shift) = (worked.job, worked.shifts[tiler])
+  timetable: List<(Stop, Seconds, Int)> = [
+    (:phone_call, 9 * hour + 10 * minute, if tiler == 0 { job.phone_minutes } else { 0 }),
+    (:coffee, 10 * hour, job.coffee_minutes),
+    (
+      :delivery,
+      10 * hour + 50 * minute,
+      if tiler + 1 == job.crew.size { job.delivery_minutes } else { 0 },
+    ),
+    (:lunch, 12 * hour, job.lunch_minutes),
+  ]
+
+  var to_come = timetable.filter(((_, _, minutes)) => minutes > 0), uncovered = 0
+  last_tile =
+    shift.find_last_where(task => task.activity is :laying(_)) else panic("a tiler laid nothing")
+  for i, task in shift {
+    next = to_come.find_where(((stop, due, _)) => {
+      i <= last_tile and due <= task.from and (uncovered == 0 or stop is :phone_call | :delivery)
+    })
+
+    expect (task.activity is :stopped(_)) == (next is not none)
+    if next is some(index) {
+      (stop, _, minutes) = to_come.remove(index)
+      expect task.activity == :stopped(stop) and task.length() == minutes * 60
+    }
+
+    match task.activity {
+      :spreading(tiles) => uncovered = tiles.size
+      :laying(_) => uncovered -= 1
+      :scraping(_) => uncovered = 0
+      else => {}
+    }
+  }
+}
+
+fn expect_the_working_times(worked: Day, tiler: Size) {
+  job = worked.job
+  pace = job.crew[tiler].lay_seconds
+  for task in worked.shifts[tiler] {
+    length = task.to - task.from
+    match task.activity {
+      :cutting_ahead(count) => expect length == count * job.cut_seconds
+      :mixing(_) => expect length == job.mix_minutes * 60
+      :spreading(tiles) => expect length == 60 + tiles.size * job.spread_seconds
+      :laying(_) => expect pace * 4 / 5 <= length <= pace * 6 / 5
+      :sawing(trip) =>
+        expect length == 2 * job.walk_seconds + trip.wait + trip.tiles.size * job.cut_seconds
+      :scraping(mortar) => expect length == 60 + mortar.units * 6
+      :washing(_) => expect length == 180
+      :stopped(_) => {}
+    }
+  }
+}
+
 fn expect_a_sound_day(job: Job, what_if: WhatIf) {
   worked = work(job, what_if)
   expect_a_finished_floor(worked)
   expect_unbroken_shifts(worked)
   expect_fair_use_of_the_saw(worked)
   expect_flags_by_stopwatch(worked)
+  for tiler in 0..job.crew.size {
+    expect_the_habits_with_mortar(worked, tiler)
+    expect_stops_on_time(worked, tiler)
+    expect_the_working_times(worked, tiler)
+  }
 }
 
 test "the usual job makes a sound day, however it's replayed" (what_if: WhatIf) {
@@ -117,11 +249,34 @@ test "cutting beforehand takes its time out of the morning" {
   }
 }
 
-test "every replay has the same stops" (what_if: WhatIf) {
-  stops = work(Job {}, what_if).shifts.map(shift => {
+fn stops_taken(worked: Day) -> List<List<Stop>> {
+  worked.shifts.map(shift => {
     shift.filter_map(task => if task.activity is :stopped(stop) { stop } else { none })
   })
+}
 
+test "every replay has the same stops" (what_if: WhatIf) {
+  stops = stops_taken(work(Job {}, what_if))
   expect stops[0] == [:phone_call, :coffee, :lunch]
   expect stops[1] == [:coffee, :delivery, :lunch]
+}
+
+test "of three tilers, the first takes the call and the last unloads the delivery" {
+  // They're slow enough that all are still at work at noon.
+  crew = List.filled_by(3, id => Tiler { id, name: "Tiler {id}", lay_seconds: 300 })
+  expect stops_taken(work(Job { crew }, WhatIf {}))
+    == [[:phone_call, :coffee, :lunch], [:coffee, :lunch], [:coffee, :delivery, :lunch]]
+}
+
+test "a bucket is used until it's a quarter past its limit, and a patch until twice its limit" {
+  var site = Site(Job { phone_minutes: 0, coffee_minutes: 0 }, WhatIf {})
+  site.complete(0, Task { activity: :mixing(22.0), from: day.start, to: 9 * hour })
+  expect site.choose(0, 9 * hour + 150 * minute) is some(:spreading(_))
+  expect site.choose(0, 9 * hour + 150 * minute + 1) == :washing(22.0)
+
+  // B8 is half under the counter.
+  tile = site.day.floor.tiles.find_where(it => it.name() == "B8") else panic("B8 is missing")
+  site.complete(0, Task { activity: :spreading([tile]), from: 9 * hour, to: 10 * hour })
+  expect site.choose(0, 10 * hour + 40 * minute) is some(:sawing(_))
+  expect site.choose(0, 10 * hour + 40 * minute + 1) == :scraping(0.4)
 }
