@@ -23,8 +23,18 @@ type Worker {
 }
 
 type Site { day: Day, workers: List<Worker>, cut: Set<Size> = Set(), saw_free_at: Seconds = 0 }
+  claim ends_with_its_last_task(@day)
+  // Time never runs backward, since no task that's under way ends before one that's done.
+  claim every worker in @workers {
+    if worker.task is some(task) { @day.finish <= task.to }
+  }
 
 pub fn work(job: Job, what_if: WhatIf) -> Day {
+  // The day is of this job with these changes, and its tiles are judged by their limits.
+  claim result.job == job and result.what_if == what_if
+  claim result.closing.limits == job.limits(what_if)
+  claim ends_with_its_last_task(result)
+
   var site = Site(job, what_if)
   for tiler in 0..job.crew.size { site.begin_next(tiler, day.start) }
   while site.first_to_finish() is some((tiler, task)) {
@@ -33,6 +43,14 @@ pub fn work(job: Job, what_if: WhatIf) -> Day {
   }
 
   site.day
+}
+
+// No task ends after the finishing time, and some tiler's last one ends on it.
+spec fn ends_with_its_last_task(today: Day) -> Bool {
+  shifts = today.shifts
+  shifts.all(shift => shift.all(task => task.to <= today.finish))
+    and (shifts.all(shift => shift.is_empty())
+      or shifts.any(shift => shift.last()?.to == today.finish))
 }
 
 fn Site.new(job: Job, what_if: WhatIf) -> Site {
@@ -78,15 +96,26 @@ fn mortar_for(floor: Floor, tiles: [Size]) -> Kilos {
 }
 
 fn Site.first_to_finish(self) -> (Size, Task)? {
+  claim if result is some((tiler, task)) { @workers[tiler].task == task and @is_next_to_end(task) }
+
   var busy = List<(Size, Task)>()
   for tiler, worker in @workers {
+    invariant every i in 0..tiler { if @workers[i].task is some(task) { busy.any(it => it.1.to == task.to) } }
     if worker.task is some(task) { busy.push((tiler, task)) }
   }
 
   busy.min_by(((_, task)) => task.to)
 }
 
+spec fn Site.is_next_to_end(self, task: Task) -> Bool {
+  @day.finish <= task.to and every worker in @workers {
+    if worker.task is some(other) { task.to <= other.to }
+  }
+}
+
 fn Site.begin_next(edit self, tiler: Size, now: Seconds) {
+  proved require now == @day.finish
+
   @workers[tiler].task = none
   activity = @choose(tiler, now) else return
   to = now + @time_for(tiler, activity)
@@ -208,6 +237,8 @@ fn awkwardness(tile: Size) -> Int {
 
 // A task changes the books at the moment that it ends.
 fn Site.complete(edit self, tiler: Size, task: Task) {
+  proved require @is_next_to_end(task)
+
   if @change_made_by(tiler, task.activity) is some(change) {
     event = Event { at: task.to, change }
 

@@ -2,12 +2,24 @@
 import ./crew
 import ./day { Day }
 import ./job { Job, WhatIf, minute }
-import ./ledger { Kilos, Seconds }
+import ./ledger { Kilos, LaidTile, Ledger, Seconds }
 
 pub data Outcome { what_if: WhatIf, at_risk: List<Size>, wasted: Kilos, finish: Seconds }
 
 pub fn Outcome.new(today: Day) -> Outcome {
   claim result.at_risk.size == today.closing.laid.count(tile => tile.is_flagged)
+  claim result.what_if == today.what_if and result.finish == today.finish
+
+  // The tiles at risk are just those that were laid after either clock had passed its limit.
+  spec books = today.closing
+  claim every tile: Size {
+    result.at_risk.has(tile)
+      == any laid in books.laid { laid.tile == tile and was_late(books, laid) }
+  }
+
+  // The waste is all the mortar that was mixed, and is neither on the floor nor in a bucket.
+  claim result.wasted
+    == books.mixed - books.patches.sum(it => it.mortar) - books.buckets.sum(it => it.mortar)
 
   Outcome {
     what_if: today.what_if,
@@ -17,13 +29,27 @@ pub fn Outcome.new(today: Day) -> Outcome {
   }
 }
 
+spec fn was_late(books: Ledger, laid: LaidTile) -> Bool {
+  patch = books.patches[laid.patch]
+  laid.laid_at - patch.spread_at > books.limits.patch
+    or laid.laid_at - books.buckets[patch.bucket].mixed_at > books.limits.bucket
+}
+
 // Finishing times are shown to the minute, so they're compared that way too.
 pub fn Outcome.minutes_after(self, other: Outcome) -> Int {
   @finish / minute - other.finish / minute
 }
 
-// Every mix of the three changes. The first is the day as it happened.
 pub fn of_every_replay(job: Job) -> List<Outcome> {
+  // Every mix of the three changes is there once. The first is the day as it happened.
+  claim result.size == 8 and result[0].what_if == WhatIf {}
+  claim every what_if: WhatIf {
+    any it in result { it.what_if == what_if }
+  }
+
+  // Each is how this same job ends with those changes.
+  claim every it in result { it == Outcome(crew.work(job, it.what_if)) }
+
   var outcomes = List<Outcome>()
   for warmer_air in [false, true] {
     for cuts_beforehand in [false, true] {
