@@ -10,6 +10,8 @@ pub type Playhead { position_ms: Int, stop_ms: Int }
 pub fn Playhead.new(wanted: Seconds, finish: Seconds) -> Playhead {
   claim if day.start <= wanted <= finish { result.now() == wanted }
   claim if day.start <= finish { day.start <= result.now() <= finish }
+  claim if day.start <= finish <= wanted { result.now() == finish }
+  claim if wanted <= day.start { result.now() == day.start }
   claim not result.is_playing()
 
   position_ms = max(day.start, min(wanted, finish)) * 1000
@@ -32,10 +34,25 @@ pub fn Playhead.advanced(self, ms: u32) -> Playhead {
 
 // However the time is cut into frames, playing arrives just where skipping does, and never
 // overshoots its stop.
-pub proof fn playing_matches_skipping(from: Seconds, finish: Seconds, first: u32, second: u32) {
-  require day.start <= from <= finish
+pub proof fn playing_matches_skipping(
+  from: Seconds,
+  stop: Seconds,
+  finish: Seconds,
+  frames: [u32],
+) {
+  require day.start <= from <= stop <= finish
 
-  spec played = Playhead(from, finish).playing_until(finish).advanced(first).advanced(second)
-  claim played.now() == min(from + (first + second) / 1000, finish)
-  claim played.is_playing() == (played.now() < finish)
+  spec played = after_frames(Playhead(from, finish).playing_until(stop), frames)
+  claim played.now() == min(from + frames.sum(ms => Int(ms)) / 1000, stop)
+  claim played.is_playing() == (played.now() < stop)
+}
+
+// This is the page's loop over its frames, in a form that a claim can call.
+fn after_frames(head: Playhead, frames: [u32]) -> Playhead {
+  claim result.position_ms == min(head.position_ms + frames.sum(ms => Int(ms)), head.stop_ms)
+  claim result.stop_ms == head.stop_ms
+
+  var played = head
+  for ms in frames { played = played.advanced(ms) }
+  played
 }
