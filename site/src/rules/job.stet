@@ -62,6 +62,7 @@ pub data WhatIf {
 
 pub fn Job.patch_size(self, what_if: WhatIf) -> Int {
   claim if what_if.smaller_patches { 1 <= result < @patch_tiles } else { result == @patch_tiles }
+  claim if what_if.smaller_patches { @patch_tiles <= 2 * result <= @patch_tiles + 1 }
 
   if what_if.smaller_patches { @patch_tiles.ceil_div(2) } else { @patch_tiles }
 }
@@ -72,6 +73,11 @@ pub fn Job.temperature(self, what_if: WhatIf) -> Int {
 
 // The job gives its limits for 20 °C. Each degree above that takes 3% off, and each below adds 3%.
 pub fn Job.limits(self, what_if: WhatIf) -> Limits {
+  // Each is a whole number of minutes, and the nearest one to the exact figure.
+  spec degrees_over = if what_if.warmer_air { @air - 10 } else { @air - 20 }
+  claim is_nearest_minute(result.bucket, @bucket_limit_minutes * (100 - 3 * degrees_over))
+  claim is_nearest_minute(result.patch, @patch_limit_minutes * (100 - 3 * degrees_over))
+
   percent = 100 - 3 * (@temperature(what_if) - 20)
   Limits {
     bucket: to_nearest_minute(@bucket_limit_minutes, percent),
@@ -81,6 +87,10 @@ pub fn Job.limits(self, what_if: WhatIf) -> Limits {
 
 fn to_nearest_minute(minutes: Int, percent: Int) -> Seconds {
   (minutes * percent + 50) / 100 * minute
+}
+
+spec fn is_nearest_minute(limit: Seconds, hundredths_of_minutes: Int) -> Bool {
+  limit % 60 == 0 and -50 < limit / 60 * 100 - hundredths_of_minutes <= 50
 }
 
 // Warmer air shortens both limits, but never to nothing. The other two changes leave them alone.
