@@ -100,7 +100,10 @@ fn Site.first_to_finish(self) -> (Size, Task)? {
 
   var busy = List<(Size, Task)>()
   for tiler, worker in @workers {
-    invariant every i in 0..tiler { if @workers[i].task is some(task) { busy.any(it => it.1.to == task.to) } }
+    invariant every i in 0..tiler {
+      if @workers[i].task is some(task) { busy.any(it => it.1.to == task.to) }
+    }
+
     if worker.task is some(task) { busy.push((tiler, task)) }
   }
 

@@ -33,3 +33,9 @@ test "a route runs to and fro, two rows at a time" {
   names = floor.routes(2)[0].map(tile => floor.tiles[tile].name())
   expect names == ["A1", "B1", "A2", "B2", "C2", "D2", "C1", "D1"]
 }
+
+test "a tile needs cutting if any of it is missing" (room: Room, width: Side, depth: Side) {
+  for tile in set_out(room, width, depth, 350).tiles {
+    expect tile.needs_cut == (tile.area() < 350 * 350)
+  }
+}
