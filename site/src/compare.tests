@@ -82,3 +82,31 @@ test "the switches and the headings say what changes" {
     "At 30 °C a bucket lasts 84 min, and a patch 14 min",
   ]
 }
+
+test "each card draws just the tiles that are at risk on its own day" {
+  tab = open_tab("/")
+  for card in 0..8 {
+    what_if = WhatIf {
+      smaller_patches: card % 2 == 1,
+      cuts_beforehand: card % 4 >= 2,
+      warmer_air: card >= 4,
+    }
+
+    today = crew.work(Job {}, what_if)
+    hollow = ".comparison article:nth-of-type({card + 1}) .hollow"
+    late = today.closing.flagged().map(laid => today.floor.tiles[laid.tile])
+    squares = late.map(tile => "{hollow}[x='{tile.column * 400}'][y='{tile.row * 400}']")
+    expect tab.count(css(hollow)) == late.size and tab.count(css(squares.join(", "))) == late.size
+  }
+}
+
+// Marta's first patch lay open from 08:12:00 to 08:36:22, which is 174% of 14 minutes.
+test "the table and the timeline go by the limits of the warmer air" {
+  tab = open_tab("/")
+  tab.click(css(warmer_air))
+  expect tab.texts(css("tbody strong"))[..2] == ["14 min 13 s", "14 min 41 s"]
+  expect tab.count(css(".lane:first-child [d='M 30360 -100 L 30982 -174 V -100 Z']")) == 1
+
+  // Both first buckets were ready at 08:08, and were still in use 84 minutes later.
+  expect tab.count(css(".bucket.over[d^='M 34320 -100']")) == 2
+}

@@ -90,3 +90,39 @@ test "a story starts with the spreading only if the patch was too large" {
   expect tab.texts(css("#story time")) == ["08:36", "08:40", "08:53", "08:54"]
   expect tab.texts(css(".cost")) == ["More than could be covered in time"]
 }
+
+// Dev's bucket was ready at 11:56:19 and his patch at 13:07:42, and I14 was down at 13:25:06.
+test "a tile that was late by both clocks has both marks, and the story of the first to run out" {
+  tab = open_tab("/")
+  tab.click("Warmer air")
+  tab.click("End of the day")
+  expect ["path", "circle"].map(shape => tab.count(css("[data-tile=I14] {shape}.mark"))) == [1, 1]
+  tab.press_in("Doubtful tile I14", "enter")
+  expect tab.texts(css(".verdict")) == [
+    "Its bucket had stood for 88 min 47 s. The limit is 84 min.",
+    "Its patch had lain uncovered for 17 min 24 s. The limit is 14 min.",
+  ]
+
+  story = tab.texts(css("#story li"))
+  expect story[0] == "11:56 Dev’s bucket is ready" and story[1].ends_with("Lunch break 40 min lost")
+  expect story[2..] == ["13:20 The bucket reaches its limit", "13:25 I14 is laid, and looks fine"]
+  expect tab.texts(css("#story .reached")) == story[..2]
+  expect tab.texts(css(".doing"))[1] == "Lunch break"
+  expect [1, 2].map(lane => tab.count(css(".lane:nth-child({lane}) .cause"))) == [0, 1]
+}
+
+test "a switch closes the story, even of a tile that's doubtful on both days" {
+  tab = open_tab("/")
+  tab.click("Explain tile B7")
+  expect tab.count(css("#story")) == 1
+  tab.click("Warmer air")
+  expect tab.count(css("#story")) == 0 and tab.is_visible("Explain tile B7")
+}
+
+test "the hint changes as the first doubtful tile goes down" {
+  tab = open_tab("/")
+  go_to(tab, 8, 32, seconds: 29)
+  expect tab.texts(css(".hint")) == ["Nothing is at risk yet. Play on, and watch the clocks."]
+  go_to(tab, 8, 32, seconds: 30)
+  expect tab.texts(css(".hint")) == ["Select a red tile to jump to the delay behind it."]
+}
