@@ -7,6 +7,10 @@ A web page that replays an invented day of floor tiling, and shows which tiles w
     stet test --thorough --scripts
     stet release                      # writes the site to site/dist
 
+## An open question
+
+If a tile's two clocks run out in the same second, which should be blamed? The spec doesn't say. The page blames the patch, whose story is the shorter one and lies nearer to the tile. The tile is flagged, and has both marks, either way.
+
 ## Using it
 
 - **Play the day,** or drag along the timeline. The page opens at 11:05, and ⏮ goes to the start. Each tiler has two clocks: the age of their bucket, and how long their patch has lain uncovered. Turn off "Show risk" to see the floor as the crew does.
@@ -17,26 +21,31 @@ A web page that replays an invented day of floor tiling, and shows which tiles w
 
 ## The rules that it keeps
 
-**Mortar mixed always equals what is in buckets, on the floor or thrown away.** This is proved of the day's books after any event. So is that no amount is negative, and that the total is the sum of the mixes so far.
+**Mortar mixed always equals what is in buckets, on the floor or thrown away.** This is proved of the day's books after any event. So is that no amount is negative, and that each event moves just its own amount, from and to the places that it names. At any moment, the total is the sum of the mixes so far, the floor holds what was spread and not scraped up, and a dumped bucket is empty. That an event only uses mortar that's there is checked on every call. That the crew's tasks become the right events, with the right amounts, is only tested.
 
-**A tile is flagged exactly when either clock had passed its limit as it was laid.** This is proved of every tile in the books. So is that the books hold the times of the events, and that nothing later clears a flag or restarts a clock. That a tile is booked to the right patch and bucket is only tested, against stopwatches that follow each tiler.
+**A tile is flagged exactly when either clock had passed its limit as it was laid.** This is proved of every tile in the books. So is that each tile, patch and bucket is booked with the time, patch, bucket or tiler that its event gives, that nothing later clears a flag or restarts a clock, and that a day's limits are its job's, corrected for the air as set out below. Open mortar is proved to count as past its limit from just the second at which a tile laid on it would be flagged. That an event names the patch and bucket that the tiler really used is only tested, against stopwatches that follow each tiler.
 
-**Any moment looks the same whether reached by playing, skipping or rewinding.** The page stores just the time, and works the books out afresh from the start of the day. It's proved that playing for two frames of any length reaches the same second as one skip. That the page then looks the same is only tested.
+**Any moment looks the same whether reached by playing, skipping or rewinding.** The page stores just the time, and works the books out afresh from the start of the day. It's proved that the playhead reaches the same second by any number of frames, of any lengths, as by one skip. That the page then looks the same is only tested: on the example and on generated jobs, with any mix of the switches, and with a tile selected or not.
 
-Also proved:
-- Warmer air shortens both limits, and the other two changes leave them alone.
-- Open mortar counts as past its limit from just the second at which a tile laid on it would be flagged.
-- The search for a hold-up finds the longest one that began in the stretch that it's given. Choosing that stretch, and so the delay that's blamed, is only tested.
+**Selecting a doubtful tile jumps to the delay behind it.** It's proved that just the flagged tiles have a delay, that it's looked for on the right clock and in the day of the tiler who mixed the bucket, and that it's the hold-up that the rule below names, or else a task that ended as the clock started. It's only tested that such a task is always there and is the mixing or the spreading, that the earliest of equal hold-ups is taken, and that the page jumps to it.
 
-That an event only uses mortar that's there is checked on every call.
+**The replays are compared by tiles at risk, mortar wasted and finishing time.** It's proved that each of the eight mixes is there once, and is of the same job. So is that its tiles at risk are just those that its books have as laid late, that its waste is all that was mixed and is neither on the floor nor in a bucket, and that it finishes as its last task ends. Warmer air is proved to shorten both limits, and the other two changes to leave them alone.
 
-Only tested, on examples and generated jobs: setting out the room, and the invented day itself, in which every tile is laid once, the saw has one user at a time and the work ends. No proof covers what's drawn, so page tests read back the figures, the plan, the timeline, the stories and the comparison.
+**The crew keep to their habits.** These choices are proved one at a time:
+- Everyone has the breaks, the first tiler takes the call, and the last unloads the delivery.
+- Nobody stops before it's due, leaves a patch open for a break, or goes home with tiles or a bucket left.
+- Between patches, a bucket is dumped just when it's more than a quarter past its limit, or too low for the next tile. A patch is scraped just when it has lain for more than twice its limit.
+
+That a whole day follows from those choices is only tested, on examples and generated jobs. There every tile is laid once, each stop is taken at the first chance, each task takes its time, the saw has one user at a time and the work ends. Setting out the room is only tested too.
+
+The proofs say nothing about a call that panics or never ends, and none covers what's drawn. So page tests read back the figures, the plan, the timeline, the stories and the comparison.
 
 ## What was decided
 
 - A bucket's clock starts when the mixing ends, and a patch's when the spreading ends. A tile is laid at the end of its laying, and one that's laid exactly on a limit is sound.
 - The delay behind a tile is looked for on the clock that ran out first, or on the patch's if both ran out in the same second. It's the longest saw trip, stop or scraping that began while that clock was within its limit or right on it, and the earliest if several are as long. If there's none, or steady work alone would have overrun by more, the size of the patch or the bucket is blamed.
 - Smaller patches are half the size, rounded up. Warmer air is 10 °C more, and each degree above 20 °C takes 3% off the limits. Cuts made beforehand take the whole crew's time before the first mix.
+- A tiler whose last tile is down takes no more stops.
 - A precaution can make a day worse, since it changes what the crew are doing when a stop falls due.
 - Some times are fixed: the start at 08:00, when each stop falls due, a minute to line up a patch, and the time to wash or scrape. A job that's too large for one day runs on through the night.
 
