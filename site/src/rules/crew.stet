@@ -119,6 +119,8 @@ spec fn Site.is_next_to_end(self, task: Task) -> Bool {
 fn Site.begin_next(edit self, tiler: Size, now: Seconds) {
   proved require now == @day.finish
 
+  claim identical(@day, old @day)
+
   @workers[tiler].task = none
   activity = @choose(tiler, now) else return
   to = now + @time_for(tiler, activity)
@@ -241,6 +243,10 @@ fn awkwardness(tile: Size) -> Int {
 // A task changes the books at the moment that it ends.
 fn Site.complete(edit self, tiler: Size, task: Task) {
   proved require @is_next_to_end(task)
+
+  claim @day.finish == task.to
+  claim @day.job == old @day.job and @day.what_if == old @day.what_if
+  claim @day.closing.limits == old @day.closing.limits
 
   if @change_made_by(tiler, task.activity) is some(change) {
     event = Event { at: task.to, change }
