@@ -108,3 +108,17 @@ test "the job can still be changed when the browser can't save it" {
   tab.click("Save")
   expect dimensions(tab) == "7.50 m by 3.80 m"
 }
+
+fn click_beside_the_form(tab: BrowserTab) {
+  tab.point_at(css("dialog"), -100.0, 50.0)
+  tab.pointer_down()
+  tab.pointer_up()
+}
+
+test "a click beside the form doesn't lose what was typed" {
+  tab = open_form()
+  tab.type("Width, cm", "500")
+  click_beside_the_form(tab)
+  tab.click("Change them")
+  expect tab.value("Width, cm") == "500"
+}
