@@ -122,3 +122,79 @@ test "a click beside the form doesn't lose what was typed" {
   tab.click("Change them")
   expect tab.value("Width, cm") == "500"
 }
+
+fn fields_of(job: Job) -> List<(Text, Text)> {
+  numbers: List<(Str, Int)> = [
+    ("Width, cm", job.width_cm),
+    ("Depth, cm", job.depth_cm),
+    ("Tile, cm", job.tile_cm),
+    ("Air, °C", job.air),
+    ("Bucket, kg", job.bucket_kilos),
+    ("Patch, tiles", job.patch_tiles),
+    ("Bucket limit, min", job.bucket_limit_minutes),
+    ("Patch limit, min", job.patch_limit_minutes),
+    ("Mix a bucket, min", job.mix_minutes),
+    ("Spread for a tile, s", job.spread_seconds),
+    ("Walk to the saw, s", job.walk_seconds),
+    ("Cut a tile, s", job.cut_seconds),
+    ("Phone call, min", job.phone_minutes),
+    ("Coffee, min", job.coffee_minutes),
+    ("Delivery, min", job.delivery_minutes),
+    ("Lunch, min", job.lunch_minutes),
+  ]
+
+  var fields: List<(Text, Text)> = [("Layout", job.room.name)]
+  for (label, number) in numbers { fields.push((label, "{number}")) }
+  for i, tiler in job.crew {
+    fields.push(("Tiler {i + 1}", tiler.name))
+    fields.push((css(".tiler:nth-of-type({i + 1}) [inputmode]"), "{tiler.lay_seconds}"))
+  }
+
+  fields
+}
+
+// A generated name may have a line break, which can't be typed into a field.
+fn with_plain_names(take job: Job) -> Job {
+  for i in 0..job.crew.size { job.crew[i].name = "Zoë {i}" }
+  job
+}
+
+// The form has to be showing the example's two tilers.
+fn fill_in(tab: BrowserTab, job: Job) {
+  if job.crew.size == 1 { tab.click("Remove tiler 1") }
+  if job.crew.size == 3 { tab.click("Add a tiler") }
+  for (field, text) in fields_of(job) { tab.type(field, text) }
+}
+
+fn expect_the_form_to_hold(tab: BrowserTab, job: Job) {
+  expect tab.count(css(".tiler")) == job.crew.size
+  for (field, text) in fields_of(job) { expect (field, tab.value(field)) == (field, text) }
+}
+
+type WayOut = escape | reload | close_the_tab | save | cancel
+
+test "only Cancel forgets what was typed, and only Save changes the day" (drawn: Job, way: WayOut) {
+  set_time_limit(120s)
+  job = with_plain_names(drawn)
+  var tab = open_form()
+  fill_in(tab, job)
+  match way {
+    :escape => tab.press("escape")
+    :reload => tab.reload()
+    :close_the_tab => {
+      tab.close()
+      tab = open_tab("/")
+    }
+    :save => tab.click("Save")
+    :cancel => tab.click("Cancel")
+  }
+
+  played = if way == :save { job } else { Job {} }
+  expect tab.texts(css(".tilers h2")) == played.crew.map(tiler => "{tiler.name}")
+  tab.click("Change them")
+  expect_the_form_to_hold(tab, if way == :cancel { Job {} } else { job })
+  expect tab.is_visible("Discard") == (way is not :save | :cancel)
+
+  // With the focus on Discard, one more press of Enter would lose it all.
+  expect tab.is_focused("Layout")
+}
