@@ -1,6 +1,7 @@
 // A replay of an invented day of floor tiling, which shows the tiles that went onto mortar that had
 // been left too long.
 import icons { Icon }
+import site
 import widgets/shortcuts
 import widgets/tooltips
 import ./keys
@@ -15,6 +16,9 @@ import ./views/story { Diary, Story }
 import ./views/tilers { Tilers }
 import ./views/timeline { Timeline, TimelineKey }
 import ./views/totals { Totals }
+
+// A job that's half typed outlasts its tab, as a saved one does.
+const config = site.Config { keep_visitors_drafts: true }
 
 view Page() {
   var listener = shortcuts.Listener()

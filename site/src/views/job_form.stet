@@ -1,4 +1,6 @@
-// The form that changes the room, the crew and the working times. Nothing changes until it's sent.
+// The form that changes the room, the crew and the working times. Nothing changes until it's sent,
+// and what's typed is kept until then, or until Cancel.
+import drafts
 import editing { Draft }
 import icons { Icon }
 import widgets/dialog
@@ -10,19 +12,15 @@ pub view JobForm(on.close) {
   // allow(unchecked-edit): Only this person's other tabs can change it, and the last save wins.
   var draft = Draft.of(replay.job)
 
-  fn save(job: Job) {
-    replay.change_job(job)
-    on.close()
-  }
-
   <dialog.Dialog class="job" aria-label="The job" on.close={on.close()}>
-    <form edits={edit @draft} key="job" on.submit={save(form)}>
+    <form edits={edit @draft} key="job" on.submit={replay.change_job(form); form.reset(); on.close()}>
       <hgroup>
         <h2>"The room, the crew and the times"</h2>
         <p class="aside">
           "These are all illustrative. Take real limits from your mortar’s data sheet."
         </p>
       </hgroup>
+      <drafts.Autosave name="job"/>
       <RoomFields draft={edit @draft}/>
       <CrewFields draft={edit @draft}/>
       <MortarFields draft={edit @draft}/>
@@ -31,7 +29,7 @@ pub view JobForm(on.close) {
         <button type="button" class="ghost restore" on.click={@draft.set(Job {})}>
           "Restore the example"
         </button>
-        <button type="button" on.click={on.close()}>"Cancel"</button>
+        <button type="button" on.click={form.reset(); on.close()}>"Cancel"</button>
         <button class="primary">"Save"</button>
       </footer>
     </form>
@@ -49,7 +47,7 @@ view RoomFields(edit draft: Draft<Job>) {
     <legend class="caption">"Room"</legend>
     <label>
       "Layout"
-      <select value={edit @draft.room} on.change={use_usual_size()}>
+      <select autofocus value={edit @draft.room} on.change={use_usual_size()}>
         for room in Room.all { <option value={room.name}>{room.label}</option> }
       </select>
     </label>
