@@ -1,7 +1,7 @@
 import json
 import test_tabs { BrowserTab, css, open_blank_tab, open_tab }
 import ./helpers { time_shown }
-import ./rules/job { Job }
+import ./rules/job { Job, Tiler }
 
 with test_tabs
 
@@ -153,10 +153,28 @@ fn fields_of(job: Job) -> List<(Text, Text)> {
   fields
 }
 
-// A generated name may have a line break, which can't be typed into a field.
-fn with_plain_names(take job: Job) -> Job {
-  for i in 0..job.crew.size { job.crew[i].name = "Zoë {i}" }
-  job
+// Each figure differs from the example's, and from all the others.
+fn unusual_job(crew_size: Size) -> Job {
+  Job {
+    room: :hall,
+    width_cm: 310,
+    depth_cm: 220,
+    tile_cm: 55,
+    air: 18,
+    crew: List.filled_by(crew_size, id => Tiler { id, name: "Zoë {id}", lay_seconds: 70 + id }),
+    bucket_kilos: 12,
+    bucket_limit_minutes: 95,
+    patch_tiles: 4,
+    patch_limit_minutes: 17,
+    mix_minutes: 6,
+    spread_seconds: 31,
+    walk_seconds: 32,
+    cut_seconds: 33,
+    phone_minutes: 0,
+    coffee_minutes: 1,
+    delivery_minutes: 2,
+    lunch_minutes: 3,
+  }
 }
 
 // The form has to be showing the example's two tilers.
@@ -171,14 +189,16 @@ fn expect_the_form_to_hold(tab: BrowserTab, job: Job) {
   for (field, text) in fields_of(job) { expect (field, tab.value(field)) == (field, text) }
 }
 
-type WayOut = escape | reload | close_the_tab | save | cancel
+type WayOut = click_beside | escape | reload | close_the_tab | save | cancel
 
-test "only Cancel forgets what was typed, and only Save changes the day" (drawn: Job, way: WayOut) {
+test "only Cancel forgets what was typed, and only Save changes the day" {
   set_time_limit(120s)
-  job = with_plain_names(drawn)
+  job = unusual_job(each(1, 2, 3))
+  way = WayOut.all[each(0..WayOut.all.size)]
   var tab = open_form()
   fill_in(tab, job)
   match way {
+    :click_beside => click_beside_the_form(tab)
     :escape => tab.press("escape")
     :reload => tab.reload()
     :close_the_tab => {
