@@ -72,9 +72,9 @@ fn expect_flags_by_stopwatch(worked: Day) {
 }
 
 // 5 kg to the square meter is a gram for each 200 mm². A tile's whole grams are rounded up to 0.1
-// kg.
+// kg, and even a sliver takes that much.
 fn needed_for(worked: Day, tiles: [Size]) -> Kilos {
-  Kilos.units(tiles.sum(tile => (worked.floor.tiles[tile].area() / 200).ceil_div(100)))
+  Kilos.units(tiles.sum(tile => max(1, (worked.floor.tiles[tile].area() / 200).ceil_div(100))))
 }
 
 // Follows one tiler's mortar without the ledger, and holds each task to the crew's habits.
@@ -227,6 +227,14 @@ test "the day ends even if every trip to the saw spoils the patch" {
   }
 
   expect_a_sound_day(job, WhatIf { warmer_air: true })
+}
+
+test "a corner of one square centimeter still gets mortar" {
+  job = Job { room: :hall, width_cm: 361, depth_cm: 271, tile_cm: 30, bucket_kilos: 7 }
+  floor = job.floor()
+  corner = floor.tiles.size - 1
+  expect floor.tiles[corner].area() == 100 and mortar_for(floor, [corner]) == 0.1
+  expect_a_sound_day(job, WhatIf {})
 }
 
 test "a small kitchen begins as it does when it's worked out by hand" {
