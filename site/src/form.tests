@@ -218,3 +218,10 @@ test "only Cancel forgets what was typed, and only Save changes the day" {
   // With the focus on Discard, one more press of Enter would lose it all.
   expect tab.is_focused("Layout")
 }
+
+test "choosing a layout doesn't replace a width that was typed" {
+  tab = open_form()
+  tab.type("Width, cm", "500")
+  tab.type("Layout", "hall")
+  expect tab.value("Width, cm") == "500"
+}
