@@ -1,6 +1,7 @@
 import json
 import test_tabs { BrowserTab, css, open_blank_tab, open_tab }
 import ./helpers { time_shown }
+import ./rules/floor { Room }
 import ./rules/job { Job, Tiler }
 
 with test_tabs
@@ -224,4 +225,30 @@ test "choosing a layout doesn't replace a width that was typed" {
   tab.type("Width, cm", "500")
   tab.type("Layout", "hall")
   expect tab.value("Width, cm") == "500"
+}
+
+test "a layout changes nothing but a size that's still a usual one" {
+  set_time_limit(120s)
+  (width_cm, depth_cm) = each((310, 220), (750, 220), (310, 380), (630, 380), (750, 380))
+  (room, usual_width, usual_depth) = each((Room.kitchen, 630, 460), (Room.bathroom, 430, 340))
+  hall = Job { ..unusual_job(3), width_cm, depth_cm }
+  tab = open_tab("/")
+  tab.store(:local, "job", json.encode(hall))
+  tab.click("Change them")
+  tab.type("Layout", room.name)
+  expect_the_form_to_hold(
+    tab,
+    if (width_cm, depth_cm) == (750, 380) {
+      Job { ..hall, room, width_cm: usual_width, depth_cm: usual_depth }
+    } else {
+      Job { ..hall, room }
+    },
+  )
+}
+
+test "no field undoes one that was filled in before it, from the top or from the bottom" {
+  job = unusual_job(2)
+  tab = open_form()
+  for (field, text) in each(fields_of(job), fields_of(job).reversed()) { tab.type(field, text) }
+  expect_the_form_to_hold(tab, job)
 }
