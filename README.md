@@ -16,7 +16,7 @@ If a tile's two clocks run out in the same second, which should be blamed? The s
 - **Play the day,** or drag along the timeline. The page opens at 11:05, and ⏮ goes to the start. Each tiler has two clocks: the age of their bucket, and how long their patch has lain uncovered. Turn off "Show risk" to see the floor as the crew does.
 - **Select a red tile** to jump to the delay behind it, and then press "Watch it happen".
 - **Replay it** with smaller patches, warmer air or the cuts made beforehand. All eight mixes are compared below the board, by tiles at risk, mortar wasted and finishing time.
-- **"Change them"** edits the room, the crew, the limits and the working times, and the browser keeps them. What's typed and not yet saved is kept too, until Cancel or Discard. All of these are illustrative, and none is advice about a real mortar.
+- **"Change them"** edits the room, the crew, the limits and the working times, and the browser keeps them. What's typed and not yet saved is kept too, until Cancel or Discard. A layout brings its usual size with it, unless you've given a size of your own. All of the figures are illustrative, and none is advice about a real mortar.
 - **"How it works"** has the crew's habits and the keyboard shortcuts.
 
 ## The rules that it keeps

@@ -37,7 +37,10 @@ pub view JobForm(on.close) {
 }
 
 view RoomFields(edit draft: Draft<Job>) {
+  // Someone's own measurements stay as they are.
   fn use_usual_size() {
+    (width, depth) = (@draft.width_cm.value(), @draft.depth_cm.value())
+    if not Room.all.any(it => width == it.width_cm and depth == it.depth_cm) { return }
     room = @draft.room.value() else return
     @draft.width_cm.set(room.width_cm)
     @draft.depth_cm.set(room.depth_cm)
