@@ -252,3 +252,20 @@ test "no field undoes one that was filled in before it, from the top or from the
   for (field, text) in each(fields_of(job), fields_of(job).reversed()) { tab.type(field, text) }
   expect_the_form_to_hold(tab, job)
 }
+
+fn save_width(tab: BrowserTab, width: Int) {
+  tab.click("Change them")
+  tab.type("Width, cm", "{width}")
+  tab.click("Save")
+}
+
+test "a job that couldn't be saved is saved by trying again" {
+  tab = open_tab("/")
+  tab.set_storage_full(true)
+  save_width(tab, 500)
+  tab.set_storage_full(false)
+  tab.click("Change them")
+  tab.click("Save")
+  tab.reload()
+  expect dimensions(tab) == "5.00 m by 4.60 m"
+}
