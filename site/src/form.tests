@@ -1,6 +1,6 @@
 import json
 import test_tabs { BrowserTab, css, open_blank_tab, open_tab }
-import ./helpers { time_shown }
+import ./helpers { go_to, time_shown }
 import ./rules/floor { Room }
 import ./rules/job { Job, Tiler }
 
@@ -268,4 +268,23 @@ test "a job that couldn't be saved is saved by trying again" {
   tab.click("Save")
   tab.reload()
   expect dimensions(tab) == "5.00 m by 4.60 m"
+}
+
+test "the browser keeps the last Save that it had room for, and only a change restarts the day" {
+  set_time_limit(120s)
+  tab = open_tab("/")
+  save_width(tab, 300)
+  var shown = 3, kept = 3
+  for (meters, is_full) in [(each(3, 4), each(false, true)), (each(3, 4), each(false, true))] {
+    go_to(tab, 9, 0)
+    tab.set_storage_full(is_full)
+    save_width(tab, meters * 100)
+    expect dimensions(tab) == "{meters}.00 m by 4.60 m"
+    expect time_shown(tab) == if meters == shown { "09:00:00" } else { "08:00:00" }
+    shown = meters
+    if not is_full { kept = meters }
+  }
+
+  tab.reload()
+  expect dimensions(tab) == "{kept}.00 m by 4.60 m"
 }
