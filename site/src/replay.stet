@@ -67,9 +67,9 @@ pub fn play_from_start(change: WhatIf) {
 }
 
 pub fn change_job(changed: Job) {
-  if changed == @job { return }
-  @saved_job.set(changed)
-  start_over()
+  is_new = changed != @job
+  if is_new or @saved_job.has_failed { @saved_job.set(changed) }
+  if is_new { start_over() }
 }
 
 fn start_over() {
