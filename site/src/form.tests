@@ -288,3 +288,21 @@ test "the browser keeps the last Save that it had room for, and only a change re
   tab.reload()
   expect dimensions(tab) == "{kept}.00 m by 4.60 m"
 }
+
+test "Save asks before it replaces a figure that another tab has just saved" {
+  first = open_form()
+  first.type("Width, cm", "500")
+  second = open_form()
+  second.type("Width, cm", "400")
+  second.type("Depth, cm", "300")
+  second.click("Save")
+  first.click("Save")
+  expect dimensions(second) == "4.00 m by 3.00 m"
+
+  (answer, width) = each(("Keep mine", "5.00"), ("Use theirs", "4.00"))
+  first.click(css("button", text: answer))
+  first.click("Save")
+  for tab in [first, second] {
+    expect dimensions(tab) == "{width} m by 3.00 m" and tab.count(css("dialog")) == 0
+  }
+}
