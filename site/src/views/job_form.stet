@@ -1,6 +1,8 @@
 // The form that changes the room, the crew and the working times. Nothing changes until it's sent,
 // and what's typed is kept until then, or until Cancel.
+import calls
 import drafts
+import form_state
 import editing { Draft }
 import icons { Icon }
 import widgets/dialog
@@ -9,11 +11,13 @@ import ../rules/floor { Room }
 import ../rules/job { Job, largest_crew }
 
 pub view JobForm(on.close) {
-  // allow(unchecked-edit): Only this person's other tabs can change it, and the last save wins.
   var draft = Draft.of(replay.job)
 
+  // Taking an Edit makes the form ask first, if another tab has saved since the typing began.
+  fn save(job: calls.Edit<Job>) { replay.change_job(form_state.typed(job)) }
+
   <dialog.Dialog class="job" aria-label="The job" on.close={on.close()}>
-    <form edits={edit @draft} key="job" on.submit={replay.change_job(form); form.reset(); on.close()}>
+    <form edits={edit @draft} key="job" on.submit={save(form); form.reset(); on.close()}>
       <hgroup>
         <h2>"The room, the crew and the times"</h2>
         <p class="aside">
