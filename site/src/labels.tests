@@ -1,5 +1,7 @@
 // The labels along the timeline and round the plan.
+import json
 import test_tabs { css, open_tab }
+import ./rules/job { Job, Tiler }
 
 with test_tabs
 
@@ -12,4 +14,28 @@ test "the hours of a job that runs past midnight say which day they're on" {
   )
   expect tab.texts(css(".ending b"))[2] == "day 2, 07:34"
   expect tab.texts(css(".hours span"))[5..] == ["23:00", "02:00 day 2", "05:00 day 2"]
+}
+
+test "each hour names the moment that it stands at, and is clear of the next, on a job of any length" {
+  set_time_limit(120s)
+  pace = each(5, 40, 90, 150, 220, 300)
+  crew: List<Tiler> = [Tiler { id: 1, name: "Alexandrina", lay_seconds: pace }]
+  job = Job { tile_cm: 30, crew, spread_seconds: pace, bucket_limit_minutes: each(20, 120) }
+  tab = open_tab("/")
+  tab.store(:local, "job", json.encode(job))
+  finish = tab.attribute("Time of day", "max")?.to_float() else panic("the slider has no end")
+  for width in [1280, 730, 360] {
+    tab.resize(width, 720)
+    expect not tab.overflows_horizontally(css("html"))
+    track = tab.bounding_box(css(".track"))
+    boxes = tab.bounding_boxes(css(".hours span"))
+    for i, label in tab.texts(css(".hours span")) {
+      share = (boxes[i].x + boxes[i].width / 2.0 - track.x) / track.width
+      hours = (8.0 + share * (finish / 3600.0 - 8.0)).round().to_int()
+        else panic("the track has no width")
+      clock = "{(hours % 24).zero_pad(2)}:00"
+      expect label == if hours < 24 { clock } else { "{clock} day {hours / 24 + 1}" }
+      expect i == 0 or not boxes[i].overlaps(boxes[i - 1])
+    }
+  }
 }
