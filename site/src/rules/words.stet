@@ -4,11 +4,18 @@ import ./floor { Floor }
 import ./job { hour, minute }
 import ./ledger { Seconds }
 
-// A slow crew in a large room can work past midnight.
-pub fn time_of_day(time: Seconds) -> Text {
-  clock = "{(time / hour % 24).zero_pad(2)}:{(time / minute % 60).zero_pad(2)}"
+pub fn clock_time(time: Seconds) -> Text {
+  "{(time / hour % 24).zero_pad(2)}:{(time / minute % 60).zero_pad(2)}"
+}
+
+// A slow crew in a large room can work past midnight. It's none until then.
+pub fn later_day(time: Seconds) -> Text? {
   days = time / (24 * hour)
-  if days == 0 { clock } else { "day {days + 1}, {clock}" }
+  if days == 0 { none } else { "day {days + 1}" }
+}
+
+pub fn time_of_day(time: Seconds) -> Text {
+  if later_day(time) is some(name) { "{name}, {clock_time(time)}" } else { clock_time(time) }
 }
 
 pub fn exact_time(time: Seconds) -> Text { "{time_of_day(time)}:{(time % minute).zero_pad(2)}" }

@@ -35,7 +35,9 @@ input::-moz-range-thumb { width: 1px; height: 7rem; border: 0; }
 .track:has(:focus-visible) { outline: 2px solid var(--crew); outline-offset: 2px; }
 
 .hours { position: relative; grid-column: 2; height: 1.1rem; font-size: 0.72rem; }
-.hours span { position: absolute; translate: -50% 2px; }
+.hours span { position: absolute; translate: -50% 2px; text-align: center; white-space: nowrap; }
+.hours small { display: block; font-size: inherit; line-height: 0.9; }
+.hours:has(small) { height: 1.8rem; }
 
 .key { display: flex; flex-wrap: wrap; gap: 0.1rem 0.8rem; font-size: 0.75rem; }
 .key span { display: flex; align-items: center; gap: 0.3rem; }

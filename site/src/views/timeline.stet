@@ -121,7 +121,10 @@ view Hours() {
   <div class="hours aside" aria-hidden="true">
     for i in 0..(finish - start).ceil_div(step) {
       time = start + i * step
-      <span style.left="{percent_through(time)}%">{words.time_of_day(time % (24 * hour))}</span>
+      <span style.left="{percent_through(time)}%">
+        {words.clock_time(time)}
+        if words.later_day(time) is some(name) { <small>" {name}"</small> }
+      </span>
     }
   </div>
 }
