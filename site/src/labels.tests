@@ -1,6 +1,6 @@
 // The labels along the timeline and round the plan.
 import json
-import test_tabs { css, open_tab }
+import test_tabs { BrowserTab, css, open_tab }
 import ./rules/job { Job, Tiler }
 
 with test_tabs
@@ -38,4 +38,16 @@ test "each hour names the moment that it stands at, and is clear of the next, on
       expect i == 0 or not boxes[i].overlaps(boxes[i - 1])
     }
   }
+}
+
+fn number_in(tab: BrowserTab, target: Str, attribute: Str) -> F64 {
+  tab.attribute(target, attribute)?.to_float() else panic("the attribute isn't a number")
+}
+
+test "the number of a narrow last column isn't out in the yard" {
+  tab = open_tab("/")
+  tab.store(:local, "job", `{"width_cm":305,"depth_cm":200,"tile_cm":60}`)
+
+  // The right wall is at 856 on the sheet.
+  expect number_in(tab, css(".grid-name", text: "6"), "x") <= 856.0
 }
