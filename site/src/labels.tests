@@ -51,3 +51,20 @@ test "the number of a narrow last column isn't out in the yard" {
   // The right wall is at 856 on the sheet.
   expect number_in(tab, css(".grid-name", text: "6"), "x") <= 856.0
 }
+
+test "each column's number and each row's letter is in line with its tiles" {
+  set_time_limit(120s)
+  tile_cm = each(30, 47, 60)
+  leftover = each(0, 1, tile_cm / 3, tile_cm - 1)
+  job = Job { tile_cm, width_cm: 10 * tile_cm + leftover, depth_cm: 8 * tile_cm - leftover }
+  tab = open_tab("/")
+  tab.store(:local, "job", json.encode(job))
+  squares = tab.bounding_boxes(css(".chalk"))
+  (names, labels) = (tab.texts(css(".grid-name")), tab.bounding_boxes(css(".grid-name")))
+  for i, tile in job.floor().tiles {
+    letter = labels[names.find(tile.name()[..1]) else panic("a row has no letter")]
+    number = labels[names.find(tile.name()[1..]) else panic("a column has no number")]
+    expect 0.0 <= number.x + number.width / 2.0 - squares[i].x <= squares[i].width
+    expect 0.0 <= letter.y + letter.height / 2.0 - squares[i].y <= squares[i].height
+  }
+}
