@@ -39,11 +39,11 @@ pub view Dimensions(floor: Floor, paper: Sheet) {
   size = floor.tile_size
 
   for column in 0..floor.columns() {
-    x = paper.point(column * size + size / 2, 0).x
+    x = paper.point(middle_of_strip(column, size, floor.walls.width), 0).x
     <text class="grid-name" x={x} y={paper.top - 16.0}>"{column + 1}"</text>
   }
   for row in 0..floor.rows() {
-    y = min(paper.point(0, row * size + size / 2).y, paper.bottom)
+    y = paper.point(0, middle_of_strip(row, size, floor.walls.height)).y
     <text class="grid-name" x={paper.left - 16.0} y={y}>{row_name(row)}</text>
   }
   <g transform="translate({paper.left} {paper.top - 46.0})">
@@ -52,6 +52,11 @@ pub view Dimensions(floor: Floor, paper: Sheet) {
   <g transform="translate({paper.left - 46.0} {paper.bottom}) rotate(-90)">
     <Dimension millimeters={floor.walls.height} scale={paper.scale}/>
   </g>
+}
+
+// The last row or column is cut short by the wall.
+fn middle_of_strip(index: Int, tile_size: Int, wall: Int) -> Int {
+  (index * tile_size + min((index + 1) * tile_size, wall)) / 2
 }
 
 view Dimension(millimeters: Int, scale: F64) {
