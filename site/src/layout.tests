@@ -32,3 +32,13 @@ test "a gauge fills by its clock's share of the limit" {
   filled = tab.bounding_boxes(css(".gauge div")).map(box => (box.width * 100.0 / whole).round())
   expect filled[..2] == [18.0, 90.0]
 }
+
+const overnight_job = `{"width_cm":800,"depth_cm":600,"tile_cm":30,"crew":[{"id":1,"name":"Al"}]}`
+
+test "the skip buttons stay under the pointer when the time passes midnight" {
+  tab = open_tab("/")
+  tab.store(:local, "job", overnight_job)
+  before = tab.bounding_box("End of the day")
+  tab.click("End of the day")
+  expect tab.bounding_box("End of the day").x == before.x
+}
