@@ -42,3 +42,19 @@ test "the skip buttons stay under the pointer when the time passes midnight" {
   tab.click("End of the day")
   expect tab.bounding_box("End of the day").x == before.x
 }
+
+test "no playback control moves as the day goes by, on any screen" {
+  tab = open_tab("/")
+  tab.resize(each(360, 800, 1280, 1920), 1000)
+  tab.store(:local, "job", overnight_job)
+  controls = css(".controls :is(button, select)")
+  places = tab.bounding_boxes(controls).map(box => (box.x, box.width))
+  for hours in [11, 23, 24, 31] {
+    go_to(tab, hours, 30)
+    expect tab.bounding_boxes(controls).map(box => (box.x, box.width)) == places
+
+    // It plays on from ten minutes later, or the last time, reaches the end.
+    for key in ["k", "l"] { tab.press(key) }
+    expect tab.bounding_boxes(controls).map(box => (box.x, box.width)) == places
+  }
+}
