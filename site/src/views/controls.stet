@@ -19,7 +19,6 @@ pub view Controls() {
         "Play"
       }
     </button>
-    <time>{words.exact_time(replay.now)}</time>
     <div class="skips">
       <Skip label="Start of the day" on.press={replay.skip_to(day.start)}>
         <Icon name={icons.skip_back}/>
@@ -39,6 +38,8 @@ pub view Controls() {
         <option value={speed.name}>"{speed.minutes_a_second} min a second"</option>
       }
     </select>
+    // It grows at midnight, so it would move any control that came after it.
+    <time>{words.exact_time(replay.now)}</time>
   </div>
 }
 
