@@ -126,3 +126,10 @@ test "the hint changes as the first doubtful tile goes down" {
   go_to(tab, 8, 32, seconds: 30)
   expect tab.texts(css(".hint")) == ["Select a red tile to jump to the delay behind it."]
 }
+
+test "the hint doesn't ask for a red tile while the risk is hidden" {
+  tab = open_tab("/")
+  tab.click("Show risk")
+  expect tab.texts(css(".hint"))
+    == ["This is the floor as the crew sees it. Turn on Show risk to see more."]
+}
