@@ -133,3 +133,13 @@ test "the hint doesn't ask for a red tile while the risk is hidden" {
   expect tab.texts(css(".hint"))
     == ["This is the floor as the crew sees it. Turn on Show risk to see more."]
 }
+
+test "the hint asks for a red tile just when the plan has one to select" {
+  tab = open_tab("/")
+  if each(false, true) { tab.click("Show risk") }
+  if each(false, true) { tab.click(css("input[aria-label='Cuts beforehand']")) }
+  for hours in 8..=14 {
+    go_to(tab, hours, 30)
+    expect tab.has_text(css(".hint"), "red tile") == (tab.count(css(".drawing .doubtful")) > 0)
+  }
+}
