@@ -9,7 +9,7 @@ import ./sheet { Sheet, largest_piece, outline, sheet_height, sheet_width }
 import ./yard { Markers, Yard }
 
 // With this off, the floor looks as it does to the crew.
-var shows_risk = true
+pub var shows_risk = true
 
 live ground = replay.today.floor
 live paper = Sheet(@ground)

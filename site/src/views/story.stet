@@ -6,6 +6,7 @@ import ../rules/day { Task }
 import ../rules/delay { Finding }
 import ../rules/ledger { Seconds }
 import ../rules/words
+import ./plan
 
 const diary_length = 6
 
@@ -75,7 +76,9 @@ pub view Diary() {
 
   <section class="diary" aria-label="Diary">
     <p class="hint">
-      if today.closing.flagged().is_empty() {
+      if not plan.shows_risk {
+        "This is the floor as the crew sees it. Turn on Show risk to see more."
+      } else if today.closing.flagged().is_empty() {
         "Every tile goes down in time on this day."
       } else if replay.books.flagged().is_empty() {
         "Nothing is at risk yet. Play on, and watch the clocks."
