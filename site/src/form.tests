@@ -306,3 +306,13 @@ test "Save asks before it replaces a figure that another tab has just saved" {
     expect dimensions(tab) == "{width} m by 3.00 m" and tab.count(css("dialog")) == 0
   }
 }
+
+test "the time to wash a bucket can be changed" {
+  tab = open_form()
+  tab.type("Wash a bucket, min", "10")
+  tab.click("Save")
+
+  // Marta starts to wash her first bucket at 09:37:18.
+  go_to(tab, 9, 47)
+  expect tab.texts(css(".doing"))[0] == "Dumping 0.4 kg"
+}
