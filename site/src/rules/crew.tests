@@ -288,3 +288,35 @@ test "a bucket is used until it's a quarter past its limit, and a patch until tw
   expect site.choose(0, 10 * hour + 40 * minute) is some(:sawing(_))
   expect site.choose(0, 10 * hour + 40 * minute + 1) == :scraping(0.4)
 }
+
+type Slowness = Int where 1 <= it <= 10
+
+// Every working time is a multiple of `slowness`.
+fn job_at(slowness: Slowness) -> Job {
+  Job {
+    crew: [Tiler { id: 1, name: "Ann", lay_seconds: 30 * slowness }],
+    mix_minutes: slowness,
+    spread_seconds: 7 * slowness,
+    walk_seconds: 11 * slowness,
+    cut_seconds: 13 * slowness,
+    coffee_minutes: 3 * slowness,
+    lunch_minutes: 4 * slowness,
+    phone_minutes: 5 * slowness,
+    delivery_minutes: 6 * slowness,
+  }
+}
+
+test "no part of any task takes a time that the job can't change" (slowness: Slowness) {
+  (quick, slow) = (Site(job_at(1), WhatIf {}), Site(job_at(slowness), WhatIf {}))
+  for cuts_beforehand in [false, true] {
+    for task in tasks_of(work(Job {}, WhatIf { cuts_beforehand })) {
+      (short, long) = (quick.time_for(0, task.activity), slow.time_for(0, task.activity))
+      match task.activity {
+        // Laying is rounded down to a second, and a wait for the saw is someone else's work.
+        :laying(_) => expect long / slowness == short
+        :sawing(trip) => expect long - trip.wait == (short - trip.wait) * slowness
+        else => expect long == short * slowness
+      }
+    }
+  }
+}
