@@ -47,7 +47,7 @@ The proofs say nothing about a call that panics or never ends, and none covers w
 - Smaller patches are half the size, rounded up. Warmer air is 10 °C more, and each degree above 20 °C takes 3% off the limits. Cuts made beforehand take the whole crew's time before the first mix.
 - A tiler whose last tile is down takes no more stops.
 - A precaution can make a day worse, since it changes what the crew are doing when a stop falls due.
-- Some times are fixed: the start at 08:00, when each stop falls due, a minute to line up a patch, and the time to wash or scrape. A job that's too large for one day runs on through the night.
+- Every task's length can be changed. The start at 08:00 is fixed, and so is when each stop falls due. A job that's too large for one day runs on through the night.
 
 ## The code
 

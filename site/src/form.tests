@@ -35,7 +35,8 @@ test "each field changes the figure that it names" {
     ("Width, cm", 310), ("Depth, cm", 220), ("Tile, cm", 55), ("Air, °C", 18),
     ("Bucket, kg", 12), ("Bucket limit, min", 95), ("Patch, tiles", 4), ("Patch limit, min", 17),
     ("Mix a bucket, min", 6), ("Spread for a tile, s", 31), ("Walk to the saw, s", 32),
-    ("Cut a tile, s", 33),
+    ("Cut a tile, s", 33), ("Wash a bucket, min", 7), ("Set up at a patch, s", 34),
+    ("Scrape up a kg, s", 35),
     ("Phone call, min", 0), ("Coffee, min", 1), ("Delivery, min", 2), ("Lunch, min", 3),
   ]
 
@@ -54,6 +55,9 @@ test "each field changes the figure that it names" {
     spread_seconds: 31,
     walk_seconds: 32,
     cut_seconds: 33,
+    wash_minutes: 7,
+    set_up_seconds: 34,
+    scrape_kilo_seconds: 35,
     phone_minutes: 0,
     coffee_minutes: 1,
     delivery_minutes: 2,
@@ -138,6 +142,9 @@ fn fields_of(job: Job) -> List<(Text, Text)> {
     ("Spread for a tile, s", job.spread_seconds),
     ("Walk to the saw, s", job.walk_seconds),
     ("Cut a tile, s", job.cut_seconds),
+    ("Wash a bucket, min", job.wash_minutes),
+    ("Set up at a patch, s", job.set_up_seconds),
+    ("Scrape up a kg, s", job.scrape_kilo_seconds),
     ("Phone call, min", job.phone_minutes),
     ("Coffee, min", job.coffee_minutes),
     ("Delivery, min", job.delivery_minutes),
@@ -171,6 +178,9 @@ fn unusual_job(crew_size: Size) -> Job {
     spread_seconds: 31,
     walk_seconds: 32,
     cut_seconds: 33,
+    wash_minutes: 7,
+    set_up_seconds: 34,
+    scrape_kilo_seconds: 35,
     phone_minutes: 0,
     coffee_minutes: 1,
     delivery_minutes: 2,

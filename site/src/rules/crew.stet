@@ -7,7 +7,6 @@ import ./job { Job, WhatIf, minute }
 import ./ledger { Change, Event, Kilos, Ledger, Seconds }
 
 const grams_per_square_meter = 5000
-const washing_time = 3 * minute
 
 // The crew notice these at a percentage of the limit.
 const stiff_bucket_percent = 125
@@ -223,13 +222,12 @@ fn Site.time_for(self, tiler: Size, activity: Activity) -> Seconds {
   match activity {
     :cutting_ahead(count) => count * job.cut_seconds
     :mixing(_) => job.mix_minutes * minute
-    // Fetching the trowel and lining up takes a minute, however small the patch is.
-    :spreading(tiles) => minute + tiles.size * job.spread_seconds
+    :spreading(tiles) => job.set_up_seconds + tiles.size * job.spread_seconds
     :laying(tile) => job.crew[tiler].lay_seconds * awkwardness(tile) / 100
     :sawing(trip) => 2 * job.walk_seconds + trip.wait + trip.tiles.size * job.cut_seconds
     :stopped(stop) => stop_length(job, stop)
-    :scraping(mortar) => minute + mortar.units * 6
-    :washing(_) => washing_time
+    :scraping(mortar) => job.set_up_seconds + mortar.units * job.scrape_kilo_seconds / 10
+    :washing(_) => job.wash_minutes * minute
   }
 }
 

@@ -178,12 +178,13 @@ fn expect_the_working_times(worked: Day, tiler: Size) {
     match task.activity {
       :cutting_ahead(count) => expect length == count * job.cut_seconds
       :mixing(_) => expect length == job.mix_minutes * 60
-      :spreading(tiles) => expect length == 60 + tiles.size * job.spread_seconds
+      :spreading(tiles) => expect length == job.set_up_seconds + tiles.size * job.spread_seconds
       :laying(_) => expect pace * 4 / 5 <= length <= pace * 6 / 5
       :sawing(trip) =>
         expect length == 2 * job.walk_seconds + trip.wait + trip.tiles.size * job.cut_seconds
-      :scraping(mortar) => expect length == 60 + mortar.units * 6
-      :washing(_) => expect length == 180
+      :scraping(mortar) =>
+        expect length == job.set_up_seconds + mortar.units * job.scrape_kilo_seconds / 10
+      :washing(_) => expect length == job.wash_minutes * 60
       :stopped(_) => {}
     }
   }
@@ -296,7 +297,10 @@ fn job_at(slowness: Slowness) -> Job {
   Job {
     crew: [Tiler { id: 1, name: "Ann", lay_seconds: 30 * slowness }],
     mix_minutes: slowness,
+    wash_minutes: 2 * slowness,
+    set_up_seconds: 17 * slowness,
     spread_seconds: 7 * slowness,
+    scrape_kilo_seconds: 20 * slowness,
     walk_seconds: 11 * slowness,
     cut_seconds: 13 * slowness,
     coffee_minutes: 3 * slowness,

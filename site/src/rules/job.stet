@@ -13,7 +13,7 @@ pub type Depth = Int where 200 <= it <= 600, "Use 200 to 600 cm."
 pub type TileSize = Int where 30 <= it <= 60, "Use 30 to 60 cm."
 pub type Name = Text where not it.is_blank() and it.char_count() <= 16, "Use 1 to 16 letters."
 pub type Pace = Int where 5 <= it <= 300, "Use 5 to 300 seconds."
-pub type MixingTime = Int where 1 <= it <= 30, "Use 1 to 30 minutes."
+pub type BucketTime = Int where 1 <= it <= 30, "Use 1 to 30 minutes."
 pub type StopTime = Int where 0 <= it <= 90, "Use 0 to 90 minutes."
 pub type BucketSize = Int where 3 <= it <= 40, "Use 3 to 40 kg."
 pub type PatchSize = Int where 2 <= it <= 24, "Use 2 to 24 tiles."
@@ -39,8 +39,12 @@ pub data Job is Json {
   air: Celsius = 20,
   bucket_limit_minutes: BucketLimit = 120,
   patch_limit_minutes: PatchLimit = 20,
-  mix_minutes: MixingTime = 8,
+  mix_minutes: BucketTime = 8,
+  wash_minutes: BucketTime = 3,
+  // Fetching the tools and lining up, before a patch is spread or scraped.
+  set_up_seconds: Pace = 60,
   spread_seconds: Pace = 20,
+  scrape_kilo_seconds: Pace = 60,
   walk_seconds: Pace = 90,
   cut_seconds: Pace = 50,
   coffee_minutes: StopTime = 15,

@@ -113,8 +113,17 @@ view TimeFields(edit draft: Draft<Job>) {
     <Field label="Mix a bucket, min">
       <input inputmode="numeric" value={edit @draft.mix_minutes}/>
     </Field>
+    <Field label="Wash a bucket, min">
+      <input inputmode="numeric" value={edit @draft.wash_minutes}/>
+    </Field>
+    <Field label="Set up at a patch, s">
+      <input inputmode="numeric" value={edit @draft.set_up_seconds}/>
+    </Field>
     <Field label="Spread for a tile, s">
       <input inputmode="numeric" value={edit @draft.spread_seconds}/>
+    </Field>
+    <Field label="Scrape up a kg, s">
+      <input inputmode="numeric" value={edit @draft.scrape_kilo_seconds}/>
     </Field>
     <Field label="Walk to the saw, s">
       <input inputmode="numeric" value={edit @draft.walk_seconds}/>
