@@ -2,8 +2,8 @@
 // and what's typed is kept until then, or until Cancel.
 import calls
 import drafts
-import form_state
 import editing { Draft }
+import form_state
 import icons { Icon }
 import widgets/dialog
 import ../replay
@@ -17,7 +17,15 @@ pub view JobForm(on.close) {
   fn save(job: calls.Edit<Job>) { replay.change_job(form_state.typed(job)) }
 
   <dialog.Dialog class="job" aria-label="The job" on.close={on.close()}>
-    <form edits={edit @draft} key="job" on.submit={save(form); form.reset(); on.close()}>
+    <form
+      edits={edit @draft}
+      key="job"
+      on.submit={
+        save(form)
+        form.reset()
+        on.close()
+      }
+    >
       <hgroup>
         <h2>"The room, the crew and the times"</h2>
         <p class="aside">
@@ -33,7 +41,15 @@ pub view JobForm(on.close) {
         <button type="button" class="ghost restore" on.click={@draft.set(Job {})}>
           "Restore the example"
         </button>
-        <button type="button" on.click={form.reset(); on.close()}>"Cancel"</button>
+        <button
+          type="button"
+          on.click={
+            form.reset()
+            on.close()
+          }
+        >
+          "Cancel"
+        </button>
         <button class="primary">"Save"</button>
       </footer>
     </form>
