@@ -139,6 +139,21 @@ fn Site.choose(self, tiler: Size, now: Seconds) -> Activity? {
 
   claim if result is none { them.route.is_empty() and them.bucket is none }
 
+  // While there are tiles to lay, nobody throws away usable mortar, or works with what looks bad.
+  spec books = @day.closing
+  claim if them.patch is some(open) and result is some(:scraping(_) | :laying(_) | :sawing(_)) {
+    (result is some(:scraping(_))) == (now - books.patches[open].spread_at > 2 * books.limits.patch)
+  }
+
+  claim if them.bucket is some(held)
+      and not them.route.is_empty()
+      and result is some(:washing(_) | :spreading(_)) {
+    it = books.buckets[held]
+    is_too_old = 4 * (now - it.mixed_at) > 5 * books.limits.bucket
+    (result is some(:washing(_)))
+      == (is_too_old or it.mortar < mortar_for(@day.floor, them.route[..1]))
+  }
+
   worker = @workers[tiler]
   if now == day.start and @day.what_if.cuts_beforehand {
     cuts = @day.floor.tiles.count(tile => tile.needs_cut)
@@ -245,6 +260,14 @@ fn Site.complete(edit self, tiler: Size, task: Task) {
   claim @day.finish == task.to
   claim @day.job == old @day.job and @day.what_if == old @day.what_if
   claim @day.closing.limits == old @day.closing.limits
+
+  // The plan is drawn from the events, and the stories and the cards from the closing books. Both
+  // get a task's tile, on the tiler's own patch, as the task ends.
+  claim if task.activity is :laying(tile) and old @workers[tiler].patch is some(patch) {
+    @day.events == old @day.events + [Event { at: task.to, change: :lay(patch, tile) }]
+      and @day.closing.laid.last() is some(it)
+      and (it.tile, it.patch, it.laid_at) == (tile, patch, task.to)
+  }
 
   if @change_made_by(tiler, task.activity) is some(change) {
     event = Event { at: task.to, change }

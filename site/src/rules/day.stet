@@ -42,7 +42,17 @@ pub data Day {
   finish: Seconds,
 }
 
-pub fn Day.ledger_at(self, now: Seconds) -> Ledger { ledger.replay(@events, @closing.limits, now) }
+pub fn Day.ledger_at(self, now: Seconds) -> Ledger {
+  // A moment is judged by the same limits as the day's end, and has just the tiles and the mortar
+  // that had come by then.
+  spec past = @events.filter(it => it.at <= now)
+  claim result.limits == @closing.limits
+  claim result.laid.map(it => it.laid_at)
+    == past.filter(it => it.change is :lay(..)).map(it => it.at)
+  claim result.mixed == past.sum(it => if it.change is :mix(_, mortar) { mortar } else { 0.0 })
+
+  ledger.replay(@events, @closing.limits, now)
+}
 
 // It's none once the tiler has finished for the day.
 pub fn Day.task_at(self, tiler: Size, now: Seconds) -> Task? {

@@ -49,7 +49,11 @@ pub type Ledger {
 
 pub fn Ledger.new(limits: Limits) -> Ledger { Ledger { limits } }
 
-pub fn Ledger.in_buckets(self) -> Kilos { @buckets.sum(it => it.mortar) }
+pub fn Ledger.in_buckets(self) -> Kilos {
+  claim @mixed == result + @patches.sum(it => it.mortar) + @thrown_away
+
+  @buckets.sum(it => it.mortar)
+}
 
 pub fn Ledger.on_floor(self) -> Kilos {
   claim @mixed == @in_buckets() + result + @thrown_away
