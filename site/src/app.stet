@@ -40,7 +40,7 @@ view Page() {
     </div>
     <Chapter
       title="The same day, eight ways"
-      lead="The room, the crew and the interruptions stay the same. Tiles at risk, mortar wasted and finishing time are each compared with the day as it happened."
+      lead="The room and the crew stay the same, and each stop falls due at the same time for whoever has tiles left. Tiles at risk, mortar wasted and finishing time are each compared with the day as it happened."
     >
       <Comparison/>
     </Chapter>

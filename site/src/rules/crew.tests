@@ -264,10 +264,16 @@ fn stops_taken(worked: Day) -> List<List<Stop>> {
   })
 }
 
-test "every replay has the same stops" (what_if: WhatIf) {
+test "every replay of the example has the same stops" (what_if: WhatIf) {
   stops = stops_taken(work(Job {}, what_if))
   expect stops[0] == [:phone_call, :coffee, :lunch]
   expect stops[1] == [:coffee, :delivery, :lunch]
+}
+
+test "a slower replay can run into a stop that the first day missed" {
+  job = Job { room: :bathroom, width_cm: 430, depth_cm: 340 }
+  expect stops_taken(work(job, WhatIf {}))[1] == []
+  expect stops_taken(work(job, WhatIf { smaller_patches: true }))[1] == [:coffee]
 }
 
 test "of three tilers, the first takes the call and the last unloads the delivery" {

@@ -20,7 +20,8 @@ pub view Help(on.close) {
     <p>
       <strong>"Each replay has the same luck. "</strong>
       "The stops fall due at the same times, though they may catch the crew at a better or a worse "
-      "moment. Each degree above 20 °C takes 3% off both limits. Every figure is illustrative."
+      "moment. Each degree above 20 °C takes 3% off both limits, and each below adds 3%, to the "
+      "nearest minute. Every figure is illustrative."
     </p>
     <shortcuts.Sheet commands={keys.commands}/>
     <button on.click={on.close()}>"Close"</button>
