@@ -7,9 +7,16 @@ A web page that replays an invented day of floor tiling, and shows which tiles w
     stet test --thorough --scripts
     stet release                      # writes the site to site/dist
 
-## An open question
+## Open questions
 
-If a tile's two clocks run out in the same second, which should be blamed? The spec doesn't say. The page blames the patch, whose story is the shorter one and lies nearer to the tile. The tile is flagged, and has both marks, either way.
+The spec doesn't settle these. The first two change what a crew would learn, so they need an answer before the page is shown to one.
+
+1. **Should a clock start as the mixing or spreading begins?** It starts when that ends, so a tile can count as sound on mortar that's older than its limit, by up to the time that the spreading or mixing took. Starting both at the beginning would err the other way, and flag 56 of the example's tiles in place of 31.
+2. **Should a hold-up be blamed alone, if the tile would have been late without it?** It is, unless steady work overran by more than the hold-up lasted. In warmer air, 14 of the example's 95 doubtful tiles have such a story. It could name the size of the patch or the bucket as well.
+3. **Should every replay take the same stops?** They go by the time of day, so a replay's figures have some luck in them. In the bathroom, Dev is done before coffee, unless the patches are smaller. Tying each stop to a tile would take out some of the luck, and move the stops' times.
+4. **Should a long job stop for the night?** It runs on, with no more breaks. One tiler in the largest kitchen, with 30 cm tiles, finishes at 07:34 on day 2.
+5. **Should the start at 08:00, and the times at which stops fall due, be changeable?** They're fixed, though the length of every task and stop can be changed.
+6. **If both clocks run out in the same second, which should be blamed?** The page blames the patch, whose story is shorter and lies nearer to the tile. The tile is flagged, and has both marks, either way.
 
 ## Using it
 
@@ -23,7 +30,7 @@ If a tile's two clocks run out in the same second, which should be blamed? The s
 
 **Mortar mixed always equals what is in buckets, on the floor or thrown away.** This is proved of the day's books after any event. So is that no amount is negative, and that each event moves just its own amount, from and to the places that it names. At any moment, the total is the sum of the mixes so far, the floor holds what was spread and not scraped up, and a dumped bucket is empty. That an event only uses mortar that's there is checked on every call. That the crew's tasks become the right events, with the right amounts, is only tested.
 
-**A tile is flagged exactly when either clock had passed its limit as it was laid.** This is proved of every tile in the books. So is that each tile, patch and bucket is booked with the time, patch, bucket or tiler that its event gives, that nothing later clears a flag or restarts a clock, and that a day's limits are its job's, corrected for the air as set out below. Open mortar is proved to count as past its limit from just the second at which a tile laid on it would be flagged. That an event names the patch and bucket that the tiler really used is only tested, against stopwatches that follow each tiler.
+**A tile is flagged exactly when either clock had passed its limit as it was laid.** This is proved of every tile in the books. So is that each tile, patch and bucket is booked with the time, patch, bucket or tiler that its event gives, that nothing later clears a flag or restarts a clock, and that a day's limits are its job's, corrected for the air as set out below. Open mortar is proved to count as past its limit from just the second at which a tile laid on it would be flagged. That an event names the patch and bucket that the tiler really used is only tested, against stopwatches that follow each tiler. The plan replays the day's events, while the stories, the table and the cards read its closing books. It's proved that laying a tile books it alike in both, and only tested that the two agree in everything else.
 
 **Any moment looks the same whether reached by playing, skipping or rewinding.** The page stores just the time, and works the books out afresh from the start of the day. It's proved that the playhead reaches the same second by any number of frames, of any lengths, as by one skip. That the page then looks the same is only tested: on the example and on generated jobs, with any mix of the switches, and with a tile selected or not.
 
@@ -34,7 +41,7 @@ If a tile's two clocks run out in the same second, which should be blamed? The s
 **The crew keep to their habits.** These choices are proved one at a time:
 - Everyone has the breaks, the first tiler takes the call, and the last unloads the delivery.
 - Nobody stops before it's due, leaves a patch open for a break, or goes home with tiles or a bucket left.
-- Between patches, a bucket is dumped just when it's more than a quarter past its limit, or too low for the next tile. A patch is scraped just when it has lain for more than twice its limit.
+- A tiler who has more to spread dumps their bucket just when it's more than a quarter past its limit, or too low for the next tile. One who turns to an open patch scrapes it just when it has lain for more than twice its limit.
 
 That a whole day follows from those choices is only tested, on examples and generated jobs. There every tile is laid once, each stop is taken at the first chance, each task takes its time, the saw has one user at a time and the work ends. Setting out the room is only tested too.
 
@@ -44,13 +51,13 @@ The proofs say nothing about a call that panics or never ends, and none covers w
 
 - A bucket's clock starts when the mixing ends, and a patch's when the spreading ends. A tile is laid at the end of its laying, and one that's laid exactly on a limit is sound.
 - The delay behind a tile is looked for on the clock that ran out first, or on the patch's if both ran out in the same second. It's the longest saw trip, stop or scraping that began while that clock was within its limit or right on it, and the earliest if several are as long. If there's none, or steady work alone would have overrun by more, the size of the patch or the bucket is blamed.
-- Smaller patches are half the size, rounded up. Warmer air is 10 °C more, and each degree above 20 °C takes 3% off the limits. Cuts made beforehand take the whole crew's time before the first mix.
+- Smaller patches are half the size, rounded up. Warmer air is 10 °C more. Each degree above 20 °C takes 3% off the limits and each below adds 3%, to the nearest minute. Cuts made beforehand take the whole crew's time before the first mix.
 - A tiler whose last tile is down takes no more stops.
 - A precaution can make a day worse, since it changes what the crew are doing when a stop falls due.
-- Every task's length can be changed. The start at 08:00 is fixed, and so is when each stop falls due. A job that's too large for one day runs on through the night.
+- Tiles are set out from the top left corner, and even a 1 cm sliver at the far wall is cut and laid. The wall's line can hide one on the plan, but the table lists it if it's doubtful.
 
 ## The code
 
 site/src/rules/ has the rules, with no vars or views. Start with ledger.stet, and then crew.stet. site/src/replay.stet has the state, and site/src/views/ draws it.
 
-The page uses Stet's look, data_table, zoomable, dialog, tooltips, shortcuts and icons. It leaves out panes, since the board sizes itself to the window, tabs, since the replays are meant to be seen together, and menus, since a plain select does for the speed.
+The page uses Stet's look, data_table, zoomable, dialog, drafts, tooltips, shortcuts and icons. It leaves out panes, since the board sizes itself to the window, tabs, since the replays are meant to be seen together, and menus, since a plain select does for the speed.
