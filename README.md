@@ -7,17 +7,6 @@ A web page that replays an invented day of floor tiling, and shows which tiles w
     stet test --thorough --scripts
     stet release                      # writes the site to site/dist
 
-## Open questions
-
-The spec doesn't settle these. The first two change what a crew would learn, so they need an answer before the page is shown to one.
-
-1. **Should a clock start as the mixing or spreading begins?** It starts when that ends, so a tile can count as sound on mortar that's older than its limit, by up to the time that the spreading or mixing took. Starting both at the beginning would err the other way, and flag 56 of the example's tiles in place of 31.
-2. **Should a hold-up be blamed alone, if the tile would have been late without it?** It is, unless steady work overran by more than the hold-up lasted. In warmer air, 14 of the example's 95 doubtful tiles have such a story. It could name the size of the patch or the bucket as well.
-3. **Should every replay take the same stops?** They go by the time of day, so a replay's figures have some luck in them. In the bathroom, Dev is done before coffee, unless the patches are smaller. Tying each stop to a tile would take out some of the luck, and move the stops' times.
-4. **Should a long job stop for the night?** It runs on, with no more breaks. One tiler in the largest kitchen, with 30 cm tiles, finishes at 07:34 on day 2.
-5. **Should the start at 08:00, and the times at which stops fall due, be changeable?** They're fixed, though the length of every task and stop can be changed.
-6. **If both clocks run out in the same second, which should be blamed?** The page blames the patch, whose story is shorter and lies nearer to the tile. The tile is flagged, and has both marks, either way.
-
 ## Using it
 
 - **Play the day,** or drag along the timeline. The page opens at 11:05, and ⏮ goes to the start. Each tiler has two clocks: the age of their bucket, and how long their patch has lain uncovered. Turn off "Show risk" to see the floor as the crew does.
@@ -49,12 +38,17 @@ The proofs say nothing about a call that panics or never ends, and none covers w
 
 ## What was decided
 
-- A bucket's clock starts when the mixing ends, and a patch's when the spreading ends. A tile is laid at the end of its laying, and one that's laid exactly on a limit is sound.
+- A bucket's clock starts when the mixing ends, and a patch's when the spreading ends. So the mortar spread first is a little older than its clock, but the riskiest tiles go onto the mortar spread last. A tile is laid at the end of its laying, and one that's laid exactly on a limit is sound.
 - The delay behind a tile is looked for on the clock that ran out first, or on the patch's if both ran out in the same second. It's the longest saw trip, stop or scraping that began while that clock was within its limit or right on it, and the earliest if several are as long. If there's none, or steady work alone would have overrun by more, the size of the patch or the bucket is blamed.
 - Smaller patches are half the size, rounded up. Warmer air is 10 °C more. Each degree above 20 °C takes 3% off the limits and each below adds 3%, to the nearest minute. Cuts made beforehand take the whole crew's time before the first mix.
-- A tiler whose last tile is down takes no more stops.
-- A precaution can make a day worse, since it changes what the crew are doing when a stop falls due.
+- The day starts between 05:00 and 12:00, and each stop falls due between 05:00 and 20:00, to the minute. A stop has to be due after the start, unless its length is 0. The example, and a job that was saved without these times, start at 08:00, with the call at 09:10, coffee at 10:00, the delivery at 10:50 and lunch at 12:00.
+- A tiler with several stops due takes the earliest due of those that can be taken, and on a tie the order is call, coffee, delivery, lunch. A break waits for the patch to be covered, without holding back a call or a delivery. A tiler whose last tile is down takes no more stops.
+- Stops go by the time of day, so a replay's figures have some luck in them. A precaution can make a day worse, since it changes what the crew are doing when a stop falls due. Moving the start and all four stops by the same amount moves the whole day by that amount, and changes nothing else.
 - Tiles are set out from the top left corner, and even a 1 cm sliver at the far wall is cut and laid. The wall's line can hide one on the plan, but the table lists it if it's doubtful.
+
+## Limits
+
+This is one day's replay, so a long job runs on through the night, with no more breaks. One tiler in the largest kitchen, with 30 cm tiles, finishes at 07:34 on day 2.
 
 ## The code
 
