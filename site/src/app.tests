@@ -113,3 +113,10 @@ test "the timeline's line goes where it's pressed, from either direction" {
     expect (tab.bounding_box(css(".future")).x - track.x - track.width / 4.0).abs() < 1.5
   }
 }
+
+test "How it works says when the clocks start" {
+  tab = open_tab("/")
+  tab.click("How it works")
+  expect tab.has_text(css(".help"), "when the mixing ends, and a patch’s when the spreading ends")
+  expect tab.has_text(css(".help"), "the mortar spread first is a little older than its clock")
+}

@@ -9,6 +9,8 @@ pub view Help(on.close) {
     <p>
       <strong>"Mortar has two clocks. "</strong>
       "It stiffens in the bucket once it’s mixed, and skins over on the floor once it’s spread. "
+      "A bucket’s clock starts when the mixing ends, and a patch’s when the spreading ends, so the "
+      "mortar spread first is a little older than its clock. "
       "A tile that goes down after either limit looks like any other, but may never bond."
     </p>
     <p>
