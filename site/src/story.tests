@@ -143,3 +143,13 @@ test "the hint asks for a red tile just when the plan has one to select" {
     expect tab.has_text(css(".hint"), "red tile") == (tab.count(css(".drawing .doubtful")) > 0)
   }
 }
+
+test "a story that blames a saw trip also says that the patch was too big" {
+  tab = open_tab("/")
+  tab.click("Warmer air")
+  tab.click("Doubtful tile C8")
+  expect time_shown(tab) == "08:12:00"
+  expect tab.texts(css("#story li strong")) == ["Saw trip with 8 tiles"]
+  expect tab.texts(css(".too-big"))
+    == ["The patch was also too big: steady work alone overran its limit by 42 s."]
+}
