@@ -15,6 +15,8 @@ pub data Finding {
   started_at: Seconds,
   // This is a hold-up, or else the mixing or spreading of more than could be used in time.
   cause: Task,
+  // If a hold-up is blamed, and steady work alone passed the limit too, this is by how long.
+  too_big_by: Seconds? = none,
 }
 
 pub fn Finding.reading(self) -> Reading {
@@ -68,6 +70,26 @@ pub fn behind(today: Day, tile: Size) -> Finding? {
     is_to_blame(found.cause, today.shifts[found.tiler], found.started_at, found.reading())
   }
 
+  // Beside a hold-up, the size of the patch or the bucket is named exactly when steady work alone
+  // passed that clock's limit.
+  claim if result is some(found) {
+    (age, limit) = (found.reading().age, found.reading().limit)
+    steady = steady_work(today.shifts[found.tiler], found.started_at, age)
+    if is_delay_within(found.cause, found.started_at, age - 1) and steady > limit {
+      found.too_big_by is some(overrun) and overrun == steady - limit
+    } else {
+      found.too_big_by is none
+    }
+  }
+
+  // A hold-up is never blamed alone for a tile that would have been late with no hold-ups.
+  claim if result is some(found)
+      and found.cause.to != found.started_at
+      and found.too_big_by is none {
+    steady_work(today.shifts[found.tiler], found.started_at, found.reading().age)
+      <= found.reading().limit
+  }
+
   // Nobody is blamed for a clock that hadn't run out, or for another tiler's task.
   claim if result is some(found) {
     found.reading().age > found.reading().limit and today.shifts[found.tiler].has(found.cause)
@@ -105,15 +127,18 @@ fn cause_of(shift: [Task], started_at: Seconds, reading: Reading) -> Task {
 
 // README.md's rule. It calls none of the code above, so that one slip can't change both.
 spec fn is_to_blame(cause: Task, shift: [Task], started_at: Seconds, reading: Reading) -> Bool {
-  lost =
-    shift.filter(it => is_delay_within(it, started_at, reading.age - 1)).sum(it => it.to - it.from)
-  overrun = reading.age - lost - reading.limit
+  overrun = steady_work(shift, started_at, reading.age) - reading.limit
   suspects = shift.filter(it => is_delay_within(it, started_at, reading.limit))
   if any it in suspects { it.to - it.from >= overrun } {
     suspects.has(cause) and every it in suspects { it.to - it.from <= cause.to - cause.from }
   } else {
     cause.to == started_at
   }
+}
+
+// What's left of a clock's reading once every hold-up is taken off.
+spec fn steady_work(shift: [Task], started_at: Seconds, age: Seconds) -> Seconds {
+  age - shift.filter(it => is_delay_within(it, started_at, age - 1)).sum(it => it.to - it.from)
 }
 
 // Whether a task is a saw trip, a stop or a scraping that began as a clock read from 0 to `latest`.

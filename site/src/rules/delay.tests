@@ -83,8 +83,9 @@ test "when both clocks run out in the same second, the patch is blamed" {
 }
 
 // README.md's rule, worked with a stopwatch. `shift` ends with the laying of a late tile, and the
-// answer is the clock that ran out, the task that started it and the task that's blamed.
-fn blame_by_stopwatch(shift: [Task], limits: Limits) -> (Culprit, Task, Task)? {
+// answer is the clock that ran out, the task that started it, the task that's blamed, and any
+// overrun of steady work that's named beside a hold-up.
+fn blame_by_stopwatch(shift: [Task], limits: Limits) -> (Culprit, Task, Task, Seconds?)? {
   mix = try shift.find_last_where(task => task.activity is :mixing(_))
   spread = try shift.find_last_where(task => task.activity is :spreading(_))
   (culprit, first, limit) = if shift[mix].to + limits.bucket < shift[spread].to + limits.patch {
@@ -93,11 +94,11 @@ fn blame_by_stopwatch(shift: [Task], limits: Limits) -> (Culprit, Task, Task)? {
     (Culprit.patch, spread, limits.patch)
   }
 
-  var stopwatch = 0, steady_work = 0, longest = 0, blamed = shift[first]
+  var stopwatch = 0, steady = 0, longest = 0, blamed = shift[first]
   for task in shift[first + 1..] {
     length = task.to - task.from
     if task.activity is :spreading(_) | :laying(_) {
-      steady_work += length
+      steady += length
     } else if stopwatch <= limit and length > longest {
       longest = length
       blamed = task
@@ -106,7 +107,9 @@ fn blame_by_stopwatch(shift: [Task], limits: Limits) -> (Culprit, Task, Task)? {
     stopwatch += length
   }
 
-  (culprit, shift[first], if steady_work - limit > longest { shift[first] } else { blamed })
+  overrun = steady - limit
+  if overrun > longest { return (culprit, shift[first], shift[first], none) }
+  (culprit, shift[first], blamed, if overrun > 0 { some(overrun) } else { none })
 }
 
 fn expect_the_right_blame(job: Job, what_if: WhatIf) {
@@ -120,9 +123,10 @@ fn expect_the_right_blame(job: Job, what_if: WhatIf) {
 
     until_laid = shift.filter(task => task.to <= laid.laid_at)
     expect until_laid.last()?.activity == :laying(laid.tile) and finding.laid == laid
-    (culprit, starter, cause) = blame_by_stopwatch(until_laid, job.limits(what_if))
+    (culprit, starter, cause, overrun) = blame_by_stopwatch(until_laid, job.limits(what_if))
       else panic("a tile was laid without mortar")
     expect (finding.culprit, finding.started_at, finding.cause) == (culprit, starter.to, cause)
+    expect finding.too_big_by == overrun
   }
 }
 
