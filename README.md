@@ -23,7 +23,7 @@ A web page that replays an invented day of floor tiling, and shows which tiles w
 
 **Any moment looks the same whether reached by playing, skipping or rewinding.** The page stores just the time, and works the books out afresh from the start of the day. It's proved that the playhead reaches the same second by any number of frames, of any lengths, as by one skip. That the page then looks the same is only tested: on the example and on generated jobs, with any mix of the switches, and with a tile selected or not.
 
-**Selecting a doubtful tile jumps to the delay behind it.** It's proved that just the flagged tiles have a delay, that it's looked for on the right clock and in the day of the tiler who mixed the bucket, and that it's the hold-up that the rule below names, or else a task that ended as the clock started. It's only tested that such a task is always there and is the mixing or the spreading, that the earliest of equal hold-ups is taken, and that the page jumps to it.
+**Selecting a doubtful tile jumps to the delay behind it.** It's proved that just the flagged tiles have a delay, that it's looked for on the right clock and in the day of the tiler who mixed the bucket, and that it's the hold-up that the rule below names, or else a task that ended as the clock started. So is that a hold-up comes with an overrun exactly when steady work alone passed that clock's limit, and that the overrun is the right length. It's only tested that a task always ends as the clock starts and is the mixing or the spreading, that the earliest of equal hold-ups is taken, that the page jumps to it, and that the story and the table show the overrun.
 
 **The replays are compared by tiles at risk, mortar wasted and finishing time.** It's proved that each of the eight mixes is there once, and is of the same job. So is that its tiles at risk are just those that its books have as laid late, that its waste is all that was mixed and is neither on the floor nor in a bucket, and that it finishes as its last task ends. Warmer air is proved to shorten both limits, and the other two changes to leave them alone.
 
@@ -40,6 +40,7 @@ The proofs say nothing about a call that panics or never ends, and none covers w
 
 - A bucket's clock starts when the mixing ends, and a patch's when the spreading ends. So the mortar spread first is a little older than its clock, but the riskiest tiles go onto the mortar spread last. A tile is laid at the end of its laying, and one that's laid exactly on a limit is sound.
 - The delay behind a tile is looked for on the clock that ran out first, or on the patch's if both ran out in the same second. It's the longest saw trip, stop or scraping that began while that clock was within its limit or right on it, and the earliest if several are as long. If there's none, or steady work alone would have overrun by more, the size of the patch or the bucket is blamed.
+- Steady work is the clock's reading, less every hold-up between its start and the laying. If a hold-up is blamed, and steady work was past the limit and not just on it, the story and the table add that the patch or the bucket was too big, and by how long.
 - Smaller patches are half the size, rounded up. Warmer air is 10 °C more. Each degree above 20 °C takes 3% off the limits and each below adds 3%, to the nearest minute. Cuts made beforehand take the whole crew's time before the first mix.
 - The day starts between 05:00 and 12:00, and each stop falls due between 05:00 and 20:00, to the minute. A stop has to be due after the start, unless its length is 0. The example, and a job that was saved without these times, start at 08:00, with the call at 09:10, coffee at 10:00, the delivery at 10:50 and lunch at 12:00.
 - A tiler with several stops due takes the earliest due of those that can be taken, and on a tie the order is call, coffee, delivery, lunch. A break waits for the patch to be covered, without holding back a call or a delivery. A tiler whose last tile is down takes no more stops.

@@ -1,4 +1,4 @@
-import test_tabs { css, open_tab, wait }
+import test_tabs { BrowserTab, css, open_tab, wait }
 import ./helpers { attributes, go_to, time_shown }
 
 with test_tabs
@@ -152,4 +152,35 @@ test "a story that blames a saw trip also says that the patch was too big" {
   expect tab.texts(css("#story li strong")) == ["Saw trip with 8 tiles"]
   expect tab.texts(css(".too-big"))
     == ["The patch was also too big: steady work alone overran its limit by 42 s."]
+}
+
+// What a tile's story adds to its hold-up, and then the causes in its row of the table.
+fn causes_shown(tab: BrowserTab, tile: Str) -> List<Text> {
+  while not tab.is_visible("Explain tile {tile}") { tab.click("Next page") }
+  tab.click("Explain tile {tile}")
+  tab.texts(css(".too-big, tr:has([aria-label='Explain tile {tile}']) > :nth-child(4)"))
+}
+
+test "the story and the table name a patch's size if steady work passed its limit, and not on it" {
+  tab = open_tab("/")
+  tab.click("Warmer air")
+  expect causes_shown(tab, "B12") == ["Saw trip with 3 tiles, at 08:12"]
+  expect causes_shown(tab, "A13") == [
+    "The patch was also too big: steady work alone overran its limit by 2 min 4 s.",
+    "Saw trip with 3 tiles, at 08:12, and the patch was too big by 2 min 4 s",
+  ]
+}
+
+test "they name the bucket's size if its clock is blamed, and don't repeat a size that's blamed" {
+  tab = open_tab("/")
+  tab.store(:local, "job", `{"patch_limit_minutes":13}`)
+  expect causes_shown(tab, "D4") == ["Spreading for 9 tiles, at 08:36"]
+  tab.store(:local, "job", `{"bucket_limit_minutes":60}`)
+  tab.reload()
+  expect causes_shown(tab, "D11") == [
+    "The bucket was also too big: steady work alone overran its limit by 3 min 57 s.",
+    "Saw trip with 3 tiles, at 08:12, and the bucket was too big by 3 min 57 s",
+  ]
+
+  expect time_shown(tab) == "08:12:00"
 }

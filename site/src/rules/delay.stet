@@ -16,7 +16,7 @@ pub data Finding {
   // This is a hold-up, or else the mixing or spreading of more than could be used in time.
   cause: Task,
   // If a hold-up is blamed, and steady work alone passed the limit too, this is by how long.
-  too_big_by: Seconds? = none,
+  too_big_by: Seconds?,
 }
 
 pub fn Finding.reading(self) -> Reading {
@@ -107,7 +107,17 @@ pub fn behind(today: Day, tile: Size) -> Finding? {
 
   started_at = laid.laid_at - reading.age
   cause = cause_of(today.shifts[tiler], started_at, reading)
-  Finding { laid, tiler, bucket, patch, culprit, started_at, cause }
+  overrun = steady_overrun(today.shifts[tiler], started_at, reading)
+  has_both_causes = holds_up(cause, started_at, laid.laid_at) and overrun > 0
+  too_big_by = if has_both_causes { some(overrun) } else { none }
+  Finding { laid, tiler, bucket, patch, culprit, started_at, cause, too_big_by }
+}
+
+// How far past its limit a clock is once every hold-up is taken off. It's negative if it's within.
+fn steady_overrun(shift: [Task], started_at: Seconds, reading: Reading) -> Seconds {
+  laid_at = started_at + reading.age
+  lost = shift.filter(task => holds_up(task, started_at, laid_at)).sum(task => task.length())
+  reading.age - lost - reading.limit
 }
 
 // The longest hold-up to begin while the mortar was still good is blamed, unless steady work alone
@@ -116,9 +126,7 @@ pub fn behind(today: Day, tile: Size) -> Finding? {
 fn cause_of(shift: [Task], started_at: Seconds, reading: Reading) -> Task {
   claim shift.has(result) and is_to_blame(result, shift, started_at, reading)
 
-  laid_at = started_at + reading.age
-  lost = shift.filter(task => holds_up(task, started_at, laid_at)).sum(task => task.length())
-  overrun = reading.age - lost - reading.limit
+  overrun = steady_overrun(shift, started_at, reading)
   spoiled_at = started_at + reading.limit + 1
   hold_up = longest_hold_up(shift, started_at, spoiled_at)
   if hold_up is some(task) and task.length() >= overrun { return task }

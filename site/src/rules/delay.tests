@@ -82,6 +82,13 @@ test "when both clocks run out in the same second, the patch is blamed" {
     == "Marta's patch: Saw trip with 8 tiles at 08:12"
 }
 
+test "14 of the example's doubtful tiles have both causes in warmer air, and none without it" {
+  (warmer_air, doubtful, with_both) = each((true, 95, 14), (false, 31, 0))
+  today = crew.work(Job {}, WhatIf { warmer_air })
+  findings = today.closing.laid.filter_map(laid => behind(today, laid.tile))
+  expect (findings.size, findings.count(it => it.too_big_by is not none)) == (doubtful, with_both)
+}
+
 // README.md's rule, worked with a stopwatch. `shift` ends with the laying of a late tile, and the
 // answer is the clock that ran out, the task that started it, the task that's blamed, and any
 // overrun of steady work that's named beside a hold-up.

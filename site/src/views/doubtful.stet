@@ -30,7 +30,6 @@ const columns = [
 ]
 
 fn line_for(today: Day, finding: Finding) -> Line {
-  cause = finding.cause
   Line {
     number: finding.laid.tile,
     tile: today.floor.tiles[finding.laid.tile].name(),
@@ -38,8 +37,15 @@ fn line_for(today: Day, finding: Finding) -> Line {
     tiler: today.job.crew[finding.tiler].name,
     bucket_age: finding.bucket.age,
     patch_age: finding.patch.age,
-    cause: "{words.doing(cause.activity, today.floor)}, at {words.time_of_day(cause.from)}",
+    cause: causes_of(today, finding),
   }
+}
+
+fn causes_of(today: Day, finding: Finding) -> Text {
+  cause = finding.cause
+  blamed = "{words.doing(cause.activity, today.floor)}, at {words.time_of_day(cause.from)}"
+  overrun = finding.too_big_by else return blamed
+  "{blamed}, and the {finding.culprit.name} was too big by {words.length(overrun)}"
 }
 
 fn lines_for(today: Day) -> List<Line> {

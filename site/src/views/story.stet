@@ -41,6 +41,12 @@ pub view Story(finding: Finding) {
       </Entry>
       <Entry time={finding.laid.laid_at}>"{tile} is laid, and looks fine"</Entry>
     </ol>
+    if finding.too_big_by is some(overrun) {
+      <p class="too-big">
+        <strong>"The {finding.culprit.name} was also too big"</strong>
+        ": steady work alone overran its limit by {words.length(overrun)}."
+      </p>
+    }
   </section>
 }
 
