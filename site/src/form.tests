@@ -2,7 +2,7 @@ import json
 import test_tabs { BrowserTab, css, open_blank_tab, open_tab }
 import ./helpers { go_to, time_shown }
 import ./rules/floor { Room }
-import ./rules/job { Job, Tiler }
+import ./rules/job { Job, Tiler, at }
 
 with test_tabs
 
@@ -151,7 +151,14 @@ fn fields_of(job: Job) -> List<(Text, Text)> {
     ("Lunch, min", job.lunch_minutes),
   ]
 
-  var fields: List<(Text, Text)> = [("Layout", job.room.name)]
+  var fields: List<(Text, Text)> = [
+    ("Layout", job.room.name),
+    ("Phone call due", "{job.phone_due}"),
+    ("Coffee due", "{job.coffee_due}"),
+    ("Delivery due", "{job.delivery_due}"),
+    ("Lunch due", "{job.lunch_due}"),
+  ]
+
   for (label, number) in numbers { fields.push((label, "{number}")) }
   for i, tiler in job.crew {
     fields.push(("Tiler {i + 1}", tiler.name))
@@ -185,6 +192,10 @@ fn unusual_job(crew_size: Size) -> Job {
     coffee_minutes: 1,
     delivery_minutes: 2,
     lunch_minutes: 3,
+    phone_due: at(5, 0),
+    coffee_due: at(20, 0),
+    delivery_due: at(9, 7),
+    lunch_due: at(13, 45),
   }
 }
 

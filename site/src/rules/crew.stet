@@ -87,6 +87,16 @@ fn stop_length(job: Job, stop: Stop) -> Seconds {
   }
 }
 
+// A stop falls due at the same time however the day is replayed.
+fn due_time(job: Job, stop: Stop) -> Seconds {
+  match stop {
+    :phone_call => job.phone_due.seconds()
+    :coffee => job.coffee_due.seconds()
+    :delivery => job.delivery_due.seconds()
+    :lunch => job.lunch_due.seconds()
+  }
+}
+
 fn mortar_for(floor: Floor, tiles: [Size]) -> Kilos {
   tiles.sum(tile => {
     grams = floor.tiles[tile].area() * grams_per_square_meter / 1_000_000
@@ -131,13 +141,18 @@ fn Site.begin_next(edit self, tiler: Size, now: Seconds) {
 fn Site.choose(self, tiler: Size, now: Seconds) -> Activity? {
   // Nobody stops early, leaves a patch open for a break, or goes home with tiles or a bucket left.
   spec them = @workers[tiler]
-  claim if result is some(:stopped(stop)) {
-    them.stops_to_come.has(stop)
-      and stop.due <= now
-      and (them.patch is none or stop is :phone_call | :delivery)
-  }
-
+  claim if result is some(:stopped(stop)) { can_take(them, @day.job, stop, now) }
   claim if result is none { them.route.is_empty() and them.bucket is none }
+
+  // While there are tiles to lay, a stop that can be taken gives way only to one that's ahead of it
+  // in the queue, or to the cuts that open the day. So a break that has to wait holds nothing back.
+  claim every stop: Stop {
+    if can_take(them, @day.job, stop, now) and not them.route.is_empty() {
+      result is some(:cutting_ahead(_))
+        or (result is some(:stopped(taken))
+          and queue_place(@day.job, taken) <= queue_place(@day.job, stop))
+    }
+  }
 
   // While there are tiles to lay, nobody throws away usable mortar, or works with what looks bad.
   spec books = @day.closing
@@ -165,11 +180,28 @@ fn Site.choose(self, tiler: Size, now: Seconds) -> Activity? {
   }
 
   // A break waits until the patch is covered, but a call or a delivery doesn't.
-  for stop in worker.stops_to_come {
-    if stop.due <= now and (worker.patch is none or not stop.is_break) { return :stopped(stop) }
-  }
+  ready = worker.stops_to_come.filter(stop => {
+    due_time(@day.job, stop) <= now and (worker.patch is none or not stop.is_break)
+  })
 
+  if ready.min_by(it => (due_time(@day.job, it), Int(it))) is some(stop) { return :stopped(stop) }
   if worker.patch is some(patch) { @cover(patch, now) } else { @prepare(worker, now) }
+}
+
+// The minute at which a stop falls due, and then its turn in a tie.
+spec fn queue_place(job: Job, stop: Stop) -> (Int, Int) {
+  match stop {
+    :phone_call => (Int(job.phone_due), 1)
+    :coffee => (Int(job.coffee_due), 2)
+    :delivery => (Int(job.delivery_due), 3)
+    :lunch => (Int(job.lunch_due), 4)
+  }
+}
+
+spec fn can_take(worker: Worker, job: Job, stop: Stop, now: Seconds) -> Bool {
+  worker.stops_to_come.has(stop)
+    and queue_place(job, stop).0 * 60 <= now
+    and (worker.patch is none or stop is :phone_call | :delivery)
 }
 
 // What to do with a patch that's open.

@@ -1,4 +1,4 @@
-import ./job { Tiler, hour }
+import ./job { Tiler, at, hour }
 
 fn tasks_of(worked: Day) -> List<Task> { worked.shifts.flat_map(shift => shift) }
 
@@ -137,17 +137,18 @@ fn can_be_a_patch(worked: Day, tiles: [Size], mortar: Kilos) -> Bool {
 fn expect_stops_on_time(worked: Day, tiler: Size) {
   (job, shift) = (worked.job, worked.shifts[tiler])
   timetable: List<(Stop, Seconds, Int)> = [
-    (:phone_call, 9 * hour + 10 * minute, if tiler == 0 { job.phone_minutes } else { 0 }),
-    (:coffee, 10 * hour, job.coffee_minutes),
+    (:phone_call, Int(job.phone_due) * 60, if tiler == 0 { job.phone_minutes } else { 0 }),
+    (:coffee, Int(job.coffee_due) * 60, job.coffee_minutes),
     (
       :delivery,
-      10 * hour + 50 * minute,
+      Int(job.delivery_due) * 60,
       if tiler + 1 == job.crew.size { job.delivery_minutes } else { 0 },
     ),
-    (:lunch, 12 * hour, job.lunch_minutes),
+    (:lunch, Int(job.lunch_due) * 60, job.lunch_minutes),
   ]
 
   var to_come = timetable.filter(((_, _, minutes)) => minutes > 0), uncovered = 0
+  to_come.sort_by(((_, due, _)) => due)
   last_tile =
     shift.find_last_where(task => task.activity is :laying(_)) else panic("a tiler laid nothing")
   for i, task in shift {
@@ -281,6 +282,31 @@ test "of three tilers, the first takes the call and the last unloads the deliver
   crew = List.filled_by(3, id => Tiler { id, name: "Tiler {id}", lay_seconds: 300 })
   expect stops_taken(work(Job { crew }, WhatIf {}))
     == [[:phone_call, :coffee, :lunch], [:coffee, :lunch], [:coffee, :delivery, :lunch]]
+}
+
+test "stops are taken as they fell due, in any order and with any ties" {
+  // All four fall due during the first mix, or else while the first patch is open.
+  first = each(1, 13)
+  job = Job {
+    crew: [Tiler { id: 1, name: "Ann" }],
+    width_cm: 300,
+    depth_cm: 300,
+    phone_due: at(8, first + each(0..3)),
+    coffee_due: at(8, first + each(0..3)),
+    delivery_due: at(8, first + each(0..3)),
+    lunch_due: at(8, first + each(0..3)),
+  }
+
+  expect_a_sound_day(job, WhatIf {})
+}
+
+test "a break that's waiting for the patch doesn't hold back a call that fell due after it" {
+  // Marta's first patch is open from 08:12, and she has none while she mixes.
+  (coffee_due, phone_due) = (at(8, 13), at(8, 14))
+  expect stops_taken(work(Job { coffee_due, phone_due }, WhatIf {}))[0][..2]
+    == [:phone_call, :coffee]
+  early = Job { coffee_due: at(8, 3), phone_due: at(8, 4) }
+  expect stops_taken(work(early, WhatIf {}))[0][..2] == [:coffee, :phone_call]
 }
 
 test "a bucket is used until it's a quarter past its limit, and a patch until twice its limit" {

@@ -1,16 +1,16 @@
 // A day's record: what each tiler did, and what happened to the mortar.
 import ./floor { Floor }
-import ./job { Job, WhatIf, hour, minute }
+import ./job { Job, WhatIf, hour }
 import ./ledger { Event, Kilos, Ledger, Seconds }
 
 pub const start = 8 * hour
 
-// Each of these falls due at the same time however the day is replayed.
-pub table Stop | due: Seconds            | is_break: Bool {
-  phone_call   | 9 * hour + 10 * minute  | false
-  coffee       | 10 * hour               | true
-  delivery     | 10 * hour + 50 * minute | false
-  lunch        | 12 * hour               | true
+// Stops that fall due together are taken in this order.
+pub table Stop | is_break: Bool {
+  phone_call   | false
+  coffee       | true
+  delivery     | false
+  lunch        | true
 }
 
 // A trip to the saw is a walk there, a wait for the saw to be free, the cuts and a walk back.

@@ -1,5 +1,6 @@
 // The job: its room, its crew and its working times. All of the defaults are invented.
 import json { Json }
+import time { TimeOfDay }
 import ./floor { Floor, Room }
 import ./ledger { Limits, Seconds }
 
@@ -7,6 +8,27 @@ pub const minute = 60
 pub const hour = 3600
 pub const largest_crew = 3
 pub const extra_warmth = 10
+const start = at(8, 0)
+
+// Minutes since midnight, which are typed and saved as in "09:10".
+pub type ClockTime = distinct Int
+
+pub ClockTime is Shown, FromText {
+  misfit = "must be a time such as 09:10"
+
+  fn text(self) -> Text {
+    "{(Int(self) / 60).zero_pad(2)}:{(Int(self) % 60).zero_pad(2)}"
+  }
+
+  fn read(text: Str) -> ClockTime? {
+    typed = try TimeOfDay.parse(text)
+    if typed.second == 0 and typed.ms == 0 { at(typed.hour, typed.minute) } else { none }
+  }
+}
+
+pub fn at(hours: Int, minutes: Int) -> ClockTime { ClockTime(hours * 60 + minutes) }
+
+pub fn ClockTime.seconds(self) -> Seconds { Int(self) * minute }
 
 pub type Width = Int where 300 <= it <= 800, "Use 300 to 800 cm."
 pub type Depth = Int where 200 <= it <= 600, "Use 200 to 600 cm."
@@ -15,6 +37,7 @@ pub type Name = Text where not it.is_blank() and it.char_count() <= 16, "Use 1 t
 pub type Pace = Int where 5 <= it <= 300, "Use 5 to 300 seconds."
 pub type BucketTime = Int where 1 <= it <= 30, "Use 1 to 30 minutes."
 pub type StopTime = Int where 0 <= it <= 90, "Use 0 to 90 minutes."
+pub type DueTime = ClockTime where 5 * 60 <= it <= 20 * 60, "Use 05:00 to 20:00."
 pub type BucketSize = Int where 3 <= it <= 40, "Use 3 to 40 kg."
 pub type PatchSize = Int where 2 <= it <= 24, "Use 2 to 24 tiles."
 pub type BucketLimit = Int where 20 <= it <= 300, "Use 20 to 300 minutes."
@@ -51,7 +74,18 @@ pub data Job is Json {
   lunch_minutes: StopTime = 40,
   phone_minutes: StopTime = 14,
   delivery_minutes: StopTime = 25,
+  phone_due: DueTime = at(9, 10),
+  coffee_due: DueTime = at(10, 0),
+  delivery_due: DueTime = at(10, 50),
+  lunch_due: DueTime = at(12, 0),
 }
+  where phone_minutes == 0 or phone_due > start,
+    "The phone call has to be due after the start, or last 0 min.",
+    coffee_minutes == 0 or coffee_due > start,
+    "Coffee has to be due after the start, or last 0 min.",
+    delivery_minutes == 0 or delivery_due > start,
+    "The delivery has to be due after the start, or last 0 min.",
+    lunch_minutes == 0 or lunch_due > start, "Lunch has to be due after the start, or last 0 min."
 
 pub fn Job.floor(self) -> Floor {
   floor.set_out(@room, @width_cm * 10, @depth_cm * 10, @tile_cm * 10)

@@ -7,3 +7,12 @@ test "the limits follow the air" {
 test "smaller patches are half the size, rounded up" {
   expect Job { patch_tiles: 7 }.patch_size(WhatIf { smaller_patches: true }) == 4
 }
+
+test "every time of day reads back as it's written, and none is finer than a minute" {
+  for minutes in 0..24 * 60 {
+    expect ClockTime.read("{ClockTime(minutes)}") == ClockTime(minutes)
+  }
+
+  expect "{at(9, 5)}" == "09:05" and at(9, 5).seconds() == 32700
+  for text in ["", "9", "09:60", "24:00", "09:10:30"] { expect ClockTime.read(text) is none }
+}

@@ -161,6 +161,13 @@ view TimeFields(edit draft: Draft<Job>) {
     </Field>
     <Field label="Lunch, min"><input inputmode="numeric" value={edit @draft.lunch_minutes}/></Field>
   </fieldset>
+  <fieldset>
+    <legend class="caption">"Times of day"</legend>
+    <Field label="Phone call due"><input type="time" value={edit @draft.phone_due}/></Field>
+    <Field label="Coffee due"><input type="time" value={edit @draft.coffee_due}/></Field>
+    <Field label="Delivery due"><input type="time" value={edit @draft.delivery_due}/></Field>
+    <Field label="Lunch due"><input type="time" value={edit @draft.lunch_due}/></Field>
+  </fieldset>
 }
 
 // A mistake's message goes after the label, so the two need a box to share in the grid.
