@@ -153,6 +153,7 @@ fn fields_of(job: Job) -> List<(Text, Text)> {
 
   var fields: List<(Text, Text)> = [
     ("Layout", job.room.name),
+    ("Day starts", "{job.start}"),
     ("Phone call due", "{job.phone_due}"),
     ("Coffee due", "{job.coffee_due}"),
     ("Delivery due", "{job.delivery_due}"),
@@ -192,6 +193,7 @@ fn unusual_job(crew_size: Size) -> Job {
     coffee_minutes: 1,
     delivery_minutes: 2,
     lunch_minutes: 3,
+    start: at(6, 52),
     phone_due: at(5, 0),
     coffee_due: at(20, 0),
     delivery_due: at(9, 7),

@@ -1,6 +1,6 @@
 // The times of day that the form takes.
-import test_tabs { BrowserTab, css, open_tab }
-import ./helpers { go_to }
+import test_tabs { BrowserTab, css, open_blank_tab, open_tab }
+import ./helpers { attributes, go_to, time_shown }
 
 with test_tabs
 
@@ -53,4 +53,90 @@ test "a stop has to be due after the start, unless its length is 0" {
   if each(false, true) { tab.type("{stop} due", "08:01") } else { tab.type("{stop}, min", "0") }
   tab.click("Save")
   expect tab.count(css("dialog")) == 0 and tab.stored(:local, "job") is not none
+}
+
+test "a day that's moved whole ends as it did, and opens, starts and replays from its own start" {
+  tab = save_with([
+    ("Day starts", "06:30"),
+    ("Phone call due", "07:40"),
+    ("Coffee due", "08:30"),
+    ("Delivery due", "09:20"),
+    ("Lunch due", "10:30"),
+  ])
+
+  expect ending(tab) == "31 tiles, 3.6 kg, 13:22" and time_shown(tab) == "06:30:00"
+  expect tab.value("Time of day") == "23400" and tab.attribute("Time of day", "min") == "23400"
+  expect attributes(tab, ".lane:first-child", ["viewBox"]) == ["23400 -165 24757 215"]
+  expect tab.texts(css(".hours span")).join(" ") == "07:00 08:00 09:00 10:00 11:00 12:00 13:00"
+  tab.reload()
+  expect time_shown(tab) == "09:35:00"
+  tab.click("Doubtful tile E2")
+  expect time_shown(tab) == "07:40:27"
+  for button in ["Start of the day", "Back 10 minutes"] {
+    tab.click(button)
+    expect time_shown(tab) == "06:30:00"
+  }
+
+  tab.click("End of the day")
+  tab.click("Replay")
+  expect time_shown(tab).starts_with("06:3")
+}
+
+test "a start that's moved alone meets the stops at other moments" {
+  expect ending(save_with([("Day starts", "07:30")])) == "41 tiles, 1.6 kg, 14:01"
+}
+
+test "the day can't start as the call falls due, unless there's no call" {
+  tab = save_with([("Day starts", "09:10")])
+  expect tab.is_visible("The phone call has to be due after the start, or last 0 min.")
+  expect tab.stored(:local, "job") is none
+  tab.type("Phone call, min", "0")
+  tab.type("Day starts", "09:30")
+  tab.click("Save")
+  expect ending(tab) == "32 tiles, 3.6 kg, 16:22" and time_shown(tab) == "09:30:00"
+}
+
+test "a start that's out of range is refused" {
+  tab = save_with([("Day starts", each("04:59", "12:01"))])
+  expect tab.is_visible("Use 05:00 to 12:00.") and tab.stored(:local, "job") is none
+}
+
+test "another tab's start restarts this one, and is checked against the stop that's typed here" {
+  first = open_tab("/")
+  first.click("Change them")
+  first.type("Phone call due", "08:30")
+  second = save_with([("Day starts", "09:00")])
+  expect time_shown(first) == "09:00:00"
+  saved = second.stored(:local, "job")
+  for _ in 0..2 { first.click("Save") }
+  expect first.is_visible("The phone call has to be due after the start, or last 0 min.")
+  expect second.stored(:local, "job") == saved
+}
+
+fn open_saved(job: Str) -> BrowserTab {
+  tab = open_blank_tab()
+  tab.store(:local, "job", job)
+  tab.visit("/")
+  tab
+}
+
+test "a day that's over within 3 h 5 min opens at its finish" {
+  tab = open_saved(`{"width_cm":300,"depth_cm":200,"tile_cm":60,"start":"05:00"}`)
+  expect tab.value("Time of day") == tab.attribute("Time of day", "max")
+  expect time_shown(tab) < "08:05" and tab.is_visible("Replay")
+}
+
+const saved_without_times = """
+  \{"room":"kitchen","width_cm":630,"depth_cm":460,"tile_cm":40,"crew":[
+  \{"id":1,"name":"Ann","lay_seconds":100},\{"id":2,"name":"Dev","lay_seconds":115}],
+  "bucket_kilos":22,"patch_tiles":9,"air":20,"bucket_limit_minutes":120,"patch_limit_minutes":20,
+  "mix_minutes":8,"wash_minutes":3,"set_up_seconds":60,"spread_seconds":20,"scrape_kilo_seconds":60,
+  "walk_seconds":90,"cut_seconds":50,"coffee_minutes":15,"lunch_minutes":40,"phone_minutes":14,
+  "delivery_minutes":25}
+  """
+
+test "a job that was saved without times of day has the example's" {
+  tab = open_saved(saved_without_times)
+  expect tab.texts(css(".tilers h2")) == ["Ann", "Dev"]
+  expect ending(tab) == "31 tiles, 3.6 kg, 14:52" and time_shown(tab) == "11:05:00"
 }

@@ -1,7 +1,7 @@
 // The labels along the timeline and round the plan.
 import json
 import test_tabs { BrowserTab, css, open_tab }
-import ./rules/job { Job, Tiler }
+import ./rules/job { Job, Tiler, at }
 
 with test_tabs
 
@@ -21,6 +21,16 @@ test "each hour names the moment that it stands at, and is clear of the next, on
   pace = each(5, 40, 90, 150, 220, 300)
   crew: List<Tiler> = [Tiler { id: 1, name: "Alexandrina", lay_seconds: pace }]
   job = Job { tile_cm: 30, crew, spread_seconds: pace, bucket_limit_minutes: each(20, 120) }
+  expect_the_hours_in_place(job)
+}
+
+test "the marks stay on whole hours, whenever the day starts" {
+  set_time_limit(120s)
+  expect_the_hours_in_place(Job { start: each(at(5, 1), at(6, 30), at(8, 59)) })
+}
+
+fn expect_the_hours_in_place(job: Job) {
+  start = F64(Int(job.start)) / 60.0
   tab = open_tab("/")
   tab.store(:local, "job", json.encode(job))
   finish = tab.attribute("Time of day", "max")?.to_float() else panic("the slider has no end")
@@ -31,8 +41,9 @@ test "each hour names the moment that it stands at, and is clear of the next, on
     boxes = tab.bounding_boxes(css(".hours span"))
     for i, label in tab.texts(css(".hours span")) {
       share = (boxes[i].x + boxes[i].width / 2.0 - track.x) / track.width
-      hours = (8.0 + share * (finish / 3600.0 - 8.0)).round().to_int()
-        else panic("the track has no width")
+      stands_at = start + share * (finish / 3600.0 - start)
+      hours = stands_at.round().to_int() else panic("the track has no width")
+      expect (stands_at - F64(hours)).abs() < (finish / 3600.0 - start) / track.width
       clock = "{(hours % 24).zero_pad(2)}:00"
       expect label == if hours < 24 { clock } else { "{clock} day {hours / 24 + 1}" }
       expect i == 0 or not boxes[i].overlaps(boxes[i - 1])

@@ -4,7 +4,7 @@ import json
 import test_tabs { BrowserTab, css, open_blank_tab, wait }
 import ./helpers { attributes }
 import ./rules/crew
-import ./rules/day { Day, start }
+import ./rules/day { Day }
 import ./rules/job { Job, WhatIf }
 import ./rules/ledger { Seconds }
 
@@ -117,6 +117,7 @@ fn expect_the_same_by_any_way(played: BrowserTab, setup: Setup) {
 
 test "a moment of any job looks the same, however it's reached" (setup: Setup, through: u8) {
   set_time_limit(120s)
+  start = setup.job.start.seconds()
   length = crew.work(setup.job, setup.what_if).finish - start
   played = open_with(setup, "played")
   played.type("Time of day", "{start + length * through / 256}")

@@ -1,14 +1,13 @@
 // The state of the replay. A moment is the day and a second in it, and the rest follows from those.
 import storage
 import ./rules/crew
-import ./rules/day { start }
 import ./rules/delay
 import ./rules/job { Job, WhatIf, minute }
 import ./rules/ledger { Seconds }
 import ./rules/playhead { Playhead }
 
-// The page opens well into the day, where there's something to see.
-const opening_time = start + 185 * minute
+// The page opens this far into the day, where there's something to see.
+const opens_after = 185 * minute
 
 pub table Speed | minutes_a_second: Int {
   slow          | 1
@@ -21,16 +20,19 @@ pub live job = @saved_job.value
 
 pub var what_if = WhatIf {}
 pub var speed = Speed.steady
-var head = Playhead(opening_time, opening_time)
 var selected_tile: Size? = none
 
 pub live today = crew.work(@job, @what_if)
+var head = head_at(@today.start() + opens_after)
+
 pub live now = min(@head.now(), @today.finish)
 pub live books = @today.ledger_at(@now)
 pub live is_playing = @head.is_playing()
 pub live finding = if @selected_tile is some(tile) { delay.behind(@today, tile) } else { none }
 
-pub fn skip_to(time: Seconds) { @head = Playhead(time, @today.finish) }
+fn head_at(time: Seconds) -> Playhead { Playhead(time, @today.start(), @today.finish) }
+
+pub fn skip_to(time: Seconds) { @head = head_at(time) }
 
 // A short skip doesn't interrupt the playing.
 pub fn skip_by(seconds: Seconds) { carry_on_from(@now + seconds) }
@@ -45,7 +47,7 @@ pub fn pause() { skip_to(@now) }
 
 pub fn play_or_pause() {
   if @is_playing { return pause() }
-  if @now == @today.finish { skip_to(start) }
+  if @now == @today.finish { skip_to(@today.start()) }
   @head = @head.playing_until(@today.finish)
 }
 
@@ -74,7 +76,7 @@ pub fn change_job(changed: Job) {
 
 fn start_over() {
   clear_selection()
-  @head = Playhead(start, start)
+  skip_to(@today.start())
 }
 
 // Selecting a doubtful tile jumps to the delay behind it.

@@ -11,7 +11,7 @@ test "the mortar on the page adds up, at any time of any job" (job: Job, through
   tab = open_tab("/")
   tab.store(:local, "job", json.encode(job))
   worked = crew.work(job, WhatIf {})
-  now = 8 * 3600 + (worked.finish - 8 * 3600) * through / 255
+  now = worked.start() + (worked.finish - worked.start()) * through / 255
   tab.type("Time of day", "{now}")
 
   shown = tab.texts(css(".balance dd")).filter_map(text => Kilos.read(text.replace(" kg", "")))

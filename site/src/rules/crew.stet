@@ -35,7 +35,7 @@ pub fn work(job: Job, what_if: WhatIf) -> Day {
   claim ends_with_its_last_task(result)
 
   var site = Site(job, what_if)
-  for tiler in 0..job.crew.size { site.begin_next(tiler, day.start) }
+  for tiler in 0..job.crew.size { site.begin_next(tiler, job.start.seconds()) }
   while site.first_to_finish() is some((tiler, task)) {
     site.complete(tiler, task)
     site.begin_next(tiler, task.to)
@@ -61,7 +61,8 @@ fn Site.new(job: Job, what_if: WhatIf) -> Site {
 
   shifts = List.filled(workers.size, List<Task>())
   closing = Ledger(job.limits(what_if))
-  Site { day: Day { job, what_if, floor, shifts, events: [], closing, finish: day.start }, workers }
+  finish = job.start.seconds()
+  Site { day: Day { job, what_if, floor, shifts, events: [], closing, finish }, workers }
 }
 
 fn stops_for(job: Job, tiler: Int) -> List<Stop> {
@@ -170,7 +171,7 @@ fn Site.choose(self, tiler: Size, now: Seconds) -> Activity? {
   }
 
   worker = @workers[tiler]
-  if now == day.start and @day.what_if.cuts_beforehand {
+  if now == @day.start() and @day.what_if.cuts_beforehand {
     cuts = @day.floor.tiles.count(tile => tile.needs_cut)
     if cuts > 0 { return :cutting_ahead(cuts) }
   }

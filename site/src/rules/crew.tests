@@ -1,4 +1,4 @@
-import ./job { Tiler, at, hour }
+import ./job { ClockTime, StartTime, Tiler, at, hour }
 
 fn tasks_of(worked: Day) -> List<Task> { worked.shifts.flat_map(shift => shift) }
 
@@ -12,7 +12,7 @@ fn expect_a_finished_floor(worked: Day) {
 
 fn expect_unbroken_shifts(worked: Day) {
   for shift in worked.shifts {
-    var now = day.start
+    var now = Int(worked.job.start) * 60
     for task in shift {
       expect task.from == now and now < task.to <= worked.finish
       now = task.to
@@ -111,7 +111,7 @@ fn expect_the_habits_with_mortar(worked: Day, tiler: Size) {
         left = 0.0
       }
       :stopped(stop) => expect open.is_empty() or stop is :phone_call | :delivery
-      :cutting_ahead(_) => expect worked.what_if.cuts_beforehand and task.from == day.start
+      :cutting_ahead(_) => expect worked.what_if.cuts_beforehand and task.from == worked.start()
     }
   }
 }
@@ -213,6 +213,41 @@ test "any job makes a sound day" (job: Job, what_if: WhatIf) {
   expect_a_sound_day(job, what_if)
 }
 
+// Minutes from the start to a stop. Any start leaves room for eight hours.
+type Gap = Int where 1 <= it <= 8 * 60
+
+fn starting_at(job: Job, start: StartTime, gaps: (Gap, Gap, Gap, Gap)) -> Job {
+  Job {
+    ..job,
+    start,
+    phone_due: start + ClockTime(gaps.0),
+    coffee_due: start + ClockTime(gaps.1),
+    delivery_due: start + ClockTime(gaps.2),
+    lunch_due: start + ClockTime(gaps.3),
+  }
+}
+
+test "moving the start and the stops together moves the whole day, and changes nothing else" (
+  job: Job,
+  what_if: WhatIf,
+  gaps: (Gap, Gap, Gap, Gap),
+  from: StartTime,
+  to: StartTime,
+) {
+  set_time_limit(120s)
+  before = work(starting_at(job, from, gaps), what_if)
+  after = work(starting_at(job, to, gaps), what_if)
+  moved = (Int(to) - Int(from)) * 60
+  expect after.shifts == before.shifts.map(shift => {
+    shift.map(task => Task { ..task, from: task.from + moved, to: task.to + moved })
+  })
+
+  expect after.events == before.events.map(event => Event { ..event, at: event.at + moved })
+  expect after.closing.flagged().map(it => it.tile) == before.closing.flagged().map(it => it.tile)
+  expect after.closing.thrown_away == before.closing.thrown_away
+  expect after.finish == before.finish + moved
+}
+
 test "the day ends even if every trip to the saw spoils the patch" {
   job = Job {
     width_cm: 800,
@@ -254,8 +289,7 @@ test "cutting beforehand takes its time out of the morning" {
 
   // 27 tiles are cut at the walls, 11 at the counter and 14 at the island.
   for shift in worked.shifts {
-    expect shift[0]
-      == Task { activity: :cutting_ahead(52), from: day.start, to: day.start + 52 * 50 }
+    expect shift[0] == Task { activity: :cutting_ahead(52), from: 8 * hour, to: 8 * hour + 52 * 50 }
   }
 }
 
@@ -311,7 +345,7 @@ test "a break that's waiting for the patch doesn't hold back a call that fell du
 
 test "a bucket is used until it's a quarter past its limit, and a patch until twice its limit" {
   var site = Site(Job { phone_minutes: 0, coffee_minutes: 0 }, WhatIf {})
-  site.complete(0, Task { activity: :mixing(22.0), from: day.start, to: 9 * hour })
+  site.complete(0, Task { activity: :mixing(22.0), from: 8 * hour, to: 9 * hour })
   expect site.choose(0, 9 * hour + 150 * minute) is some(:spreading(_))
   expect site.choose(0, 9 * hour + 150 * minute + 1) == :washing(22.0)
 

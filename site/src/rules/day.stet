@@ -1,9 +1,7 @@
 // A day's record: what each tiler did, and what happened to the mortar.
 import ./floor { Floor }
-import ./job { Job, WhatIf, hour }
+import ./job { Job, WhatIf }
 import ./ledger { Event, Kilos, Ledger, Seconds }
-
-pub const start = 8 * hour
 
 // Stops that fall due together are taken in this order.
 pub table Stop | is_break: Bool {
@@ -41,6 +39,8 @@ pub data Day {
   closing: Ledger,
   finish: Seconds,
 }
+
+pub fn Day.start(self) -> Seconds { @job.start.seconds() }
 
 pub fn Day.ledger_at(self, now: Seconds) -> Ledger {
   // A moment is judged by the same limits as the day's end, and has just the tiles and the mortar

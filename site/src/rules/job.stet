@@ -8,7 +8,6 @@ pub const minute = 60
 pub const hour = 3600
 pub const largest_crew = 3
 pub const extra_warmth = 10
-const start = at(8, 0)
 
 // Minutes since midnight, which are typed and saved as in "09:10".
 pub type ClockTime = distinct Int
@@ -37,6 +36,7 @@ pub type Name = Text where not it.is_blank() and it.char_count() <= 16, "Use 1 t
 pub type Pace = Int where 5 <= it <= 300, "Use 5 to 300 seconds."
 pub type BucketTime = Int where 1 <= it <= 30, "Use 1 to 30 minutes."
 pub type StopTime = Int where 0 <= it <= 90, "Use 0 to 90 minutes."
+pub type StartTime = ClockTime where 5 * 60 <= it <= 12 * 60, "Use 05:00 to 12:00."
 pub type DueTime = ClockTime where 5 * 60 <= it <= 20 * 60, "Use 05:00 to 20:00."
 pub type BucketSize = Int where 3 <= it <= 40, "Use 3 to 40 kg."
 pub type PatchSize = Int where 2 <= it <= 24, "Use 2 to 24 tiles."
@@ -74,6 +74,7 @@ pub data Job is Json {
   lunch_minutes: StopTime = 40,
   phone_minutes: StopTime = 14,
   delivery_minutes: StopTime = 25,
+  start: StartTime = at(8, 0),
   phone_due: DueTime = at(9, 10),
   coffee_due: DueTime = at(10, 0),
   delivery_due: DueTime = at(10, 50),

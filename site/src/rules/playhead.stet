@@ -1,5 +1,4 @@
 // Where the replay has got to. The second that it gives is all that the page knows about time.
-import ./day
 import ./ledger { Seconds }
 
 // Milliseconds are kept so that short frames add up. It's playing until it reaches `stop_ms`.
@@ -7,14 +6,14 @@ pub type Playhead { position_ms: Int, stop_ms: Int }
   claim @position_ms <= @stop_ms
 
 // A playhead that's paused at the nearest second of the day to `wanted`.
-pub fn Playhead.new(wanted: Seconds, finish: Seconds) -> Playhead {
-  claim if day.start <= wanted <= finish { result.now() == wanted }
-  claim if day.start <= finish { day.start <= result.now() <= finish }
-  claim if day.start <= finish <= wanted { result.now() == finish }
-  claim if wanted <= day.start { result.now() == day.start }
+pub fn Playhead.new(wanted: Seconds, start: Seconds, finish: Seconds) -> Playhead {
+  claim if start <= wanted <= finish { result.now() == wanted }
+  claim if start <= finish { start <= result.now() <= finish }
+  claim if start <= finish <= wanted { result.now() == finish }
+  claim if wanted <= start { result.now() == start }
   claim not result.is_playing()
 
-  position_ms = max(day.start, min(wanted, finish)) * 1000
+  position_ms = max(start, min(wanted, finish)) * 1000
   Playhead { position_ms, stop_ms: position_ms }
 }
 
@@ -35,14 +34,15 @@ pub fn Playhead.advanced(self, ms: u32) -> Playhead {
 // However the time is cut into frames, playing arrives just where skipping does, and never
 // overshoots its stop.
 pub proof fn playing_matches_skipping(
+  start: Seconds,
   from: Seconds,
   stop: Seconds,
   finish: Seconds,
   frames: [u32],
 ) {
-  require day.start <= from <= stop <= finish
+  require start <= from <= stop <= finish
 
-  spec played = after_frames(Playhead(from, finish).playing_until(stop), frames)
+  spec played = after_frames(Playhead(from, start, finish).playing_until(stop), frames)
   claim played.now() == min(from + frames.sum(ms => Int(ms)) / 1000, stop)
   claim played.is_playing() == (played.now() < stop)
 }

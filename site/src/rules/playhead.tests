@@ -1,6 +1,7 @@
 test "many short frames come to the same second as one skip" (frames: List<u16>) {
-  finish = day.start + 200
-  var played = Playhead(day.start, finish).playing_until(finish)
+  start = 8 * 3600
+  finish = start + 200
+  var played = Playhead(start, start, finish).playing_until(finish)
   for ms in frames { played = played.advanced(ms) }
-  expect played.now() == Playhead(day.start + frames.sum(ms => Int(ms)) / 1000, finish).now()
+  expect played.now() == Playhead(start + frames.sum(ms => Int(ms)) / 1000, start, finish).now()
 }

@@ -1,7 +1,6 @@
 // The buttons that play, skip and rewind, and the time of day.
 import icons { Icon }
 import ../replay { Speed }
-import ../rules/day
 import ../rules/job { minute }
 import ../rules/words
 
@@ -20,7 +19,7 @@ pub view Controls() {
       }
     </button>
     <div class="skips">
-      <Skip label="Start of the day" on.press={replay.skip_to(day.start)}>
+      <Skip label="Start of the day" on.press={replay.skip_to(replay.today.start())}>
         <Icon name={icons.skip_back}/>
       </Skip>
       <Skip label="Back 10 minutes" on.press={replay.skip_by(-10 * minute)}>

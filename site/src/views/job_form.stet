@@ -163,6 +163,7 @@ view TimeFields(edit draft: Draft<Job>) {
   </fieldset>
   <fieldset>
     <legend class="caption">"Times of day"</legend>
+    <Field label="Day starts"><input type="time" value={edit @draft.start}/></Field>
     <Field label="Phone call due"><input type="time" value={edit @draft.phone_due}/></Field>
     <Field label="Coffee due"><input type="time" value={edit @draft.coffee_due}/></Field>
     <Field label="Delivery due"><input type="time" value={edit @draft.delivery_due}/></Field>

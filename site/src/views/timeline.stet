@@ -1,7 +1,7 @@
 // The whole day at a glance, with a lane for each tiler. A slider lies over it, for skipping about.
 import ../replay
 import ../rules/clocks { Run }
-import ../rules/day { Activity, Day, start }
+import ../rules/day { Activity, Day }
 import ../rules/job { hour, minute }
 import ../rules/ledger { Seconds }
 import ../rules/words
@@ -25,6 +25,7 @@ fn band_for(activity: Activity, today: Day) -> Band {
 }
 
 fn percent_through(time: Seconds) -> F64 {
+  start = replay.today.start()
   F64(time - start) * 100.0 / F64(replay.today.finish - start)
 }
 
@@ -47,7 +48,7 @@ pub view Timeline() {
         type="range"
         aria-label="Time of day"
         aria-valuetext={words.exact_time(replay.now)}
-        min={start}
+        min={replay.today.start()}
         max={replay.today.finish}
         value={replay.now}
         on.input={replay.skip_to(value)}
@@ -71,7 +72,7 @@ view Lane(tiler: Size) {
 
   <svg
     class="lane"
-    viewBox="{start} -165 {today.finish - start} 215"
+    viewBox="{today.start()} -165 {today.finish - today.start()} 215"
     preserveAspectRatio="none"
     aria-hidden="true"
   >
@@ -87,7 +88,7 @@ view Lane(tiler: Size) {
         <path class="bucket over" d={climb(run, run.from + limits.bucket, limits.bucket)}/>
       }
     }
-    <path class="limit-line" d="M {start} -100 H {today.finish}"/>
+    <path class="limit-line" d="M {today.start()} -100 H {today.finish}"/>
     for task in shift key task.from {
       <rect
         data-band={band_for(task.activity, today)}
@@ -115,12 +116,13 @@ fn climb(run: Run, time: Seconds, limit: Seconds) -> Text {
 }
 
 view Hours() {
-  finish = replay.today.finish
+  (start, finish) = (replay.today.start(), replay.today.finish)
+  first = start.ceil_div(hour) * hour
   step = (finish - start).ceil_div(8 * hour) * hour
 
   <div class="hours aside" aria-hidden="true">
-    for i in 0..(finish - start).ceil_div(step) {
-      time = start + i * step
+    for i in 0..(finish - first).ceil_div(step) {
+      time = first + i * step
       <span style.left="{percent_through(time)}%">
         {words.clock_time(time)}
         if words.later_day(time) is some(name) { <small>" {name}"</small> }
