@@ -37,3 +37,9 @@ test "a day with nothing at risk says so, and has no tile to step to" {
   expect tab.is_visible("Every tile goes down in time on this day.")
   expect tab.is_visible("No tile is at risk on this day.")
 }
+
+test "the key L skips forward while Speed has the focus" {
+  tab = open_tab("/")
+  tab.press_in("Speed", "l")
+  expect time_shown(tab) == "11:15:00" and tab.value("Speed") == "steady"
+}
