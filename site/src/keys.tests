@@ -43,3 +43,20 @@ test "the key L skips forward while Speed has the focus" {
   tab.press_in("Speed", "l")
   expect time_shown(tab) == "11:15:00" and tab.value("Speed") == "steady"
 }
+
+test "the shortcuts work wherever Tab can take the focus" {
+  set_time_limit(120s)
+  tab = open_tab("/")
+  tab.focus("Change them")
+  var dead_at = List<Text>()
+  while not tab.is_focused("Next page") {
+    tab.press("tab")
+
+    // A skip would change the diary, and could take away the entry that has the focus.
+    tab.press("k")
+    if tab.texts(css(".play")) != ["Pause"] { dead_at.push(tab.name_of(css(":focus"))) }
+    tab.press("k")
+  }
+
+  expect dead_at == []
+}
