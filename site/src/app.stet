@@ -23,10 +23,14 @@ const config = site.Config { keep_visitors_drafts: true }
 view Page() {
   var listener = shortcuts.Listener()
 
-  <main
-    id="top"
-    on.keydown={if @listener.press(event, keys.commands) is some(chosen) { keys.perform(chosen) }}
-  >
+  // A select counts as a text field, but those outside the dialogs list numbers, and so need no
+  // letters. Text is only typed in a dialog, whose keys never come here.
+  fn hear(key: KeyEvent) {
+    chosen = @listener.press(KeyEvent { ..key, in_text_field: false }, keys.commands) else return
+    keys.perform(chosen)
+  }
+
+  <main id="top" on.keydown={hear(event)}>
     <Masthead/>
     <div class="board">
       <Switches/>

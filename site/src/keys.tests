@@ -60,3 +60,20 @@ test "the shortcuts work wherever Tab can take the focus" {
 
   expect dead_at == []
 }
+
+test "the speed can still be set by keyboard" {
+  tab = open_tab("/")
+  speeds = ["down", "home", "4"].map(key => {
+    tab.press_in("Speed", key)
+    tab.value("Speed")
+  })
+
+  expect speeds == ["fast", "slow", "steady"] and time_shown(tab) == "11:05:00"
+}
+
+test "a name can be typed with the letters of the shortcuts" {
+  tab = open_tab("/")
+  tab.click("Change them")
+  tab.type("Tiler 1", "kjlnpw")
+  expect tab.value("Tiler 1") == "kjlnpw" and time_shown(tab) == "11:05:00"
+}
