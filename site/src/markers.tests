@@ -17,3 +17,16 @@ test "Marta, Mark and Mike have three different markers" {
   tab = open_with_crew(["Marta", "Mark", "Mike"])
   expect Set.of(tab.texts(css(".drawing .marker"))).size == 3
 }
+
+test "markers differ even if the names don't, and each stands beside its tiler's name" {
+  // The last of these begins with a Cyrillic letter.
+  other: Name = each("Marta", " marta", "Dev", "Марта")
+  names: List<Name> = ["Marta", other, "Marta"]
+  tab = open_with_crew(names)
+  markers = tab.texts(css(".drawing .marker"))
+  expect Set.of(markers.map(it => it.replace("М", "M").lower_ascii())).size == 3
+  for i, name in names {
+    expect tab.texts(css(".tilers article:nth-child({i + 1}) header :is(svg, h2)"))
+      == [markers[i], name.trim()]
+  }
+}

@@ -1,7 +1,7 @@
-// How times and tasks are put into words.
+// How times, tasks and tilers are put into words.
 import ./day { Activity, Stop }
 import ./floor { Floor }
-import ./job { hour, minute }
+import ./job { hour, largest_crew, minute }
 import ./ledger { Seconds }
 
 pub fn clock_time(time: Seconds) -> Text {
@@ -47,6 +47,18 @@ table stopped_for(stop: Stop) -> Str {
   :coffee     => "Coffee break"
   :delivery   => "Unloading a delivery"
   :lunch      => "Lunch break"
+}
+
+// What's written on a tiler's marker.
+pub fn marker(_tiler: Size, name: Str) -> Text { initial(name) }
+
+fn initial(name: Str) -> Text {
+  for letter in name.trim().chars { return "{letter}" }
+  ""
+}
+
+pub proof fn markers_differ(one: Size, other: Size, name: Str, other_name: Str) {
+  claim if one < other < largest_crew { marker(one, name) != marker(other, other_name) }
 }
 
 expect time_of_day(8 * 3600 + 5 * 60 + 59) == "08:05"

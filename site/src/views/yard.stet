@@ -1,5 +1,6 @@
 // The saw, the mixer and the van, and the tilers who go between them and the floor.
 import ../replay
+import ../rules/words
 import ./sheet { Sheet }
 import ./whereabouts { Station, station_on }
 
@@ -37,12 +38,7 @@ pub view Markers(paper: Sheet) {
       transform="translate({place.x.to_fixed(1)} {place.y.to_fixed(1)})"
     >
       <circle r="15"/>
-      <text>{initial(tiler.name)}</text>
+      <text>{words.marker(number, tiler.name)}</text>
     </g>
   }
-}
-
-fn initial(name: Str) -> Text {
-  for letter in name.trim().chars { return "{letter}" }
-  ""
 }
