@@ -9,7 +9,7 @@ A web page that replays an invented day of floor tiling, and shows which tiles w
 
 ## Using it
 
-- **Play the day,** or drag along the timeline. The page opens 3 h 5 min into the day, or at the finish if that's sooner, and ⏮ goes to the start. Each tiler has two clocks: the age of their bucket, and how long their patch has lain uncovered. Turn off "Show risk" to see the floor as the crew does.
+- **Play the day,** or drag along the timeline. The page opens 3 h 5 min into the day, or at the finish if that's sooner, and ⏮ goes to the start. Each tiler has a marker, on the plan and beside their name, with their initial and their number in the crew. They have two clocks: the age of their bucket, and how long their patch has lain uncovered. Turn off "Show risk" to see the floor as the crew does.
 - **Select a red tile** to jump to the delay behind it, and then press "Watch it happen".
 - **Replay it** with smaller patches, warmer air or the cuts made beforehand. All eight mixes are compared below the board, by tiles at risk, mortar wasted and finishing time.
 - **"Change them"** edits the room, the crew, the limits, the working times, the start and the times of the stops, and the browser keeps them. What's typed and not yet saved is kept too, until Cancel or Discard. A layout brings its usual size with it, unless you've given a size of your own. All of the figures are illustrative, and none is advice about a real mortar.
@@ -35,7 +35,7 @@ A web page that replays an invented day of floor tiling, and shows which tiles w
 
 That a whole day follows from those choices is only tested, on examples and generated jobs. There every tile is laid once, each stop is taken at the first chance, each task takes its time, the saw has one user at a time and the work ends. Setting out the room is only tested too, and so is that moving the start and the stops together just moves the day.
 
-The proofs say nothing about a call that panics or never ends, and none covers what's drawn. So page tests read back the figures, the plan, the timeline, the stories and the comparison.
+The proofs say nothing about a call that panics or never ends, and none covers what's drawn. No two tilers' markers have the same text, which is proved, and page tests read back the markers, the figures, the plan, the timeline, the stories and the comparison.
 
 ## What was decided
 

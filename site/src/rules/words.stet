@@ -49,8 +49,9 @@ table stopped_for(stop: Stop) -> Str {
   :lunch      => "Lunch break"
 }
 
-// What's written on a tiler's marker.
-pub fn marker(_tiler: Size, name: Str) -> Text { initial(name) }
+// What's written on a tiler's marker. It always has their number, since even initials that differ
+// can look alike.
+pub fn marker(tiler: Size, name: Str) -> Text { "{initial(name)}{tiler + 1}" }
 
 fn initial(name: Str) -> Text {
   for letter in name.trim().chars { return "{letter}" }

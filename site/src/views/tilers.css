@@ -1,8 +1,10 @@
 .tilers { display: grid; grid-template-columns: repeat(auto-fit, minmax(10rem, 1fr)); border-block: 1px solid var(--rule); }
 article { display: grid; align-content: start; gap: 0.7rem; padding: 0.8rem 1rem; }
 article + article { box-shadow: -1px -1px var(--rule); }
+header { display: grid; grid-template-columns: 1.8rem minmax(0, 1fr); align-items: center; column-gap: 0.4rem; }
+header svg { margin-block: -0.3rem -0.1rem; }
 h2 { font-size: 1.2rem; line-height: 1.2; overflow-wrap: anywhere; }
-.doing { color: var(--crew); }
+.doing { grid-column: 1 / -1; color: var(--crew); }
 
 .clock { --tone: var(--wet); display: grid; grid-template-columns: 1fr auto; gap: 0.1rem 0.4rem; }
 .clock[data-state=near_limit] { --tone: var(--drying); }

@@ -3,6 +3,7 @@ import ../replay
 import ../rules/clocks { Reading }
 import ../rules/job { minute }
 import ../rules/words
+import ./yard { Disc }
 
 pub view Tilers() {
   <section class="tilers" aria-label="The crew and their clocks">
@@ -19,7 +20,13 @@ view Tiler(number: Size, name: Str) {
   patch = clocks.open_patch(replay.books, number)
 
   <article>
-    <header><h2>{name}</h2><p class="doing">{doing}</p></header>
+    <header>
+      <svg viewBox="-15 -15 30 30" role="img" aria-label="Marker {words.marker(number, name)}">
+        <Disc number={number} name={name}/>
+      </svg>
+      <h2>{name}</h2>
+      <p class="doing">{doing}</p>
+    </header>
     <Clock
       title="Bucket age"
       reading={bucket.map(it => clocks.of_bucket(replay.books, it, replay.now))}

@@ -37,8 +37,11 @@ pub view Markers(paper: Sheet) {
       data-name={tiler.name}
       transform="translate({place.x.to_fixed(1)} {place.y.to_fixed(1)})"
     >
-      <circle r="15"/>
-      <text>{words.marker(number, tiler.name)}</text>
+      <Disc number={number} name={tiler.name}/>
     </g>
   }
+}
+
+pub view Disc(number: Size, name: Str) {
+  <g class="disc"><circle r="15"/><text>{words.marker(number, name)}</text></g>
 }
