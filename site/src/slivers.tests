@@ -1,6 +1,9 @@
 // A doubtful tile can be seen and pressed on the plan, however thin it is.
-import test_tabs { css, open_tab }
+import json
+import test_tabs { BoundingBox, css, open_tab }
 import ./helpers { time_shown }
+import ./rules/floor { Room }
+import ./rules/job { Job, Tiler }
 
 with test_tabs
 
@@ -14,4 +17,66 @@ test "a doubtful sliver at the wall has a mark that leads to its delay" {
   tab.click("Doubtful tile D16")
   expect time_shown(tab).starts_with("08:51")
   expect tab.texts(css("#story li strong")) == ["Saw trip with 4 tiles"]
+}
+
+// So slow a tiler lays nearly every tile late.
+const hopeless = Job {
+  crew: [Tiler { id: 1, name: "Al", lay_seconds: 300 }],
+  patch_tiles: 2,
+  air: 30,
+  patch_limit_minutes: 5,
+}
+
+// Each cut tile that's doubtful can be pressed up to `reach` pixels from the middle of its mark,
+// and lies over no other tile.
+fn expect_clear_marks(job: Job, window: (Int, Int), reach: F64) {
+  tab = open_tab("/")
+  tab.resize(window.0, window.1)
+  tab.store(:local, "job", json.encode(job))
+  tab.click("End of the day")
+  tab.hover("Show risk")
+  squares = tab.bounding_boxes(css(".chalk"))
+  var tried = 0
+  for i, tile in job.floor().tiles {
+    selector = ".doubtful[data-tile={tile.name()}]"
+    if not tile.needs_cut or tab.count(css(selector)) == 0 { continue }
+    (box, mark) = (tab.bounding_box(css(selector)), tab.bounding_boxes(css("{selector} .mark"))[0])
+    expect mark.width >= reach
+    for offset in [-reach, reach] {
+      (x, y) = (mark.x + mark.width / 2.0 + offset, mark.y + mark.height / 2.0 + offset)
+
+      // This fails if anything else is on top there.
+      tab.point_at(css(selector), x - box.x, y - box.y)
+    }
+
+    // Neighbors share the line of their joint.
+    inside = BoundingBox {
+      x: box.x + 1.0,
+      y: box.y + 1.0,
+      width: box.width - 2.0,
+      height: box.height - 2.0,
+    }
+
+    for other, square in squares { expect other == i or not inside.overlaps(square) }
+    tried += 1
+  }
+
+  expect tried >= 15
+}
+
+test "every doubtful tile has a clear mark, at a wall, in a corner or at a fixture" {
+  set_time_limit(120s)
+  (room, width_cm, depth_cm, tile_cm) = each(
+    (Room.kitchen, 601, 441, 40),
+    (Room.bathroom, 301, 241, 60),
+    (Room.hall, 781, 571, 30),
+    (Room.hall, 301, 600, 30),
+  )
+  expect_clear_marks(Job { ..hopeless, room, width_cm, depth_cm, tile_cm }, (1366, 768), 4.0)
+}
+
+test "every doubtful tile has a clear mark in a narrow window too" {
+  set_time_limit(120s)
+  job = Job { ..hopeless, width_cm: 781, depth_cm: 541, tile_cm: 60 }
+  expect_clear_marks(job, (each(360, 730, 1120), 900), 2.0)
 }
