@@ -35,7 +35,9 @@ A web page that replays an invented day of floor tiling, and shows which tiles w
 
 That a whole day follows from those choices is only tested, on examples and generated jobs. There every tile is laid once, each stop is taken at the first chance, each task takes its time, the saw has one user at a time and the work ends. Setting out the room is only tested too, and so is that moving the start and the stops together just moves the day.
 
-The proofs say nothing about a call that panics or never ends, and none covers what's drawn. No two tilers' markers have the same text, which is proved, and page tests read back the markers, the figures, the plan, the timeline, the stories and the comparison.
+**Each doubtful tile can be seen and pressed, and each tiler told apart.** It's proved that a sliver's tag stays in its own tile's row and column, and that no two tilers' markers have the same text. That every thin tile gets a tag, that it's large enough and that no part of the room covers it are only tested. A tiler's marker can stand over a tile for a moment, but lets a click through.
+
+The proofs say nothing about a call that panics or never ends, and none covers what's drawn. So page tests read back the markers, the figures, the plan, the timeline, the stories and the comparison.
 
 ## What was decided
 
@@ -46,7 +48,7 @@ The proofs say nothing about a call that panics or never ends, and none covers w
 - The day starts between 05:00 and 12:00, and each stop falls due between 05:00 and 20:00, to the minute. A stop has to be due after the start, unless its length is 0. The example, and a job that was saved without these times, start at 08:00, with the call at 09:10, coffee at 10:00, the delivery at 10:50 and lunch at 12:00.
 - A tiler with several stops due takes the earliest due of those that can be taken, and on a tie the order is call, coffee, delivery, lunch. A break waits for the patch to be covered, without holding back a call or a delivery. A tiler whose last tile is down takes no more stops.
 - Stops go by the time of day, so a replay's figures have some luck in them. A precaution can make a day worse, since it changes what the crew are doing when a stop falls due. Moving the start and all four stops by the same amount moves the whole day by that amount, and changes nothing else.
-- Tiles are set out from the top left corner, and even a 1 cm sliver at the far wall is cut and laid. The wall's line can hide one on the plan, but the table lists it if it's doubtful.
+- Tiles are set out from the top left corner, and even a 1 cm sliver at the far wall is cut and laid. A doubtful tile that's too thin to see gets a small red tag, which spreads over the wall or the fixture that it was cut for.
 
 ## Limits
 

@@ -1,7 +1,7 @@
 // A doubtful tile can be seen and pressed on the plan, however thin it is.
 import json
 import test_tabs { BoundingBox, css, open_tab }
-import ./helpers { time_shown }
+import ./helpers { attributes, go_to, time_shown }
 import ./rules/floor { Room }
 import ./rules/job { Job, Tiler }
 
@@ -17,6 +17,21 @@ test "a doubtful sliver at the wall has a mark that leads to its delay" {
   tab.click("Doubtful tile D16")
   expect time_shown(tab).starts_with("08:51")
   expect tab.texts(css("#story li strong")) == ["Saw trip with 4 tiles"]
+}
+
+test "a sliver's mark shows once it's laid, while the risk does, and its place is outlined" {
+  tab = open_tab("/")
+  tab.store(:local, "job", `{"width_cm":601}`)
+  tab.click("Explain tile D16")
+  place = attributes(tab, ".selection", ["x", "y", "width", "height"])
+  expect place == ["6000", "1303", "194", "194"]
+  go_to(tab, 9, 5, seconds: 50)
+  expect not tab.is_visible("Doubtful tile D16")
+  go_to(tab, 9, 5, seconds: 51)
+  expect tab.is_visible("Doubtful tile D16")
+  expect attributes(tab, ".drawing .sliver-tag", ["x", "y", "width", "height"]) == place
+  tab.click("Show risk")
+  expect tab.count(css(".drawing :is(.doubtful, .flagged, .sliver-tag)")) == 0
 }
 
 // So slow a tiler lays nearly every tile late.

@@ -1,10 +1,10 @@
 .plan { display: grid; align-content: center; gap: 0.25rem; min-width: 0; padding: 0.25rem 0.75rem 0.6rem; }
 .drawing { display: block; width: 100%; max-height: max(24rem, 100dvh - 23.5rem); }
 
-.chalk, .tile { vector-effect: non-scaling-stroke; stroke-width: 0.7; }
+.chalk, .tile, .sliver-tag { vector-effect: non-scaling-stroke; stroke-width: 0.7; }
 .chalk { fill: none; stroke: var(--rule); }
 .tile { fill: var(--tile); stroke: var(--grout); }
-.tile.flagged { fill: var(--late); stroke: var(--paper); }
+.tile.flagged, .sliver-tag { fill: var(--late); stroke: var(--paper); }
 .mark { fill: none; stroke: var(--paper); stroke-linecap: round; stroke-width: 1; }
 
 .ridge { stroke: var(--paper); stroke-opacity: 0.65; stroke-width: 16; }
@@ -16,12 +16,13 @@
 .key span { display: flex; align-items: center; gap: 0.3rem; }
 .key label { font-size: inherit; }
 
-.doubtful { cursor: pointer; outline: none; }
-.doubtful:hover .tile { fill: color-mix(in srgb, var(--late) 75%, var(--ink)); }
+.doubtful, .sliver { cursor: pointer; outline: none; }
+.doubtful:hover :is(.tile, .sliver-tag) { fill: color-mix(in srgb, var(--late) 75%, var(--ink)); }
 .selection { fill: none; stroke: var(--ink); stroke-width: 3; vector-effect: non-scaling-stroke; pointer-events: none; }
 
-/* The zoom buttons mustn't cover a tile. */
+/* The zoom buttons mustn't cover a tile or its tag. */
 @media (width >= 45rem) {
+  .plan :global(:has(> button)) { flex-direction: column; }
   .plan :global(button) { width: 1.5rem; min-width: 0; height: 1.5rem; min-height: 0; padding: 0; }
 }
 

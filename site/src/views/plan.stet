@@ -2,10 +2,10 @@
 import extra/zoomable { Zoomable }
 import ../replay
 import ../rules/clocks { Freshness }
-import ../rules/floor { Floor }
+import ../rules/floor { Floor, Rect }
 import ../rules/ledger { LaidTile }
 import ./room { Box, Dimensions, Walls }
-import ./sheet { Sheet, largest_piece, outline, sheet_height, sheet_width }
+import ./sheet { Sheet, largest_piece, outline, sheet_height, sheet_width, tag_for }
 import ./yard { Markers, Yard }
 
 // With this off, the floor looks as it does to the crew.
@@ -13,6 +13,7 @@ pub var shows_risk = true
 
 live ground = replay.today.floor
 live paper = Sheet(@ground)
+live tags = @ground.tiles.map(tile => tag_for(@ground, tile))
 live to_millimeters = "translate({@paper.left} {@paper.top}) scale({@paper.scale})"
 
 pub view Plan() {
@@ -26,6 +27,7 @@ pub view Plan() {
         </g>
         <Walls floor={@ground} paper={@paper}/>
         <Dimensions floor={@ground} paper={@paper}/>
+        if @shows_risk { <Tags/> }
         <Selection/>
         <Yard paper={@paper}/>
         <Markers paper={@paper}/>
@@ -60,17 +62,37 @@ view OpenMortar() {
 view Laid(laid: LaidTile) {
   tile = @ground.tiles[laid.tile]
 
-  if laid.is_flagged and @shows_risk {
-    <Doubtful laid={laid}/>
-  } else {
+  if not (laid.is_flagged and @shows_risk) {
     <Box class="tile" data-tile={tile.name()} of={outline(@ground, tile)}/>
+  } else if @tags[laid.tile] is none {
+    <Doubtful laid={laid} piece={largest_piece(tile)}>
+      <Box class="tile flagged" data-tile={tile.name()} of={outline(@ground, tile)}/>
+    </Doubtful>
+  } else {
+    <Box
+      class="tile flagged sliver"
+      role="presentation"
+      data-tile={tile.name()}
+      of={outline(@ground, tile)}
+      on.click={replay.select(laid.tile)}
+    />
   }
 }
 
-view Doubtful(laid: LaidTile) {
+// A sliver's button is its tag, which is drawn over the walls and the fixtures.
+view Tags() {
+  <g transform={@to_millimeters}>
+    for laid in replay.books.flagged() key laid.tile {
+      tag = @tags[laid.tile] else continue
+      <Doubtful laid={laid} piece={tag}><Box class="sliver-tag" of={tag}/></Doubtful>
+    }
+  </g>
+}
+
+// The marks go in the middle of `piece`.
+view Doubtful(laid: LaidTile, piece: Rect, children: view()) {
   tile = @ground.tiles[laid.tile]
   (bucket, patch) = clocks.when_laid(replay.today.closing, laid)
-  piece = largest_piece(tile)
   size = F64(min(piece.width, piece.height)) / 20.0
 
   <g
@@ -82,19 +104,20 @@ view Doubtful(laid: LaidTile) {
     on.click={replay.select(laid.tile)}
     on.keydown.enter={replay.select(laid.tile)}
   >
-    <Box class="tile flagged" data-tile={tile.name()} of={outline(@ground, tile)}/>
+    children()
     <g transform="translate({piece.x + piece.width / 2} {piece.y + piece.height / 2}) scale({size})">
       <Marks for_bucket={bucket.is_over()} for_patch={patch.is_over()}/>
     </g>
   </g>
 }
 
-// The selected tile is outlined even before it's laid.
+// The selected tile, or the place of its tag, is outlined even before it's laid.
 view Selection() {
   finding = replay.finding else return
+  number = finding.laid.tile
 
   <g transform={@to_millimeters}>
-    <Box class="selection" of={outline(@ground, @ground.tiles[finding.laid.tile])}/>
+    <Box class="selection" of={@tags[number] else outline(@ground, @ground.tiles[number])}/>
   </g>
 }
 

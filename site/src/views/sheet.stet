@@ -2,14 +2,19 @@
 import ../rules/floor { Floor, Rect, Tile }
 
 pub const sheet_width = 1000.0
-pub const sheet_height = 660.0
+pub const sheet_height = 668.0
 
-// The margins hold the dimensions, and on the right, the yard with the saw and the mixer.
+// The margins hold the dimensions, and on the right, the yard with the saw and the mixer. The
+// one at the bottom is as deep as a tag.
 const left_margin = 76.0
 const top_margin = 72.0
 const widest_room = 780.0
 const deepest_room = 570.0
 const door_width = 800
+
+// A doubtful tile that's drawn thinner than this gets a square tag, to be seen and pressed by.
+const thinnest_tile = 18.0
+const tag_side = 24.0
 
 pub data Point { x: F64, y: F64 }
 
@@ -48,4 +53,30 @@ pub fn outline(floor: Floor, tile: Tile) -> Rect {
 
 pub fn largest_piece(tile: Tile) -> Rect {
   tile.pieces.max_by(piece => piece.area()) else panic("a tile covers no floor")
+}
+
+// It's none if the tile is wide enough without one.
+pub fn tag_for(floor: Floor, tile: Tile) -> Rect? {
+  (piece, scale) = (largest_piece(tile), Sheet(floor).scale)
+  if F64(min(piece.width, piece.height)) * scale >= thinnest_tile { return none }
+  side = (tag_side / scale).round().to_int() else panic("the room has no size")
+  tag_on(piece, tile, floor.tile_size, side)
+}
+
+// A tag spreads over the part of its tile that was cut off, which is wall or fixture.
+fn tag_on(piece: Rect, tile: Tile, size: Int, side: Int) -> Rect {
+  require 0 < side <= size
+
+  // It has its full size, and no point of it is in another tile's column or row.
+  claim result.width == side and result.height == side
+  claim every x in result.x..result.right() { x.floor_div(size) == tile.column }
+  claim every y in result.y..result.bottom() { y.floor_div(size) == tile.row }
+
+  (left, top) = (tile.column * size, tile.row * size)
+  Rect {
+    x: (piece.x + (piece.width - side) / 2).clamp(left, left + size - side),
+    y: (piece.y + (piece.height - side) / 2).clamp(top, top + size - side),
+    width: side,
+    height: side,
+  }
 }
