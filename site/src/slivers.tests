@@ -95,3 +95,16 @@ test "every doubtful tile has a clear mark in a narrow window too" {
   job = Job { ..hopeless, width_cm: 781, depth_cm: 541, tile_cm: 60 }
   expect_clear_marks(job, (each(360, 730, 1120), 900), 2.0)
 }
+
+test "each fixture's name keeps within its fixture, in a room of any shape" (room: Room) {
+  set_time_limit(120s)
+  tab = open_tab("/")
+  for (width_cm, depth_cm) in [(300, 600), (400, 600), (500, 600), (800, 600), (800, 200)] {
+    tab.store(:local, "job", json.encode(Job { room, width_cm, depth_cm, tile_cm: 60 }))
+    fixtures = tab.bounding_boxes(css(".fixture"))
+    for i, name in tab.bounding_boxes(css(".fixture-name")) {
+      expect 0.0 <= name.x - fixtures[i].x <= fixtures[i].width - name.width
+      expect 0.0 <= name.y - fixtures[i].y <= fixtures[i].height - name.height
+    }
+  }
+}
