@@ -2,6 +2,9 @@
 import ../rules/floor { Floor, Rect, row_name }
 import ./sheet { Sheet }
 
+// A narrower fixture has its name turned, so that it doesn't spill over the tiles.
+const widest_name = 100.0
+
 pub view Box(of: Rect, ...rect) {<rect x={of.x} y={of.y} width={of.width} height={of.height} .../>}
 
 pub view Walls(floor: Floor, paper: Sheet) {
@@ -27,7 +30,10 @@ pub view Walls(floor: Floor, paper: Sheet) {
       fill="url(#hatch)"
       d="M {corner.x} {corner.y} H {far.x} V {far.y} H {corner.x} Z"
     />
-    <text class="fixture-name" x={middle.x} y={middle.y}>{fixture.name}</text>
+    turn = if far.x - corner.x < widest_name { -90 } else { 0 }
+    <text class="fixture-name" transform="translate({middle.x} {middle.y}) rotate({turn})">
+      {fixture.name}
+    </text>
   }
   <path
     class="wall"
