@@ -108,3 +108,11 @@ test "each fixture's name keeps within its fixture, in a room of any shape" (roo
     }
   }
 }
+
+test "no tile at risk is too thin to see on a replay's card" {
+  tab = open_tab("/")
+  tab.resize(1366, 768)
+  tab.store(:local, "job", `{"width_cm":601}`)
+  marks = tab.bounding_boxes(css(".comparison article:first-of-type :is(.hollow, .hollow-tag)"))
+  expect marks.count(box => min(box.width, box.height) >= 4.0) == 29
+}
