@@ -26,7 +26,7 @@ article b { display: block; }
 svg { width: 100%; max-height: 13rem; overflow: visible; }
 .joints, .built-in, .walls { vector-effect: non-scaling-stroke; }
 .sound { fill: var(--tile); }
-.hollow { fill: var(--late); }
+.hollow, .hollow-tag { fill: var(--late); }
 .joints { stroke: var(--paper); stroke-width: 0.6; }
 .built-in { fill: var(--paper); stroke: var(--ink); stroke-width: 0.7; }
 .walls { fill: none; stroke: var(--ink); stroke-width: 1.2; }

@@ -4,7 +4,7 @@ import ../rules/job { WhatIf, extra_warmth }
 import ../rules/outcome { Outcome }
 import ../rules/words
 import ./room { Box }
-import ./sheet { outline }
+import ./sheet { outline, tag_for }
 
 live outcomes = outcome.of_every_replay(replay.job)
 
@@ -112,6 +112,9 @@ view Thumbnail(at_risk: [Size]) {
     <path class="joints" d={(across + down).join(" ")}/>
     for fixture in floor.fixtures key fixture.name { <Box class="built-in" of={fixture.rect}/> }
     <Box class="walls" of={floor.walls}/>
+    for tile in at_risk {
+      if tag_for(floor, floor.tiles[tile]) is some(tag) { <Box class="hollow-tag" of={tag}/> }
+    }
   </svg>
 }
 
