@@ -96,8 +96,9 @@ test "every doubtful tile has a clear mark in a narrow window too" {
   expect_clear_marks(job, (each(360, 730, 1120), 900), 2.0)
 }
 
-test "each fixture's name keeps within its fixture, in a room of any shape" (room: Room) {
+test "each fixture's name keeps within its fixture, in a room of any shape" {
   set_time_limit(120s)
+  room = Room.all[each(0..Room.all.size)]
   tab = open_tab("/")
   for (width_cm, depth_cm) in [(300, 600), (400, 600), (500, 600), (800, 600), (800, 200)] {
     tab.store(:local, "job", json.encode(Job { room, width_cm, depth_cm, tile_cm: 60 }))
