@@ -9,7 +9,7 @@ A web page that replays an invented day of floor tiling, and shows which tiles w
 
 ## Using it
 
-- **Play the day,** or drag along the timeline. The page opens 3 h 5 min into the day, or at the finish if that's sooner, and ⏮ goes to the start. Each tiler has a marker, on the plan and beside their name, with their initial and their number in the crew. They have two clocks: the age of their bucket, and how long their patch has lain uncovered. Turn off "Show risk" to see the floor as the crew does.
+- **Play the day,** or drag along the timeline. The page opens 3 h 5 min into the day, or at the finish if that's sooner, and ⏮ goes to the start. Each tiler has a marker, on the plan and beside their name, and two clocks: the age of their bucket, and how long their patch has lain uncovered. Turn off "Show risk" to see the floor as the crew does.
 - **Select a red tile** to jump to the delay behind it, and then press "Watch it happen".
 - **Replay it** with smaller patches, warmer air or the cuts made beforehand. All eight mixes are compared below the board, by tiles at risk, mortar wasted and finishing time.
 - **"Change them"** edits the room, the crew, the limits, the working times, the start and the times of the stops, and the browser keeps them. What's typed and not yet saved is kept too, until Cancel or Discard. A layout brings its usual size with it, unless you've given a size of your own. All of the figures are illustrative, and none is advice about a real mortar.
@@ -44,6 +44,7 @@ The proofs say nothing about a call that panics or never ends, and none covers w
 - A bucket's clock starts when the mixing ends, and a patch's when the spreading ends. So the mortar spread first is a little older than its clock, but the riskiest tiles go onto the mortar spread last. A tile is laid at the end of its laying, and one that's laid exactly on a limit is sound.
 - The delay behind a tile is looked for on the clock that ran out first, or on the patch's if both ran out in the same second. It's the longest saw trip, stop or scraping that began while that clock was within its limit or right on it, and the earliest if several are as long. If there's none, or steady work alone would have overrun by more, the size of the patch or the bucket is blamed.
 - Steady work is the clock's reading, less every hold-up between its start and the laying. If a hold-up is blamed, and steady work was past the limit and not just on it, the story and the table add that the patch or the bucket was too big, and by how long.
+- Markers show the tilers' initials if those are all different capitals from A to Z, and otherwise 1, 2 and 3.
 - Smaller patches are half the size, rounded up. Warmer air is 10 °C more. Each degree above 20 °C takes 3% off the limits and each below adds 3%, to the nearest minute. Cuts made beforehand take the whole crew's time before the first mix.
 - The day starts between 05:00 and 12:00, and each stop falls due between 05:00 and 20:00, to the minute. A stop has to be due after the start, unless its length is 0. The example, and a job that was saved without these times, start at 08:00, with the call at 09:10, coffee at 10:00, the delivery at 10:50 and lunch at 12:00.
 - A tiler with several stops due takes the earliest due of those that can be taken, and on a tie the order is call, coffee, delivery, lunch. A break waits for the patch to be covered, without holding back a call or a delivery. A tiler whose last tile is down takes no more stops.

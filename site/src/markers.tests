@@ -21,7 +21,8 @@ test "Marta, Mark and Mike have three different markers" {
 test "markers differ even if the names don't, and each stands beside its tiler's name" {
   // The last of these begins with a Cyrillic letter.
   other: Name = each("Marta", " marta", "Dev", "Марта")
-  names: List<Name> = ["Marta", other, "Marta"]
+  third: Name = each("Marta", "Zoë", "1")
+  names: List<Name> = ["Marta", other, third]
   tab = open_with_crew(names)
   markers = tab.texts(css(".drawing .marker"))
   expect Set.of(markers.map(it => it.replace("М", "M").lower_ascii())).size == 3
@@ -29,4 +30,9 @@ test "markers differ even if the names don't, and each stands beside its tiler's
     expect tab.texts(css(".tilers article:nth-child({i + 1}) header :is(svg, h2)"))
       == [markers[i], name.trim()]
   }
+}
+
+test "a crew keep their initials, unless those could be mixed up" {
+  expect open_with_crew(["Marta", " Dev"]).texts(css(".marker")) == ["M", "D"]
+  expect open_with_crew(["Marta", "Mike"]).texts(css(".marker")) == ["1", "2"]
 }

@@ -1,7 +1,7 @@
 // How times, tasks and tilers are put into words.
 import ./day { Activity, Stop }
 import ./floor { Floor }
-import ./job { hour, largest_crew, minute }
+import ./job { Crew, hour, minute }
 import ./ledger { Seconds }
 
 pub fn clock_time(time: Seconds) -> Text {
@@ -49,17 +49,22 @@ table stopped_for(stop: Stop) -> Str {
   :lunch      => "Lunch break"
 }
 
-// What's written on a tiler's marker. It always has their number, since even initials that differ
-// can look alike.
-pub fn marker(tiler: Size, name: Str) -> Text { "{initial(name)}{tiler + 1}" }
+// What's written on the tilers' markers. It's their initials if those are all different capitals
+// from A to Z, and otherwise their numbers, since other letters can differ and still look alike.
+pub fn markers(crew: Crew) -> List<Char> {
+  claim result.size == crew.size
+  claim every later in 0..result.size {
+    every earlier in 0..later { result[earlier] != result[later] }
+  }
 
-fn initial(name: Str) -> Text {
-  for letter in name.trim().chars { return "{letter}" }
-  ""
-}
+  var initials = List<Char>()
+  for tiler in crew {
+    initial = Char(tiler.name.trim()[0])
+    if initial is not 'A'..='Z' or initials.has(initial) { return ['1', '2', '3'][..crew.size] }
+    initials.push(initial)
+  }
 
-pub proof fn markers_differ(one: Size, other: Size, name: Str, other_name: Str) {
-  claim if one < other < largest_crew { marker(one, name) != marker(other, other_name) }
+  initials
 }
 
 expect time_of_day(8 * 3600 + 5 * 60 + 59) == "08:05"

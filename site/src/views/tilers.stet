@@ -8,12 +8,12 @@ import ./yard { Disc }
 pub view Tilers() {
   <section class="tilers" aria-label="The crew and their clocks">
     for number, tiler in replay.today.job.crew key number {
-      <Tiler number={number} name={tiler.name}/>
+      <Tiler number={number} name={tiler.name} sign={words.markers(replay.today.job.crew)[number]}/>
     }
   </section>
 }
 
-view Tiler(number: Size, name: Str) {
+view Tiler(number: Size, name: Str, sign: Char) {
   task = replay.today.task_at(number, replay.now)
   doing = task.map(it => words.doing(it.activity, replay.today.floor)) else "Finished"
   bucket = clocks.bucket_in_use(replay.books, number)
@@ -21,8 +21,8 @@ view Tiler(number: Size, name: Str) {
 
   <article>
     <header>
-      <svg viewBox="-15 -15 30 30" role="img" aria-label="Marker {words.marker(number, name)}">
-        <Disc number={number} name={name}/>
+      <svg viewBox="-15 -15 30 30" role="img" aria-label="Marker {sign}">
+        <Disc sign={sign}/>
       </svg>
       <h2>{name}</h2>
       <p class="doing">{doing}</p>

@@ -37,11 +37,11 @@ pub view Markers(paper: Sheet) {
       data-name={tiler.name}
       transform="translate({place.x.to_fixed(1)} {place.y.to_fixed(1)})"
     >
-      <Disc number={number} name={tiler.name}/>
+      <Disc sign={words.markers(replay.today.job.crew)[number]}/>
     </g>
   }
 }
 
-pub view Disc(number: Size, name: Str) {
-  <g class="disc"><circle r="15"/><text>{words.marker(number, name)}</text></g>
+pub view Disc(sign: Char) {
+  <g class="disc"><circle r="15"/><text>"{sign}"</text></g>
 }
