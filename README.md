@@ -35,7 +35,7 @@ A web page that replays an invented day of floor tiling, and shows which tiles w
 
 That a whole day follows from those choices is only tested, on examples and generated jobs. There every tile is laid once, each stop is taken at the first chance, each task takes its time, the saw has one user at a time and the work ends. Setting out the room is only tested too, and so is that moving the start and the stops together just moves the day.
 
-**Each doubtful tile can be seen and pressed, and each tiler told apart.** It's proved that a sliver's tag stays in its own tile's row and column, and that no two tilers' markers have the same text. That every thin tile gets a tag, that it's large enough and that no part of the room covers it are only tested. A tiler's marker can stand over a tile for a moment, but lets a click through.
+**Each doubtful tile can be seen and pressed, and each tiler told apart.** It's proved that the place worked out for a sliver's tag is within its own tile's row and column, and that no two tilers are given the same marker. That every thin tile gets a tag, that it's large enough, that no part of the room covers it, and that tags and markers are drawn where they belong are only tested. A tiler's marker can stand over a tile for a moment, but lets a click through.
 
 The proofs say nothing about a call that panics or never ends, and none covers what's drawn. So page tests read back the markers, the figures, the plan, the timeline, the stories and the comparison.
 
