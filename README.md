@@ -51,6 +51,25 @@ The proofs say nothing about a call that panics or never ends, and none covers w
 - Stops go by the time of day, so a replay's figures have some luck in them. A precaution can make a day worse, since it changes what the crew are doing when a stop falls due. Moving the start and all four stops by the same amount moves the whole day by that amount, and changes nothing else.
 - Tiles are set out from the top left corner, and even a 1 cm sliver at the far wall is cut and laid. A doubtful tile that's too thin to see gets a small red tag, which spreads over the wall or the fixture that it was cut for.
 
+## Watching the clocks
+
+A watching tiler never lays a doubtful tile, and every day still ends with each tile laid once. The switch is off at first.
+
+- A tile's allowance is the tiler's laying time plus 20%, rounded down to the second. No stop or saw trip is foreseen, and exactly on a limit is in time.
+- Before spreading, they drop tiles from the end of the usual patch until all of it would be laid within both limits, after setting up and spreading. If that leaves no tile, they dump the bucket.
+- Before each tile and each saw trip, they scrape up what's uncovered if one allowance from now would be past either limit. Those tiles are spread for again, and cut tiles stay cut. Stops that can be taken still come first, and a break waits for the patch to be covered or scraped.
+- Such a scrape or dump names the clock that runs out first, or the patch's on a tie. For a dump that's always the bucket's. A bucket that's too low for the next tile names no clock, however old it is, and nor does one that's left over.
+- A tiler who couldn't fit one tile from a just-mixed bucket keeps the usual habits all day, and names no clocks. "By the end" and that replay's card say that the limits are too short for them.
+
+## What a day costs
+
+No price changes what the crew do, and a cost always equals its three parts as shown.
+
+- A tiler's hour is $0 to $200 and lifting a tile $0 to $500, in whole dollars. A kilo of mortar is $0 to $20, to the cent. The example, and a job that was saved without prices, have $40, $25 and $1.20.
+- Wages run from the start to the end of each tiler's own last task, less any lunch that they took. Mortar is all that was mixed, and lifting counts every tile at risk. Each part is rounded once, for the whole crew, to the nearest dollar with halves going up.
+- The cheapest of the eight replays at each temperature is marked, by the whole dollars that are shown, or all of those that tie.
+- Saving a change of prices alone leaves the time, the playing and the selected tile as they were, in this tab and in any other.
+
 ## Limits
 
 This is one day's replay, so a long job runs on through the night, with no more breaks. One tiler in the largest kitchen, with 30 cm tiles, finishes at 07:34 on day 2.
