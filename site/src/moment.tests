@@ -80,7 +80,7 @@ fn expect_the_plan(tab: BrowserTab, today: Day, now: Seconds, hides_risk: Bool) 
           open.retain(it => it != tile)
           if task.to > good_until and not hides_risk { late.push(tile) }
         }
-        :scraping(_) => open.clear()
+        :scraping(..) => open.clear()
         else => {}
       }
     }

@@ -66,11 +66,11 @@ pub fn runs(shift: [Task]) -> (List<Run>, List<Run>) {
     match task.activity {
       :mixing(_) => buckets.push(Run { from: task.to, to: task.to })
       :spreading(_) => patches.push(Run { from: task.to, to: task.to })
-      :laying(_) | :scraping(_) => {
+      :laying(_) | :scraping(..) => {
         buckets[buckets.size - 1].to = task.to
         patches[patches.size - 1].to = task.to
       }
-      :washing(mortar) if mortar > 0.0 => buckets[buckets.size - 1].to = task.to
+      :washing(mortar, _) if mortar > 0.0 => buckets[buckets.size - 1].to = task.to
       else => {}
     }
   }

@@ -13,10 +13,10 @@ fn expect_their_own_clocks(today: Day, tiler: Size, now: Seconds) {
   for task in today.shifts[tiler].filter(it => it.to <= now) {
     match task.activity {
       :mixing(_) => mixed_at = task.to
-      :washing(_) => mixed_at = none
+      :washing(..) => mixed_at = none
       :spreading(tiles) => (spread_at, uncovered) = (task.to, tiles.size)
       :laying(_) => uncovered -= 1
-      :scraping(_) => uncovered = 0
+      :scraping(..) => uncovered = 0
       else => {}
     }
   }
@@ -31,9 +31,9 @@ fn expect_their_own_clocks(today: Day, tiler: Size, now: Seconds) {
 
   // A bucket has some mortar left unless the next thing done with it is to wash it out empty.
   next_use = today.shifts[tiler].first_where(
-    it => it.to > now and it.activity is :spreading(_) | :washing(_)
+    it => it.to > now and it.activity is :spreading(_) | :washing(..)
   )
-  if uncovered == 0 and next_use?.activity == :washing(0.0) { mixed_at = none }
+  if uncovered == 0 and next_use?.activity == :washing(0.0, none) { mixed_at = none }
   expect bucket_in_use(books, tiler).map(it => of_bucket(books, it, now))
     == mixed_at.map(time => Reading { age: now - time, limit: limits.bucket })
 }
@@ -56,12 +56,12 @@ test "a clock runs until the last of its mortar is covered, scraped up or dumped
     Task { activity: :mixing(3.0), from: 0, to: 10 },
     Task { activity: :spreading([0, 1]), from: 10, to: 20 },
     Task { activity: :laying(0), from: 20, to: 30 },
-    Task { activity: :scraping(1.0), from: 30, to: 40 },
-    Task { activity: :washing(1.0), from: 40, to: 50 },
+    Task { activity: :scraping(1.0, none), from: 30, to: 40 },
+    Task { activity: :washing(1.0, none), from: 40, to: 50 },
     Task { activity: :mixing(1.0), from: 50, to: 60 },
     Task { activity: :spreading([1]), from: 60, to: 70 },
     Task { activity: :laying(1), from: 70, to: 80 },
-    Task { activity: :washing(0.0), from: 80, to: 90 },
+    Task { activity: :washing(0.0, none), from: 80, to: 90 },
   ]
 
   (buckets, patches) = runs(shift)

@@ -1,10 +1,11 @@
-// Invents a day by having the crew work through the job. Like a real crew, they don't watch the
-// clocks. They only throw mortar away once it looks bad, which is well after it has gone bad.
+// Invents a day by having the crew work through the job. Unless they watch the clocks, they only
+// throw mortar away once it looks bad, which is well after it has gone bad.
 import random
 import ./day { Activity, Day, Stop, Task, Trip }
 import ./floor { Floor }
 import ./job { Job, WhatIf, minute }
 import ./ledger { Change, Event, Kilos, Ledger, Seconds }
+import ./watching
 
 const grams_per_square_meter = 5000
 
@@ -16,6 +17,8 @@ type Worker {
   // The tiles that are still to lay, in order.
   route: List<Size>,
   stops_to_come: List<Stop>,
+  // It's none unless they watch the clocks.
+  allowance: Seconds?,
   bucket: Size? = none,
   patch: Size? = none,
   task: Task? = none,
@@ -56,7 +59,8 @@ fn Site.new(job: Job, what_if: WhatIf) -> Site {
   floor = job.floor()
   routes = floor.routes(job.crew.size)
   workers = List.filled_by(routes.size, tiler => {
-    Worker { route: routes[tiler], stops_to_come: stops_for(job, tiler) }
+    allowance = watching.allowance_for(job, what_if, job.crew[tiler])
+    Worker { route: routes[tiler], stops_to_come: stops_for(job, tiler), allowance }
   })
 
   shifts = List.filled(workers.size, List<Task>())
@@ -157,16 +161,17 @@ fn Site.choose(self, tiler: Size, now: Seconds) -> Activity? {
 
   // While there are tiles to lay, nobody throws away usable mortar, or works with what looks bad.
   spec books = @day.closing
-  claim if them.patch is some(open) and result is some(:scraping(_) | :laying(_) | :sawing(_)) {
-    (result is some(:scraping(_))) == (now - books.patches[open].spread_at > 2 * books.limits.patch)
+  claim if them.patch is some(open) and result is some(:scraping(..) | :laying(_) | :sawing(_)) {
+    (result is some(:scraping(..)))
+      == (now - books.patches[open].spread_at > 2 * books.limits.patch)
   }
 
   claim if them.bucket is some(held)
       and not them.route.is_empty()
-      and result is some(:washing(_) | :spreading(_)) {
+      and result is some(:washing(..) | :spreading(_)) {
     it = books.buckets[held]
     is_too_old = 4 * (now - it.mixed_at) > 5 * books.limits.bucket
-    (result is some(:washing(_)))
+    (result is some(:washing(..)))
       == (is_too_old or it.mortar < mortar_for(@day.floor, them.route[..1]))
   }
 
@@ -177,7 +182,7 @@ fn Site.choose(self, tiler: Size, now: Seconds) -> Activity? {
   }
 
   if worker.route.is_empty() {
-    return :washing(@day.closing.buckets[try worker.bucket].mortar)
+    return :washing(@day.closing.buckets[try worker.bucket].mortar, none)
   }
 
   // A break waits until the patch is covered, but a call or a delivery doesn't.
@@ -186,7 +191,11 @@ fn Site.choose(self, tiler: Size, now: Seconds) -> Activity? {
   })
 
   if ready.min_by(it => (due_time(@day.job, it), Int(it))) is some(stop) { return :stopped(stop) }
-  if worker.patch is some(patch) { @cover(patch, now) } else { @prepare(worker, now) }
+  if worker.patch is some(patch) {
+    @cover(patch, worker.allowance, now)
+  } else {
+    @prepare(worker, now)
+  }
 }
 
 // The minute at which a stop falls due, and then its turn in a tie.
@@ -206,14 +215,18 @@ spec fn can_take(worker: Worker, job: Job, stop: Stop, now: Seconds) -> Bool {
 }
 
 // What to do with a patch that's open.
-fn Site.cover(self, number: Size, now: Seconds) -> Activity {
+fn Site.cover(self, number: Size, allowance: Seconds?, now: Seconds) -> Activity {
   // It's scraped up just when it has lain for more than twice its limit.
   spec age = now - @day.closing.patches[number].spread_at
-  claim (result is :scraping(_)) == (age > 2 * @day.closing.limits.patch)
+  claim (result is :scraping(..)) == (age > 2 * @day.closing.limits.patch)
 
   patch = @day.closing.patches[number]
-  if (now - patch.spread_at) * 100 > @day.closing.limits.patch * crusted_patch_percent {
-    return :scraping(mortar_for(@day.floor, patch.uncovered))
+  if allowance is some(seconds) {
+    if watching.runs_out_before(@day.closing, patch, now + seconds) is some(clock) {
+      return :scraping(mortar_for(@day.floor, patch.uncovered), clock)
+    }
+  } else if (now - patch.spread_at) * 100 > @day.closing.limits.patch * crusted_patch_percent {
+    return :scraping(mortar_for(@day.floor, patch.uncovered), none)
   }
 
   if not @needs_saw(patch.uncovered[0]) { return :laying(patch.uncovered[0]) }
@@ -233,7 +246,7 @@ fn Site.prepare(self, worker: Worker, now: Seconds) -> Activity {
     it = @day.closing.buckets[held]
     is_too_old = 4 * (now - it.mixed_at) > 5 * @day.closing.limits.bucket
     if is_too_old or it.mortar < mortar_for(@day.floor, worker.route[..1]) {
-      result == :washing(it.mortar)
+      result == :washing(it.mortar, none)
     } else {
       result is :spreading(_)
     }
@@ -241,9 +254,17 @@ fn Site.prepare(self, worker: Worker, now: Seconds) -> Activity {
 
   number = worker.bucket else return :mixing(@batch_for(worker.route))
   bucket = @day.closing.buckets[number]
-  is_stiff = (now - bucket.mixed_at) * 100 > @day.closing.limits.bucket * stiff_bucket_percent
   tiles = @next_patch(worker.route, bucket.mortar)
-  if is_stiff or tiles.is_empty() { :washing(bucket.mortar) } else { :spreading(tiles) }
+  if tiles.is_empty() { return :washing(bucket.mortar, none) }
+
+  (age, limits) = (now - bucket.mixed_at, @day.closing.limits)
+  if worker.allowance is some(allowance) {
+    count = watching.tiles_in_time(@day.job, limits, allowance, age, tiles.size)
+    if count == 0 { :washing(bucket.mortar, :bucket) } else { :spreading(tiles[..count]) }
+  } else {
+    is_stiff = age * 100 > limits.bucket * stiff_bucket_percent
+    if is_stiff { :washing(bucket.mortar, none) } else { :spreading(tiles) }
+  }
 }
 
 // A full bucket, or for the last few tiles, enough whole kilos to finish.
@@ -270,17 +291,17 @@ fn Site.time_for(self, tiler: Size, activity: Activity) -> Seconds {
   match activity {
     :cutting_ahead(count) => count * job.cut_seconds
     :mixing(_) => job.mix_minutes * minute
-    :spreading(tiles) => job.set_up_seconds + tiles.size * job.spread_seconds
+    :spreading(tiles) => job.time_to_spread(tiles.size)
     :laying(tile) => job.crew[tiler].lay_seconds * awkwardness(tile) / 100
     :sawing(trip) => 2 * job.walk_seconds + trip.wait + trip.tiles.size * job.cut_seconds
     :stopped(stop) => stop_length(job, stop)
-    :scraping(mortar) => job.set_up_seconds + mortar.units * job.scrape_kilo_seconds / 10
-    :washing(_) => job.wash_minutes * minute
+    :scraping(mortar, _) => job.set_up_seconds + mortar.units * job.scrape_kilo_seconds / 10
+    :washing(..) => job.wash_minutes * minute
   }
 }
 
 // Some tiles take longer to bed than others. It's a percentage that goes by the tile alone, so that
-// each replay has the same luck.
+// each replay has the same luck. A watching tiler's allowance covers the worst.
 fn awkwardness(tile: Size) -> Int {
   var luck = random.new(tile)
   80 + luck.below(41)
@@ -325,8 +346,8 @@ fn Site.change_made_by(self, tiler: Size, activity: Activity) -> Change? {
     :mixing(mortar) => :mix(tiler, mortar)
     :spreading(tiles) => :spread(worker.bucket_in_hand(), tiles, mortar_for(@day.floor, tiles))
     :laying(tile) => :lay(worker.open_patch(), tile)
-    :scraping(mortar) => :scrape(worker.open_patch(), mortar)
-    :washing(_) => :discard(worker.bucket_in_hand())
+    :scraping(mortar, _) => :scrape(worker.open_patch(), mortar)
+    :washing(..) => :discard(worker.bucket_in_hand())
     :cutting_ahead(_) | :sawing(_) | :stopped(_) => none
   }
 }
@@ -342,8 +363,8 @@ fn Worker.move_on(edit self, done: Activity, books: Ledger) {
       @route.retain(other => other != tile)
       if books.patches[@open_patch()].uncovered.is_empty() { @patch = none }
     }
-    :scraping(_) => @patch = none
-    :washing(_) => @bucket = none
+    :scraping(..) => @patch = none
+    :washing(..) => @bucket = none
     :stopped(stop) => @stops_to_come.retain(other => other != stop)
     :cutting_ahead(_) | :sawing(_) => {}
   }

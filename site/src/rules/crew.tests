@@ -1,3 +1,4 @@
+import ./day { Culprit }
 import ./job { ClockTime, StartTime, Tiler, at, hour }
 
 fn tasks_of(worked: Day) -> List<Task> { worked.shifts.flat_map(shift => shift) }
@@ -57,12 +58,13 @@ fn expect_fair_use_of_the_saw(worked: Day) {
 fn expect_flags_by_stopwatch(worked: Day) {
   limits = worked.job.limits(worked.what_if)
   var late = List<Size>()
-  for shift in worked.shifts {
+  for tiler, shift in worked.shifts {
     var bucket = 0, patch = 0
     for task in shift {
       bucket = if task.activity is :mixing(_) { 0 } else { bucket + task.length() }
       patch = if task.activity is :spreading(_) { 0 } else { patch + task.length() }
       if task.activity is :laying(tile) and (bucket > limits.bucket or patch > limits.patch) {
+        expect allowance_of(worked, tiler) is none
         late.push(tile)
       }
     }
@@ -77,14 +79,34 @@ fn needed_for(worked: Day, tiles: [Size]) -> Kilos {
   Kilos.units(tiles.sum(tile => max(1, (worked.floor.tiles[tile].area() / 200).ceil_div(100))))
 }
 
+// It's none for a tiler who isn't asked to watch the clocks, or can't.
+fn allowance_of(worked: Day, tiler: Size) -> Seconds? {
+  (job, limits) = (worked.job, worked.job.limits(worked.what_if))
+  allowance = job.crew[tiler].lay_seconds + job.crew[tiler].lay_seconds / 5
+  longest = min(limits.patch, limits.bucket - job.set_up_seconds - job.spread_seconds)
+  if worked.what_if.watches_clocks and allowance <= longest { allowance } else { none }
+}
+
 // Follows one tiler's mortar without the ledger, and holds each task to the crew's habits.
 fn expect_the_habits_with_mortar(worked: Day, tiler: Size) {
   limits = worked.job.limits(worked.what_if)
   var to_lay = copy worked.floor.routes(worked.shifts.size)[tiler], open = List<Size>()
   var left: Kilos = 0.0, mixed_at = 0, spread_at = 0
+  (job, allowance) = (worked.job, allowance_of(worked, tiler))
   for task in worked.shifts[tiler] {
-    is_stiff = 4 * (task.from - mixed_at) > 5 * limits.bucket
-    is_crusted = task.from - spread_at > 2 * limits.patch
+    var is_stiff = 4 * (task.from - mixed_at) > 5 * limits.bucket
+    var is_crusted = task.from - spread_at > 2 * limits.patch
+    var most_tiles = job.patch_size(worked.what_if), first_out: Culprit? = none
+    if allowance is some(seconds) {
+      bucket_has = mixed_at + limits.bucket - task.from
+      patch_has = spread_at + limits.patch - task.from
+      bucket_allows = (bucket_has - job.set_up_seconds) / (job.spread_seconds + seconds)
+      most_tiles = min(most_tiles, min(bucket_allows, limits.patch / seconds))
+      is_stiff = most_tiles < 1
+      is_crusted = seconds > min(bucket_has, patch_has)
+      first_out = if bucket_has < patch_has { :bucket } else { :patch }
+    }
+
     match task.activity {
       :mixing(mortar) => {
         kilos = min(worked.job.bucket_kilos, needed_for(worked, to_lay).units.ceil_div(10))
@@ -94,20 +116,22 @@ fn expect_the_habits_with_mortar(worked: Day, tiler: Size) {
       }
       :spreading(tiles) => {
         expect not is_stiff and open.is_empty()
-        expect_a_full_patch(worked, tiles, to_lay, left)
+        expect_a_full_patch(worked, tiles, to_lay[..min(most_tiles, to_lay.size)], left)
         left -= needed_for(worked, tiles)
         open = tiles
         spread_at = task.to
       }
       :laying(tile) => expect not is_crusted and open.remove(0) == tile and to_lay.remove(0) == tile
       :sawing(trip) => expect not is_crusted and trip.tiles[0] == open[0]
-      :scraping(mortar) => {
-        expect is_crusted and mortar == needed_for(worked, open)
+      :scraping(mortar, clock) => {
+        expect is_crusted and mortar == needed_for(worked, open) and clock == first_out
         open.clear()
       }
-      :washing(mortar) => {
+      :washing(mortar, clock) => {
         expect mortar == left and open.is_empty()
-        expect is_stiff or to_lay.is_empty() or left < needed_for(worked, to_lay[..1])
+        is_of_no_use = to_lay.is_empty() or left < needed_for(worked, to_lay[..1])
+        expect is_stiff or is_of_no_use
+        expect clock == if is_of_no_use or allowance is none { none } else { some(Culprit.bucket) }
         left = 0.0
       }
       :stopped(stop) => expect open.is_empty() or stop is :phone_call | :delivery
@@ -165,7 +189,7 @@ fn expect_stops_on_time(worked: Day, tiler: Size) {
     match task.activity {
       :spreading(tiles) => uncovered = tiles.size
       :laying(_) => uncovered -= 1
-      :scraping(_) => uncovered = 0
+      :scraping(..) => uncovered = 0
       else => {}
     }
   }
@@ -183,9 +207,9 @@ fn expect_the_working_times(worked: Day, tiler: Size) {
       :laying(_) => expect pace * 4 / 5 <= length <= pace * 6 / 5
       :sawing(trip) =>
         expect length == 2 * job.walk_seconds + trip.wait + trip.tiles.size * job.cut_seconds
-      :scraping(mortar) =>
+      :scraping(mortar, _) =>
         expect length == job.set_up_seconds + mortar.units * job.scrape_kilo_seconds / 10
-      :washing(_) => expect length == job.wash_minutes * 60
+      :washing(..) => expect length == job.wash_minutes * 60
       :stopped(_) => {}
     }
   }
@@ -211,6 +235,13 @@ test "the usual job makes a sound day, however it's replayed" (what_if: WhatIf) 
 test "any job makes a sound day" (job: Job, what_if: WhatIf) {
   set_time_limit(120s)
   expect_a_sound_day(job, what_if)
+}
+
+// Generated jobs tend to extremes, so these stay close to the example.
+test "a watched day is sound, whatever its limits" {
+  set_time_limit(120s)
+  job = Job { patch_limit_minutes: each(5..=24), bucket_limit_minutes: each(20, 31, 60, 97) }
+  expect_a_sound_day(job, WhatIf { watches_clocks: true })
 }
 
 // Minutes from the start to a stop. Any start leaves room for eight hours.
@@ -264,6 +295,17 @@ test "the day ends even if every trip to the saw spoils the patch" {
   }
 
   expect_a_sound_day(job, WhatIf { warmer_air: true })
+}
+
+test "a watched day ends even if every trip to the saw spoils the patch and the bucket" {
+  job = Job {
+    bucket_limit_minutes: 20,
+    patch_limit_minutes: 5,
+    walk_seconds: 300,
+    cut_seconds: 300,
+  }
+
+  expect_a_sound_day(job, WhatIf { warmer_air: true, watches_clocks: true })
 }
 
 test "a corner of one square centimeter still gets mortar" {
@@ -347,13 +389,13 @@ test "a bucket is used until it's a quarter past its limit, and a patch until tw
   var site = Site(Job { phone_minutes: 0, coffee_minutes: 0 }, WhatIf {})
   site.complete(0, Task { activity: :mixing(22.0), from: 8 * hour, to: 9 * hour })
   expect site.choose(0, 9 * hour + 150 * minute) is some(:spreading(_))
-  expect site.choose(0, 9 * hour + 150 * minute + 1) == :washing(22.0)
+  expect site.choose(0, 9 * hour + 150 * minute + 1) == :washing(22.0, none)
 
   // B8 is half under the counter.
   tile = site.day.floor.tiles.find_where(it => it.name() == "B8") else panic("B8 is missing")
   site.complete(0, Task { activity: :spreading([tile]), from: 9 * hour, to: 10 * hour })
   expect site.choose(0, 10 * hour + 40 * minute) is some(:sawing(_))
-  expect site.choose(0, 10 * hour + 40 * minute + 1) == :scraping(0.4)
+  expect site.choose(0, 10 * hour + 40 * minute + 1) == :scraping(0.4, none)
 }
 
 type Slowness = Int where 1 <= it <= 10

@@ -14,6 +14,10 @@ pub table Stop | is_break: Bool {
 // A trip to the saw is a walk there, a wait for the saw to be free, the cuts and a walk back.
 pub data Trip { tiles: List<Size>, wait: Seconds }
 
+// One of the two clocks, as the one that runs out first.
+pub type Culprit = bucket | patch
+
+// `forced_by` is none unless the tiler is watching the clocks, and one of them is the reason.
 pub type Activity =
   | cutting_ahead(count: Int)
   | mixing(mortar: Kilos)
@@ -21,8 +25,8 @@ pub type Activity =
   | laying(tile: Size)
   | sawing(Trip)
   | stopped(Stop)
-  | scraping(mortar: Kilos)
-  | washing(mortar: Kilos)
+  | scraping(mortar: Kilos, forced_by: Culprit?)
+  | washing(mortar: Kilos, forced_by: Culprit?)
 
 pub data Task { activity: Activity, from: Seconds, to: Seconds }
 

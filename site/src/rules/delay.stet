@@ -1,9 +1,7 @@
 // Finds the delay behind a flagged tile.
 import ./clocks { Reading }
-import ./day { Day, Task }
+import ./day { Culprit, Day, Task }
 import ./ledger { LaidTile, Seconds }
-
-pub type Culprit = bucket | patch
 
 pub data Finding {
   laid: LaidTile,
@@ -25,7 +23,7 @@ pub fn Finding.reading(self) -> Reading {
 
 // Whether a task began between two times, and kept the tiler from using up their mortar.
 fn holds_up(task: Task, from: Seconds, to: Seconds) -> Bool {
-  from <= task.from < to and task.activity is :sawing(_) | :stopped(_) | :scraping(_)
+  from <= task.from < to and task.activity is :sawing(_) | :stopped(_) | :scraping(..)
 }
 
 fn longest_hold_up(shift: [Task], from: Seconds, to: Seconds) -> Task? {
@@ -152,7 +150,7 @@ spec fn steady_work(shift: [Task], started_at: Seconds, age: Seconds) -> Seconds
 // Whether a task is a saw trip, a stop or a scraping that began as a clock read from 0 to `latest`.
 spec fn is_delay_within(task: Task, started_at: Seconds, latest: Seconds) -> Bool {
   match task.activity {
-    :sawing(_) | :stopped(_) | :scraping(_) => 0 <= task.from - started_at <= latest
-    :cutting_ahead(_) | :mixing(_) | :spreading(_) | :laying(_) | :washing(_) => false
+    :sawing(_) | :stopped(_) | :scraping(..) => 0 <= task.from - started_at <= latest
+    :cutting_ahead(_) | :mixing(_) | :spreading(_) | :laying(_) | :washing(..) => false
   }
 }

@@ -57,7 +57,7 @@ test "saw trips, stops and scraping are hold-ups, and the first of two equal one
   activity = each(
     Activity.sawing(Trip { tiles: [0], wait: 0 }),
     Activity.stopped(:lunch),
-    Activity.scraping(1.0),
+    Activity.scraping(1.0, none),
   )
   shift = [
     Task { activity: :mixing(20.0), from: 0, to: 10 },

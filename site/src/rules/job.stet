@@ -92,11 +92,16 @@ pub fn Job.floor(self) -> Floor {
   floor.set_out(@room, @width_cm * 10, @depth_cm * 10, @tile_cm * 10)
 }
 
+pub fn Job.time_to_spread(self, tiles: Size) -> Seconds {
+  @set_up_seconds + tiles * @spread_seconds
+}
+
 // What's done differently when the same day is played again.
 pub data WhatIf {
   smaller_patches: Bool = false,
   warmer_air: Bool = false,
   cuts_beforehand: Bool = false,
+  watches_clocks: Bool = false,
 }
 
 pub fn Job.patch_size(self, what_if: WhatIf) -> Int {
@@ -132,7 +137,7 @@ spec fn is_nearest_minute(limit: Seconds, hundredths_of_minutes: Int) -> Bool {
   limit % 60 == 0 and -50 < limit / 60 * 100 - hundredths_of_minutes <= 50
 }
 
-// Warmer air shortens both limits, but never to nothing. The other two changes leave them alone.
+// Warmer air shortens both limits, but never to nothing. The other changes leave them alone.
 pub proof fn only_warmth_moves_the_limits(job: Job, what_if: WhatIf) {
   spec usual = job.limits(WhatIf {})
   spec changed = job.limits(what_if)

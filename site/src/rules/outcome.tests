@@ -12,7 +12,7 @@ test "each replay's outcome is what its tilers' tasks come to" (job: Job) {
           :mixing(_) => bucket_good_until = task.to + limits.bucket
           :spreading(_) => good_until = min(task.to + limits.patch, bucket_good_until)
           :laying(tile) if task.to > good_until => late.push(tile)
-          :scraping(mortar) | :washing(mortar) => wasted += mortar
+          :scraping(mortar, _) | :washing(mortar, _) => wasted += mortar
           else => {}
         }
       }

@@ -37,8 +37,8 @@ pub fn doing(activity: Activity, floor: Floor) -> Text {
     :laying(tile) => "Laying {floor.tiles[tile].name()}"
     :sawing(trip) => "Saw trip with {trip.tiles.size.with_noun("tile", "tiles")}"
     :stopped(stop) => stopped_for(stop)
-    :scraping(mortar) => "Scraping up {mortar} kg"
-    :washing(mortar) => if mortar == 0.0 { "Washing the bucket" } else { "Dumping {mortar} kg" }
+    :scraping(mortar, _) => "Scraping up {mortar} kg"
+    :washing(mortar, _) => if mortar == 0.0 { "Washing the bucket" } else { "Dumping {mortar} kg" }
   }
 }
 

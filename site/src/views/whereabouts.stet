@@ -39,13 +39,13 @@ fn place_for(today: Day, paper: Sheet, tiler: Size, task: Task) -> Point {
   station: Station = match task.activity {
     :laying(tile) => return paper.middle_of(largest_piece(today.floor.tiles[tile]))
     :spreading(tiles) => return paper.middle_of(largest_piece(today.floor.tiles[tiles[0]]))
-    :scraping(_) => {
+    :scraping(..) => {
       shift = today.shifts[tiler]
       next = shift.find_where(it => it.from >= task.to and it.activity is :spreading(_))
       return place_for(today, paper, tiler, shift[next else panic("nothing was spread again")])
     }
     :sawing(_) | :cutting_ahead(_) => :saw
-    :mixing(_) | :washing(_) => :mixer
+    :mixing(_) | :washing(..) => :mixer
     :stopped(_) => :van
   }
 
