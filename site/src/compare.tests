@@ -76,7 +76,7 @@ test "a switch that's flipped while playing plays on to the new day's end" {
 test "the switches and the headings say what changes" {
   tab = open_tab("/")
   expect tab.texts(css(".switch-words .aside"))
-    == ["5 tiles, not 9", "30 °C, not 20", "52 cuts, then mix"]
+    == ["5 tiles, not 9", "30 °C, not 20", "52 cuts, then mix", "scrape up in time"]
   expect tab.texts(css(".comparison h3")) == [
     "At 20 °C a bucket lasts 120 min, and a patch 20 min",
     "At 30 °C a bucket lasts 84 min, and a patch 14 min",

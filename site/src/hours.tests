@@ -1,16 +1,8 @@
 // The times of day that the form takes.
 import test_tabs { BrowserTab, css, open_blank_tab, open_tab }
-import ./helpers { attributes, go_to, time_shown }
+import ./helpers { attributes, go_to, save_with, time_shown }
 
 with test_tabs
-
-fn save_with(entries: [(Str, Str)]) -> BrowserTab {
-  tab = open_tab("/")
-  tab.click("Change them")
-  for (field, text) in entries { tab.type(field, text) }
-  tab.click("Save")
-  tab
-}
 
 fn ending(tab: BrowserTab) -> Text { tab.texts(css(".ending b")).join(", ") }
 

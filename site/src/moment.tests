@@ -24,6 +24,7 @@ fn open_with(setup: Setup, browser: Str) -> BrowserTab {
   if setup.what_if.smaller_patches { tab.click(css("input[aria-label='Smaller patches']")) }
   if setup.what_if.warmer_air { tab.click(css("input[aria-label='Warmer air']")) }
   if setup.what_if.cuts_beforehand { tab.click(css("input[aria-label='Cuts beforehand']")) }
+  if setup.what_if.watches_clocks { tab.click("Watch the clocks") }
   if setup.hides_risk { tab.click("Show risk") }
   match setup.selection {
     :first_doubtful => tab.press("n")

@@ -1,10 +1,11 @@
 // How a day turned out, for comparing one replay with another.
 import ./crew
 import ./day { Day }
-import ./job { Job, WhatIf, minute }
+import ./job { Job, Name, WhatIf, minute }
 import ./ledger { Kilos, LaidTile, Ledger, Seconds }
+import ./watching
 
-pub data Outcome { what_if: WhatIf, at_risk: List<Size>, wasted: Kilos, finish: Seconds }
+pub data Outcome { what_if: WhatIf, at_risk: List<Size>, wasted: Kilos, finish: Seconds, unable_to_watch: List<Name> }
 
 pub fn Outcome.new(today: Day) -> Outcome {
   claim result.at_risk.size == today.closing.laid.count(tile => tile.is_flagged)
@@ -26,6 +27,7 @@ pub fn Outcome.new(today: Day) -> Outcome {
     at_risk: today.closing.flagged().map(laid => laid.tile),
     wasted: today.closing.thrown_away,
     finish: today.finish,
+    unable_to_watch: watching.unable(today.job, today.what_if),
   }
 }
 

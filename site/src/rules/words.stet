@@ -1,7 +1,7 @@
 // How times, tasks and tilers are put into words.
-import ./day { Activity, Stop }
+import ./day { Activity, Culprit, Stop }
 import ./floor { Floor }
-import ./job { Crew, hour, minute }
+import ./job { Crew, Name, hour, minute }
 import ./ledger { Seconds }
 
 pub fn clock_time(time: Seconds) -> Text {
@@ -37,9 +37,14 @@ pub fn doing(activity: Activity, floor: Floor) -> Text {
     :laying(tile) => "Laying {floor.tiles[tile].name()}"
     :sawing(trip) => "Saw trip with {trip.tiles.size.with_noun("tile", "tiles")}"
     :stopped(stop) => stopped_for(stop)
-    :scraping(mortar, _) => "Scraping up {mortar} kg"
-    :washing(mortar, _) => if mortar == 0.0 { "Washing the bucket" } else { "Dumping {mortar} kg" }
+    :scraping(mortar, clock) => "Scraping up {mortar} kg{reason(clock)}"
+    :washing(mortar, _) if mortar == 0.0 => "Washing the bucket"
+    :washing(mortar, clock) => "Dumping {mortar} kg{reason(clock)}"
   }
+}
+
+fn reason(forced_by: Culprit?) -> Text {
+  if forced_by is some(clock) { " for the {clock.name}’s clock" } else { "" }
 }
 
 table stopped_for(stop: Stop) -> Str {
@@ -47,6 +52,11 @@ table stopped_for(stop: Stop) -> Str {
   :coffee     => "Coffee break"
   :delivery   => "Unloading a delivery"
   :lunch      => "Lunch break"
+}
+
+pub fn list_of(names: [Name]) -> Text {
+  if names.size < 2 { return names.join("") }
+  "{names[..names.size - 1].join(", ")} and {names[names.size - 1]}"
 }
 
 // What's written on the tilers' markers. It's their initials if those are all different capitals
@@ -70,3 +80,4 @@ pub fn markers(crew: Crew) -> List<Char> {
 expect time_of_day(8 * 3600 + 5 * 60 + 59) == "08:05"
 expect exact_time(25 * 3600 + 7) == "day 2, 01:00:07"
 expect [0, 45, 1200, 7201].map(length) == ["0 min", "45 s", "20 min", "120 min 1 s"]
+expect list_of(["Ann", "Bo", "Cy"]) == "Ann, Bo and Cy"

@@ -6,6 +6,7 @@
 .ending h2 { width: 3.9rem; }
 .ending .figures { grid-template-columns: repeat(3, minmax(7.6rem, auto)); }
 .ending .figures div { padding-left: 0.6rem; border-left: 1px solid var(--rule); }
+.switches .too-short { grid-column: 1 / -1; width: 100%; margin-block: -0.35rem -0.25rem; text-align: end; }
 
 .figures { display: grid; grid-template-columns: repeat(3, 1fr); gap: 0.3rem; }
 .figures div { display: block; }
@@ -39,9 +40,9 @@ svg { width: 100%; max-height: 13rem; overflow: visible; }
 }
 
 @media (width < 45rem) {
-  .switches { display: grid; grid-template-columns: repeat(3, 1fr); align-items: start; gap: 0.5rem 0.3rem; }
+  .switches { display: grid; grid-template-columns: repeat(2, 1fr); align-items: start; gap: 0.5rem 0.3rem; }
   .switches > h2, .ending { grid-column: 1 / -1; width: 100%; }
-  .switches label { display: grid; grid-template-columns: 1fr; gap: 0.2rem; font-size: 0.82rem; }
+  .switches label { font-size: 0.82rem; }
   .ending h2 { width: 3.6rem; }
   .ending b { display: block; }
   article { padding: 0.6rem; }

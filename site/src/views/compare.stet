@@ -12,6 +12,7 @@ pub view Switches() {
   (job, what_if) = (replay.job, replay.what_if)
   smaller = job.patch_size(WhatIf { smaller_patches: true })
   cuts = replay.today.floor.tiles.count(tile => tile.needs_cut)
+  ending = Outcome(replay.today)
 
   <section class="switches" aria-label="Replay the same day with a change">
     <h2 class="caption">"Same day, with"</h2>
@@ -33,10 +34,17 @@ pub view Switches() {
       is_on={what_if.cuts_beforehand}
       on.flip={replay.suppose(WhatIf { ..replay.what_if, cuts_beforehand: value })}
     />
+    <Switch
+      label="Watch the clocks"
+      detail="scrape up in time"
+      is_on={what_if.watches_clocks}
+      on.flip={replay.suppose(WhatIf { ..replay.what_if, watches_clocks: value })}
+    />
     <div class="ending">
       <h2 class="caption">"By the end"</h2>
-      <Figures ending={Outcome(replay.today)}/>
+      <Figures ending={ending}/>
     </div>
+    <TooShort ending={ending}/>
   </section>
 }
 
@@ -116,6 +124,14 @@ view Thumbnail(at_risk: [Size]) {
       if tag_for(floor, floor.tiles[tile]) is some(tag) { <Box class="hollow-tag" of={tag}/> }
     }
   </svg>
+}
+
+view TooShort(ending: Outcome) {
+  if not ending.unable_to_watch.is_empty() {
+    <p class="too-short aside worse">
+      "The limits are too short for {words.list_of(ending.unable_to_watch)} to watch the clocks."
+    </p>
+  }
 }
 
 // Each figure is compared with the day as it happened.

@@ -1,0 +1,57 @@
+// What the page shows of a crew who watch the clocks.
+import test_tabs { css, open_tab }
+import ./helpers { go_to, save_with, time_shown }
+
+with test_tabs
+
+test "watching is off at first, and its switch changes the day and keeps the time" {
+  tab = open_tab("/")
+  expect not tab.is_checked("Watch the clocks")
+  tab.click("Watch the clocks")
+  expect time_shown(tab) == "11:05:00"
+  expect tab.texts(css(".ending dd")) == ["0 tiles −31", "21.6 kg +18.0 kg", "15:24 +32 min"]
+  tab.click("End of the day")
+  expect tab.count(css(".drawing .tile")) == 179 and tab.count(css(".drawing .flagged")) == 0
+}
+
+test "the diary and the tiler's task name the clock that forced a scrape or a dump" {
+  (is_warmer, hours, minutes, seconds, tiler, task) = each(
+    (false, 8, 30, 50, 0, "Scraping up 2.4 kg for the patch’s clock"),
+    (false, 11, 43, 59, 1, "Scraping up 0.8 kg for the bucket’s clock"),
+    (false, 11, 45, 47, 1, "Dumping 0.5 kg"),
+    (true, 12, 43, 4, 0, "Dumping 6.0 kg for the bucket’s clock"),
+    (true, 12, 53, 5, 1, "Dumping 11.2 kg for the bucket’s clock"),
+  )
+  tab = open_tab("/")
+  tab.click("Watch the clocks")
+  if is_warmer { tab.click("Warmer air") }
+  go_to(tab, hours, minutes, seconds: seconds)
+  expect tab.texts(css(".doing"))[tiler] == task
+  name = ["Marta", "Dev"][tiler]
+  expect tab.texts(css(".diary li"))[0] == "{hours.zero_pad(2)}:{minutes} {name}: {task}"
+}
+
+test "a tiler who can't watch is named, and their late tiles are explained" {
+  tab = save_with([("Patch limit, min", "5"), (css(".tiler:nth-of-type(2) [inputmode]"), "251")])
+  expect tab.count(css(".switches .too-short")) == 0
+  tab.click("Watch the clocks")
+  expect tab.texts(css(".switches .too-short"))
+    == ["The limits are too short for Dev to watch the clocks."]
+  expect tab.texts(css(".ending b")) == ["62 tiles", "141.6 kg", "23:21"]
+  tab.press("n")
+  expect tab.has_text(css("#story"), "Dev’s patch is ready")
+}
+
+test "each tiler who can't watch is named, in just the replays where they can't" {
+  tab = save_with([
+    ("Patch limit, min", "5"),
+    (css(".tiler:nth-of-type(1) [inputmode]"), "201"),
+    (css(".tiler:nth-of-type(2) [inputmode]"), "250"),
+  ])
+
+  tab.click("Watch the clocks")
+  expect tab.count(css(".switches .too-short")) == 0
+  tab.click("Warmer air")
+  expect tab.texts(css(".switches .too-short"))
+    == ["The limits are too short for Marta and Dev to watch the clocks."]
+}
