@@ -2,7 +2,7 @@ import json
 import test_tabs { BrowserTab, css, open_blank_tab, open_tab }
 import ./helpers { go_to, time_shown }
 import ./rules/floor { Room }
-import ./rules/job { Job, Tiler, at }
+import ./rules/job { Job, Prices, Tiler, at }
 
 with test_tabs
 
@@ -158,6 +158,9 @@ fn fields_of(job: Job) -> List<(Text, Text)> {
     ("Coffee due", "{job.coffee_due}"),
     ("Delivery due", "{job.delivery_due}"),
     ("Lunch due", "{job.lunch_due}"),
+    ("A tiler’s hour, $", "{job.prices.hour}"),
+    ("A kilo of mortar, $", "{job.prices.kilo}"),
+    ("Lifting a tile at risk, $", "{job.prices.lifting}"),
   ]
 
   for (label, number) in numbers { fields.push((label, "{number}")) }
@@ -198,6 +201,7 @@ fn unusual_job(crew_size: Size) -> Job {
     coffee_due: at(20, 0),
     delivery_due: at(9, 7),
     lunch_due: at(13, 45),
+    prices: Prices { hour: 57, kilo: 2.35, lifting: 19 },
   }
 }
 

@@ -1,4 +1,4 @@
-import test_tabs { css, open_tab }
+import test_tabs { BrowserTab, css, open_tab }
 import ./helpers { go_to, time_shown }
 
 with test_tabs
@@ -57,4 +57,34 @@ test "no playback control moves as the day goes by, on any screen" {
     for key in ["k", "l"] { tab.press(key) }
     expect tab.bounding_boxes(controls).map(box => (box.x, box.width)) == places
   }
+}
+
+fn expect_save_and_cancel_in_view(tab: BrowserTab) {
+  form = tab.bounding_box(css("dialog"))
+  for name in ["Save", "Cancel"] {
+    button = tab.bounding_box(name)
+    expect 0.0 <= form.y <= button.y and button.y + button.height <= form.y + form.height <= 768.0
+  }
+}
+
+test "Save and Cancel stay in view, even after a refusal, and don't cover its reason" {
+  set_time_limit(120s)
+  mistakes: List<(Str, Str)> = each(
+    [("A kilo of mortar, $", "1.255")],
+    [("Coffee due", "07:00")],
+    ["Width, cm", "Tiler 1", "Bucket, kg", "Cut a tile, s", "Lunch, min", "A tiler’s hour, $"]
+      .map(field => (field, "")),
+  )
+  tab = open_tab("/")
+
+  // A browser's own bars can leave the page less than the screen's height.
+  tab.resize(1366, each(768, 600))
+  tab.click("Change them")
+  expect_save_and_cancel_in_view(tab)
+  for (field, text) in mistakes { tab.type(field, text) }
+  tab.focus("Layout")
+  tab.click("Save")
+  expect_save_and_cancel_in_view(tab)
+  reason = tab.bounding_boxes(css("dialog :is(.field-error, [role=alert])"))[0]
+  expect 0.0 < reason.y < reason.y + reason.height <= tab.bounding_box(css("dialog footer")).y
 }

@@ -44,6 +44,13 @@ pub type BucketLimit = Int where 20 <= it <= 300, "Use 20 to 300 minutes."
 pub type PatchLimit = Int where 5 <= it <= 60, "Use 5 to 60 minutes."
 pub type Celsius = Int where 5 <= it <= 30, "Use 5 to 30 °C."
 
+pub type Money = Decimal(2)
+pub type HourPrice = Int where 0 <= it <= 200, "Use $0 to $200, in whole dollars."
+pub type KiloPrice = Money where 0.00 <= it <= 20.00, "Use $0 to $20, to the cent."
+pub type LiftingPrice = Int where 0 <= it <= 500, "Use $0 to $500, in whole dollars."
+
+pub data Prices is Json { hour: HourPrice = 40, kilo: KiloPrice = 1.20, lifting: LiftingPrice = 25 }
+
 pub data Tiler is Json { key id: Int, name: Name, lay_seconds: Pace = 110 }
 
 pub type Crew = List<Tiler> where 1 <= it.size <= largest_crew, "Have 1 to 3 tilers."
@@ -79,6 +86,7 @@ pub data Job is Json {
   coffee_due: DueTime = at(10, 0),
   delivery_due: DueTime = at(10, 50),
   lunch_due: DueTime = at(12, 0),
+  prices: Prices = Prices {},
 }
   where phone_minutes == 0 or phone_due > start,
     "The phone call has to be due after the start, or last 0 min.",

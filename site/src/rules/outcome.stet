@@ -5,7 +5,13 @@ import ./job { Job, Name, WhatIf, minute }
 import ./ledger { Kilos, LaidTile, Ledger, Seconds }
 import ./watching
 
-pub data Outcome { what_if: WhatIf, at_risk: List<Size>, wasted: Kilos, finish: Seconds, unable_to_watch: List<Name> }
+pub data Outcome {
+  what_if: WhatIf,
+  at_risk: List<Size>,
+  wasted: Kilos,
+  finish: Seconds,
+  unable_to_watch: List<Name>,
+}
 
 pub fn Outcome.new(today: Day) -> Outcome {
   claim result.at_risk.size == today.closing.laid.count(tile => tile.is_flagged)

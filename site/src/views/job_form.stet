@@ -1,5 +1,5 @@
-// The form that changes the room, the crew and the working times. Nothing changes until it's sent,
-// and what's typed is kept until then, or until Cancel.
+// The form that changes the room, the crew, the times and the prices. Nothing changes until it's
+// sent, and what's typed is kept until then, or until Cancel.
 import calls
 import drafts
 import editing { Draft }
@@ -27,7 +27,7 @@ pub view JobForm(on.close) {
       }
     >
       <hgroup>
-        <h2>"The room, the crew and the times"</h2>
+        <h2>"The room, the crew, the times and the prices"</h2>
         <p class="aside">
           "These are all illustrative. Take real limits from your mortar’s data sheet."
         </p>
@@ -37,6 +37,7 @@ pub view JobForm(on.close) {
       <CrewFields draft={edit @draft}/>
       <MortarFields draft={edit @draft}/>
       <TimeFields draft={edit @draft}/>
+      <PriceFields draft={edit @draft}/>
       <footer>
         <button type="button" class="ghost restore" on.click={@draft.set(Job {})}>
           "Restore the example"
@@ -168,6 +169,21 @@ view TimeFields(edit draft: Draft<Job>) {
     <Field label="Coffee due"><input type="time" value={edit @draft.coffee_due}/></Field>
     <Field label="Delivery due"><input type="time" value={edit @draft.delivery_due}/></Field>
     <Field label="Lunch due"><input type="time" value={edit @draft.lunch_due}/></Field>
+  </fieldset>
+}
+
+view PriceFields(edit draft: Draft<Job>) {
+  <fieldset class="prices">
+    <legend class="caption">"Illustrative prices"</legend>
+    <Field label="A tiler’s hour, $">
+      <input inputmode="numeric" value={edit @draft.prices.hour}/>
+    </Field>
+    <Field label="A kilo of mortar, $">
+      <input inputmode="decimal" value={edit @draft.prices.kilo}/>
+    </Field>
+    <Field label="Lifting a tile at risk, $">
+      <input inputmode="numeric" value={edit @draft.prices.lifting}/>
+    </Field>
   </fieldset>
 }
 
