@@ -1,7 +1,8 @@
 import test_tabs { css, open_tab, wait }
 import ./helpers { go_to, time_shown }
+import ./rules/cost { Cost }
 import ./rules/crew
-import ./rules/job { Job, WhatIf }
+import ./rules/job { Job, Prices, WhatIf }
 
 with test_tabs
 
@@ -36,7 +37,8 @@ test "a card agrees with the end of its own replay" {
   if what_if.cuts_beforehand { tab.click(css(cuts_beforehand)) }
 
   at_risk = crew.work(Job {}, what_if).closing.laid.count(tile => tile.is_flagged)
-  ending = ["{at_risk} tiles", tab.texts(css(".balance dd"))[2], time_shown(tab)[..5]]
+  cost = "${Cost(crew.work(Job {}, what_if), Prices {}).total().with_commas()}"
+  ending = ["{at_risk} tiles", tab.texts(css(".balance dd"))[2], time_shown(tab)[..5], cost]
   expect tab.texts(css("[aria-current=true] b")) == ending and tab.texts(css(".ending b")) == ending
   expect tab.count(css("[aria-current=true] .hollow")) == at_risk
   expect tab.count(css(".drawing .flagged")) == at_risk
@@ -45,10 +47,10 @@ test "a card agrees with the end of its own replay" {
 test "the cards say how each day differs from the first" {
   tab = open_tab("/")
   figures = tab.texts(css(".comparison dd"))
-  expect figures[0..3] == ["31 tiles", "3.6 kg", "14:52"]
-  expect figures[3..6] == ["8 tiles −23", "2.6 kg −1.0 kg", "15:00 +8 min"]
-  expect figures[6..9] == ["8 tiles −23", "2.6 kg −1.0 kg", "14:31 −21 min"]
-  expect figures[12..15] == ["95 tiles +64", "9.6 kg +6.0 kg", "14:46 −6 min"]
+  expect figures[0..4] == ["31 tiles", "3.6 kg", "14:52", "$1,363"]
+  expect figures[4..7] == ["8 tiles −23", "2.6 kg −1.0 kg", "15:00 +8 min"]
+  expect figures[8..11] == ["8 tiles −23", "2.6 kg −1.0 kg", "14:31 −21 min"]
+  expect figures[16..19] == ["95 tiles +64", "9.6 kg +6.0 kg", "14:46 −6 min"]
   expect tab.texts(css("h4"))[..5] == [
     "As it happened", "Smaller patches", "Cuts beforehand", "Both precautions", "Warmer air alone",
   ]

@@ -4,7 +4,7 @@ import ./helpers { attributes, go_to, save_with, time_shown }
 
 with test_tabs
 
-fn ending(tab: BrowserTab) -> Text { tab.texts(css(".ending b")).join(", ") }
+fn ending(tab: BrowserTab) -> Text { tab.texts(css(".ending b"))[..3].join(", ") }
 
 test "coffee comes before lunch if they fall due together, and after it if it's due later" {
   (due, first, second) = each(("12:00", "Coffee", "Lunch"), ("12:01", "Lunch", "Coffee"))

@@ -43,3 +43,9 @@ test "any other price is refused with a reason, and nothing is saved" {
   tab = save_with([(field, text)])
   expect tab.texts(css(".field-error")) == [reason] and tab.stored(:local, "job") is none
 }
+
+test "the cost goes by the prices that were saved" {
+  tab = save_with([(kilo, "1.25")])
+  tab.click("Watch the clocks")
+  expect tab.texts(css(".ending b"))[3] == "$662"
+}

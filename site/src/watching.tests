@@ -9,7 +9,8 @@ test "watching is off at first, and its switch changes the day and keeps the tim
   expect not tab.is_checked("Watch the clocks")
   tab.click("Watch the clocks")
   expect time_shown(tab) == "11:05:00"
-  expect tab.texts(css(".ending dd")) == ["0 tiles −31", "21.6 kg +18.0 kg", "15:24 +32 min"]
+  expect tab.texts(css(".ending dd"))
+    == ["0 tiles −31", "21.6 kg +18.0 kg", "15:24 +32 min", "$654 −$709"]
   tab.click("End of the day")
   expect tab.count(css(".drawing .tile")) == 179 and tab.count(css(".drawing .flagged")) == 0
 }
@@ -37,7 +38,7 @@ test "a tiler who can't watch is named, and their late tiles are explained" {
   tab.click("Watch the clocks")
   expect tab.texts(css(".switches .too-short"))
     == ["The limits are too short for Dev to watch the clocks."]
-  expect tab.texts(css(".ending b")) == ["62 tiles", "141.6 kg", "23:21"]
+  expect tab.texts(css(".ending b")) == ["62 tiles", "141.6 kg", "23:21", "$2,748"]
   tab.press("n")
   expect tab.has_text(css("#story"), "Dev’s patch is ready")
 }

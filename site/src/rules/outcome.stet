@@ -1,4 +1,5 @@
 // How a day turned out, for comparing one replay with another.
+import ./cost { Cost }
 import ./crew
 import ./day { Day }
 import ./job { Job, Name, WhatIf, minute }
@@ -10,6 +11,7 @@ pub data Outcome {
   at_risk: List<Size>,
   wasted: Kilos,
   finish: Seconds,
+  cost: Cost,
   unable_to_watch: List<Name>,
 }
 
@@ -33,6 +35,7 @@ pub fn Outcome.new(today: Day) -> Outcome {
     at_risk: today.closing.flagged().map(laid => laid.tile),
     wasted: today.closing.thrown_away,
     finish: today.finish,
+    cost: Cost(today, today.job.prices),
     unable_to_watch: watching.unable(today.job, today.what_if),
   }
 }

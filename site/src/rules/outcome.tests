@@ -24,7 +24,7 @@ test "each replay's outcome is what its tilers' tasks come to" (job: Job) {
 }
 
 fn finishing_at(finish: Seconds) -> Outcome {
-  Outcome { what_if: WhatIf {}, at_risk: [], wasted: 0.0, finish, unable_to_watch: [] }
+  Outcome { ..Outcome(crew.work(Job {}, WhatIf {})), finish }
 }
 
 test "finishing times differ by as much as the minutes that are shown" {

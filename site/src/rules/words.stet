@@ -1,4 +1,5 @@
-// How times, tasks and tilers are put into words.
+// How times, money, tasks and tilers are put into words.
+import ./cost { Dollars }
 import ./day { Activity, Culprit, Stop }
 import ./floor { Floor }
 import ./job { Crew, Name, hour, minute }
@@ -28,6 +29,8 @@ pub fn length(seconds: Seconds) -> Text {
     (minutes, rest) => "{minutes} min {rest} s"
   }
 }
+
+pub fn dollars(amount: Dollars) -> Text { "${amount.with_commas()}" }
 
 pub fn doing(activity: Activity, floor: Floor) -> Text {
   match activity {

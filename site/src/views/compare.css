@@ -4,11 +4,11 @@
 .switch-words { display: grid; line-height: 1.25; }
 .ending { display: flex; align-items: center; margin-left: auto; }
 .ending h2 { width: 3.9rem; }
-.ending .figures { grid-template-columns: repeat(3, minmax(7.6rem, auto)); }
+.ending .figures { grid-template-columns: repeat(4, minmax(6rem, auto)); }
 .ending .figures div { padding-left: 0.6rem; border-left: 1px solid var(--rule); }
 .switches .too-short { grid-column: 1 / -1; width: 100%; margin-block: -0.35rem -0.25rem; text-align: end; }
 
-.figures { display: grid; grid-template-columns: repeat(3, 1fr); gap: 0.3rem; }
+.figures { display: grid; grid-template-columns: repeat(4, 1fr); gap: 0.3rem; }
 .figures div { display: block; }
 .figures b { font-size: 1.1rem; font-weight: 500; line-height: 1.2; }
 .figures span { white-space: nowrap; }
@@ -36,7 +36,7 @@ svg { width: 100%; max-height: 13rem; overflow: visible; }
   .comparison { grid-template-columns: repeat(2, minmax(0, 1fr)); }
   .ending { width: 100%; }
   .ending h2 { flex: none; width: 5.5rem; }
-  .ending .figures { flex: 1; grid-template-columns: repeat(3, 1fr); }
+  .ending .figures { flex: 1; grid-template-columns: repeat(4, 1fr); }
 }
 
 @media (width < 45rem) {

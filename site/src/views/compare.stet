@@ -140,6 +140,7 @@ view Figures(ending: Outcome) {
   tiles = ending.at_risk.size - original.at_risk.size
   mortar = ending.wasted - original.wasted
   minutes = ending.minutes_after(original)
+  dollars = ending.cost.total() - original.cost.total()
   is_replay = ending.what_if != original.what_if
 
   <dl class="figures">
@@ -151,6 +152,9 @@ view Figures(ending: Outcome) {
     </Figure>
     <Figure title="Finish" amount={words.time_of_day(ending.finish)}>
       if is_replay { <Difference by={minutes} size="{minutes.abs()} min"/> }
+    </Figure>
+    <Figure title="Cost" amount={words.dollars(ending.cost.total())}>
+      if is_replay { <Difference by={dollars} size={words.dollars(dollars.abs())}/> }
     </Figure>
   </dl>
 }
