@@ -1,6 +1,6 @@
 // The prices that the form takes, and what they make a day cost.
 import test_tabs { BrowserTab, css, open_tab }
-import ./helpers { save_with }
+import ./helpers { go_to, save_with, time_shown }
 
 with test_tabs
 
@@ -48,4 +48,43 @@ test "the cost goes by the prices that were saved" {
   tab = save_with([(kilo, "1.25")])
   tab.click("Watch the clocks")
   expect tab.texts(css(".ending b"))[3] == "$662"
+}
+
+fn save_in(tab: BrowserTab, field: Str, text: Str) {
+  tab.click("Change them")
+  tab.type(field, text)
+  tab.click("Save")
+}
+
+test "a change of prices alone keeps the time and the story, even if it can't be stored" {
+  is_full = each(false, true)
+  tab = open_tab("/")
+  tab.set_storage_full(is_full)
+  tab.click("Doubtful tile C8")
+  save_in(tab, lifting, "0")
+  expect time_shown(tab) == "08:12:00" and tab.texts(css("#story h2")) == ["Tile C8"]
+  expect tab.texts(css(".ending b")) == ["31 tiles", "3.6 kg", "14:52", "$588"]
+  tab.reload()
+  expect prices_in_form(tab)[2] == if is_full { "25" } else { "0" }
+}
+
+test "another tab's prices keep this one's time and story, but its other changes don't" {
+  tab = open_tab("/")
+  tab.click("Doubtful tile C8")
+  other = save_with([(lifting, "0")])
+  expect time_shown(tab) == "08:12:00" and tab.texts(css("#story h2")) == ["Tile C8"]
+  expect tab.texts(css(".ending b"))[3] == "$588"
+  _ = save_with([(lifting, "1"), ("Bucket, kg", "20")])
+  expect time_shown(tab) == "08:00:00" and tab.count(css("#story")) == 0
+  go_to(tab, 9, 0)
+  save_in(other, hour, "50")
+  expect time_shown(tab) == "09:00:00"
+}
+
+test "a saved job plays on through a change of prices" {
+  tab = save_with([("Bucket, kg", "20")])
+  tab.reload()
+  tab.click("Play")
+  save_in(tab, kilo, "2")
+  expect tab.is_visible("Pause") and time_shown(tab) >= "11:05"
 }

@@ -15,12 +15,15 @@ pub table Speed | minutes_a_second: Int {
   fast          | 15
 }
 
-live saved_job = storage.slot("job", Job {}, on.outside_change: start_over())
+live saved_job = storage.slot("job", Job {}, on.outside_change: follow_job())
 pub live job = @saved_job.value
 
 pub var what_if = WhatIf {}
 pub var speed = Speed.steady
 var selected_tile: Size? = none
+
+// The work that the time and the selected tile belong to.
+var work_shown = @job.at_usual_prices()
 
 pub live today = crew.work(@job, @what_if)
 var head = head_at(@today.start() + opens_after)
@@ -69,9 +72,15 @@ pub fn play_from_start(change: WhatIf) {
 }
 
 pub fn change_job(changed: Job) {
-  is_new = changed != @job
-  if is_new or @saved_job.has_failed { @saved_job.set(changed) }
-  if is_new { start_over() }
+  if changed != @job or @saved_job.has_failed { @saved_job.set(changed) }
+  follow_job()
+}
+
+// A change of prices alone leaves the replay where it was.
+fn follow_job() {
+  if @job.at_usual_prices() == @work_shown { return }
+  @work_shown = @job.at_usual_prices()
+  start_over()
 }
 
 fn start_over() {

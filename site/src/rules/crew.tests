@@ -1,5 +1,5 @@
 import ./day { Culprit }
-import ./job { ClockTime, StartTime, Tiler, at, hour }
+import ./job { ClockTime, Prices, StartTime, Tiler, at, hour }
 
 fn tasks_of(worked: Day) -> List<Task> { worked.shifts.flat_map(shift => shift) }
 
@@ -277,6 +277,11 @@ test "moving the start and the stops together moves the whole day, and changes n
   expect after.closing.flagged().map(it => it.tile) == before.closing.flagged().map(it => it.tile)
   expect after.closing.thrown_away == before.closing.thrown_away
   expect after.finish == before.finish + moved
+}
+
+test "no price changes what the crew do" (job: Job, what_if: WhatIf, prices: Prices) {
+  set_time_limit(120s)
+  expect Day { ..work(Job { ..job, prices }, what_if), job } == work(job, what_if)
 }
 
 test "the day ends even if every trip to the saw spoils the patch" {

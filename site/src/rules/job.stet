@@ -100,6 +100,9 @@ pub fn Job.floor(self) -> Floor {
   floor.set_out(@room, @width_cm * 10, @depth_cm * 10, @tile_cm * 10)
 }
 
+// Two jobs that differ only in their prices are the same work.
+pub fn Job.at_usual_prices(self) -> Job { Job { ..self, prices: Prices {} } }
+
 pub fn Job.time_to_spread(self, tiles: Size) -> Seconds {
   @set_up_seconds + tiles * @spread_seconds
 }
