@@ -43,8 +43,8 @@ view Page() {
       </div>
     </div>
     <Chapter
-      title="The same day, eight ways"
-      lead="The room and the crew stay the same, and each stop falls due at the same time for whoever has tiles left. Tiles at risk, mortar wasted and finishing time are each compared with the day as it happened."
+      title="The same day, sixteen ways"
+      lead="The room and the crew stay the same, and each stop falls due at the same time for whoever has tiles left. Tiles at risk, mortar wasted, finishing time and cost are each compared with the day as it happened. Each plan is of the day with the clocks unwatched."
     >
       <Comparison/>
     </Chapter>
@@ -68,7 +68,7 @@ view Masthead() {
       <p class="aside">"How a floor goes wrong, hours before anyone can tell."</p>
     </hgroup>
     <div class="row">
-      <p class="aside">"An invented day. The room, crew and times are illustrative."</p>
+      <p class="aside">"An invented day. The room, crew, times and prices are illustrative."</p>
       <button on.click={@is_changing_job = true}>
         <Icon name={icons.pencil_ruler}/>"Change them"
       </button>

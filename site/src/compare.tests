@@ -9,6 +9,7 @@ with test_tabs
 const smaller_patches = "input[aria-label='Smaller patches']"
 const warmer_air = "input[aria-label='Warmer air']"
 const cuts_beforehand = "input[aria-label='Cuts beforehand']"
+const watches_clocks = "input[aria-label='Watch the clocks']"
 
 test "each switch changes the day, and keeps the time" {
   tab = open_tab("/")
@@ -28,6 +29,7 @@ test "a card agrees with the end of its own replay" {
     smaller_patches: each(false, true),
     warmer_air: each(false, true),
     cuts_beforehand: each(false, true),
+    watches_clocks: each(false, true),
   }
 
   tab = open_tab("/")
@@ -35,18 +37,21 @@ test "a card agrees with the end of its own replay" {
   if what_if.smaller_patches { tab.click(css(smaller_patches)) }
   if what_if.warmer_air { tab.click(css(warmer_air)) }
   if what_if.cuts_beforehand { tab.click(css(cuts_beforehand)) }
+  if what_if.watches_clocks { tab.click("Watch the clocks") }
 
   at_risk = crew.work(Job {}, what_if).closing.laid.count(tile => tile.is_flagged)
   cost = "${Cost(crew.work(Job {}, what_if), Prices {}).total().with_commas()}"
   ending = ["{at_risk} tiles", tab.texts(css(".balance dd"))[2], time_shown(tab)[..5], cost]
   expect tab.texts(css("[aria-current=true] b")) == ending and tab.texts(css(".ending b")) == ending
-  expect tab.count(css("[aria-current=true] .hollow")) == at_risk
+  unwatched = crew.work(Job {}, WhatIf { ..what_if, watches_clocks: false })
+  expect tab.count(css("article:has([aria-current=true]) .hollow"))
+    == unwatched.closing.flagged().size
   expect tab.count(css(".drawing .flagged")) == at_risk
 }
 
 test "the cards say how each day differs from the first" {
   tab = open_tab("/")
-  figures = tab.texts(css(".comparison dd"))
+  figures = tab.texts(css(".twin:first-of-type .figures dd"))
   expect figures[0..4] == ["31 tiles", "3.6 kg", "14:52", "$1,363"]
   expect figures[4..7] == ["8 tiles −23", "2.6 kg −1.0 kg", "15:00 +8 min"]
   expect figures[8..11] == ["8 tiles −23", "2.6 kg −1.0 kg", "14:31 −21 min"]
@@ -64,6 +69,30 @@ test "a card plays its day from the start, and drops the other day's story" {
   wait(1100ms)
   expect time_shown(tab).starts_with("08:04") and tab.count(css("#story")) == 0
   expect [smaller_patches, warmer_air, cuts_beforehand].all(it => tab.is_checked(css(it)))
+}
+
+test "a watched ending stands beside its twin, and both have the parts of their costs" {
+  tab = open_tab("/")
+  expect tab.texts(css(".comparison article:first-of-type :is(h5, dd)")) == [
+    "Unwatched", "31 tiles", "3.6 kg", "14:52", "$1,363", "$434", "$154", "$775",
+    "Watched", "0 tiles −31", "21.6 kg +18.0 kg", "15:24 +32 min", "$654 −$709", "$479", "$175",
+    "$0",
+  ]
+  expect tab.texts(css(".parts dt"))[..3] == ["Wages", "Mortar", "Lifting"]
+  expect tab.count(css(".twin")) == 16 and tab.count(css(".comparison svg")) == 8
+}
+
+test "each of the sixteen can be played, and sets the switches to its own" {
+  set_time_limit(120s)
+  tab = open_tab("/")
+  for number in 0..16 {
+    twin = ".comparison article:nth-of-type({number / 2 + 1}) .twin:nth-of-type({number % 2 + 1})"
+    tab.click(css("{twin} button"))
+    switches = [watches_clocks, smaller_patches, cuts_beforehand, warmer_air]
+    expect switches.map(it => tab.is_checked(css(it))) == [1, 2, 4, 8].map(bit => number & bit != 0)
+    expect tab.texts(css(".ending dd")) == tab.texts(css("{twin} .figures dd"))
+    expect tab.is_visible("Pause") and time_shown(tab).starts_with("08:0")
+  }
 }
 
 test "a switch that's flipped while playing plays on to the new day's end" {

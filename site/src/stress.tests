@@ -6,7 +6,7 @@ import ./rules/ledger { Kilos }
 
 with test_tabs
 
-test "the mortar on the page adds up, at any time of any job" (job: Job, through: u8) {
+test "the mortar and the costs on the page add up, at any time of any job" (job: Job, through: u8) {
   set_time_limit(120s)
   tab = open_tab("/")
   tab.store(:local, "job", json.encode(job))
@@ -19,6 +19,12 @@ test "the mortar on the page adds up, at any time of any job" (job: Job, through
   mixed = done.filter_map(task => if task.activity is :mixing(mortar) { mortar } else { none })
   expect shown[3] == mixed.sum() and shown[3] == shown[0] + shown[1] + shown[2]
   expect tab.count(css(".drawing .tile")) == done.count(task => task.activity is :laying(_))
+
+  // Each replay has its cost, and then the three parts.
+  money = tab.texts(css(".twin .figures div:last-child b, .parts dd"))
+  dollars = money.filter_map(text => text.replace("$", "").replace(",", "").to_int())
+  expect dollars.size == 16 * 4
+  for cost in dollars.chunks(4) { expect cost[0] == cost[1..].sum() }
 }
 
 test "the largest floor plays, and then gives way to the smallest" {

@@ -55,4 +55,8 @@ test "each tiler who can't watch is named, in just the replays where they can't"
   tab.click("Warmer air")
   expect tab.texts(css(".switches .too-short"))
     == ["The limits are too short for Marta and Dev to watch the clocks."]
+
+  warm_and_watched = css("article:nth-of-type(n + 5) .twin:last-of-type .too-short")
+  expect tab.texts(warm_and_watched) == List.filled(4, tab.texts(css(".switches .too-short"))[0])
+  expect tab.count(css(".twin .too-short")) == 4
 }

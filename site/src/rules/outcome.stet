@@ -52,8 +52,8 @@ pub fn Outcome.minutes_after(self, other: Outcome) -> Int {
 }
 
 pub fn of_every_replay(job: Job) -> List<Outcome> {
-  // Every mix of the three changes is there once. The first is the day as it happened.
-  claim result.size == 8 and result[0].what_if == WhatIf {}
+  // Every mix of the four changes is there once. The first is the day as it happened.
+  claim result.size == 16 and result[0].what_if == WhatIf {}
   claim every what_if: WhatIf {
     any it in result { it.what_if == what_if }
   }
@@ -65,8 +65,10 @@ pub fn of_every_replay(job: Job) -> List<Outcome> {
   for warmer_air in [false, true] {
     for cuts_beforehand in [false, true] {
       for smaller_patches in [false, true] {
-        what_if = WhatIf { smaller_patches, warmer_air, cuts_beforehand }
-        outcomes.push(Outcome(crew.work(job, what_if)))
+        for watches_clocks in [false, true] {
+          what_if = WhatIf { smaller_patches, warmer_air, cuts_beforehand, watches_clocks }
+          outcomes.push(Outcome(crew.work(job, what_if)))
+        }
       }
     }
   }

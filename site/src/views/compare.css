@@ -18,11 +18,19 @@
 .comparison { display: grid; grid-template-columns: repeat(4, minmax(0, 1fr)); gap: 0.6rem 0.9rem; }
 h3 { grid-column: 1 / -1; margin-top: 0.4rem; font: 600 1rem var(--font-sans); }
 h3 span { font-weight: 400; }
-h4 { margin: 0; font: 600 0.95rem var(--font-sans); }
-article { display: grid; align-content: start; gap: 0.7rem; padding: 0.7rem 1rem; background: var(--paper); border: 1px solid var(--rule); border-radius: var(--radius); }
-article[aria-current=true] { border-color: var(--ink); box-shadow: 0 0 0 1px var(--ink); }
-article header { display: flex; align-items: center; justify-content: space-between; gap: 0.4rem; }
-article b { display: block; }
+h4, h5 { margin: 0; font: 600 0.95rem var(--font-sans); }
+h5 { font-size: 0.88rem; }
+article { display: grid; grid-template-columns: repeat(2, minmax(0, 1fr)); align-content: start; gap: 0.3rem 0.4rem; padding: 0.6rem; background: var(--paper); border: 1px solid var(--rule); border-radius: var(--radius); }
+article > :is(h4, svg) { grid-column: 1 / -1; margin-bottom: 0.4rem; }
+
+/* Twins share their rows, so each figure stays level with the other's even if one wraps. */
+.twin { display: grid; grid-row: span 7; grid-template-rows: subgrid; padding: 0.4rem 0.5rem; border: 1px solid var(--rule); border-radius: var(--radius); }
+.twin[aria-current=true] { border-color: var(--ink); box-shadow: 0 0 0 1px var(--ink); }
+.twin header { display: flex; flex-wrap: wrap; align-items: center; justify-content: space-between; gap: 0.2rem; }
+.twin .figures { grid-row: span 4; grid-template: subgrid / 1fr; }
+.parts { display: block; }
+.parts div { display: flex; justify-content: space-between; }
+.parts dt { color: inherit; font: inherit; }
 
 svg { width: 100%; max-height: 13rem; overflow: visible; }
 .joints, .built-in, .walls { vector-effect: non-scaling-stroke; }
@@ -44,8 +52,6 @@ svg { width: 100%; max-height: 13rem; overflow: visible; }
   .switches > h2, .ending { grid-column: 1 / -1; width: 100%; }
   .switches label { font-size: 0.82rem; }
   .ending h2 { width: 3.6rem; }
-  .ending b { display: block; }
-  article { padding: 0.6rem; }
-  article .figures { grid-template-columns: 1fr; }
-  article b { display: inline; }
+  .ending .figures { grid-template-columns: repeat(2, 1fr); }
+  .comparison { grid-template-columns: minmax(0, 1fr); }
 }

@@ -1,5 +1,6 @@
-// The switches that replay the day differently, and all eight endings side by side.
+// The switches that replay the day differently, and all sixteen endings side by side.
 import ../replay
+import ../rules/cost { Dollars }
 import ../rules/job { WhatIf, extra_warmth }
 import ../rules/outcome { Outcome }
 import ../rules/words
@@ -72,7 +73,7 @@ pub view Comparison() {
         </span>
       </h3>
       for ending in @outcomes.filter(it => it.what_if.warmer_air == warmer_air) key ending.what_if {
-        <Card ending={ending}/>
+        if not ending.what_if.watches_clocks { <Card unwatched={ending}/> }
       }
     }
   </div>
@@ -86,24 +87,48 @@ table title_for(warmer_air: Bool, smaller_patches: Bool, cuts_beforehand: Bool) 
   _     | true  | true  => "Both precautions"
 }
 
-view Card(ending: Outcome) {
-  what_if = ending.what_if
+// A card has an unwatched ending and its plan, with the watched twin beside it.
+view Card(unwatched: Outcome) {
+  what_if = unwatched.what_if
   title = title_for(what_if.warmer_air, what_if.smaller_patches, what_if.cuts_beforehand)
+  twins = @outcomes.filter(it => WhatIf { ..it.what_if, watches_clocks: false } == what_if)
 
-  <article aria-current={what_if == replay.what_if}>
+  <article>
+    <h4>{title}</h4>
+    <Thumbnail at_risk={unwatched.at_risk}/>
+    for ending in twins key ending.what_if { <Twin title={title} ending={ending}/> }
+  </article>
+}
+
+view Twin(title: Str, ending: Outcome) {
+  what_if = ending.what_if
+  air = replay.job.temperature(what_if)
+
+  <div class="twin" aria-current={what_if == replay.what_if}>
     <header>
-      <h4>{title}</h4>
+      <h5>if what_if.watches_clocks { "Watched" } else { "Unwatched" }</h5>
       <button
         class="small"
-        aria-label="Play: {title} at {replay.job.temperature(what_if)} °C"
+        aria-label="Play: {title} at {air} °C{if what_if.watches_clocks { ", watched" } else { "" }}"
         on.click={replay.play_from_start(what_if)}
       >
         "Play"
       </button>
     </header>
-    <Thumbnail at_risk={ending.at_risk}/>
     <Figures ending={ending}/>
-  </article>
+    <dl class="parts aside">
+      <Part title="Wages" amount={ending.cost.wages}/>
+      <Part title="Mortar" amount={ending.cost.mortar}/>
+      <Part title="Lifting" amount={ending.cost.lifting}/>
+    </dl>
+    <div>
+      <TooShort ending={ending}/>
+    </div>
+  </div>
+}
+
+view Part(title: Str, amount: Dollars) {
+  <div><dt>{title}</dt><dd>{words.dollars(amount)}</dd></div>
 }
 
 view Thumbnail(at_risk: [Size]) {
