@@ -50,6 +50,35 @@ test "the cost goes by the prices that were saved" {
   expect tab.texts(css(".ending b"))[3] == "$662"
 }
 
+// The button and the cost of each replay that's marked.
+fn cheapest(tab: BrowserTab) -> List<Text> {
+  var marked = List<Text>()
+  for number in 0..16 {
+    twin = "article:nth-of-type({number / 2 + 1}) .twin:nth-of-type({number % 2 + 1})"
+    if tab.count(css("{twin} .cheapest")) == 0 { continue }
+    marked.push("{tab.name_of(css("{twin} button"))}, {tab.texts(css("{twin} b"))[3]}")
+  }
+
+  marked
+}
+
+test "the cheapest replay at each temperature is marked, and no other" {
+  tab = open_tab("/")
+  expect cheapest(tab) == [
+    "Play: Cuts beforehand at 20 °C, watched, $589",
+    "Play: Both precautions at 30 °C, watched, $624",
+  ]
+
+  expect tab.texts(css(".twin:has(.cheapest) :is(b, .cheapest)")) == [
+    "0 tiles", "7.6 kg", "14:39", "$589", "Cheapest at 20 °C",
+    "0 tiles", "24.6 kg", "14:38", "$624", "Cheapest at 30 °C",
+  ]
+}
+
+test "when everything is free, all sixteen tie" {
+  expect cheapest(save_with([(hour, "0"), (kilo, "0"), (lifting, "0")])).size == 16
+}
+
 fn save_in(tab: BrowserTab, field: Str, text: Str) {
   tab.click("Change them")
   tab.type(field, text)
@@ -64,6 +93,12 @@ test "a change of prices alone keeps the time and the story, even if it can't be
   save_in(tab, lifting, "0")
   expect time_shown(tab) == "08:12:00" and tab.texts(css("#story h2")) == ["Tile C8"]
   expect tab.texts(css(".ending b")) == ["31 tiles", "3.6 kg", "14:52", "$588"]
+  expect cheapest(tab) == [
+    "Play: Cuts beforehand at 20 °C, $578",
+    "Play: Both precautions at 20 °C, $578",
+    "Play: Cuts beforehand at 30 °C, $589",
+  ]
+
   tab.reload()
   expect prices_in_form(tab)[2] == if is_full { "25" } else { "0" }
 }

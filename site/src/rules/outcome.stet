@@ -51,6 +51,12 @@ pub fn Outcome.minutes_after(self, other: Outcome) -> Int {
   @finish / minute - other.finish / minute
 }
 
+// Whether no other replay at this temperature costs less.
+pub fn Outcome.is_cheapest_of(self, outcomes: [Outcome]) -> Bool {
+  rivals = outcomes.filter(it => it.what_if.warmer_air == @what_if.warmer_air)
+  rivals.all(it => @cost.total() <= it.cost.total())
+}
+
 pub fn of_every_replay(job: Job) -> List<Outcome> {
   // Every mix of the four changes is there once. The first is the day as it happened.
   claim result.size == 16 and result[0].what_if == WhatIf {}

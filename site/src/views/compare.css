@@ -28,6 +28,7 @@ article > :is(h4, svg) { grid-column: 1 / -1; margin-bottom: 0.4rem; }
 .twin[aria-current=true] { border-color: var(--ink); box-shadow: 0 0 0 1px var(--ink); }
 .twin header { display: flex; flex-wrap: wrap; align-items: center; justify-content: space-between; gap: 0.2rem; }
 .twin .figures { grid-row: span 4; grid-template: subgrid / 1fr; }
+.cheapest { padding: 0.15rem; background: var(--better); border-radius: var(--radius); color: var(--paper); font-size: 0.82rem; font-weight: 600; text-align: center; }
 .parts { display: block; }
 .parts div { display: flex; justify-content: space-between; }
 .parts dt { color: inherit; font: inherit; }

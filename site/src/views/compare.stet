@@ -122,6 +122,7 @@ view Twin(title: Str, ending: Outcome) {
       <Part title="Lifting" amount={ending.cost.lifting}/>
     </dl>
     <div>
+      if ending.is_cheapest_of(@outcomes) { <p class="cheapest">"Cheapest at {air} °C"</p> }
       <TooShort ending={ending}/>
     </div>
   </div>
