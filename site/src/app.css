@@ -3,6 +3,7 @@ header { display: flex; flex-wrap: wrap; align-items: center; justify-content: s
 h1 { font-size: 1.7rem; font-weight: 600; line-height: 1.1; }
 
 .board { display: grid; grid-template-columns: minmax(0, 1fr); background: var(--paper); border: 1px solid var(--rule); border-radius: var(--radius); }
+.board:has(:global(.too-short)) { --notice-height: 1.2rem; }
 .player { grid-column: 1 / -1; display: flex; flex-wrap: wrap; align-items: center; justify-content: space-between; gap: 0.6rem 1rem; padding: 0.6rem 1rem; border-top: 1px solid var(--rule); }
 
 /* In one column, a tile's story comes straight after the plan, so both can be seen as it plays. */
@@ -13,7 +14,8 @@ h1 { font-size: 1.7rem; font-weight: 600; line-height: 1.1; }
 }
 
 @media (width >= 70rem) {
-  .board { grid-template-columns: 16rem minmax(0, 1fr) 20rem; }
+  /* The first column has room for a task that names its clock. */
+  .board { grid-template-columns: 20rem minmax(0, 1fr) 20rem; }
   .player { grid-row: 3; }
 
   /* A long story scrolls, so that the timeline never moves under the pointer. */

@@ -1,5 +1,7 @@
+import json
 import test_tabs { BrowserTab, css, open_tab }
 import ./helpers { go_to, time_shown }
+import ./rules/job { Job, Pace, Prices, Tiler }
 
 with test_tabs
 
@@ -16,6 +18,79 @@ test "the whole board shows on a small laptop without scrolling" {
   tab.resize(1280, 720)
   board = tab.bounding_box(css(".board"))
   expect board.y + board.height <= 720.0
+}
+
+fn crew_at(paces: [Pace]) -> List<Tiler> {
+  List.filled_by(paces.size, id => Tiler {
+    id,
+    name: "Maria Magdalena{id}",
+    lay_seconds: paces[id],
+  })
+}
+
+fn watch_on_a_laptop(job: Job) -> BrowserTab {
+  tab = open_tab("/")
+  tab.resize(1366, 768)
+  tab.store(:local, "job", json.encode(job))
+  for switch in ["Watch the clocks", "Warmer air"] { tab.click(switch) }
+  tab
+}
+
+fn expect_the_board_to_fit(tab: BrowserTab) {
+  board = tab.bounding_box(css(".board"))
+  expect tab.bounding_box(css("main")).y == 0.0 and board.y + board.height <= 768.0
+  expect not tab.overflows_horizontally(css("html"))
+}
+
+test "the board fits 1366 by 768 with long figures, and with tilers who can't watch" {
+  set_time_limit(120s)
+  pace: Pace = each(200, 201)
+  tab = watch_on_a_laptop(Job {
+    crew: crew_at([each(200, 201), pace, pace]),
+    bucket_limit_minutes: 20,
+    set_up_seconds: 300,
+    spread_seconds: 300,
+    prices: Prices { hour: 200, kilo: 20.00, lifting: 500 },
+  })
+
+  expect_the_board_to_fit(tab)
+  tab.resize(360, 720)
+  expect not tab.overflows_horizontally(css("html"))
+}
+
+// Each tile takes a whole bucket, so the watched day has about the largest figures that any can.
+test "the board fits 1366 by 768 on the longest watched day" {
+  set_time_limit(120s)
+  tab = watch_on_a_laptop(Job {
+    width_cm: 800,
+    depth_cm: 600,
+    tile_cm: 30,
+    crew: crew_at([200]),
+    bucket_kilos: 40,
+    bucket_limit_minutes: 20,
+    mix_minutes: 30,
+    wash_minutes: 30,
+    set_up_seconds: 300,
+    spread_seconds: 300,
+    prices: Prices { hour: 200, kilo: 20.00, lifting: 500 },
+  })
+
+  tab.click("End of the day")
+  expect tab.count(css(".drawing .tile")) == tab.count(css(".chalk"))
+  expect_the_board_to_fit(tab)
+}
+
+test "the timeline stays where it is while tilers scrape for a clock" {
+  set_time_limit(120s)
+  crew = crew_at(List.filled(each(2, 3), Pace(100)))
+  tab = watch_on_a_laptop(Job { crew, bucket_limit_minutes: 20, walk_seconds: 300, cut_seconds: 5 })
+  go_to(tab, 8, 0)
+  before = tab.bounding_box(css(".track"))
+  go_to(tab, 8, 22)
+  expect tab.texts(css(".doing"))[..2].all(it => it.ends_with("for the bucket’s clock"))
+  expect tab.bounding_box(css(".track")) == before
+  expect tab.bounding_boxes(css(".tilers article")).all(it => it.x < before.x)
+  expect_the_board_to_fit(tab)
 }
 
 test "the buttons further down the page bring the plan back into view" {
@@ -72,8 +147,9 @@ test "Save and Cancel stay in view, even after a refusal, and don't cover its re
   mistakes: List<(Str, Str)> = each(
     [("A kilo of mortar, $", "1.255")],
     [("Coffee due", "07:00")],
-    ["Width, cm", "Tiler 1", "Bucket, kg", "Cut a tile, s", "Lunch, min", "A tiler’s hour, $"]
-      .map(field => (field, "")),
+    ["Width, cm", "Tiler 1", "Bucket, kg", "Cut a tile, s", "Lunch, min", "A tiler’s hour, $"].map(
+      field => (field, "")
+    ),
   )
   tab = open_tab("/")
 

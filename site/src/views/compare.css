@@ -2,10 +2,10 @@
 .switches h2 { width: 4.8rem; }
 .switches label { align-items: center; cursor: pointer; }
 .switch-words { display: grid; line-height: 1.25; }
-.ending { display: flex; align-items: center; margin-left: auto; }
+.ending { display: flex; flex: 1 1 min-content; align-items: center; justify-content: end; }
 .ending h2 { width: 3.9rem; }
 .ending .figures { grid-template-columns: repeat(4, minmax(6rem, auto)); }
-.ending .figures div { padding-left: 0.6rem; border-left: 1px solid var(--rule); }
+.ending .figures div { padding-inline: 0.6rem 0.2rem; border-left: 1px solid var(--rule); }
 .switches .too-short { grid-column: 1 / -1; width: 100%; margin-block: -0.35rem -0.25rem; text-align: end; }
 
 .figures { display: grid; grid-template-columns: repeat(4, 1fr); gap: 0.3rem; }
@@ -20,7 +20,7 @@ h3 { grid-column: 1 / -1; margin-top: 0.4rem; font: 600 1rem var(--font-sans); }
 h3 span { font-weight: 400; }
 h4, h5 { margin: 0; font: 600 0.95rem var(--font-sans); }
 h5 { font-size: 0.88rem; }
-article { display: grid; grid-template-columns: repeat(2, minmax(0, 1fr)); align-content: start; gap: 0.3rem 0.4rem; padding: 0.6rem; background: var(--paper); border: 1px solid var(--rule); border-radius: var(--radius); }
+article { display: grid; grid-template-columns: repeat(2, minmax(0, 1fr)); grid-template-rows: repeat(8, auto) 1fr; gap: 0.3rem 0.4rem; padding: 0.6rem; background: var(--paper); border: 1px solid var(--rule); border-radius: var(--radius); }
 article > :is(h4, svg) { grid-column: 1 / -1; margin-bottom: 0.4rem; }
 
 /* Twins share their rows, so each figure stays level with the other's even if one wraps. */
@@ -28,6 +28,8 @@ article > :is(h4, svg) { grid-column: 1 / -1; margin-bottom: 0.4rem; }
 .twin[aria-current=true] { border-color: var(--ink); box-shadow: 0 0 0 1px var(--ink); }
 .twin header { display: flex; flex-wrap: wrap; align-items: center; justify-content: space-between; gap: 0.2rem; }
 .twin .figures { grid-row: span 4; grid-template: subgrid / 1fr; }
+.too-short { overflow-wrap: anywhere; }
+.cheapest + .too-short { margin-top: 0.3rem; }
 .cheapest { padding: 0.15rem; background: var(--better); border-radius: var(--radius); color: var(--paper); font-size: 0.82rem; font-weight: 600; text-align: center; }
 .parts { display: block; }
 .parts div { display: flex; justify-content: space-between; }
@@ -43,7 +45,7 @@ svg { width: 100%; max-height: 13rem; overflow: visible; }
 
 @media (width < 70rem) {
   .comparison { grid-template-columns: repeat(2, minmax(0, 1fr)); }
-  .ending { width: 100%; }
+  .ending { flex-basis: 100%; }
   .ending h2 { flex: none; width: 5.5rem; }
   .ending .figures { flex: 1; grid-template-columns: repeat(4, 1fr); }
 }

@@ -1,5 +1,5 @@
 .plan { display: grid; align-content: center; gap: 0.25rem; min-width: 0; padding: 0.25rem 0.75rem 0.6rem; }
-.drawing { display: block; width: 100%; max-height: max(24rem, 100dvh - 23.5rem); }
+.drawing { display: block; width: 100%; max-height: max(24rem, 100dvh - 23.5rem - var(--notice-height, 0rem)); }
 
 .chalk, .tile, .sliver-tag { vector-effect: non-scaling-stroke; stroke-width: 0.7; }
 .chalk { fill: none; stroke: var(--rule); }

@@ -22,8 +22,9 @@ h3, .age, .gauge { grid-column: 1 / -1; }
 }
 
 @media (width >= 70rem) {
-  .tilers { grid-area: 2 / 1; grid-auto-rows: 1fr; border-block: 0; border-right: 1px solid var(--rule); }
+  .tilers { grid-area: 2 / 1; grid-template-columns: minmax(0, 1fr); grid-auto-rows: 1fr; border-block: 0; border-right: 1px solid var(--rule); }
   article { gap: 1.2vh; padding-block: 1.3vh; }
+  .doing { font-size: 0.92rem; }
 
   /* Three tilers only fit beside the plan with each figure on the line of its title. */
   .tilers:has(article:nth-child(3)) {
