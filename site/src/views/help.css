@@ -1,3 +1,3 @@
-.help { width: min(38rem, 100vw - 1.5rem); }
+.help { width: min(48rem, 100vw - 1.5rem); }
 p { margin-block: 0.7rem; color: inherit; }
 button { margin-top: 0.9rem; }
