@@ -5,7 +5,7 @@ import ./day { Activity, Day, Stop, Task, Trip }
 import ./floor { Floor }
 import ./job { Job, WhatIf, minute }
 import ./ledger { Change, Event, Kilos, Ledger, Seconds }
-import ./watching
+import ./watching { Allowance }
 
 const grams_per_square_meter = 5000
 
@@ -18,7 +18,7 @@ type Worker {
   route: List<Size>,
   stops_to_come: List<Stop>,
   // It's none unless they watch the clocks.
-  allowance: Seconds?,
+  allowance: Allowance?,
   bucket: Size? = none,
   patch: Size? = none,
   task: Task? = none,
@@ -30,12 +30,24 @@ type Site { day: Day, workers: List<Worker>, cut: Set<Size> = Set(), saw_free_at
   claim every worker in @workers {
     if worker.task is some(task) { @day.finish <= task.to }
   }
+  // Nobody with an allowance has laid a doubtful tile, or is laying one.
+  claim every tiler, worker in @workers { worker.works_with_own_mortar(tiler, @day.closing) }
+  claim every worker in @workers {
+    if worker.task is some(task) { worker.will_be_in_time(task, @day.closing) }
+  }
+  claim watching_tilers_are_never_late(@day)
+  // Each keeps the allowance that they began the day with.
+  claim @workers.size == @day.job.crew.size
+  claim every tiler, worker in @workers {
+    worker.allowance == watching.allowance_for(@day.job, @day.what_if, @day.job.crew[tiler])
+  }
 
 pub fn work(job: Job, what_if: WhatIf) -> Day {
   // The day is of this job with these changes, and its tiles are judged by their limits.
   claim result.job == job and result.what_if == what_if
   claim result.closing.limits == job.limits(what_if)
   claim ends_with_its_last_task(result)
+  claim watching_tilers_are_never_late(result)
 
   var site = Site(job, what_if)
   for tiler in 0..job.crew.size { site.begin_next(tiler, job.start.seconds()) }
@@ -53,6 +65,36 @@ spec fn ends_with_its_last_task(today: Day) -> Bool {
   shifts.all(shift => shift.all(task => task.to <= today.finish))
     and (shifts.all(shift => shift.is_empty())
       or shifts.any(shift => shift.last()?.to == today.finish))
+}
+
+// With the switch on, any doubtful tile was laid by a tiler for whom the limits are too short.
+spec fn watching_tilers_are_never_late(today: Day) -> Bool {
+  books = today.closing
+  every laid in books.laid {
+    if laid.is_flagged and today.what_if.watches_clocks {
+      today.job.crew.get(books.buckets[books.patches[laid.patch].bucket].tiler) is some(tiler)
+        and not watching.has_time_to_watch(today.job, today.what_if, tiler)
+    }
+  }
+}
+
+// Their bucket and patch are booked to them.
+spec fn Worker.works_with_own_mortar(self, tiler: Int, books: Ledger) -> Bool {
+  (if @bucket is some(held) {
+    held < books.buckets.size and books.buckets[held].tiler == tiler
+  })
+    and if @patch is some(open) {
+      open < books.patches.size and books.buckets[books.patches[open].bucket].tiler == tiler
+    }
+}
+
+// If they watch the clocks, a tile that they're laying will be down within both limits.
+spec fn Worker.will_be_in_time(self, task: Task, books: Ledger) -> Bool {
+  if @allowance is not none and task.activity is :laying(_) and @patch is some(open) {
+    patch = books.patches[open]
+    task.to - patch.spread_at <= books.limits.patch
+      and task.to - books.buckets[patch.bucket].mixed_at <= books.limits.bucket
+  }
 }
 
 fn Site.new(job: Job, what_if: WhatIf) -> Site {
@@ -111,6 +153,9 @@ fn mortar_for(floor: Floor, tiles: [Size]) -> Kilos {
 
 fn Site.first_to_finish(self) -> (Size, Task)? {
   claim if result is some((tiler, task)) { @workers[tiler].task == task and @is_next_to_end(task) }
+  claim if result is some((tiler, task)) {
+    tiler < @workers.size and @workers[tiler].will_be_in_time(task, @day.closing)
+  }
 
   var busy = List<(Size, Task)>()
   for tiler, worker in @workers {
@@ -135,7 +180,6 @@ fn Site.begin_next(edit self, tiler: Size, now: Seconds) {
 
   claim identical(@day, old @day)
 
-  @workers[tiler].task = none
   activity = @choose(tiler, now) else return
   to = now + @time_for(tiler, activity)
   if activity is :sawing(_) { @saw_free_at = to - @day.job.walk_seconds }
@@ -159,18 +203,18 @@ fn Site.choose(self, tiler: Size, now: Seconds) -> Activity? {
     }
   }
 
-  // While there are tiles to lay, nobody throws away usable mortar, or works with what looks bad.
+  // While there are tiles to lay, a tiler who isn't watching throws mortar away just when it looks
+  // bad, and one who is, just when the next tile wouldn't be in time.
   spec books = @day.closing
   claim if them.patch is some(open) and result is some(:scraping(..) | :laying(_) | :sawing(_)) {
-    (result is some(:scraping(..)))
-      == (now - books.patches[open].spread_at > 2 * books.limits.patch)
+    (result is some(:scraping(..))) == must_scrape(books, open, them.allowance, now)
   }
 
   claim if them.bucket is some(held)
       and not them.route.is_empty()
       and result is some(:washing(..) | :spreading(_)) {
     it = books.buckets[held]
-    is_too_old = 4 * (now - it.mixed_at) > 5 * books.limits.bucket
+    is_too_old = must_dump(@day, them.allowance, now - it.mixed_at)
     (result is some(:washing(..)))
       == (is_too_old or it.mortar < mortar_for(@day.floor, them.route[..1]))
   }
@@ -214,11 +258,31 @@ spec fn can_take(worker: Worker, job: Job, stop: Stop, now: Seconds) -> Bool {
     and (worker.patch is none or stop is :phone_call | :delivery)
 }
 
+spec fn must_scrape(books: Ledger, open: Size, allowance: Allowance?, now: Seconds) -> Bool {
+  patch_age = now - books.patches[open].spread_at
+  bucket_age = now - books.buckets[books.patches[open].bucket].mixed_at
+  seconds = allowance else return patch_age > 2 * books.limits.patch
+  patch_age + seconds > books.limits.patch or bucket_age + seconds > books.limits.bucket
+}
+
+spec fn must_dump(today: Day, allowance: Allowance?, bucket_age: Int) -> Bool {
+  seconds = allowance else return 4 * bucket_age > 5 * today.closing.limits.bucket
+  not watching.is_in_time(today.job, today.closing.limits, seconds, bucket_age, 1)
+}
+
 // What to do with a patch that's open.
-fn Site.cover(self, number: Size, allowance: Seconds?, now: Seconds) -> Activity {
-  // It's scraped up just when it has lain for more than twice its limit.
-  spec age = now - @day.closing.patches[number].spread_at
-  claim (result is :scraping(..)) == (age > 2 * @day.closing.limits.patch)
+fn Site.cover(self, number: Size, allowance: Allowance?, now: Seconds) -> Activity {
+  claim (result is :scraping(..)) == must_scrape(@day.closing, number, allowance, now)
+
+  // Only a watching tiler names a clock.
+  spec open = @day.closing.patches[number]
+  claim if result is :scraping(_, clock) {
+    if allowance is some(seconds) {
+      clock == watching.runs_out_before(@day.closing, open, now + seconds)
+    } else {
+      clock is none
+    }
+  }
 
   patch = @day.closing.patches[number]
   if allowance is some(seconds) {
@@ -240,16 +304,26 @@ fn Site.needs_saw(self, tile: Size) -> Bool {
 
 // What to do between patches.
 fn Site.prepare(self, worker: Worker, now: Seconds) -> Activity {
-  // A bucket is dumped just when it's more than a quarter past its limit, or too low for a tile.
+  // A bucket is dumped just when it's too low for a tile, or too old. Only a watching tiler names
+  // its clock, and only if it isn't too low.
   claim (result is :mixing(_)) == (worker.bucket is none)
   claim if worker.bucket is some(held) and not worker.route.is_empty() {
     it = @day.closing.buckets[held]
-    is_too_old = 4 * (now - it.mixed_at) > 5 * @day.closing.limits.bucket
-    if is_too_old or it.mortar < mortar_for(@day.floor, worker.route[..1]) {
+    if it.mortar < mortar_for(@day.floor, worker.route[..1]) {
       result == :washing(it.mortar, none)
+    } else if must_dump(@day, worker.allowance, now - it.mixed_at) {
+      result == :washing(it.mortar, if worker.allowance is none { none } else { :bucket })
     } else {
       result is :spreading(_)
     }
+  }
+
+  // A watching tiler only spreads for what would all be laid in time.
+  claim if result is :spreading(spread)
+      and worker.allowance is some(seconds)
+      and worker.bucket is some(held) {
+    bucket_age = now - @day.closing.buckets[held].mixed_at
+    watching.is_in_time(@day.job, @day.closing.limits, seconds, bucket_age, spread.size)
   }
 
   number = worker.bucket else return :mixing(@batch_for(worker.route))
@@ -310,6 +384,7 @@ fn awkwardness(tile: Size) -> Int {
 // A task changes the books at the moment that it ends.
 fn Site.complete(edit self, tiler: Size, task: Task) {
   proved require @is_next_to_end(task)
+  proved require @workers[tiler].will_be_in_time(task, @day.closing)
 
   claim @day.finish == task.to
   claim @day.job == old @day.job and @day.what_if == old @day.what_if
@@ -356,6 +431,7 @@ fn Worker.bucket_in_hand(self) -> Size { @bucket else panic("the tiler has no bu
 fn Worker.open_patch(self) -> Size { @patch else panic("the tiler has no open patch") }
 
 fn Worker.move_on(edit self, done: Activity, books: Ledger) {
+  @task = none
   match done {
     :mixing(_) => @bucket = books.buckets.size - 1
     :spreading(_) => @patch = books.patches.size - 1

@@ -30,6 +30,9 @@ pub fn Outcome.new(today: Day) -> Outcome {
   claim result.wasted
     == books.mixed - books.patches.sum(it => it.mortar) - books.buckets.sum(it => it.mortar)
 
+  claim result.cost == Cost(today, today.job.prices)
+  claim result.unable_to_watch == watching.unable(today.job, today.what_if)
+
   Outcome {
     what_if: today.what_if,
     at_risk: today.closing.flagged().map(laid => laid.tile),
@@ -53,6 +56,12 @@ pub fn Outcome.minutes_after(self, other: Outcome) -> Int {
 
 // Whether no other replay at this temperature costs less.
 pub fn Outcome.is_cheapest_of(self, outcomes: [Outcome]) -> Bool {
+  claim result == not any other in outcomes {
+    other.what_if.warmer_air == @what_if.warmer_air
+      and other.cost.wages + other.cost.mortar + other.cost.lifting
+        < @cost.wages + @cost.mortar + @cost.lifting
+  }
+
   rivals = outcomes.filter(it => it.what_if.warmer_air == @what_if.warmer_air)
   rivals.all(it => @cost.total() <= it.cost.total())
 }
@@ -67,17 +76,24 @@ pub fn of_every_replay(job: Job) -> List<Outcome> {
   // Each is how this same job ends with those changes.
   claim every it in result { it == Outcome(crew.work(job, it.what_if)) }
 
-  var outcomes = List<Outcome>()
+  every_mix().map(what_if => Outcome(crew.work(job, what_if)))
+}
+
+// Each watched replay follows its unwatched twin.
+fn every_mix() -> List<WhatIf> {
+  claim result.size == 16 and result[0] == WhatIf {}
+  claim every what_if: WhatIf { result.has(what_if) }
+
+  var mixes = List<WhatIf>()
   for warmer_air in [false, true] {
     for cuts_beforehand in [false, true] {
       for smaller_patches in [false, true] {
-        for watches_clocks in [false, true] {
-          what_if = WhatIf { smaller_patches, warmer_air, cuts_beforehand, watches_clocks }
-          outcomes.push(Outcome(crew.work(job, what_if)))
-        }
+        unwatched = WhatIf { smaller_patches, warmer_air, cuts_beforehand }
+        mixes.push(unwatched)
+        mixes.push(WhatIf { ..unwatched, watches_clocks: true })
       }
     }
   }
 
-  outcomes
+  mixes
 }

@@ -106,7 +106,9 @@ view Twin(title: Str, ending: Outcome) {
 
   <div class="twin" aria-current={what_if == replay.what_if}>
     <header>
-      <h5>if what_if.watches_clocks { "Watched" } else { "Unwatched" }</h5>
+      <h5>
+        if what_if.watches_clocks { "Watched" } else { "Unwatched" }
+      </h5>
       <button
         class="small"
         aria-label="Play: {title} at {air} °C{if what_if.watches_clocks { ", watched" } else { "" }}"
@@ -180,7 +182,9 @@ view Figures(ending: Outcome) {
       if is_replay { <Difference by={minutes} size="{minutes.abs()} min"/> }
     </Figure>
     <Figure title="Cost" amount={words.dollars(ending.cost.total())}>
-      if is_replay { <Difference by={dollars} size={words.dollars(dollars.abs())}/> }
+      if is_replay {
+        <Difference by={dollars} size={words.dollars(dollars.abs())}/>
+      }
     </Figure>
   </dl>
 }
