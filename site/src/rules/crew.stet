@@ -3,7 +3,7 @@
 import random
 import ./day { Activity, Day, Stop, Task, Trip }
 import ./floor { Floor }
-import ./job { Job, WhatIf, minute }
+import ./job { Job, Prices, WhatIf, minute }
 import ./ledger { Change, Event, Kilos, Ledger, Seconds }
 import ./watching { Allowance }
 
@@ -49,6 +49,22 @@ pub fn work(job: Job, what_if: WhatIf) -> Day {
   claim ends_with_its_last_task(result)
   claim watching_tilers_are_never_late(result)
 
+  // The crew are never shown the job's own prices.
+  Day { ..work_through(job.at_usual_prices(), what_if), job }
+}
+
+pub proof fn no_price_changes_what_the_crew_do(job: Job, prices: Prices, what_if: WhatIf) {
+  claim if work(job, what_if) returns before {
+    if work(Job { ..job, prices }, what_if) returns after {
+      identical(after.shifts, before.shifts)
+        and identical(after.events, before.events)
+        and identical(after.closing, before.closing)
+        and after.finish == before.finish
+    }
+  }
+}
+
+fn work_through(job: Job, what_if: WhatIf) -> Day {
   var site = Site(job, what_if)
   for tiler in 0..job.crew.size { site.begin_next(tiler, job.start.seconds()) }
   while site.first_to_finish() is some((tiler, task)) {
