@@ -4,6 +4,8 @@ import ./helpers { go_to, save_with, time_shown }
 
 with test_tabs
 
+fn pace_of(tiler: Int) -> Text { css(".tiler:nth-of-type({tiler}) [inputmode]") }
+
 test "watching is off at first, and its switch changes the day and keeps the time" {
   tab = open_tab("/")
   expect not tab.is_checked("Watch the clocks")
@@ -13,6 +15,8 @@ test "watching is off at first, and its switch changes the day and keeps the tim
     == ["0 tiles −31", "21.6 kg +18.0 kg", "15:24 +32 min", "$654 −$709"]
   tab.click("End of the day")
   expect tab.count(css(".drawing .tile")) == 179 and tab.count(css(".drawing .flagged")) == 0
+  tab.click("Warmer air")
+  expect tab.texts(css(".ending b")) == ["0 tiles", "62.6 kg", "16:12", "$755"]
 }
 
 test "the diary and the tiler's task name the clock that forced a scrape or a dump" {
@@ -32,8 +36,15 @@ test "the diary and the tiler's task name the clock that forced a scrape or a du
   expect tab.texts(css(".diary li"))[0] == "{hours.zero_pad(2)}:{minutes} {name}: {task}"
 }
 
+test "a tiler whose allowance is just the limit isn't said to be unable to watch" {
+  tab = save_with([("Patch limit, min", "5"), (pace_of(2), "250")])
+  tab.click("Watch the clocks")
+  expect tab.texts(css(".ending b")) == ["0 tiles", "79.6 kg", "22:32", "$1,091"]
+  expect tab.count(css(".switches .too-short")) == 0
+}
+
 test "a tiler who can't watch is named, and their late tiles are explained" {
-  tab = save_with([("Patch limit, min", "5"), (css(".tiler:nth-of-type(2) [inputmode]"), "251")])
+  tab = save_with([("Patch limit, min", "5"), (pace_of(2), "251")])
   expect tab.count(css(".switches .too-short")) == 0
   tab.click("Watch the clocks")
   expect tab.texts(css(".switches .too-short"))
@@ -46,8 +57,8 @@ test "a tiler who can't watch is named, and their late tiles are explained" {
 test "each tiler who can't watch is named, in just the replays where they can't" {
   tab = save_with([
     ("Patch limit, min", "5"),
-    (css(".tiler:nth-of-type(1) [inputmode]"), "201"),
-    (css(".tiler:nth-of-type(2) [inputmode]"), "250"),
+    (pace_of(1), "201"),
+    (pace_of(2), "250"),
   ])
 
   tab.click("Watch the clocks")

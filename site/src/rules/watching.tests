@@ -75,6 +75,7 @@ test "a tiler can watch until one tile doesn't fit in a just-mixed bucket's limi
     == "0 tiles, 4009.6 kg, day 3, 14:21"
   expect ending(crew.work(with_dev_at(job, 201), watched_in_warmth))
     == "93 tiles, 2047.6 kg, day 3, 05:38"
+  expect unable(with_dev_at(job, 201), watched_in_warmth) == ["Dev"]
 }
 
 test "a scrape names the clock that runs out first, or the patch's on a tie" {
