@@ -11,9 +11,9 @@ A web page that replays an invented day of floor tiling, and shows which tiles w
 
 - **Play the day,** or drag along the timeline. The page opens 3 h 5 min into the day, or at the finish if that's sooner, and ⏮ goes to the start. Each tiler has a marker, on the plan and beside their name, and two clocks: the age of their bucket, and how long their patch has lain uncovered. Turn off "Show risk" to see the floor as the crew does.
 - **Select a red tile** to jump to the delay behind it, and then press "Watch it happen".
-- **Replay it** with smaller patches, warmer air or the cuts made beforehand. All eight mixes are compared below the board, by tiles at risk, mortar wasted and finishing time.
-- **"Change them"** edits the room, the crew, the limits, the working times, the start and the times of the stops, and the browser keeps them. What's typed and not yet saved is kept too, until Cancel or Discard. A layout brings its usual size with it, unless you've given a size of your own. All of the figures are illustrative, and none is advice about a real mortar.
-- **"How it works"** has the crew's habits and the keyboard shortcuts.
+- **Replay it** with smaller patches, warmer air, the cuts made beforehand or the crew watching the clocks. All sixteen mixes are compared below the board, by tiles at risk, mortar wasted, finishing time and cost. Each card has an unwatched ending and its plan, with the watched twin beside it.
+- **"Change them"** edits the room, the crew, the limits, the working times, the start, the times of the stops and the prices, and the browser keeps them. What's typed and not yet saved is kept too, until Cancel or Discard. A layout brings its usual size with it, unless you've given a size of your own. All of the figures are illustrative, and none is advice about a real mortar.
+- **"How it works"** has the crew's habits, watching, the cost and the keyboard shortcuts.
 
 ## The rules that it keeps
 
@@ -25,15 +25,20 @@ A web page that replays an invented day of floor tiling, and shows which tiles w
 
 **Selecting a doubtful tile jumps to the delay behind it.** It's proved that just the flagged tiles have a delay, that it's looked for on the right clock and in the day of the tiler who mixed the bucket, and that it's the hold-up that the rule below names, or else a task that ended as the clock started. So is that a hold-up comes with an overrun exactly when steady work alone passed that clock's limit, and that the overrun is the right length. It's only tested that a task always ends as the clock starts and is the mixing or the spreading, that the earliest of equal hold-ups is taken, that the page jumps to it, and that the story and the table show the overrun.
 
-**The replays are compared by tiles at risk, mortar wasted and finishing time.** It's proved that each of the eight mixes is there once, and is of the same job. So is that its tiles at risk are just those that its books have as laid late, that its waste is all that was mixed and is neither on the floor nor in a bucket, and that it finishes as its last task ends. Warmer air is proved to shorten both limits, and the other two changes to leave them alone.
+**The replays are compared by tiles at risk, mortar wasted, finishing time and cost.** It's proved that each of the sixteen mixes is there once, and is of the same job. So is that its tiles at risk are just those that its books have as laid late, that its waste is all that was mixed and is neither on the floor nor in a bucket, and that it finishes as its last task ends. Warmer air is proved to shorten both limits, and the other changes to leave them alone.
+
+**A watching tiler never lays a doubtful tile.** This is proved of the whole day, for any job: with the switch on, every flagged tile came from the bucket of a tiler who couldn't fit one tile from a just-mixed bucket. So is that just those tilers are listed as unable to watch. That the day ends, with each tile laid once, is only tested, and so is that the page names the tilers and the clocks.
+
+**A cost always equals its three parts as shown, and no price changes what the crew do.** A cost is kept as its three rounded parts, and added up where it's needed. It's proved that each part is the exact figure to the nearest dollar, with halves going up, that a replay counts as cheapest just when none at its temperature costs less, and that other prices give the same tasks, events, books and finish. That the figures on the page add up, and that the marks are drawn on the right replays, are only tested.
 
 **The crew keep to their habits.** These choices are proved one at a time:
 - Everyone has the breaks, the first tiler takes the call, and the last unloads the delivery.
 - Nobody stops before it's due, leaves a patch open for a break, or goes home with tiles or a bucket left.
 - A tiler who has tiles left, and isn't making the cuts beforehand, takes the first in line of the stops that can be taken.
-- A tiler who has more to spread dumps their bucket just when it's more than a quarter past its limit, or too low for the next tile. One who turns to an open patch scrapes it just when it has lain for more than twice its limit.
+- A tiler who isn't watching, and has more to spread, dumps their bucket just when it's more than a quarter past its limit, or too low for the next tile. One who turns to an open patch scrapes it just when it has lain for more than twice its limit.
+- A watching tiler scrapes and dumps just when the rules below say so, names the right clock, and only spreads for what would be laid in time.
 
-That a whole day follows from those choices is only tested, on examples and generated jobs. There every tile is laid once, each stop is taken at the first chance, each task takes its time, the saw has one user at a time and the work ends. Setting out the room is only tested too, and so is that moving the start and the stops together just moves the day.
+That a whole day follows from those choices is only tested, on examples and generated jobs. There every tile is laid once, each stop is taken at the first chance, each task takes its time, the saw has one user at a time and the work ends. That an unwatched day is as it was before there was a switch is tested in the same way. Setting out the room is only tested too, and so is that moving the start and the stops together just moves the day.
 
 **Each doubtful tile can be seen and pressed, and each tiler told apart.** It's proved that the place worked out for a sliver's tag is within its own tile's row and column, and that no two tilers are given the same marker. That every thin tile gets a tag, that it's large enough, that no part of the room covers it, and that tags and markers are drawn where they belong are only tested. A tiler's marker can stand over a tile for a moment, but lets a click through.
 
@@ -72,10 +77,10 @@ No price changes what the crew do, and a cost always equals its three parts as s
 
 ## Limits
 
-This is one day's replay, so a long job runs on through the night, with no more breaks. One tiler in the largest kitchen, with 30 cm tiles, finishes at 07:34 on day 2.
+This is one day's replay, so a long job runs on through the night, with no more breaks. One tiler in the largest kitchen, with 30 cm tiles, finishes at 07:34 on day 2. Those hours are all paid at the one rate. A watching tiler mixes the usual batch even if they can only use a little of it, so very short limits waste tons.
 
 ## The code
 
-site/src/rules/ has the rules, with no vars or views. Start with ledger.stet, and then crew.stet. site/src/replay.stet has the state, and site/src/views/ draws it.
+site/src/rules/ has the rules, with no vars or views. Start with ledger.stet, and then crew.stet and watching.stet. site/src/replay.stet has the state, and site/src/views/ draws it.
 
-The page uses Stet's look, data_table, zoomable, dialog, drafts, tooltips, shortcuts and icons. It leaves out panes, since the board sizes itself to the window, tabs, since the replays are meant to be seen together, and menus, since a plain select does for the speed.
+The page uses Stet's look, data_table, zoomable, dialog, drafts, tooltips, shortcuts and icons. It leaves out panes, since the board sizes itself to the window, tabs, since the replays are meant to be seen together, and menus, since a plain select does for the speed. The replays are cards and not a data_table, since each pair shares a plan, and sorting would part the twins.
