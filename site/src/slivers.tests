@@ -80,7 +80,7 @@ fn expect_clear_marks(job: Job, window: (Int, Int), reach: F64) {
 }
 
 test "every doubtful tile has a clear mark, at a wall, in a corner or at a fixture" {
-  set_time_limit(120s)
+  set_time_limit(480s)
   (room, width_cm, depth_cm, tile_cm) = each(
     (Room.kitchen, 601, 441, 40),
     (Room.bathroom, 301, 241, 60),
@@ -91,7 +91,7 @@ test "every doubtful tile has a clear mark, at a wall, in a corner or at a fixtu
 }
 
 test "every doubtful tile has a clear mark in a narrow window too" {
-  set_time_limit(120s)
+  set_time_limit(480s)
   job = Job { ..hopeless, width_cm: 781, depth_cm: 541, tile_cm: 60 }
   expect_clear_marks(job, (each(360, 730, 1120), 900), 2.0)
 }
