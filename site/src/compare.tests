@@ -75,7 +75,7 @@ test "a watched ending stands beside its twin, and both have the parts of their 
   tab = open_tab("/")
   expect tab.texts(css(".comparison article:first-of-type :is(h5, dd)")) == [
     "Unwatched", "31 tiles", "3.6 kg", "14:52", "$1,363", "$434", "$154", "$775",
-    "Watched", "0 tiles −31", "21.6 kg +18.0 kg", "15:24 +32 min", "$654 −$709", "$479", "$175",
+    "Watched", "0 tiles −31", "17.6 kg +14.0 kg", "14:54 +2 min", "$630 −$733", "$460", "$170",
     "$0",
   ]
   expect tab.texts(css(".parts dt"))[..3] == ["Wages", "Mortar", "Lifting"]

@@ -76,7 +76,7 @@ fn expect_the_plan(tab: BrowserTab, today: Day, now: Seconds, hides_risk: Bool) 
           open = copy tiles
           good_until = min(task.to + limits.patch, bucket_good_until)
         }
-        :laying(tile) => {
+        :laying(tile, _) => {
           laid.push(tile)
           open.retain(it => it != tile)
           if task.to > good_until and not hides_risk { late.push(tile) }

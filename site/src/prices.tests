@@ -47,7 +47,7 @@ test "any other price is refused with a reason, and nothing is saved" {
 test "the cost goes by the prices that were saved" {
   tab = save_with([(kilo, "1.25")])
   tab.click("Watch the clocks")
-  expect tab.texts(css(".ending b"))[3] == "$662"
+  expect tab.texts(css(".ending b"))[3] == "$638"
 }
 
 // The button and the cost of each replay that's marked.

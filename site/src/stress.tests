@@ -18,7 +18,7 @@ test "the mortar and the costs on the page add up, at any time of any job" (job:
   done = worked.shifts.flat_map(shift => shift).filter(task => task.to <= now)
   mixed = done.filter_map(task => if task.activity is :mixing(mortar) { mortar } else { none })
   expect shown[3] == mixed.sum() and shown[3] == shown[0] + shown[1] + shown[2]
-  expect tab.count(css(".drawing .tile")) == done.count(task => task.activity is :laying(_))
+  expect tab.count(css(".drawing .tile")) == done.count(task => task.activity is :laying(..))
 
   // Each replay has its cost, and then the three parts.
   money = tab.texts(css(".twin .figures div:last-child b, .parts dd"))

@@ -12,18 +12,18 @@ test "watching is off at first, and its switch changes the day and keeps the tim
   tab.click("Watch the clocks")
   expect time_shown(tab) == "11:05:00"
   expect tab.texts(css(".ending dd"))
-    == ["0 tiles −31", "21.6 kg +18.0 kg", "15:24 +32 min", "$654 −$709"]
+    == ["0 tiles −31", "17.6 kg +14.0 kg", "14:54 +2 min", "$630 −$733"]
   tab.click("End of the day")
   expect tab.count(css(".drawing .tile")) == 179 and tab.count(css(".drawing .flagged")) == 0
   tab.click("Warmer air")
-  expect tab.texts(css(".ending b")) == ["0 tiles", "62.6 kg", "16:12", "$755"]
+  expect tab.texts(css(".ending b")) == ["0 tiles", "61.6 kg", "15:56", "$743"]
 }
 
 test "the diary and the tiler's task name the clock that forced a scrape or a dump" {
   (is_warmer, hours, minutes, seconds, tiler, task) = each(
     (false, 8, 30, 50, 0, "Scraping up 2.4 kg for the patch’s clock"),
-    (false, 11, 43, 59, 1, "Scraping up 0.8 kg for the bucket’s clock"),
-    (false, 11, 45, 47, 1, "Dumping 0.5 kg"),
+    (false, 13, 51, 56, 1, "Scraping up 1.1 kg for the bucket’s clock"),
+    (true, 9, 31, 25, 1, "Dumping 0.2 kg"),
     (true, 12, 43, 4, 0, "Dumping 6.0 kg for the bucket’s clock"),
     (true, 12, 53, 5, 1, "Dumping 11.2 kg for the bucket’s clock"),
   )

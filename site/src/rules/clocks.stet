@@ -66,7 +66,7 @@ pub fn runs(shift: [Task]) -> (List<Run>, List<Run>) {
     match task.activity {
       :mixing(_) => buckets.push(Run { from: task.to, to: task.to })
       :spreading(_) => patches.push(Run { from: task.to, to: task.to })
-      :laying(_) | :scraping(..) => {
+      :laying(..) | :scraping(..) => {
         buckets[buckets.size - 1].to = task.to
         patches[patches.size - 1].to = task.to
       }

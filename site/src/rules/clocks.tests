@@ -15,7 +15,7 @@ fn expect_their_own_clocks(today: Day, tiler: Size, now: Seconds) {
       :mixing(_) => mixed_at = task.to
       :washing(..) => mixed_at = none
       :spreading(tiles) => (spread_at, uncovered) = (task.to, tiles.size)
-      :laying(_) => uncovered -= 1
+      :laying(..) => uncovered -= 1
       :scraping(..) => uncovered = 0
       else => {}
     }
@@ -55,12 +55,12 @@ test "a clock runs until the last of its mortar is covered, scraped up or dumped
   shift = [
     Task { activity: :mixing(3.0), from: 0, to: 10 },
     Task { activity: :spreading([0, 1]), from: 10, to: 20 },
-    Task { activity: :laying(0), from: 20, to: 30 },
+    Task { activity: :laying(0, none), from: 20, to: 30 },
     Task { activity: :scraping(1.0, none), from: 30, to: 40 },
     Task { activity: :washing(1.0, none), from: 40, to: 50 },
     Task { activity: :mixing(1.0), from: 50, to: 60 },
     Task { activity: :spreading([1]), from: 60, to: 70 },
-    Task { activity: :laying(1), from: 70, to: 80 },
+    Task { activity: :laying(1, none), from: 70, to: 80 },
     Task { activity: :washing(0.0, none), from: 80, to: 90 },
   ]
 

@@ -5,10 +5,10 @@ test "the example's costs, as it happened and watched" {
   expect Cost(crew.work(Job {}, WhatIf {}), Prices {})
     == Cost { wages: 434, mortar: 154, lifting: 775 }
   watched = crew.work(Job {}, WhatIf { watches_clocks: true })
-  expect Cost(watched, Prices {}) == Cost { wages: 479, mortar: 175, lifting: 0 }
+  expect Cost(watched, Prices {}) == Cost { wages: 460, mortar: 170, lifting: 0 }
 
-  // This comes to $182.50.
-  expect watched.closing.mixed == 146.0 and Cost(watched, Prices { kilo: 1.25 }).mortar == 183
+  // This comes to $106.50.
+  expect watched.closing.mixed == 142.0 and Cost(watched, Prices { kilo: 0.75 }).mortar == 107
 }
 
 fn wages_for(shifts: [List<Task>]) -> Dollars {
@@ -16,7 +16,7 @@ fn wages_for(shifts: [List<Task>]) -> Dollars {
 }
 
 fn working_for(seconds: Seconds) -> List<Task> {
-  [Task { activity: :laying(0), from: 8 * hour, to: 8 * hour + seconds }]
+  [Task { activity: :laying(0, none), from: 8 * hour, to: 8 * hour + seconds }]
 }
 
 test "wages are rounded once for the whole crew, with halves going up" {

@@ -106,7 +106,7 @@ spec fn Worker.works_with_own_mortar(self, tiler: Int, books: Ledger) -> Bool {
 
 // If they watch the clocks, a tile that they're laying will be down within both limits.
 spec fn Worker.will_be_in_time(self, task: Task, books: Ledger) -> Bool {
-  if @allowance is not none and task.activity is :laying(_) and @patch is some(open) {
+  if @allowance is not none and task.activity is :laying(..) and @patch is some(open) {
     patch = books.patches[open]
     task.to - patch.spread_at <= books.limits.patch
       and task.to - books.buckets[patch.bucket].mixed_at <= books.limits.bucket
@@ -220,10 +220,11 @@ fn Site.choose(self, tiler: Size, now: Seconds) -> Activity? {
   }
 
   // While there are tiles to lay, a tiler who isn't watching throws mortar away just when it looks
-  // bad, and one who is, just when the next tile wouldn't be in time.
+  // bad, and one who is, just when the next tile wouldn't be in time and can't be hurried.
   spec books = @day.closing
-  claim if them.patch is some(open) and result is some(:scraping(..) | :laying(_) | :sawing(_)) {
-    (result is some(:scraping(..))) == must_scrape(books, open, them.allowance, now)
+  claim if them.patch is some(open) and result is some(:scraping(..) | :laying(..) | :sawing(_)) {
+    (result is some(:scraping(..)))
+      == (is_out_of_time(books, open, them.allowance, now) and not @can_hurry(tiler, open, now))
   }
 
   claim if them.bucket is some(held)
@@ -251,11 +252,7 @@ fn Site.choose(self, tiler: Size, now: Seconds) -> Activity? {
   })
 
   if ready.min_by(it => (due_time(@day.job, it), Int(it))) is some(stop) { return :stopped(stop) }
-  if worker.patch is some(patch) {
-    @cover(patch, worker.allowance, now)
-  } else {
-    @prepare(worker, now)
-  }
+  if worker.patch is some(patch) { @cover(tiler, patch, now) } else { @prepare(worker, now) }
 }
 
 // The minute at which a stop falls due, and then its turn in a tie.
@@ -274,11 +271,23 @@ spec fn can_take(worker: Worker, job: Job, stop: Stop, now: Seconds) -> Bool {
     and (worker.patch is none or stop is :phone_call | :delivery)
 }
 
-spec fn must_scrape(books: Ledger, open: Size, allowance: Allowance?, now: Seconds) -> Bool {
+spec fn is_out_of_time(books: Ledger, open: Size, allowance: Allowance?, now: Seconds) -> Bool {
   patch_age = now - books.patches[open].spread_at
   bucket_age = now - books.buckets[books.patches[open].bucket].mixed_at
   seconds = allowance else return patch_age > 2 * books.limits.patch
   patch_age + seconds > books.limits.patch or bucket_age + seconds > books.limits.bucket
+}
+
+// They're watching, one tile is left, it needs no trip to the saw, and hurrying would get it down
+// within both limits.
+spec fn Site.can_hurry(self, tiler: Size, open: Size, now: Seconds) -> Bool {
+  (books, patch) = (@day.closing, @day.closing.patches[open])
+  [tile] = patch.uncovered else return false
+  down_at = now + 3 * @day.job.crew[tiler].lay_seconds / 4
+  @workers[tiler].allowance is not none
+    and (not @day.floor.tiles[tile].needs_cut or @day.what_if.cuts_beforehand or @cut.has(tile))
+    and down_at - patch.spread_at <= books.limits.patch
+    and down_at - books.buckets[patch.bucket].mixed_at <= books.limits.bucket
 }
 
 spec fn must_dump(today: Day, allowance: Allowance?, bucket_age: Int) -> Bool {
@@ -287,13 +296,17 @@ spec fn must_dump(today: Day, allowance: Allowance?, bucket_age: Int) -> Bool {
 }
 
 // What to do with a patch that's open.
-fn Site.cover(self, number: Size, allowance: Allowance?, now: Seconds) -> Activity {
-  claim (result is :scraping(..)) == must_scrape(@day.closing, number, allowance, now)
+fn Site.cover(self, tiler: Size, number: Size, now: Seconds) -> Activity {
+  // A patch that's out of time has its last tile hurried if it can be, and is otherwise scraped up.
+  spec allowed = @workers[tiler].allowance
+  spec is_pressed = is_out_of_time(@day.closing, number, allowed, now)
+  claim (result is :laying(_, some(_))) == (is_pressed and @can_hurry(tiler, number, now))
+  claim (result is :scraping(..)) == (is_pressed and not @can_hurry(tiler, number, now))
 
-  // Only a watching tiler names a clock.
+  // Only a watching tiler names a clock, and a hurry names the one that a scrape would have.
   spec open = @day.closing.patches[number]
-  claim if result is :scraping(_, clock) {
-    if allowance is some(seconds) {
+  claim if result is :scraping(_, clock) | :laying(_, clock) {
+    if allowed is some(seconds) {
       clock == watching.runs_out_before(@day.closing, open, now + seconds)
     } else {
       clock is none
@@ -301,15 +314,23 @@ fn Site.cover(self, number: Size, allowance: Allowance?, now: Seconds) -> Activi
   }
 
   patch = @day.closing.patches[number]
-  if allowance is some(seconds) {
+  if @workers[tiler].allowance is some(seconds) {
     if watching.runs_out_before(@day.closing, patch, now + seconds) is some(clock) {
+      // After a stop or a saw trip it can be too late even to hurry, and the tile would be
+      // doubtful.
+      down_at = now + watching.time_to_hurry(@day.job.crew[tiler])
+      is_in_time = down_at <= @day.closing.good_until(patch)
+      if patch.uncovered is [last] and not @needs_saw(last) and is_in_time {
+        return :laying(last, clock)
+      }
+
       return :scraping(mortar_for(@day.floor, patch.uncovered), clock)
     }
   } else if (now - patch.spread_at) * 100 > @day.closing.limits.patch * crusted_patch_percent {
     return :scraping(mortar_for(@day.floor, patch.uncovered), none)
   }
 
-  if not @needs_saw(patch.uncovered[0]) { return :laying(patch.uncovered[0]) }
+  if not @needs_saw(patch.uncovered[0]) { return :laying(patch.uncovered[0], none) }
   wait = max(0, @saw_free_at - (now + @day.job.walk_seconds))
   :sawing(Trip { tiles: patch.uncovered.filter(tile => @needs_saw(tile)), wait })
 }
@@ -382,7 +403,8 @@ fn Site.time_for(self, tiler: Size, activity: Activity) -> Seconds {
     :cutting_ahead(count) => count * job.cut_seconds
     :mixing(_) => job.mix_minutes * minute
     :spreading(tiles) => job.time_to_spread(tiles.size)
-    :laying(tile) => job.crew[tiler].lay_seconds * awkwardness(tile) / 100
+    :laying(tile, none) => job.crew[tiler].lay_seconds * awkwardness(tile) / 100
+    :laying(_, some(_)) => watching.time_to_hurry(job.crew[tiler])
     :sawing(trip) => 2 * job.walk_seconds + trip.wait + trip.tiles.size * job.cut_seconds
     :stopped(stop) => stop_length(job, stop)
     :scraping(mortar, _) => job.set_up_seconds + mortar.units * job.scrape_kilo_seconds / 10
@@ -408,7 +430,7 @@ fn Site.complete(edit self, tiler: Size, task: Task) {
 
   // The plan is drawn from the events, and the stories and the cards from the closing books. Both
   // get a task's tile, on the tiler's own patch, as the task ends.
-  claim if task.activity is :laying(tile) and old @workers[tiler].patch is some(patch) {
+  claim if task.activity is :laying(tile, _) and old @workers[tiler].patch is some(patch) {
     @day.events == old @day.events + [Event { at: task.to, change: :lay(patch, tile) }]
       and @day.closing.laid.last() is some(it)
       and (it.tile, it.patch, it.laid_at) == (tile, patch, task.to)
@@ -436,7 +458,7 @@ fn Site.change_made_by(self, tiler: Size, activity: Activity) -> Change? {
   match activity {
     :mixing(mortar) => :mix(tiler, mortar)
     :spreading(tiles) => :spread(worker.bucket_in_hand(), tiles, mortar_for(@day.floor, tiles))
-    :laying(tile) => :lay(worker.open_patch(), tile)
+    :laying(tile, _) => :lay(worker.open_patch(), tile)
     :scraping(mortar, _) => :scrape(worker.open_patch(), mortar)
     :washing(..) => :discard(worker.bucket_in_hand())
     :cutting_ahead(_) | :sawing(_) | :stopped(_) => none
@@ -451,7 +473,7 @@ fn Worker.move_on(edit self, done: Activity, books: Ledger) {
   match done {
     :mixing(_) => @bucket = books.buckets.size - 1
     :spreading(_) => @patch = books.patches.size - 1
-    :laying(tile) => {
+    :laying(tile, _) => {
       @route.retain(other => other != tile)
       if books.patches[@open_patch()].uncovered.is_empty() { @patch = none }
     }

@@ -63,7 +63,7 @@ fn expect_flags_by_stopwatch(worked: Day) {
     for task in shift {
       bucket = if task.activity is :mixing(_) { 0 } else { bucket + task.length() }
       patch = if task.activity is :spreading(_) { 0 } else { patch + task.length() }
-      if task.activity is :laying(tile) and (bucket > limits.bucket or patch > limits.patch) {
+      if task.activity is :laying(tile, _) and (bucket > limits.bucket or patch > limits.patch) {
         expect allowance_of(worked, tiler) is none
         late.push(tile)
       }
@@ -87,16 +87,23 @@ fn allowance_of(worked: Day, tiler: Size) -> Seconds? {
   if worked.what_if.watches_clocks and allowance <= longest { allowance } else { none }
 }
 
+fn hurried_time(worked: Day, tiler: Size) -> Seconds {
+  pace = worked.job.crew[tiler].lay_seconds
+  pace - pace.ceil_div(4)
+}
+
 // Follows one tiler's mortar without the ledger, and holds each task to the crew's habits.
 fn expect_the_habits_with_mortar(worked: Day, tiler: Size) {
   limits = worked.job.limits(worked.what_if)
   var to_lay = copy worked.floor.routes(worked.shifts.size)[tiler], open = List<Size>()
   var left: Kilos = 0.0, mixed_at = 0, spread_at = 0
+  var uncut = to_lay.filter(tile => worked.floor.tiles[tile].needs_cut)
   (job, allowance) = (worked.job, allowance_of(worked, tiler))
   for task in worked.shifts[tiler] {
     var is_stiff = 4 * (task.from - mixed_at) > 5 * limits.bucket
     var is_crusted = task.from - spread_at > 2 * limits.patch
     var most_tiles = job.patch_size(worked.what_if), first_out: Culprit? = none
+    var is_worth_hurrying = false
     if allowance is some(seconds) {
       bucket_has = mixed_at + limits.bucket - task.from
       patch_has = spread_at + limits.patch - task.from
@@ -105,6 +112,9 @@ fn expect_the_habits_with_mortar(worked: Day, tiler: Size) {
       is_stiff = most_tiles < 1
       is_crusted = seconds > min(bucket_has, patch_has)
       first_out = if bucket_has < patch_has { :bucket } else { :patch }
+      is_worth_hurrying = open.size == 1
+        and not uncut.has(open[0])
+        and hurried_time(worked, tiler) <= min(bucket_has, patch_has)
     }
 
     match task.activity {
@@ -121,10 +131,18 @@ fn expect_the_habits_with_mortar(worked: Day, tiler: Size) {
         open = tiles
         spread_at = task.to
       }
-      :laying(tile) => expect not is_crusted and open.remove(0) == tile and to_lay.remove(0) == tile
-      :sawing(trip) => expect not is_crusted and trip.tiles[0] == open[0]
+      :laying(tile, clock) => {
+        expect open.remove(0) == tile and to_lay.remove(0) == tile
+        expect (clock is not none) == is_crusted
+        if is_crusted { expect is_worth_hurrying and clock == first_out }
+      }
+      :sawing(trip) => {
+        expect not is_crusted and trip.tiles[0] == open[0]
+        uncut.retain(tile => not trip.tiles.has(tile))
+      }
       :scraping(mortar, clock) => {
         expect is_crusted and mortar == needed_for(worked, open) and clock == first_out
+        expect not is_worth_hurrying
         open.clear()
       }
       :washing(mortar, clock) => {
@@ -135,7 +153,10 @@ fn expect_the_habits_with_mortar(worked: Day, tiler: Size) {
         left = 0.0
       }
       :stopped(stop) => expect open.is_empty() or stop is :phone_call | :delivery
-      :cutting_ahead(_) => expect worked.what_if.cuts_beforehand and task.from == worked.start()
+      :cutting_ahead(_) => {
+        expect worked.what_if.cuts_beforehand and task.from == worked.start()
+        uncut.clear()
+      }
     }
   }
 }
@@ -174,7 +195,7 @@ fn expect_stops_on_time(worked: Day, tiler: Size) {
   var to_come = timetable.filter(((_, _, minutes)) => minutes > 0), uncovered = 0
   to_come.sort_by(((_, due, _)) => due)
   last_tile =
-    shift.find_last_where(task => task.activity is :laying(_)) else panic("a tiler laid nothing")
+    shift.find_last_where(task => task.activity is :laying(..)) else panic("a tiler laid nothing")
   for i, task in shift {
     next = to_come.find_where(((stop, due, _)) => {
       i <= last_tile and due <= task.from and (uncovered == 0 or stop is :phone_call | :delivery)
@@ -188,7 +209,7 @@ fn expect_stops_on_time(worked: Day, tiler: Size) {
 
     match task.activity {
       :spreading(tiles) => uncovered = tiles.size
-      :laying(_) => uncovered -= 1
+      :laying(..) => uncovered -= 1
       :scraping(..) => uncovered = 0
       else => {}
     }
@@ -204,7 +225,8 @@ fn expect_the_working_times(worked: Day, tiler: Size) {
       :cutting_ahead(count) => expect length == count * job.cut_seconds
       :mixing(_) => expect length == job.mix_minutes * 60
       :spreading(tiles) => expect length == job.set_up_seconds + tiles.size * job.spread_seconds
-      :laying(_) => expect pace * 4 / 5 <= length <= pace * 6 / 5
+      :laying(_, none) => expect pace * 4 / 5 <= length <= pace * 6 / 5
+      :laying(_, some(_)) => expect length == hurried_time(worked, tiler)
       :sawing(trip) =>
         expect length == 2 * job.walk_seconds + trip.wait + trip.tiles.size * job.cut_seconds
       :scraping(mortar, _) =>
@@ -403,6 +425,46 @@ test "a bucket is used until it's a quarter past its limit, and a patch until tw
   expect site.choose(0, 10 * hour + 40 * minute + 1) == :scraping(0.4, none)
 }
 
+// Marta is watching the clocks, and has spread for these tiles. She allows 120 s for a tile, and
+// can hurry one in 75 s. Her patch runs out at noon, and her bucket `bucket_margin` after that.
+fn marta_with(names: [Str], bucket_margin: Seconds) -> (Site, List<Size>) {
+  job = Job { phone_minutes: 0, coffee_minutes: 0 }
+  var site = Site(job, WhatIf { watches_clocks: true })
+  tiles: List<Size> = names.map(name => {
+    site.day.floor.tiles.find_where(it => it.name() == name) else panic("a tile is missing")
+  })
+
+  site.complete(0, Task { activity: :mixing(22.0), from: 8 * hour, to: 10 * hour + bucket_margin })
+  site.complete(0, Task { activity: :spreading(tiles), from: 11 * hour, to: noon - 20 * minute })
+  (site, tiles)
+}
+
+const noon = 12 * hour
+
+test "a last tile is hurried from when its allowance won't fit, until hurrying would be too late" {
+  (bucket_margin, clock) = each((-1, Culprit.bucket), (0, Culprit.patch), (1, Culprit.patch))
+  (site, tiles) = marta_with(["C3"], bucket_margin)
+  good_until = noon + min(0, bucket_margin)
+  expect site.choose(0, good_until - 120) == :laying(tiles[0], none)
+  expect site.choose(0, good_until - 119) == :laying(tiles[0], clock)
+  expect site.choose(0, good_until - 75) == :laying(tiles[0], clock)
+  expect site.choose(0, good_until - 74) == :scraping(0.8, clock)
+}
+
+test "two tiles are scraped up, though there's time to hurry one" {
+  (site, _) = marta_with(["C3", "D3"], hour)
+  expect site.choose(0, noon - 100) == :scraping(1.6, :patch)
+}
+
+test "a last tile that needs a cut is only hurried once it has been cut" {
+  (start, tiles) = marta_with(["B8"], hour)
+  var site = start
+  expect site.choose(0, noon - 100) == :scraping(0.4, :patch)
+  trip = Trip { tiles, wait: 0 }
+  site.complete(0, Task { activity: :sawing(trip), from: noon - 330, to: noon - 100 })
+  expect site.choose(0, noon - 100) == :laying(tiles[0], :patch)
+}
+
 type Slowness = Int where 1 <= it <= 10
 
 // Every working time is a multiple of `slowness`.
@@ -425,12 +487,12 @@ fn job_at(slowness: Slowness) -> Job {
 
 test "no part of any task takes a time that the job can't change" (slowness: Slowness) {
   (quick, slow) = (Site(job_at(1), WhatIf {}), Site(job_at(slowness), WhatIf {}))
-  for cuts_beforehand in [false, true] {
-    for task in tasks_of(work(Job {}, WhatIf { cuts_beforehand })) {
+  for what_if in [WhatIf {}, WhatIf { cuts_beforehand: true }, WhatIf { watches_clocks: true }] {
+    for task in tasks_of(work(Job {}, what_if)) {
       (short, long) = (quick.time_for(0, task.activity), slow.time_for(0, task.activity))
       match task.activity {
         // Laying is rounded down to a second, and a wait for the saw is someone else's work.
-        :laying(_) => expect long / slowness == short
+        :laying(..) => expect long / slowness == short
         :sawing(trip) => expect long - trip.wait == (short - trip.wait) * slowness
         else => expect long == short * slowness
       }

@@ -17,12 +17,13 @@ pub data Trip { tiles: List<Size>, wait: Seconds }
 // One of the two clocks, as the one that runs out first.
 pub type Culprit = bucket | patch
 
-// `forced_by` is none unless the tiler is watching the clocks, and one of them is the reason.
+// `hurried_for` and `forced_by` are none unless the tiler is watching the clocks, and one of them
+// is the reason.
 pub type Activity =
   | cutting_ahead(count: Int)
   | mixing(mortar: Kilos)
   | spreading(tiles: List<Size>)
-  | laying(tile: Size)
+  | laying(tile: Size, hurried_for: Culprit?)
   | sawing(Trip)
   | stopped(Stop)
   | scraping(mortar: Kilos, forced_by: Culprit?)
@@ -63,13 +64,13 @@ pub fn Day.task_at(self, tiler: Size, now: Seconds) -> Task? {
   @shifts[tiler].first_where(task => task.from <= now < task.to)
 }
 
-// The last few tasks to have begun, each with its tiler, newest first. Laying would crowd out the
-// rest, so it's left out.
+// The last few tasks to have begun, each with its tiler, newest first. Ordinary laying would crowd
+// out the rest, so it's left out.
 pub fn Day.latest_tasks(self, now: Seconds, count: Size) -> List<(Size, Task)> {
   var begun = List<(Size, Task)>()
   for tiler, shift in @shifts {
     for task in shift {
-      if task.from <= now and task.activity is not :laying(_) { begun.push((tiler, task)) }
+      if task.from <= now and task.activity is not :laying(_, none) { begun.push((tiler, task)) }
     }
   }
 

@@ -35,7 +35,7 @@ fn longest_hold_up(shift: [Task], from: Seconds, to: Seconds) -> Task? {
   }
 
   // Nobody is blamed for laying tiles, or for something that began outside those times.
-  claim if result is some(it) { from <= it.from < to and it.activity is not :laying(_) }
+  claim if result is some(it) { from <= it.from < to and it.activity is not :laying(..) }
 
   shift.filter(task => holds_up(task, from, to)).max_by(task => task.length())
 }
@@ -151,6 +151,6 @@ spec fn steady_work(shift: [Task], started_at: Seconds, age: Seconds) -> Seconds
 spec fn is_delay_within(task: Task, started_at: Seconds, latest: Seconds) -> Bool {
   match task.activity {
     :sawing(_) | :stopped(_) | :scraping(..) => 0 <= task.from - started_at <= latest
-    :cutting_ahead(_) | :mixing(_) | :spreading(_) | :laying(_) | :washing(..) => false
+    :cutting_ahead(_) | :mixing(_) | :spreading(_) | :laying(..) | :washing(..) => false
   }
 }

@@ -28,7 +28,7 @@ test "a patch or a bucket that was too large is blamed itself" {
   shift = [
     Task { activity: :mixing(20.0), from: 0, to: 10 },
     Task { activity: :stopped(:coffee), from: 10, to: 15 },
-    Task { activity: :laying(0), from: 15, to: 115 },
+    Task { activity: :laying(0, none), from: 15, to: 115 },
   ]
 
   expect cause_of(shift, 10, Reading { age: 105, limit: 95 }) == shift[1]
@@ -40,7 +40,7 @@ test "a hold-up isn't blamed if the mortar was already past its limit" {
     Task { activity: :spreading([0]), from: 0, to: 10 },
     Task { activity: :stopped(:phone_call), from: 10, to: 35 },
     Task { activity: :stopped(:delivery), from: 35, to: 70 },
-    Task { activity: :laying(0), from: 70, to: 75 },
+    Task { activity: :laying(0, none), from: 70, to: 75 },
   ]
 
   expect cause_of(shift, 10, Reading { age: 65, limit: 20 }) == shift[1]
@@ -64,7 +64,7 @@ test "saw trips, stops and scraping are hold-ups, and the first of two equal one
     Task { activity: :spreading([0]), from: 10, to: 40 },
     Task { activity, from: 40, to: 50 },
     Task { activity: :stopped(:coffee), from: 50, to: 60 },
-    Task { activity: :laying(0), from: 60, to: 90 },
+    Task { activity: :laying(0, none), from: 60, to: 90 },
   ]
 
   expect cause_of(shift, 10, Reading { age: 80, limit: 70 }) == shift[2]
@@ -104,7 +104,7 @@ fn blame_by_stopwatch(shift: [Task], limits: Limits) -> (Culprit, Task, Task, Se
   var stopwatch = 0, steady = 0, longest = 0, blamed = shift[first]
   for task in shift[first + 1..] {
     length = task.to - task.from
-    if task.activity is :spreading(_) | :laying(_) {
+    if task.activity is :spreading(_) | :laying(..) {
       steady += length
     } else if stopwatch <= limit and length > longest {
       longest = length
@@ -129,7 +129,7 @@ fn expect_the_right_blame(job: Job, what_if: WhatIf) {
     expect shift.has(finding.cause) and finding.cause.to < laid.laid_at
 
     until_laid = shift.filter(task => task.to <= laid.laid_at)
-    expect until_laid.last()?.activity == :laying(laid.tile) and finding.laid == laid
+    expect until_laid.last()?.activity == :laying(laid.tile, none) and finding.laid == laid
     (culprit, starter, cause, overrun) = blame_by_stopwatch(until_laid, job.limits(what_if))
       else panic("a tile was laid without mortar")
     expect (finding.culprit, finding.started_at, finding.cause) == (culprit, starter.to, cause)

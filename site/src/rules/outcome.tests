@@ -13,7 +13,7 @@ test "each replay's outcome is what its tilers' tasks come to" (job: Job) {
         match task.activity {
           :mixing(_) => bucket_good_until = task.to + limits.bucket
           :spreading(_) => good_until = min(task.to + limits.patch, bucket_good_until)
-          :laying(tile) if task.to > good_until => late.push(tile)
+          :laying(tile, _) if task.to > good_until => late.push(tile)
           :scraping(mortar, _) | :washing(mortar, _) => wasted += mortar
           else => {}
         }

@@ -19,6 +19,9 @@ pub fn allowance_for(job: Job, what_if: WhatIf, tiler: Tiler) -> Allowance? {
   if what_if.watches_clocks and can_watch { allowance } else { none }
 }
 
+// The time that a hurried tile takes, however awkward it is.
+pub fn time_to_hurry(tiler: Tiler) -> Seconds { tiler.lay_seconds * 3 / 4 }
+
 // The tilers who are asked to watch the clocks, but for whom the limits are too short.
 pub fn unable(job: Job, what_if: WhatIf) -> List<Name> {
   claim every name: Name {

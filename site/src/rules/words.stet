@@ -37,7 +37,8 @@ pub fn doing(activity: Activity, floor: Floor) -> Text {
     :cutting_ahead(count) => "Cutting {count.with_noun("tile", "tiles")} beforehand"
     :mixing(mortar) => "Mixing {mortar} kg"
     :spreading(tiles) => "Spreading for {tiles.size.with_noun("tile", "tiles")}"
-    :laying(tile) => "Laying {floor.tiles[tile].name()}"
+    :laying(tile, none) => "Laying {floor.tiles[tile].name()}"
+    :laying(tile, clock) => "Hurrying {floor.tiles[tile].name()}{reason(clock)}"
     :sawing(trip) => "Saw trip with {trip.tiles.size.with_noun("tile", "tiles")}"
     :stopped(stop) => stopped_for(stop)
     :scraping(mortar, clock) => "Scraping up {mortar} kg{reason(clock)}"
@@ -46,8 +47,8 @@ pub fn doing(activity: Activity, floor: Floor) -> Text {
   }
 }
 
-fn reason(forced_by: Culprit?) -> Text {
-  if forced_by is some(clock) { " for the {clock.name}’s clock" } else { "" }
+fn reason(culprit: Culprit?) -> Text {
+  if culprit is some(clock) { " for the {clock.name}’s clock" } else { "" }
 }
 
 table stopped_for(stop: Stop) -> Str {

@@ -16,8 +16,8 @@ table Band | label: Str {
 
 fn band_for(activity: Activity, today: Day) -> Band {
   match activity {
-    :laying(tile) if today.closing.laid.any(it => it.tile == tile and it.is_flagged) => :late
-    :laying(_) | :spreading(_) => :tiling
+    :laying(tile, _) if today.closing.laid.any(it => it.tile == tile and it.is_flagged) => :late
+    :laying(..) | :spreading(_) => :tiling
     :mixing(_) | :scraping(..) | :washing(..) => :mortar
     :sawing(_) | :cutting_ahead(_) => :saw
     :stopped(_) => :away

@@ -37,7 +37,7 @@ pub fn position(today: Day, paper: Sheet, tiler: Size, now: Seconds) -> Point? {
 
 fn place_for(today: Day, paper: Sheet, tiler: Size, task: Task) -> Point {
   station: Station = match task.activity {
-    :laying(tile) => return paper.middle_of(largest_piece(today.floor.tiles[tile]))
+    :laying(tile, _) => return paper.middle_of(largest_piece(today.floor.tiles[tile]))
     :spreading(tiles) => return paper.middle_of(largest_piece(today.floor.tiles[tiles[0]]))
     :scraping(..) => {
       shift = today.shifts[tiler]
