@@ -1,6 +1,6 @@
 // What the page shows of a crew who watch the clocks.
 import test_tabs { css, open_tab }
-import ./helpers { go_to, save_with, time_shown }
+import ./helpers { attributes, go_to, save_with, time_shown }
 
 with test_tabs
 
@@ -34,6 +34,42 @@ test "the diary and the tiler's task name the clock that forced a scrape or a du
   expect tab.texts(css(".doing"))[tiler] == task
   name = ["Marta", "Dev"][tiler]
   expect tab.texts(css(".diary li"))[0] == "{hours.zero_pad(2)}:{minutes} {name}: {task}"
+}
+
+test "a hurried tile is named under its tiler and in the diary, and goes down like any other" {
+  tab = open_tab("/")
+  for switch in ["Watch the clocks", "Smaller patches"] { tab.click(switch) }
+  expect tab.texts(css(".ending b")) == ["0 tiles", "13.6 kg", "15:10", "$628"]
+  go_to(tab, 8, 28, seconds: 40)
+  expect tab.texts(css(".doing"))[1] == "Hurrying B11 for the patch’s clock"
+  expect tab.texts(css(".diary li"))[0] == "08:28 Dev: Hurrying B11 for the patch’s clock"
+  expect not tab.has_text(css(".diary"), "Laying")
+
+  go_to(tab, 8, 30, seconds: 5)
+  expect tab.count(css(".mortar[data-tile=B11]")) == 1
+  expect tab.texts(css(".detail"))[3] == "1 tile to go"
+  laid_before = tab.count(css(".drawing .tile"))
+  go_to(tab, 8, 30, seconds: 6)
+  expect tab.texts(css(".doing"))[1] == "Spreading for 5 tiles"
+  expect tab.count(css(".tile[data-tile=B11]")) == 1 and tab.count(css(".drawing .flagged")) == 0
+  expect tab.texts(css(".counts dd")) == ["{laid_before + 1} of 179", "0"]
+  expect tab.texts(css(".balance dd"))[2] == "0.0 kg"
+
+  // On the timeline it's tiling, and his patch's clock runs on until it's down.
+  expect attributes(tab, ".lane:nth-child(2) [x='30520']", ["data-band", "width"])
+    == ["tiling", "86"]
+  expect tab.count(css(".lane:nth-child(2) .patch[d*='L 30606 ']")) == 1
+}
+
+test "a hurry names the bucket's clock if that runs out first" {
+  tab = save_with([("Air, °C", "23")])
+  for switch in ["Watch the clocks", "Smaller patches"] { tab.click(switch) }
+  go_to(tab, 13, 30, seconds: 21)
+  expect tab.texts(css(".doing"))[0] == "Hurrying L2 for the bucket’s clock"
+  expect tab.texts(css(".diary li"))[0] == "13:30 Marta: Hurrying L2 for the bucket’s clock"
+  go_to(tab, 13, 31, seconds: 36)
+  expect tab.texts(css(".doing"))[0] == "Dumping 1.8 kg for the bucket’s clock"
+  expect tab.texts(css(".ending b")) == ["0 tiles", "20.6 kg", "15:04", "$640"]
 }
 
 test "a tiler whose allowance is just the limit isn't said to be unable to watch" {

@@ -24,8 +24,10 @@ pub view Help(on.close) {
       "Each allows their laying time plus 20% for a tile, and foresees no stop or saw trip. They "
       "spread for only the tiles that would be laid within both limits, and dump the bucket if "
       "that’s none. Before each tile and each saw trip, they scrape up what’s uncovered if one "
-      "allowance would take it past either limit. A tiler who couldn’t fit even one tile from a "
-      "fresh bucket can’t watch, and keeps the usual habits."
+      "allowance would take it past either limit. If that’s just one tile, and it needs no trip to "
+      "the saw, they hurry it down instead in three quarters of their laying time, unless even "
+      "that would be too late. A tiler who couldn’t fit even one tile from a fresh bucket can’t "
+      "watch, and keeps the usual habits."
     </p>
     <p>
       <strong>"A day costs its wages, mortar and lifting. "</strong>
