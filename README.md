@@ -53,6 +53,7 @@ The proofs say nothing about a call that panics or never ends, and none covers w
 - A bucket's clock starts when the mixing ends, and a patch's when the spreading ends. So the mortar spread first is a little older than its clock, but the riskiest tiles go onto the mortar spread last. A tile is laid at the end of its laying, and one that's laid exactly on a limit is sound.
 - The delay behind a tile is looked for on the clock that ran out first, or on the patch's if both ran out in the same second. It's the longest saw trip, stop or scraping that began while that clock was within its limit or right on it, and the earliest if several are as long. If there's none, or steady work alone would have overrun by more, the size of the patch or the bucket is blamed.
 - Steady work is the clock's reading, less every hold-up between its start and the laying. If a hold-up is blamed, and steady work was past the limit and not just on it, the story and the table add that the patch or the bucket was too big, and by how long.
+- On the timeline, a clock that's past its limit has the plan's paler red for "Past limit", and a tile laid too late has the full red.
 - Markers show the tilers' initials if those are all different capitals from A to Z, and otherwise 1, 2 and 3.
 - Smaller patches are half the size, rounded up. Warmer air is 10 °C more. Each degree above 20 °C takes 3% off the limits and each below adds 3%, to the nearest minute. Cuts made beforehand take the whole crew's time before the first mix.
 - The day starts between 05:00 and 12:00, and each stop falls due between 05:00 and 20:00, to the minute. A stop has to be due after the start, unless its length is 0. The example, and a job that was saved without these times, start at 08:00, with the call at 09:10, coffee at 10:00, the delivery at 10:50 and lunch at 12:00.

@@ -16,6 +16,7 @@
   --wet: light-dark(#8fb2c4, #4f93b8);
   --drying: light-dark(#e7b041, #d6a238);
   --late: light-dark(#c93f22, #f47a5c);
+  --past-limit: color-mix(in srgb, var(--late) 60%, var(--paper));
   --better: light-dark(#22704a, #72cf9e);
   --away: light-dark(#a08bc4, #9a82c9);
   --crew: light-dark(#1f5673, #9fd2ee);

@@ -79,6 +79,19 @@ test "the timeline draws each clock against its limit" {
   expect tab.texts(css(".hours span")).join(" ") == "08:00 09:00 10:00 11:00 12:00 13:00 14:00"
 }
 
+// Dev's patch passed its limit at 10:52:41. The styles give `.over` the plan's paler red.
+test "the timeline and its key tell a clock that's past its limit from a tile laid too late" {
+  tab = open_tab("/")
+  expect tab.texts(css(".player .key span")) == [
+    "Patch clock", "Bucket clock", "Limit", "Past limit", "Tiling", "Mixing, clearing", "Saw",
+    "Away", "Laid too late",
+  ]
+
+  expect tab.texts(css(".player .key span:has(.patch.over)")) == ["Past limit"]
+  expect tab.texts(css(".player .key span:has([data-band=late])")) == ["Laid too late"]
+  expect tab.count(css(".lane:nth-child(2) .patch.over[d^='M 39161 -100']")) == 1
+}
+
 test "a clock is only past its limit from the second after it" {
   tab = open_tab("/")
   go_to(tab, 8, 32)

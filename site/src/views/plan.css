@@ -10,7 +10,7 @@
 .ridge { stroke: var(--paper); stroke-opacity: 0.65; stroke-width: 16; }
 .mortar.is-fresh { fill: var(--wet); }
 .mortar.is-near_limit { fill: var(--drying); }
-.mortar.is-over_limit { fill: color-mix(in srgb, var(--late) 60%, var(--paper)); }
+.mortar.is-over_limit { fill: var(--past-limit); }
 
 .key { display: flex; flex-wrap: wrap; align-items: center; justify-content: center; gap: 0.2rem 0.8rem; font-size: 0.75rem; }
 .key span { display: flex; align-items: center; gap: 0.3rem; }

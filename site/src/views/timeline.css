@@ -6,9 +6,9 @@
 
 path { vector-effect: non-scaling-stroke; }
 .patch { fill: color-mix(in srgb, var(--wet) 65%, var(--paper)); }
-.patch.over { fill: var(--late); }
+.patch.over { fill: var(--past-limit); }
 .bucket { stroke: var(--ink); }
-.bucket.over { stroke: var(--late); stroke-width: 3; }
+.bucket.over { stroke: var(--past-limit); stroke-width: 3; }
 .limit-line { stroke: var(--late); stroke-dasharray: 2 3; stroke-width: 0.8; }
 
 rect { shape-rendering: crispEdges; }

@@ -136,6 +136,7 @@ pub view TimelineKey() {
     <Sample label="Patch clock"><path class="patch" d="M 0 12 L 12 0 V 12 Z"/></Sample>
     <Sample label="Bucket clock"><path class="bucket" d="M 0 10 L 12 2"/></Sample>
     <Sample label="Limit"><path class="limit-line" d="M 0 6 H 12"/></Sample>
+    <Sample label="Past limit"><path class="patch over" d="M 0 12 L 12 0 V 12 Z"/></Sample>
     for band in Band.all {
       <Sample label={band.label}><rect data-band={band} y="2" width="12" height="8"/></Sample>
     }
