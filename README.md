@@ -9,7 +9,7 @@ A web page that replays an invented day of floor tiling, and shows which tiles w
 
 ## An open question
 
-**Should a last tile be hurried even if it would still go down late?** The ticket for hurrying makes no exception, but a watching tiler must never lay a doubtful tile. The two clash when too little time is left even to hurry, as after a delivery. For now the older rule wins, and that tile's mortar is scraped up as before.
+**Should a last tile be hurried even if it would still go down late?** The ticket for hurrying makes no exception, but a watching tiler must never lay a doubtful tile. The two clash when too little time is left even to hurry, as after a phone call. For now the older rule wins, and that tile's mortar is scraped up as before. So the watched example still has three scrapes for a single tile. Hurrying regardless would end it with 5 tiles at risk and a cost of $768, and not none and $630.
 
 ## Using it
 
@@ -31,7 +31,9 @@ A web page that replays an invented day of floor tiling, and shows which tiles w
 
 **The replays are compared by tiles at risk, mortar wasted, finishing time and cost.** It's proved that each of the sixteen mixes is there once, and is of the same job. So is that its tiles at risk are just those that its books have as laid late, that its waste is all that was mixed and is neither on the floor nor in a bucket, and that it finishes as its last task ends. Warmer air is proved to shorten both limits, and the other changes to leave them alone.
 
-**A watching tiler never lays a doubtful tile.** This is proved of the whole day, for any job: with the switch on, every flagged tile came from the bucket of a tiler who couldn't fit one tile from a just-mixed bucket. So is that just those tilers are listed as unable to watch. That the day ends, with each tile laid once, is only tested, and so is that the page names the tilers and the clocks.
+**A watching tiler never lays a doubtful tile.** This is proved of the whole day, for any job: with the switch on, every flagged tile, hurried or not, came from the bucket of a tiler who couldn't fit one tile from a just-mixed bucket. So is that just those tilers are listed as unable to watch. That the day ends, with each tile laid once, is only tested, and so is that the page names the tilers and the clocks.
+
+**Only the last tile of a patch is ever hurried, and only by a watching tiler.** This is proved of the whole day, for any job: a hurried tile is all that's uncovered of its tiler's patch, the switch is on, and the limits aren't too short for them. The time that's worked out for it is proved to be three quarters of their laying time, rounded down. That the task lasts that long, and that the page names it and draws it as a tile being laid, are only tested.
 
 **A cost always equals its three parts as shown, and no price changes what the crew do.** A cost is kept as its three rounded parts, and added up where it's needed. It's proved that each part is the exact figure to the nearest dollar, with halves going up, that a replay counts as cheapest just when none at its temperature costs less, and that other prices give the same tasks, events, books and finish. That the figures on the page add up, and that the marks are drawn on the right replays, are only tested.
 
@@ -40,13 +42,13 @@ A web page that replays an invented day of floor tiling, and shows which tiles w
 - Nobody stops before it's due, leaves a patch open for a break, or goes home with tiles or a bucket left.
 - A tiler who has tiles left, and isn't making the cuts beforehand, takes the first in line of the stops that can be taken.
 - A tiler who isn't watching, and has more to spread, dumps their bucket just when it's more than a quarter past its limit, or too low for the next tile. One who turns to an open patch scrapes it just when it has lain for more than twice its limit.
-- A watching tiler scrapes and dumps just when the rules below say so, names the right clock, and only spreads for what would be laid in time.
+- A watching tiler hurries, scrapes and dumps just when the rules below say so, names the right clock, and only spreads for what would be laid in time.
 
 That a whole day follows from those choices is only tested, on examples and generated jobs. There every tile is laid once, each stop is taken at the first chance, each task takes its time, the saw has one user at a time and the work ends. That an unwatched day is as it was before there was a switch is tested in the same way. Setting out the room is only tested too, and so is that moving the start and the stops together just moves the day.
 
 **Each doubtful tile can be seen and pressed, and each tiler told apart.** It's proved that the place worked out for a sliver's tag is within its own tile's row and column, and that no two tilers are given the same marker. That every thin tile gets a tag, that it's large enough, that no part of the room covers it, and that tags and markers are drawn where they belong are only tested. A tiler's marker can stand over a tile for a moment, but lets a click through.
 
-The proofs say nothing about a call that panics or never ends, and none covers what's drawn. So page tests read back the markers, the figures, the plan, the timeline, the stories and the comparison.
+The proofs say nothing about a call that panics or never ends, and none covers what's drawn. So page tests read back the markers, the figures, the plan, the timeline, the stories and the comparison. No test reads a color, so the timeline's two reds were checked by eye.
 
 ## What was decided
 

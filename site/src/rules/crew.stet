@@ -36,6 +36,11 @@ type Site { day: Day, workers: List<Worker>, cut: Set<Size> = Set(), saw_free_at
     if worker.task is some(task) { worker.will_be_in_time(task, @day.closing) }
   }
   claim watching_tilers_are_never_late(@day)
+  // Only the last tile of a patch is ever hurried, and only by a watching tiler.
+  claim every worker in @workers {
+    if worker.task is some(task) { worker.hurries_only_a_last_tile(task, @day.closing) }
+  }
+  claim only_watching_tilers_hurry(@day)
   // Each keeps the allowance that they began the day with.
   claim @workers.size == @day.job.crew.size
   claim every tiler, worker in @workers {
@@ -48,6 +53,7 @@ pub fn work(job: Job, what_if: WhatIf) -> Day {
   claim result.closing.limits == job.limits(what_if)
   claim ends_with_its_last_task(result)
   claim watching_tilers_are_never_late(result)
+  claim only_watching_tilers_hurry(result)
 
   // The crew are never shown the job's own prices.
   Day { ..work_through(job.at_usual_prices(), what_if), job }
@@ -94,6 +100,19 @@ spec fn watching_tilers_are_never_late(today: Day) -> Bool {
   }
 }
 
+// Nobody hurries with the switch off, or if the limits are too short for them to watch.
+spec fn only_watching_tilers_hurry(today: Day) -> Bool {
+  every number, shift in today.shifts {
+    every task in shift {
+      if task.activity is :laying(_, some(_)) {
+        today.what_if.watches_clocks
+          and today.job.crew.get(number) is some(tiler)
+          and watching.has_time_to_watch(today.job, today.what_if, tiler)
+      }
+    }
+  }
+}
+
 // Their bucket and patch are booked to them.
 spec fn Worker.works_with_own_mortar(self, tiler: Int, books: Ledger) -> Bool {
   (if @bucket is some(held) {
@@ -110,6 +129,13 @@ spec fn Worker.will_be_in_time(self, task: Task, books: Ledger) -> Bool {
     patch = books.patches[open]
     task.to - patch.spread_at <= books.limits.patch
       and task.to - books.buckets[patch.bucket].mixed_at <= books.limits.bucket
+  }
+}
+
+// If they're hurrying a tile, they watch the clocks, and it's all that's uncovered of their patch.
+spec fn Worker.hurries_only_a_last_tile(self, task: Task, books: Ledger) -> Bool {
+  if task.activity is :laying(tile, some(_)) {
+    @allowance is not none and @patch is some(open) and books.patches[open].uncovered == [tile]
   }
 }
 
@@ -398,6 +424,11 @@ fn Site.next_patch(self, route: [Size], mortar: Kilos) -> List<Size> {
 }
 
 fn Site.time_for(self, tiler: Size, activity: Activity) -> Seconds {
+  // A hurried tile takes three quarters of the laying time, rounded down, whichever tile it is.
+  claim if activity is :laying(_, some(_)) {
+    0 <= 3 * @day.job.crew[tiler].lay_seconds - 4 * result < 4
+  }
+
   job = @day.job
   match activity {
     :cutting_ahead(count) => count * job.cut_seconds
@@ -423,6 +454,7 @@ fn awkwardness(tile: Size) -> Int {
 fn Site.complete(edit self, tiler: Size, task: Task) {
   proved require @is_next_to_end(task)
   proved require @workers[tiler].will_be_in_time(task, @day.closing)
+  proved require @workers[tiler].hurries_only_a_last_tile(task, @day.closing)
 
   claim @day.finish == task.to
   claim @day.job == old @day.job and @day.what_if == old @day.what_if
