@@ -21,34 +21,54 @@ A web page that replays an invented day of floor tiling, and shows which tiles w
 
 ## The rules that it keeps
 
-**Mortar mixed always equals what is in buckets, on the floor or thrown away.** This is proved of the day's books after any event. So is that no amount is negative, and that each event moves just its own amount, from and to the places that it names. At any moment, the total is the sum of the mixes so far, the floor holds what was spread and not scraped up, and a dumped bucket is empty. That an event only uses mortar that's there is checked on every call. That the crew's tasks become the right events, with the right amounts, is only tested.
+The program invents a day as a list of each tiler's tasks, and keeps a record of every bucket, patch and tile. "Proved" means that the compiler has checked a rule for every input. "Only tested" means that it was tried on examples, and mostly on generated jobs too. All of the rules share three gaps:
 
-**A tile is flagged exactly when either clock had passed its limit as it was laid.** This is proved of every tile in the books. So is that each tile, patch and bucket is booked with the time, patch, bucket or tiler that its event gives, that nothing later clears a flag or restarts a clock, and that a day's limits are its job's, corrected for the air as set out below. Open mortar is proved to count as past its limit from just the second at which a tile laid on it would be flagged. That an event names the patch and bucket that the tiler really used is only tested, against stopwatches that follow each tiler. The plan replays the day's events, while the stories, the table and the cards read its closing books. It's proved that laying a tile books it alike in both, and only tested that the two agree in everything else.
+- **What the page shows is only tested.** Tests read back the figures, the plan, the timeline, the stories and the comparison. None reads a color, so the timeline's two reds were checked by eye.
+- **That the day is written down correctly is only tested.** That means that each task is listed as it was done, and that the record gets the right bucket, patch and amount of mortar. The diary, the delays and the wages rely on that list, and the flags and the waste on that record. The plan uses a copy of the record that's rebuilt for each moment, and the tests compare the two.
+- **That the day always ends is only tested,** and so is that each tile is laid once. A proof says nothing about code that crashes or never finishes.
 
-**Any moment looks the same whether reached by playing, skipping or rewinding.** The page stores just the time, and works the books out afresh from the start of the day. It's proved that the playhead reaches the same second by any number of frames, of any lengths, as by one skip. That the page then looks the same is only tested: on the example and on generated jobs, with any mix of the switches, and with a tile selected or not.
+**Mortar mixed always equals what is in buckets, on the floor or thrown away.**
+- Proved: it holds at every moment, and no amount is negative. Mixing, spreading, scraping and dumping each move just their own mortar, and a dumped bucket is empty.
+- Checked on every call: nobody uses mortar that isn't there.
 
-**Selecting a doubtful tile jumps to the delay behind it.** It's proved that just the flagged tiles have a delay, that it's looked for on the right clock and in the day of the tiler who mixed the bucket, and that it's the hold-up that the rule below names, or else a task that ended as the clock started. So is that a hold-up comes with an overrun exactly when steady work alone passed that clock's limit, and that the overrun is the right length. It's only tested that a task always ends as the clock starts and is the mixing or the spreading, that the earliest of equal hold-ups is taken, that the page jumps to it, and that the story and the table show the overrun.
+**A tile is flagged exactly when either clock had passed its limit as it was laid.**
+- Proved: it holds for every tile, by the job's limits as corrected for the air. Nothing later clears a flag or restarts a clock. Uncovered mortar counts as past its limit just when a tile laid on it would be flagged.
 
-**The replays are compared by tiles at risk, mortar wasted, finishing time and cost.** It's proved that each of the sixteen mixes is there once, and is of the same job. So is that its tiles at risk are just those that its books have as laid late, that its waste is all that was mixed and is neither on the floor nor in a bucket, and that it finishes as its last task ends. Warmer air is proved to shorten both limits, and the other changes to leave them alone.
+**Any moment looks the same whether reached by playing, skipping or rewinding.** The page works each moment out afresh from the start of the day.
+- Proved: playing reaches the same second as skipping, however smoothly it plays.
+- Only tested: the page then looks the same.
 
-**A watching tiler never lays a doubtful tile.** This is proved of the whole day, for any job: with the switch on, every flagged tile, hurried or not, came from the bucket of a tiler who couldn't fit one tile from a just-mixed bucket. So is that just those tilers are listed as unable to watch. That the day ends, with each tile laid once, is only tested, and so is that the page names the tilers and the clocks.
+**Selecting a doubtful tile jumps to the delay behind it.**
+- Proved: every flagged tile has a delay, and no other tile has. It's on the clock that ran out first, and is one of that tiler's own tasks. It's the hold-up that "What was decided" names, or else the task that ended as the clock started. Beside a hold-up, the patch or the bucket is called too big just when steady work alone passed the limit, and by the right length of time.
+- Only tested: the task that ended as the clock started is the mixing or the spreading, and the earliest of equal hold-ups is taken.
 
-**Only the last tile of a patch is ever hurried, and only by a watching tiler.** This is proved of the whole day, for any job: a hurried tile is all that's uncovered of its tiler's patch, the switch is on, and the limits aren't too short for them. The time that's worked out for it is proved to be three quarters of their laying time, rounded down. That the task lasts that long, and that the page names it and draws it as a tile being laid, are only tested.
+**The replays are compared by tiles at risk, mortar wasted, finishing time and cost.**
+- Proved: each of the sixteen is there once, and is of the same job. Its tiles at risk are just those laid late, its waste is all the mortar that's neither on the floor nor in a bucket, and it finishes as its last task ends. Warmer air shortens both limits, and the other switches leave them alone.
 
-**A cost always equals its three parts as shown, and no price changes what the crew do.** A cost is kept as its three rounded parts, and added up where it's needed. It's proved that each part is the exact figure to the nearest dollar, with halves going up, that a replay counts as cheapest just when none at its temperature costs less, and that other prices give the same tasks, events, books and finish. That the figures on the page add up, and that the marks are drawn on the right replays, are only tested.
+**A watching tiler never lays a doubtful tile.**
+- Proved: with the switch on, a tile is only flagged if its tiler couldn't fit even one tile from a just-mixed bucket. Just those tilers are listed as unable to watch.
 
-**The crew keep to their habits.** These choices are proved one at a time:
+**Only the last tile of a patch is ever hurried, and only by a watching tiler.**
+- Proved: only a watching tiler hurries, and while they do, that tile is all that's uncovered of their patch. The time that's worked out for it is three quarters of their laying time, rounded down.
+- Only tested: the hurry lasts that long, and no other tile is listed as hurried.
+
+**A cost always equals its three parts as shown, and no price changes what the crew do.**
+- Proved: each part is the exact figure to the nearest dollar, with halves going up. A replay counts as cheapest just when none at its temperature costs less. Other prices give the very same day.
+- Only tested: the cost that's shown is the sum of the parts.
+
+**The crew keep to their habits.** Each of these choices is proved by itself:
 - Everyone has the breaks, the first tiler takes the call, and the last unloads the delivery.
 - Nobody stops before it's due, leaves a patch open for a break, or goes home with tiles or a bucket left.
-- A tiler who has tiles left, and isn't making the cuts beforehand, takes the first in line of the stops that can be taken.
-- A tiler who isn't watching, and has more to spread, dumps their bucket just when it's more than a quarter past its limit, or too low for the next tile. One who turns to an open patch scrapes it just when it has lain for more than twice its limit.
-- A watching tiler hurries, scrapes and dumps just when the rules below say so, names the right clock, and only spreads for what would be laid in time.
+- A tiler with tiles left takes the earliest due of the stops that can be taken, once any cuts beforehand are made.
+- A tiler who isn't watching, and has more to spread, dumps a bucket just when it's more than a quarter past its limit, or too low for the next tile. They scrape up a patch just when they find that it has lain for more than twice its limit.
+- A watching tiler hurries, scrapes and dumps just when "Watching the clocks" says so, names the right clock, and only spreads for what would be laid in time.
 
-That a whole day follows from those choices is only tested, on examples and generated jobs. There every tile is laid once, each stop is taken at the first chance, each task takes its time, the saw has one user at a time and the work ends. That an unwatched day is as it was before there was a switch is tested in the same way. Setting out the room is only tested too, and so is that moving the start and the stops together just moves the day.
+It's only tested that a whole day follows from those choices, that each task takes its time, and that tilers take turns at the saw. So is the setting out of the room, that an unwatched day is as it was before there was a switch, and that moving the start and the stops together just moves the day.
 
-**Each doubtful tile can be seen and pressed, and each tiler told apart.** It's proved that the place worked out for a sliver's tag is within its own tile's row and column, and that no two tilers are given the same marker. That every thin tile gets a tag, that it's large enough, that no part of the room covers it, and that tags and markers are drawn where they belong are only tested. A tiler's marker can stand over a tile for a moment, but lets a click through.
-
-The proofs say nothing about a call that panics or never ends, and none covers what's drawn. So page tests read back the markers, the figures, the plan, the timeline, the stories and the comparison. No test reads a color, so the timeline's two reds were checked by eye.
+**Each doubtful tile can be seen and pressed, and each tiler told apart.**
+- Proved: no two tilers get the same marker, and the red tag for a thin tile keeps to that tile's row and column.
+- Only tested: every thin doubtful tile gets a tag that's large enough, and no wall or fixture covers it.
+- An exception: a tiler's marker can hide the tile that they've just laid, as when "Watch it happen" stops. It lets a click through.
 
 ## What was decided
 
