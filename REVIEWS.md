@@ -26,3 +26,27 @@ Other browsers, touch and screen readers weren't tried.
 ### What's called proved
 
 README.md said that it's proved of the whole day that only a patch's last tile is hurried. That's proved of each task while it's under way, but not of the list of tasks that the diary reads. In a scratch copy that listed all of a watching tiler's tiles as hurried, every claim was still proved. The tests do check that list, and the program has it right. The delays and the wages are worked out from the same list. README.md now gives this gap once, for all of the rules.
+
+## 2027-01-08, a second review of the same program
+
+**No bug was found.** The three points above are still open, and here are five more.
+
+### For the owner
+
+1. **In a window under 1120 px wide, the clocks are off the screen while the plan plays.** At 1024 by 768, as on an older projector or a tablet, press N and then W. The plan and A11's story fill the window, and Dev's clocks are over 250 px below it. Even with no story, the whole plan and both clocks don't fit together. SPEC.md has the plan fill in "while plain figures track two clocks".
+2. **The released page won't open from a file.** Opening site/dist/index.html gives only "This page doesn't run from a file. Put it on a web server." SPEC.md says "with no server", which may just mean no program behind the page. But she can't copy the folder to a laptop and open it on site, and README.md doesn't say so.
+3. **A zoomed plan doesn't follow the selected tile.** Press "Zoom in" once, then N and W. The replay stops at 08:32:30 with 1 tile at risk, but A11 is outside the frame, so nobody sees it laid.
+4. **On a touch screen, scrolling from the timeline changes the time.** At 390 by 844, a swipe straight up from the left of the timeline scrolled the page, and also moved 11:05:00 to 09:04:33.
+5. **A damaged saved job gives way to the example without a word.** Set `job` in local storage to `{`, and reload. The next save keeps the old text as `job.unread`. I found no way to make the page itself write such a job.
+
+### What was tried
+
+This was on the built site, in Chromium, and mostly where the first review didn't look.
+
+- **A separate model of the day,** written in Python after reading README.md and the code. On 150 random jobs, it agreed with all 2,400 endings, their costs' parts and the "Cheapest" marks. For one replay of each job it also agreed on every task's start and length, which took in 92 hurried tiles, and on 344 stories and 505 moments.
+- **60 random runs through the form,** of 16 steps each, mixing typing, adding and removing tilers, layouts, "Restore the example", Escape, reloads, Cancel and Save. No draft or job was lost or mixed up. Prices such as "0,15" are refused, and not misread.
+- **Jobs and drafts from three earlier builds,** opened in this one. All came back whole, with the same endings. With storage blocked, a save works for the visit and warns that it wasn't kept.
+- **Emulated touch:** taps, a pinch and dragging the timeline. Also clicking and dragging a zoomed plan, slow clicks and the speed menu during play, the timeline's keys, and switching days from the table's last page.
+- **Other settings:** forced colors, reduced motion, an Arabic locale and name, another time zone, and windows from 320 px wide. Every button, switch and slider on the opening page has a name in the accessibility tree.
+
+Other browsers, a real touch screen and a real screen reader weren't tried. What README.md calls proved wasn't checked again, since the issue left that out.
