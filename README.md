@@ -7,9 +7,7 @@ A web page that replays an invented day of floor tiling, and shows which tiles w
     stet test --thorough --scripts
     stet release                      # writes the site to site/dist
 
-## An open question
-
-**Should a last tile be hurried even if it would still go down late?** The ticket for hurrying makes no exception, but a watching tiler must never lay a doubtful tile. The two clash when too little time is left even to hurry, as after a phone call. For now the older rule wins, and that tile's mortar is scraped up as before. So the watched example still has three scrapes for a single tile. Hurrying regardless would end it with 5 tiles at risk and a cost of $768, and not none and $630.
+The released site has no program behind it, but it needs a web host, and won't open from a file.
 
 ## Using it
 
@@ -90,7 +88,7 @@ A watching tiler never lays a doubtful tile, and every day still ends with each 
 - A tile's allowance is the tiler's laying time plus 20%, rounded down to the second. No stop or saw trip is foreseen, and exactly on a limit is in time.
 - Before spreading, they drop tiles from the end of the usual patch until all of it would be laid within both limits, after setting up and spreading. If that leaves no tile, they dump the bucket.
 - Before each tile and each saw trip, they scrape up what's uncovered if one allowance from now would be past either limit. Those tiles are spread for again, and cut tiles stay cut. Stops that can be taken still come first, and a break waits for the patch to be covered or scraped.
-- If that would scrape up just one tile, which needs no trip to the saw, they hurry it down instead, so long as it would then be within both limits. That takes three quarters of their laying time, rounded down to the second, however awkward the tile is. The diary lists it, and in every other way it's a tile being laid. Only the last tile of a patch is ever hurried, and only by a watching tiler.
+- If that would scrape up just one tile, which needs no trip to the saw, they hurry it down instead, so long as it would then be within both limits. One that would be late even if hurried is scraped up. Hurrying takes three quarters of their laying time, rounded down to the second, however awkward the tile is. The diary lists it, and in every other way it's a tile being laid. Only the last tile of a patch is ever hurried, and only by a watching tiler.
 - Such a scrape, hurry or dump names the clock that runs out first, or the patch's on a tie. For a dump that's always the bucket's. A bucket that's too low for the next tile names no clock, however old it is, and nor does one that's left over.
 - A tiler who couldn't fit one tile from a just-mixed bucket keeps the usual habits all day, and names no clocks. "By the end" and that replay's card say that the limits are too short for them.
 
