@@ -1,4 +1,6 @@
-import test_tabs { BrowserTab, css, open_tab }
+import json
+import test_tabs { BoundingBox, BrowserTab, css, open_blank_tab, open_tab }
+import ./rules/job { Job }
 
 pub fn time_shown(tab: BrowserTab) -> Text { tab.texts(css(".controls time"))[0] }
 
@@ -16,4 +18,20 @@ pub fn save_with(entries: [(Str, Str)]) -> BrowserTab {
   for (field, text) in entries { tab.type(field, text) }
   tab.click("Save")
   tab
+}
+
+// It draws few frames, so that playing is quick to test.
+pub fn open_job(job: Job, window: (Int, Int)) -> BrowserTab {
+  tab = open_blank_tab()
+  tab.resize(window.0, window.1)
+  tab.set_frame_rate(4)
+  tab.store(:local, "job", json.encode(job))
+  tab.visit("/")
+  tab
+}
+
+// A page scrolls by whole pixels, so half of one is let off.
+pub fn is_inside(inner: BoundingBox, outer: BoundingBox) -> Bool {
+  -0.5 <= inner.x - outer.x <= outer.width - inner.width + 0.5
+    and -0.5 <= inner.y - outer.y <= outer.height - inner.height + 0.5
 }
