@@ -21,8 +21,9 @@ pub fn save_with(entries: [(Str, Str)]) -> BrowserTab {
 }
 
 // It draws few frames, so that playing is quick to test.
-pub fn open_job(job: Job, window: (Int, Int)) -> BrowserTab {
+pub fn open_job(job: Job, window: (Int, Int), has_touch: Bool = false) -> BrowserTab {
   tab = open_blank_tab()
+  if has_touch { tab.add_touch_screen() }
   tab.resize(window.0, window.1)
   tab.set_frame_rate(4)
   tab.store(:local, "job", json.encode(job))

@@ -42,3 +42,77 @@ test "on a phone it plays with the plan and Dev's clocks in the window" {
   expect_in_view_until_it_stops(tab, (390, 844), ".drawing, .tilers article:nth-child(2) .clock")
   expect time_shown(tab) == "08:32:30"
 }
+
+// These are the corners of each layout's range of windows.
+const large_windows = [
+  (768, 600),
+  (768, 767),
+  (768, 768),
+  (768, 1400),
+  (1119, 600),
+  (1119, 1118),
+  (1119, 1119),
+  (1120, 600),
+  (1120, 1400),
+  (2560, 600),
+  (2560, 1440),
+]
+
+const small_windows = [(390, 844), (390, 600), (719, 600), (720, 600), (767, 844), (1024, 480)]
+
+// The names are as wide as any. The last tiler is too slow to watch the clocks and lays tiles late,
+// while the others do watch them, and so have the longest tasks to show.
+fn crowded_job(crew_size: Size) -> Job {
+  crew = List.filled_by(crew_size, id => Tiler {
+    id,
+    name: "W".repeat(16),
+    lay_seconds: if id + 1 == crew_size { 300 } else { 100 },
+  })
+
+  Job {
+    crew,
+    air: 30,
+    bucket_limit_minutes: 20,
+    set_up_seconds: 300,
+    spread_seconds: 300,
+    tile_cm: 60,
+  }
+}
+
+test "in any window, from anywhere on the page, a tile is watched with its lesson in view" {
+  set_time_limit(240s)
+  job = crowded_job(each(1..=3))
+  is_large = each(true, false)
+  tab = open_job(job, (1366, 768), has_touch: each(false, true))
+  tab.click("Watch the clocks")
+  tab.type("Speed", "fast")
+  tab.press("n")
+  lesson = if is_large { whole_lesson } else { ".drawing, .tilers article:last-child .clock" }
+  for window in if is_large { large_windows[..] } else { small_windows[..] } {
+    tab.resize(window.0, window.1)
+    for place in ["Change them", "Rows per page"] {
+      tab.focus(place)
+      tab.press("w")
+      expect tab.is_visible("Pause")
+      expect_in_view_until_it_stops(tab, window, lesson)
+    }
+
+    expect not tab.overflows_horizontally(css("html"))
+  }
+}
+
+fn height_of(tab: BrowserTab, selector: Str) -> F64 {
+  boxes = tab.bounding_boxes(css(selector))
+  (boxes.map(it => it.y + it.height).max() else 0.0) - (boxes.map(it => it.y).min() else 0.0)
+}
+
+test "with no story, the plan, every clock and the time fit any window from 768 by 600" {
+  set_time_limit(240s)
+  tab = open_job(crowded_job(each(1..=3)), (1366, 768), has_touch: each(false, true))
+  tab.click("Watch the clocks")
+  for window in large_windows {
+    tab.resize(window.0, window.1)
+    expect tab.bounding_boxes(css(whole_lesson)).size == tab.count(css(whole_lesson))
+    expect (window, height_of(tab, whole_lesson) <= F64(window.1)) == (window, true)
+  }
+}
