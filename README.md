@@ -68,11 +68,16 @@ It's only tested that a whole day follows from those choices, that each task tak
 - Only tested: every thin doubtful tile gets a tag that's large enough, and no wall or fixture covers it.
 - An exception: a tiler's marker can hide the tile that they've just laid, as when "Watch it happen" stops. It lets a click through.
 
+**"Watch it happen" plays with the lesson in view.** This is only tested, at the corners of each layout.
+- In any window of at least 768 by 600, the whole plan, every tiler's two clocks and the time of day fit in view together, with or without a story, and "Watch it happen" scrolls to them.
+- In a smaller window, down to 390 by 844, it scrolls to the plan and the clocks of that tile's tiler.
+
 ## What was decided
 
 - A bucket's clock starts when the mixing ends, and a patch's when the spreading ends. So the mortar spread first is a little older than its clock, but the riskiest tiles go onto the mortar spread last. A tile is laid at the end of its laying, and one that's laid exactly on a limit is sound.
 - The delay behind a tile is looked for on the clock that ran out first, or on the patch's if both ran out in the same second. It's the longest saw trip, stop or scraping that began while that clock was within its limit or right on it, and the earliest if several are as long. If there's none, or steady work alone would have overrun by more, the size of the patch or the bucket is blamed.
 - Steady work is the clock's reading, less every hold-up between its start and the laying. If a hold-up is blamed, and steady work was past the limit and not just on it, the story and the table add that the patch or the bucket was too big, and by how long.
+- In a window under 1120 px wide, a story goes above the plan, and the crew go beside the plan or under it. Selecting a tile shows its whole story and as much of the rest as fits. "Watch it happen" lets the story scroll off the top if it has to.
 - On the timeline, a clock that's past its limit has the plan's paler red for "Past limit", and a tile laid too late has the full red.
 - Markers show the tilers' initials if those are all different capitals from A to Z, and otherwise 1, 2 and 3.
 - Smaller patches are half the size, rounded up. Warmer air is 10 °C more. Each degree above 20 °C takes 3% off the limits and each below adds 3%, to the nearest minute. Cuts made beforehand take the whole crew's time before the first mix.

@@ -23,7 +23,7 @@
 }
 
 /* The board should fill a projector's screen, and still fit on a small laptop's. */
-@media (width >= 70rem) {
+@media (width >= 70rem), (width >= 45rem) and (orientation: landscape) {
   html { font-size: clamp(87.5%, min(1.8vh, 1.12vw), 150%); }
 }
 

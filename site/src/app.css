@@ -6,16 +6,29 @@ h1 { font-size: 1.7rem; font-weight: 600; line-height: 1.1; }
 .board:has(:global(.too-short)) { --notice-height: 1.2rem; }
 .player { grid-column: 1 / -1; display: flex; flex-wrap: wrap; align-items: center; justify-content: space-between; gap: 0.6rem 1rem; padding: 0.6rem 1rem; border-top: 1px solid var(--rule); }
 
-/* In one column, a tile's story comes straight after the plan, so both can be seen as it plays. */
+/* Nothing may come between the plan, the clocks and the time of day, so a story goes above them. */
 @media (width < 70rem) {
   main { padding-inline: 0.6rem; }
   .findings { display: contents; }
-  .board :global(:is(.switches, .plan, #story)) { order: -1; }
+  .board :global(.switches) { order: -4; }
+  .board :global(#story) { grid-column: 1 / -1; order: -3; border-bottom: 1px solid var(--rule); }
+  .board :global(.plan) { order: -2; }
+  .board :global(.tilers) { order: -1; }
+  .player { border-bottom: 1px solid var(--rule); }
+}
+
+/* A window on its side has no height for the crew under the plan, so they stand beside it. */
+@media (45rem <= width < 70rem) and (orientation: landscape) {
+  .board { grid-template-columns: 20rem minmax(0, 1fr); }
+  .board :global(.tilers) { order: -2; }
+  .board :global(.plan) { order: -1; }
+  .board :global(.totals) { align-content: start; border-right: 1px solid var(--rule); border-bottom: 0; }
 }
 
 @media (width >= 70rem) {
   /* The first column has room for a task that names its clock. */
   .board { grid-template-columns: 20rem minmax(0, 1fr) 20rem; }
+  .board :global(.tilers) { grid-area: 2 / 1; }
   .player { grid-row: 3; }
 
   /* A long story scrolls, so that the timeline never moves under the pointer. */

@@ -1,6 +1,5 @@
 // The plan and the clocks are in the window together while "Watch it happen" plays.
-import json
-import test_tabs { BrowserTab, css, wait }
+import test_tabs { BoundingBox, BrowserTab, css, wait }
 import ./helpers { is_inside, open_job, time_shown }
 import ./rules/job { Job, Tiler }
 
@@ -9,7 +8,7 @@ with test_tabs
 const whole_lesson = ".drawing, .clock, .controls time"
 
 fn is_in_window(tab: BrowserTab, window: (Int, Int), selector: Str) -> Bool {
-  whole = test_tabs.BoundingBox { x: 0.0, y: 0.0, width: F64(window.0), height: F64(window.1) }
+  whole = BoundingBox { x: 0.0, y: 0.0, width: F64(window.0), height: F64(window.1) }
   boxes = tab.bounding_boxes(css(selector))
   boxes.size == tab.count(css(selector)) and boxes.all(box => is_inside(box, whole))
 }
@@ -90,13 +89,13 @@ test "in any window, from anywhere on the page, a tile is watched with its lesso
   lesson = if is_large { whole_lesson } else { ".drawing, .tilers article:last-child .clock" }
   for window in if is_large { large_windows[..] } else { small_windows[..] } {
     tab.resize(window.0, window.1)
-    for place in ["Change them", "Rows per page"] {
+    for place in ["Rows per page", "Change them"] {
       tab.focus(place)
       tab.press("w")
-      expect tab.is_visible("Pause")
-      expect_in_view_until_it_stops(tab, window, lesson)
+      expect tab.texts(css(".play")) == ["Pause"] and is_in_window(tab, window, lesson)
     }
 
+    expect_in_view_until_it_stops(tab, window, lesson)
     expect not tab.overflows_horizontally(css("html"))
   }
 }

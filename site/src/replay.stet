@@ -96,6 +96,8 @@ pub fn select(tile: Size) {
 
   // The tile hasn't been laid at that time, so it can't keep the focus.
   Window.focus("story")
+  scroll_to_lesson(found.tiler)
+  Window.scroll_into_view("story")
 }
 
 // Steps through the doubtful tiles in the order that they were laid, going round at the ends.
@@ -114,6 +116,13 @@ pub fn watch_finding() {
   found = @finding else return
   skip_to(found.cause.from)
   @head = @head.playing_until(found.laid.laid_at)
+  scroll_to_lesson(found.tiler)
+}
+
+// Each scroll goes only as far as it has to, so in a window that can't hold all of these, the later
+// ones win.
+fn scroll_to_lesson(tiler: Size) {
+  for id in ["time-of-day", "tilers", "tiler-{tiler}", "floor-plan"] { Window.scroll_into_view(id) }
 }
 
 task play {

@@ -1,5 +1,7 @@
 .controls { display: flex; flex-wrap: wrap; align-items: center; gap: 0.4rem 0.9rem; }
 .play { min-width: 6.2rem; }
 .skips { display: flex; }
-time { font-size: 1.7rem; font-weight: 500; line-height: 1; }
+
+/* The margin is room for a tiler's task to take more lines as the day plays. */
+time { font-size: 1.7rem; font-weight: 500; line-height: 1; scroll-margin-bottom: 3rem; }
 select { width: auto; }

@@ -38,7 +38,7 @@ pub view Controls() {
       }
     </select>
     // It grows at midnight, so it would move any control that came after it.
-    <time>{words.exact_time(replay.now)}</time>
+    <time id="time-of-day">{words.exact_time(replay.now)}</time>
   </div>
 }
 

@@ -20,6 +20,11 @@
 .doubtful:hover :is(.tile, .sliver-tag) { fill: color-mix(in srgb, var(--late) 75%, var(--ink)); }
 .selection { fill: none; stroke: var(--ink); stroke-width: 3; vector-effect: non-scaling-stroke; pointer-events: none; }
 
+/* In one column, the clocks and the time of day have to fit under the plan. */
+@media (width < 45rem), (width < 70rem) and (orientation: portrait) {
+  .drawing { max-height: max(16rem, 100dvh - 29rem); }
+}
+
 /* The zoom buttons mustn't cover a tile or its tag. */
 @media (width >= 45rem) {
   .plan :global(:has(> button)) { flex-direction: column; }

@@ -18,7 +18,7 @@ live to_millimeters = "translate({@paper.left} {@paper.top}) scale({@paper.scale
 
 pub view Plan() {
   <section class="plan" aria-label="The floor">
-    <Zoomable label="Floor plan" most={4.0}>
+    <Zoomable id="floor-plan" label="Floor plan" most={4.0}>
       <svg class="drawing" viewBox="0 0 {sheet_width} {sheet_height}">
         <g transform={@to_millimeters}>
           <ChalkLines floor={@ground}/>

@@ -1,4 +1,4 @@
-.tilers { display: grid; grid-template-columns: repeat(auto-fit, minmax(10rem, 1fr)); border-block: 1px solid var(--rule); }
+.tilers { display: grid; grid-auto-flow: column; grid-auto-columns: minmax(0, 1fr); border-top: 1px solid var(--rule); }
 article { display: grid; align-content: start; gap: 0.7rem; padding: 0.8rem 1rem; }
 article + article { box-shadow: -1px -1px var(--rule); }
 header { display: grid; grid-template-columns: 1.8rem minmax(0, 1fr); align-items: center; column-gap: 0.4rem; }
@@ -19,10 +19,20 @@ h3, .age, .gauge { grid-column: 1 / -1; }
 @media (width < 45rem) {
   .clock { grid-template-columns: 1fr; grid-template-rows: auto auto auto 1.1rem 1.1rem; }
   .doing { font-size: 0.82rem; }
+  article { gap: 0.4rem; padding-block: 0.5rem; }
+
+  /* Three tilers only fit across a phone in smaller type. */
+  .tilers:has(article:nth-child(3)) {
+    & article { padding-inline: 0.35rem; }
+    & h2 { font-size: 0.95rem; }
+    & h3 { font-size: 0.62rem; letter-spacing: 0; }
+    & .age { font-size: 1.2rem; }
+    & :is(.doing, .aside, small) { font-size: 0.68rem; }
+  }
 }
 
-@media (width >= 70rem) {
-  .tilers { grid-area: 2 / 1; grid-template-columns: minmax(0, 1fr); grid-auto-rows: 1fr; border-block: 0; border-right: 1px solid var(--rule); }
+@media (width >= 70rem), (width >= 45rem) and (orientation: landscape) {
+  .tilers { grid-auto-flow: row; grid-auto-rows: 1fr; border-top: 0; border-right: 1px solid var(--rule); }
   article { gap: 1.2vh; padding-block: 1.3vh; }
   .doing { font-size: 0.92rem; }
 

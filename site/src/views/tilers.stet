@@ -6,7 +6,7 @@ import ../rules/words
 import ./yard { Disc }
 
 pub view Tilers() {
-  <section class="tilers" aria-label="The crew and their clocks">
+  <section id="tilers" class="tilers" aria-label="The crew and their clocks">
     for number, tiler in replay.today.job.crew key number {
       <Tiler number={number} name={tiler.name} sign={words.markers(replay.today.job.crew)[number]}/>
     }
@@ -19,7 +19,7 @@ view Tiler(number: Size, name: Str, sign: Char) {
   bucket = clocks.bucket_in_use(replay.books, number)
   patch = clocks.open_patch(replay.books, number)
 
-  <article>
+  <article id="tiler-{number}">
     <header>
       <svg viewBox="-15 -15 30 30" role="img" aria-label="Marker {sign}">
         <Disc sign={sign}/>
