@@ -1,5 +1,5 @@
 import json
-import test_tabs { BoundingBox, BrowserTab, css, open_blank_tab, open_tab }
+import test_tabs { BoundingBox, BrowserTab, css, open_blank_tab, open_tab, wait }
 import ./rules/job { Job }
 
 pub fn time_shown(tab: BrowserTab) -> Text { tab.texts(css(".controls time"))[0] }
@@ -35,4 +35,15 @@ pub fn open_job(job: Job, window: (Int, Int), has_touch: Bool = false) -> Browse
 pub fn is_inside(inner: BoundingBox, outer: BoundingBox) -> Bool {
   -0.5 <= inner.x - outer.x <= outer.width - inner.width + 0.5
     and -0.5 <= inner.y - outer.y <= outer.height - inner.height + 0.5
+}
+
+// Selects a tile in the table, from the page that the table is on or a later one.
+pub fn explain(tab: BrowserTab, tile: Str) {
+  while not tab.is_visible("Explain tile {tile}") { tab.click("Next page") }
+  tab.click("Explain tile {tile}")
+}
+
+pub fn watch(tab: BrowserTab) {
+  tab.click("Watch it happen")
+  while tab.texts(css(".play")) == ["Pause"] { wait(1s) }
 }

@@ -1,5 +1,5 @@
 import test_tabs { BrowserTab, css, open_tab, wait }
-import ./helpers { attributes, go_to, time_shown }
+import ./helpers { attributes, explain, go_to, time_shown }
 
 with test_tabs
 
@@ -156,8 +156,7 @@ test "a story that blames a saw trip also says that the patch was too big" {
 
 // What a tile's story adds to its hold-up, and then the causes in its row of the table.
 fn causes_shown(tab: BrowserTab, tile: Str) -> List<Text> {
-  while not tab.is_visible("Explain tile {tile}") { tab.click("Next page") }
-  tab.click("Explain tile {tile}")
+  explain(tab, tile)
   tab.texts(css(".too-big, tr:has([aria-label='Explain tile {tile}']) > :nth-child(4)"))
 }
 

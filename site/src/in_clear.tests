@@ -1,0 +1,49 @@
+// Nothing on the plan hides the selected tile once it's down.
+import test_tabs { BoundingBox, BrowserTab, css }
+import ./helpers { explain, go_to, open_job, time_shown, watch }
+import ./rules/job { Job }
+
+with test_tabs
+
+const large_room = Job { width_cm: 800, depth_cm: 600, tile_cm: 30 }
+
+// The tile and any tag have no marker on them, and its tiler's is within a marker's width of it.
+fn expect_marker_beside(tab: BrowserTab, tile: Str, tiler: Str) {
+  parts = tab.bounding_boxes(css(".drawing [data-tile={tile}]"))
+  markers = tab.bounding_boxes(css(".marker"))
+  expect markers.size == 2 and not markers.any(marker => parts.any(part => part.overlaps(marker)))
+  near = tab.bounding_box(css(".marker[data-name={tiler}]"))
+  (x, y, width, height) = (near.x, near.y, near.width, near.height)
+  reach = BoundingBox { x: x - width, y: y - height, width: 3.0 * width, height: 3.0 * height }
+  expect parts.any(part => part.overlaps(reach))
+}
+
+test "watching D11 in the largest room ends with Marta's marker beside it" {
+  tab = open_job(large_room, (1366, 768))
+  tab.press("n")
+  watch(tab)
+  expect time_shown(tab) == "08:32:49"
+  expect tab.is_visible(css(".doubtful[data-tile=D11] path.mark"))
+  expect_marker_beside(tab, "D11", "Marta")
+}
+
+test "watching a sliver ends with Dev's marker clear of its tag" {
+  tab = open_job(Job { width_cm: 601 }, (1366, 768))
+  explain(tab, "D16")
+  watch(tab)
+  expect time_shown(tab) == "09:05:51" and tab.is_visible(css("[data-tile=D16] .sliver-tag"))
+  expect_marker_beside(tab, "D16", "Dev")
+}
+
+test "H13's ring is in full view, with the markers in the same places after a skip" {
+  set_time_limit(120s)
+  tab = open_job(Job {}, (1366, 768))
+  explain(tab, "H13")
+  watch(tab)
+  expect time_shown(tab) == "11:48:34" and tab.is_visible(css("[data-tile=H13] circle.mark"))
+  expect_marker_beside(tab, "H13", "Dev")
+  places = tab.bounding_boxes(css(".marker"))
+  tab.click("Start of the day")
+  go_to(tab, 11, 48, seconds: 34)
+  expect tab.bounding_boxes(css(".marker")) == places
+}
