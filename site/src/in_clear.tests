@@ -47,3 +47,32 @@ test "H13's ring is in full view, with the markers in the same places after a sk
   go_to(tab, 11, 48, seconds: 34)
   expect tab.bounding_boxes(css(".marker")) == places
 }
+
+fn number_in(tab: BrowserTab, selector: Str, name: Str) -> F64 {
+  tab.attribute(css(selector), name)?.to_float() else panic("{selector} has no {name}")
+}
+
+// The left, top, right and bottom of a rectangle, in the room's millimeters.
+fn edges_of(tab: BrowserTab, selector: Str) -> (F64, F64, F64, F64) {
+  (x, y) = (number_in(tab, selector, "x"), number_in(tab, selector, "y"))
+  (x, y, x + number_in(tab, selector, "width"), y + number_in(tab, selector, "height"))
+}
+
+test "the outline goes round the selected tile and any tag, and covers none of either" {
+  set_time_limit(120s)
+  job = each(large_room, Job { width_cm: 601, depth_cm: 441 }, Job { width_cm: 300, tile_cm: 60 })
+  tab = open_job(Job { ..job, patch_limit_minutes: 10 }, (1366, 768))
+  for _ in 0..12 {
+    tab.press("p")
+    tab.click("End of the day")
+    tile = tab.texts(css("#story h2"))[0].replace("Tile ", "")
+    (left, top, right, bottom) = edges_of(tab, ".selection")
+    for part in [".tile[data-tile={tile}]", "[data-tile={tile}] .sliver-tag"] {
+      if tab.count(css(part)) == 0 { continue }
+      red = edges_of(tab, part)
+      gaps = [red.0 - left, red.1 - top, right - red.2, bottom - red.3]
+      expect gaps.all(gap => gap > 0.0)
+      expect gaps.all(gap => gap >= number_in(tab, ".selection", "stroke-width") / 2.0)
+    }
+  }
+}

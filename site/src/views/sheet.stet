@@ -20,6 +20,13 @@ pub data Point { x: F64, y: F64 }
 
 pub fn Point.moved(self, right: F64, down: F64) -> Point { Point { x: @x + right, y: @y + down } }
 
+pub data Area { left: F64, top: F64, right: F64, bottom: F64 }
+
+// Its edges don't count.
+pub fn Area.holds(self, point: Point) -> Bool {
+  @left < point.x < @right and @top < point.y < @bottom
+}
+
 // The room's place on the sheet. `scale` is the length there of a millimeter.
 pub data Sheet { scale: F64, left: F64, top: F64, right: F64, bottom: F64 }
 
@@ -37,6 +44,12 @@ pub fn Sheet.point(self, x: Int, y: Int) -> Point {
 
 pub fn Sheet.middle_of(self, rect: Rect) -> Point {
   @point(rect.x + rect.width / 2, rect.y + rect.height / 2)
+}
+
+pub fn Sheet.area_around(self, rect: Rect, margin: F64) -> Area {
+  near = @point(rect.x, rect.y).moved(-margin, -margin)
+  far = @point(rect.right(), rect.bottom()).moved(margin, margin)
+  Area { left: near.x, top: near.y, right: far.x, bottom: far.y }
 }
 
 pub fn Sheet.door_size(self) -> F64 { F64(door_width) * @scale }
@@ -61,6 +74,17 @@ pub fn tag_for(floor: Floor, tile: Tile) -> Rect? {
   if F64(min(piece.width, piece.height)) * scale >= thinnest_tile { return none }
   side = (tag_side / scale).round().to_int() else panic("the room has no size")
   tag_on(piece, tile, floor.tile_size, side)
+}
+
+// The smallest rectangle that has all of a tile's outline and of any tag.
+pub fn footprint(floor: Floor, tile: Tile) -> Rect {
+  square = outline(floor, tile)
+  tag = tag_for(floor, tile) else return square
+  Rect {
+    ..square,
+    width: max(square.right(), tag.right()) - square.x,
+    height: max(square.bottom(), tag.bottom()) - square.y,
+  }
 }
 
 // A tag spreads over the part of its tile that was cut off, which is wall or fixture.

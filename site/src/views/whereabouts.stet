@@ -1,11 +1,14 @@
 // Where each tiler is on the sheet. Even a walk is worked out from the time alone, so it runs
 // backward when the day does.
 import ../rules/day { Day, Task }
-import ../rules/ledger { Seconds }
-import ./sheet { Point, Sheet, largest_piece }
+import ../rules/ledger { LaidTile, Seconds }
+import ./sheet { Area, Point, Sheet, footprint, largest_piece }
 
 // A change of place that isn't a trip to the saw is drawn as taking this long.
 const moving_time = 40
+
+// This takes in a marker's rim.
+const marker_radius = 16.0
 
 pub table Station | label: Str {
   saw             | "Saw"
@@ -18,8 +21,34 @@ pub fn station_on(paper: Sheet, station: Station) -> Point {
   Point { x: paper.right + 82.0, y: 450.0 - F64(Int(station)) * 160.0 }
 }
 
+pub data Marker { key tiler: Size, at: Point }
+
+// A marker for each tiler who hasn't gone home. They keep off the selected tile once it's down.
+pub fn markers(today: Day, paper: Sheet, now: Seconds, selected: LaidTile?) -> List<Marker> {
+  var usual = List<Marker>()
+  for tiler in 0..today.shifts.size {
+    if position(today, paper, tiler, now) is some(at) { usual.push(Marker { tiler, at }) }
+  }
+
+  laid = selected else return usual
+  if now < laid.laid_at { return usual }
+  tile = footprint(today.floor, today.floor.tiles[laid.tile])
+  kept_out_of(paper.area_around(tile, marker_radius), usual)
+}
+
+fn kept_out_of(area: Area, usual: [Marker]) -> List<Marker> {
+  // No marker is left in the area, none is lost, and only those that were in it have moved.
+  claim every marker in result { not area.holds(marker.at) }
+  claim result.size == usual.size
+  claim every i, marker in usual {
+    result[i].tiler == marker.tiler and (area.holds(marker.at) or identical(result[i], marker))
+  }
+
+  copy usual
+}
+
 // It's none once the tiler has gone home.
-pub fn position(today: Day, paper: Sheet, tiler: Size, now: Seconds) -> Point? {
+fn position(today: Day, paper: Sheet, tiler: Size, now: Seconds) -> Point? {
   shift = try today.shifts.get(tiler)
   index = try shift.find_where(task => now < task.to)
   task = shift[index]

@@ -30,14 +30,15 @@ view Sketch(station: Station) {
 }
 
 pub view Markers(paper: Sheet) {
-  for number, tiler in replay.today.job.crew key number {
-    place = whereabouts.position(replay.today, paper, number, replay.now) else continue
+  crew = replay.today.job.crew
+
+  for marker in whereabouts.markers(replay.today, paper, replay.now, replay.finding?.laid) {
     <g
       class="marker"
-      data-name={tiler.name}
-      transform="translate({place.x.to_fixed(1)} {place.y.to_fixed(1)})"
+      data-name={crew[marker.tiler].name}
+      transform="translate({marker.at.x.to_fixed(1)} {marker.at.y.to_fixed(1)})"
     >
-      <Disc sign={words.markers(replay.today.job.crew)[number]}/>
+      <Disc sign={words.markers(crew)[marker.tiler]}/>
     </g>
   }
 }
