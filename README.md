@@ -66,7 +66,11 @@ It's only tested that a whole day follows from those choices, that each task tak
 **Each doubtful tile can be seen and pressed, and each tiler told apart.**
 - Proved: no two tilers get the same marker, and the red tag for a thin tile keeps to that tile's row and column.
 - Only tested: every thin doubtful tile gets a tag that's large enough, and no wall or fixture covers it.
-- An exception: a tiler's marker can hide the tile that they've just laid, as when "Watch it happen" stops. It lets a click through.
+- A marker can stand over a tile that isn't selected, and lets a click through.
+
+**Once the selected tile is down, no marker covers any of it or of its tag.** Its outline runs outside both, so its red and its marks show.
+- Proved: given the area to keep clear, no marker is left in it, none is lost, and only those that were in it move.
+- Only tested: that area takes in the tile and its tag. A marker that makes way stays beside the tile, on the plan and off the other markers.
 
 **"Watch it happen" plays with the lesson in view.** This is only tested, at the corners of each layout.
 - In any window of at least 768 by 600, the whole plan, every tiler's two clocks and the time of day fit in view together, with or without a story, and "Watch it happen" scrolls to them.

@@ -23,13 +23,16 @@ test "a sliver's mark shows once it's laid, while the risk does, and its place i
   tab = open_tab("/")
   tab.store(:local, "job", `{"width_cm":601}`)
   tab.click("Explain tile D16")
-  place = attributes(tab, ".selection", ["x", "y", "width", "height"])
-  expect place == ["6000", "1303", "194", "194"]
+
+  // The line is 16 mm outside the tile, which is 400 mm long, and its tag, which is 194 mm wide.
+  expect attributes(tab, ".selection", ["x", "y", "width", "height"])
+    == ["5984", "1184", "226", "432"]
   go_to(tab, 9, 5, seconds: 50)
   expect not tab.is_visible("Doubtful tile D16")
   go_to(tab, 9, 5, seconds: 51)
   expect tab.is_visible("Doubtful tile D16")
-  expect attributes(tab, ".drawing .sliver-tag", ["x", "y", "width", "height"]) == place
+  expect attributes(tab, ".drawing .sliver-tag", ["x", "y", "width", "height"])
+    == ["6000", "1303", "194", "194"]
   tab.click("Show risk")
   expect tab.count(css(".drawing :is(.doubtful, .flagged, .sliver-tag)")) == 0
 }

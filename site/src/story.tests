@@ -16,7 +16,9 @@ test "selecting a doubtful tile jumps to the delay behind it" {
     == ["Its patch had lain uncovered for 29 min 8 s. The limit is 20 min."]
   expect tab.texts(css("#story time")) == ["08:58", "09:10", "09:18", "09:28"]
   expect tab.texts(css(".cost")) == ["14 min lost"]
-  expect attributes(tab, ".selection", ["x", "y"]) == ["400", "1600"]
+
+  // E2's corner is at (400, 1600), and the middle of the line is 16 mm outside it.
+  expect attributes(tab, ".selection", ["x", "y"]) == ["384", "1584"]
   expect attributes(tab, ".lane:first-child .cause", ["x", "width"]) == ["33027", "840"]
 }
 

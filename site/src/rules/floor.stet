@@ -7,6 +7,10 @@ pub fn Rect.right(self) -> Int { @x + @width }
 pub fn Rect.bottom(self) -> Int { @y + @height }
 pub fn Rect.area(self) -> Int { @width * @height }
 
+pub fn Rect.grown_by(self, margin: Int) -> Rect {
+  Rect { x: @x - margin, y: @y - margin, width: @width + 2 * margin, height: @height + 2 * margin }
+}
+
 fn Rect.overlap(self, other: Rect) -> Rect? {
   (x, y) = (max(@x, other.x), max(@y, other.y))
   width = min(@right(), other.right()) - x

@@ -18,7 +18,7 @@
 
 .doubtful, .sliver { cursor: pointer; outline: none; }
 .doubtful:hover :is(.tile, .sliver-tag) { fill: color-mix(in srgb, var(--late) 75%, var(--ink)); }
-.selection { fill: none; stroke: var(--ink); stroke-width: 3; vector-effect: non-scaling-stroke; pointer-events: none; }
+.selection { fill: none; stroke: var(--ink); pointer-events: none; }
 
 /* In one column, the clocks and the time of day have to fit under the plan. */
 @media (width < 45rem), (width < 70rem) and (orientation: portrait) {

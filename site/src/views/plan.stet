@@ -5,7 +5,7 @@ import ../rules/clocks { Freshness }
 import ../rules/floor { Floor, Rect }
 import ../rules/ledger { LaidTile }
 import ./room { Box, Dimensions, Walls }
-import ./sheet { Sheet, largest_piece, outline, sheet_height, sheet_width, tag_for }
+import ./sheet { Sheet, footprint, largest_piece, outline, selection_width, sheet_height, sheet_width, tag_for }
 import ./yard { Markers, Yard }
 
 // With this off, the floor looks as it does to the crew.
@@ -111,13 +111,15 @@ view Doubtful(laid: LaidTile, piece: Rect, children: view()) {
   </g>
 }
 
-// The selected tile, or the place of its tag, is outlined even before it's laid.
+// The selected tile is outlined even before it's laid. The line runs outside it and any tag, since
+// it would hide most of a small one.
 view Selection() {
   finding = replay.finding else return
-  number = finding.laid.tile
+  tile = footprint(@ground, @ground.tiles[finding.laid.tile])
+  half = @paper.millimeters(selection_width / 2.0)
 
   <g transform={@to_millimeters}>
-    <Box class="selection" of={@tags[number] else outline(@ground, @ground.tiles[number])}/>
+    <Box class="selection" of={tile.grown_by(half)} stroke-width={2 * half}/>
   </g>
 }
 

@@ -16,9 +16,14 @@ const door_width = 800
 const thinnest_tile = 18.0
 const tag_side = 24.0
 
+// The line that goes round the selected tile.
+pub const selection_width = 4.0
+
 pub data Point { x: F64, y: F64 }
 
 pub fn Point.moved(self, right: F64, down: F64) -> Point { Point { x: @x + right, y: @y + down } }
+
+pub fn Point.distance_to(self, other: Point) -> F64 { (other.x - @x).hypot(other.y - @y) }
 
 pub data Area { left: F64, top: F64, right: F64, bottom: F64 }
 
@@ -40,6 +45,11 @@ pub fn Sheet.new(floor: Floor) -> Sheet {
 
 pub fn Sheet.point(self, x: Int, y: Int) -> Point {
   Point { x: @left + F64(x) * @scale, y: @top + F64(y) * @scale }
+}
+
+// A length on the sheet, as the nearest whole number of the room's millimeters.
+pub fn Sheet.millimeters(self, length: F64) -> Int {
+  (length / @scale).round().to_int() else panic("the room has no size")
 }
 
 pub fn Sheet.middle_of(self, rect: Rect) -> Point {
@@ -70,10 +80,9 @@ pub fn largest_piece(tile: Tile) -> Rect {
 
 // It's none if the tile is wide enough without one.
 pub fn tag_for(floor: Floor, tile: Tile) -> Rect? {
-  (piece, scale) = (largest_piece(tile), Sheet(floor).scale)
-  if F64(min(piece.width, piece.height)) * scale >= thinnest_tile { return none }
-  side = (tag_side / scale).round().to_int() else panic("the room has no size")
-  tag_on(piece, tile, floor.tile_size, side)
+  (piece, paper) = (largest_piece(tile), Sheet(floor))
+  if F64(min(piece.width, piece.height)) * paper.scale >= thinnest_tile { return none }
+  tag_on(piece, tile, floor.tile_size, paper.millimeters(tag_side))
 }
 
 // The smallest rectangle that has all of a tile's outline and of any tag.

@@ -2,7 +2,7 @@
 // backward when the day does.
 import ../rules/day { Day, Task }
 import ../rules/ledger { LaidTile, Seconds }
-import ./sheet { Area, Point, Sheet, footprint, largest_piece }
+import ./sheet { Area, Point, Sheet, footprint, largest_piece, selection_width, sheet_height }
 
 // A change of place that isn't a trip to the saw is drawn as taking this long.
 const moving_time = 40
@@ -21,19 +21,20 @@ pub fn station_on(paper: Sheet, station: Station) -> Point {
   Point { x: paper.right + 82.0, y: 450.0 - F64(Int(station)) * 160.0 }
 }
 
-pub data Marker { key tiler: Size, at: Point }
+// `work` is the place of the tiler's task, which they may still be walking to.
+pub data Marker { key tiler: Size, at: Point, work: Point }
 
 // A marker for each tiler who hasn't gone home. They keep off the selected tile once it's down.
 pub fn markers(today: Day, paper: Sheet, now: Seconds, selected: LaidTile?) -> List<Marker> {
   var usual = List<Marker>()
   for tiler in 0..today.shifts.size {
-    if position(today, paper, tiler, now) is some(at) { usual.push(Marker { tiler, at }) }
+    if marker_for(today, paper, tiler, now) is some(marker) { usual.push(marker) }
   }
 
   laid = selected else return usual
   if now < laid.laid_at { return usual }
   tile = footprint(today.floor, today.floor.tiles[laid.tile])
-  kept_out_of(paper.area_around(tile, marker_radius), usual)
+  kept_out_of(paper.area_around(tile, selection_width + marker_radius), usual)
 }
 
 fn kept_out_of(area: Area, usual: [Marker]) -> List<Marker> {
@@ -44,24 +45,56 @@ fn kept_out_of(area: Area, usual: [Marker]) -> List<Marker> {
     result[i].tiler == marker.tiler and (area.holds(marker.at) or identical(result[i], marker))
   }
 
-  copy usual
+  var placed = copy usual
+  for i, marker in usual {
+    if not area.holds(marker.at) { continue }
+    others = placed.map(it => it.at).filter(at => not area.holds(at))
+    placed[i].at = step_aside(marker, area, others)
+  }
+
+  placed
+}
+
+// A place on the area's edge that's on the sheet and has no other marker. A short step matters
+// most, and then being on the side of their work.
+fn step_aside(marker: Marker, area: Area, others: [Point]) -> Point {
+  claim not area.holds(result)
+
+  spots = [area.left, marker.at.x, area.right].flat_map(x => {
+    [area.top, marker.at.y, area.bottom].map(y => Point { x, y })
+  })
+
+  best = spots
+    .filter(spot => not area.holds(spot))
+    .min_by(
+      spot => (
+        spot.y + marker_radius > sheet_height,
+        others.any(other => spot.distance_to(other) < 2.0 * marker_radius),
+        2.0 * spot.distance_to(marker.at) + spot.distance_to(marker.work),
+      )
+    )
+
+  best else panic("an area holds its own corners")
 }
 
 // It's none once the tiler has gone home.
-fn position(today: Day, paper: Sheet, tiler: Size, now: Seconds) -> Point? {
+fn marker_for(today: Day, paper: Sheet, tiler: Size, now: Seconds) -> Marker? {
   shift = try today.shifts.get(tiler)
   index = try shift.find_where(task => now < task.to)
   task = shift[index]
   here = place_for(today, paper, tiler, task)
-  last_stay = shift[..index].last_where(it => it.activity is not :sawing(_)) else return here
+  last_stay = shift[..index].last_where(it => it.activity is not :sawing(_))
+    else return Marker { tiler, at: here, work: here }
   before = place_for(today, paper, tiler, last_stay)
 
   // A trip to the saw ends where it began, and the way back is the way there in reverse.
-  if task.activity is :sawing(_) {
+  at = if task.activity is :sawing(_) {
     walk(paper, before, here, min(now - task.from, task.to - now), today.job.walk_seconds)
   } else {
     walk(paper, before, here, now - task.from, min(moving_time, task.length()))
   }
+
+  Marker { tiler, at, work: here }
 }
 
 fn place_for(today: Day, paper: Sheet, tiler: Size, task: Task) -> Point {
