@@ -1,7 +1,8 @@
 // A zoomed plan moves to show the tile that's selected or watched.
 import test_tabs { BoundingBox, BrowserTab, css, role }
 import ./helpers { explain, is_inside, open_job }
-import ./rules/job { Job }
+import ./rules/crew
+import ./rules/job { Job, Tiler, WhatIf }
 
 with test_tabs
 
@@ -38,4 +39,73 @@ test "a zoomed plan follows N, W and the table, and can be dragged away" {
   before = view_of(tab)
   explain(tab, "K4")
   expect view_of(tab) == before
+}
+
+// Nearly every tile is late. Three tilers take turns, so the next one is seldom close to the last.
+const hopeless = Job {
+  crew: List.filled_by(3, id => Tiler { id, name: "Al", lay_seconds: 300 }),
+  patch_tiles: 2,
+  air: 30,
+  patch_limit_minutes: 5,
+}
+
+// The tile has to be down. A tile that's `inset` pixels from every edge is surely in the frame.
+fn has_in_frame(tab: BrowserTab, tile: Str, inset: F64 = 0.0) -> Bool {
+  BoundingBox { x, y, width, height } = frame_of(tab)
+  inner = BoundingBox {
+    x: x + inset,
+    y: y + inset,
+    width: width - 2.0 * inset,
+    height: height - 2.0 * inset,
+  }
+
+  tab.bounding_boxes(css(".drawing [data-tile={tile}]")).all(part => is_inside(part, inner))
+}
+
+test "at any zoom, the plan moves just when it must to show all of a tile and its tag" {
+  set_time_limit(240s)
+  window = each((1366, 768), (1093, 614), (390, 844))
+  (width_cm, depth_cm, tile_cm) = each((300, 200, 60), (421, 361, 60))
+  job = Job { ..hopeless, width_cm, depth_cm, tile_cm }
+  today = crew.work(job, WhatIf {})
+  tiles = today.closing.flagged().map(laid => today.floor.tiles[laid.tile].name())
+  tab = open_job(job, window)
+  var index = tiles.size, moves = 0
+  for _ in 0..2 {
+    tab.click("Zoom in")
+    for _ in 0..6 {
+      index -= 1
+      tab.press_in("Time of day", "end")
+      (before, was_in_frame) = (view_of(tab), has_in_frame(tab, tiles[index], inset: 2.0))
+      tab.press("p")
+      tab.press_in("Time of day", "end")
+      after = view_of(tab)
+      expect has_in_frame(tab, tiles[index]) and after[2..] == before[2..]
+      if was_in_frame { expect after == before }
+      if after != before { moves += 1 }
+    }
+  }
+
+  expect moves >= 4
+}
+
+test "a press on a tile that's half out of the frame brings in the rest" {
+  tab = open_job(Job {}, (1366, 768))
+  tab.click("End of the day")
+  tab.click("Zoom in")
+  expect not has_in_frame(tab, "G3")
+  tile = tab.bounding_box("Doubtful tile G3")
+  tab.point_at("Doubtful tile G3", tile.width - 4.0, tile.height / 2.0)
+  tab.pointer_down()
+  tab.pointer_up()
+  expect tab.texts(css("#story h2")) == ["Tile G3"] and is_framed(tab)
+}
+
+test "the zoom buttons are outside the frame, so they hide no tile that's in it" {
+  set_time_limit(120s)
+  tab = open_job(Job {}, (1366, 768), has_touch: each(false, true))
+  for (width, height) in [(1366, 768), (768, 600), (768, 1024), (719, 600), (390, 844)] {
+    tab.resize(width, height)
+    expect not tab.bounding_boxes(css(".plan button")).any(it => it.overlaps(frame_of(tab)))
+  }
 }
