@@ -76,6 +76,10 @@ It's only tested that a whole day follows from those choices, that each task tak
 - In any window of at least 768 by 600, the whole plan, every tiler's two clocks and the time of day fit in view together, with or without a story, and "Watch it happen" scrolls to them.
 - In a smaller window, down to 390 by 844, it scrolls to the plan and the clocks of that tile's tiler.
 
+**A zoomed plan shows the tile that's selected or watched.** This is only tested.
+- If any of that tile or its tag is outside the frame, the plan moves to put it as near the middle as it can, at the same zoom. Otherwise nothing moves. The zoom buttons stand outside the frame.
+- The plan and the page move once, at the selection or as the watching starts. If you then drag, zoom or scroll away, they stay where you put them.
+
 ## What was decided
 
 - A bucket's clock starts when the mixing ends, and a patch's when the spreading ends. So the mortar spread first is a little older than its clock, but the riskiest tiles go onto the mortar spread last. A tile is laid at the end of its laying, and one that's laid exactly on a limit is sound.

@@ -22,6 +22,9 @@ pub var what_if = WhatIf {}
 pub var speed = Speed.steady
 var selected_tile: Size? = none
 
+// This goes up whenever a tile is selected or watched, even the same one, and a zoomed plan follows.
+pub var times_shown = 0
+
 // The work that the time and the selected tile belong to.
 var work_shown = @job.at_usual_prices()
 
@@ -96,7 +99,7 @@ pub fn select(tile: Size) {
 
   // The tile hasn't been laid at that time, so it can't keep the focus.
   Window.focus("story")
-  scroll_to_lesson(found.tiler)
+  show_lesson(found.tiler)
   Window.scroll_into_view("story")
 }
 
@@ -116,12 +119,14 @@ pub fn watch_finding() {
   found = @finding else return
   skip_to(found.cause.from)
   @head = @head.playing_until(found.laid.laid_at)
-  scroll_to_lesson(found.tiler)
+  show_lesson(found.tiler)
 }
 
-// Each scroll goes only as far as it has to, so in a window that can't hold all of these, the later
-// ones win.
-fn scroll_to_lesson(tiler: Size) {
+// Brings the selected tile and its tiler's clocks into view.
+fn show_lesson(tiler: Size) {
+  @times_shown += 1
+
+  // Each scroll goes only as far as it has to, so if the window can't hold them all, the last wins.
   for id in ["time-of-day", "tilers", "tiler-{tiler}", "floor-plan"] { Window.scroll_into_view(id) }
 }
 

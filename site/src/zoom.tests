@@ -93,12 +93,12 @@ test "a press on a tile that's half out of the frame brings in the rest" {
   tab = open_job(Job {}, (1366, 768))
   tab.click("End of the day")
   tab.click("Zoom in")
-  expect not has_in_frame(tab, "G3")
-  tile = tab.bounding_box("Doubtful tile G3")
-  tab.point_at("Doubtful tile G3", tile.width - 4.0, tile.height / 2.0)
+  expect not has_in_frame(tab, "B11")
+  tile = tab.bounding_box("Doubtful tile B11")
+  tab.point_at("Doubtful tile B11", tile.width / 2.0, tile.height - 2.0)
   tab.pointer_down()
   tab.pointer_up()
-  expect tab.texts(css("#story h2")) == ["Tile G3"] and is_framed(tab)
+  expect tab.texts(css("#story h2")) == ["Tile B11"] and is_framed(tab)
 }
 
 test "the zoom buttons are outside the frame, so they hide no tile that's in it" {

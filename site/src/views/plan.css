@@ -22,16 +22,17 @@
 
 /* In one column, the clocks and the time of day have to fit under the plan. */
 @media (width < 45rem), (width < 70rem) and (orientation: portrait) {
-  .drawing { max-height: max(16rem, 100dvh - 29rem); }
+  .drawing { max-height: max(13rem, 100dvh - 29rem); }
 }
 
-/* The zoom buttons mustn't cover a tile or its tag. */
+/* The zoom buttons stand outside the frame, or they could cover a tile or its tag. */
 @media (width >= 45rem) {
+  .plan :global(#floor-plan) { margin-right: -0.75rem; padding-right: 2.25rem; }
   .plan :global(:has(> button)) { flex-direction: column; }
   .plan :global(button) { width: 1.5rem; min-width: 0; height: 1.5rem; min-height: 0; padding: 0; }
 }
 
 @media (width < 45rem) {
   .plan { padding-inline: 0.25rem; }
-  .drawing { padding-bottom: 3rem; }
+  .plan :global(#floor-plan) { padding-bottom: 3rem; }
 }

@@ -1,9 +1,11 @@
 // The floor plan, which fills in as the day goes on.
-import extra/zoomable { Zoomable }
+import page
+import extra/zoomable { Zoom, Zoomable }
 import ../replay
 import ../rules/clocks { Freshness }
 import ../rules/floor { Floor, Rect }
 import ../rules/ledger { LaidTile }
+import ./framing
 import ./room { Box, Dimensions, Walls }
 import ./sheet { Sheet, footprint, largest_piece, outline, selection_width, sheet_height, sheet_width, tag_for }
 import ./yard { Markers, Yard }
@@ -17,8 +19,20 @@ live tags = @ground.tiles.map(tile => tag_for(@ground, tile))
 live to_millimeters = "translate({@paper.left} {@paper.top}) scale({@paper.scale})"
 
 pub view Plan() {
+  var zoom = Zoom()
+
+  task follow_the_tile {
+    restart on replay.times_shown
+
+    finding = replay.finding else return
+    if @zoom.scale == 1.0 { return }
+    drawing = page.rect(".drawing") else panic("the plan isn't drawn")
+    tile = footprint(@ground, @ground.tiles[finding.laid.tile])
+    @zoom = framing.showing(@paper.area_around(tile, 0.0), @zoom, drawing.width / drawing.height)
+  }
+
   <section class="plan" aria-label="The floor">
-    <Zoomable id="floor-plan" label="Floor plan" most={4.0}>
+    <Zoomable id="floor-plan" label="Floor plan" zoom={edit @zoom} most={4.0}>
       <svg class="drawing" viewBox="0 0 {sheet_width} {sheet_height}">
         <g transform={@to_millimeters}>
           <ChalkLines floor={@ground}/>
