@@ -114,6 +114,19 @@ test "the timeline's line goes where it's pressed, from either direction" {
   }
 }
 
+test "the mouse drags the time along the timeline, even once it has strayed off it" {
+  tab = open_tab("/")
+  tab.resize(1440, 1000)
+  width = tab.bounding_box(css(".track")).width
+  tab.point_at("Time of day", width / 2.0, 20.0)
+  tab.pointer_down()
+  tab.point_at("Time of day", width / 4.0, -60.0)
+  expect "09:42:45" < time_shown(tab) < "09:43:30"
+  tab.pointer_up()
+  tab.point_at("Time of day", width / 2.0, 20.0)
+  expect "09:42:45" < time_shown(tab) < "09:43:30"
+}
+
 test "How it works says when the clocks start" {
   tab = open_tab("/")
   tab.click("How it works")
