@@ -80,6 +80,8 @@ It's only tested that a whole day follows from those choices, that each task tak
 - If any of that tile or its tag is outside the frame, the plan moves to put it as near the middle as it can, at the same zoom. Otherwise nothing moves. The zoom buttons stand outside the frame.
 - The plan and the page move once, at the selection or as the watching starts. If you then drag, zoom or scroll away, they stay where you put them.
 
+**A swipe that scrolls the page leaves the time, the playing and the selected tile as they were.** This is only tested, with emulated touch. On the timeline, a finger sets the time as it lifts from a tap, or once it has slid 20 px along.
+
 ## What was decided
 
 - A bucket's clock starts when the mixing ends, and a patch's when the spreading ends. So the mortar spread first is a little older than its clock, but the riskiest tiles go onto the mortar spread last. A tile is laid at the end of its laying, and one that's laid exactly on a limit is sound.
