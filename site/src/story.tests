@@ -1,5 +1,6 @@
 import test_tabs { BrowserTab, css, open_tab, wait }
-import ./helpers { attributes, explain, go_to, time_shown }
+import ./helpers { attributes, explain, go_to, open_job, time_shown }
+import ./rules/job { Job, Tiler }
 
 with test_tabs
 
@@ -184,4 +185,54 @@ test "they name the bucket's size if its clock is blamed, and don't repeat a siz
   ]
 
   expect time_shown(tab) == "08:12:00"
+}
+
+const slow_dev = Job {
+  crew: [
+    Tiler { id: 1, name: "Marta", lay_seconds: 100 },
+    Tiler { id: 2, name: "Dev", lay_seconds: 300 },
+  ],
+  patch_tiles: 2,
+  patch_limit_minutes: 5,
+}
+
+// A tile's whole story, and its delay in the table.
+fn story_of(tab: BrowserTab, tile: Str) -> (Text, Text) {
+  explain(tab, tile)
+  delay = tab.texts(css("tr:has([aria-label='Explain tile {tile}']) > :nth-child(4)"))[0]
+  (tab.texts(css("#story"))[0], delay)
+}
+
+fn expect_the_laying_blamed(story: Str, seconds: Int) {
+  expect story.ends_with("Laying this tile alone took {seconds} s longer than the patch’s limit.")
+  expect not story.contains("too big") and not story.contains("More than could be covered in time")
+}
+
+test "a patch of one tile isn't called too big" {
+  set_time_limit(120s)
+  tab = open_job(slow_dev, (1366, 768))
+  tab.click(css("input[aria-label='Smaller patches']"))
+  (tile, time, seconds, cause) = each(
+    ("B9", "08:09:20", 21, "Saw trip with 1 tile, at 08:09"),
+    ("A11", "08:40:44", 24, "Spreading for 1 tile, at 08:40"),
+  )
+
+  (story, delay) = story_of(tab, tile)
+  expect time_shown(tab) == time
+  expect_the_laying_blamed(story, seconds)
+  expect delay == "{cause}, and laying it alone took {seconds} s too long"
+  expect tab.texts(css(".ending b")) == ["112 tiles", "41.6 kg", "22:07", "$3,809"]
+}
+
+test "a larger patch is only called too big for a tile whose own laying was within the limit" {
+  set_time_limit(120s)
+  tab = open_job(slow_dev, (1366, 768))
+  expect_the_laying_blamed(story_of(tab, "A11").0, 24)
+
+  // This one takes exactly the limit.
+  (on_the_limit, _) = story_of(tab, "D14")
+  expect on_the_limit.contains("More than could be covered in time")
+  expect on_the_limit.ends_with("D14 is laid, and looks fine")
+  expect story_of(tab, "L13").0
+    .ends_with("The patch was also too big: steady work alone overran its limit by 3 min 30 s.")
 }
