@@ -80,6 +80,13 @@ pub fn behind(today: Day, tile: Size) -> Finding? {
     }
   }
 
+  // A patch is only called too big if a smaller one could have had time for the tile.
+  claim if result is some(found) and found.culprit == :patch and found.too_big_by is not none {
+    any task in today.shifts[found.tiler] {
+      is_laying_of(task, found.laid) and task.to - task.from <= closing.limits.patch
+    }
+  }
+
   // A hold-up is never blamed alone for a tile that would have been late with no hold-ups.
   claim if result is some(found)
       and found.cause.to != found.started_at
@@ -140,6 +147,10 @@ spec fn is_to_blame(cause: Task, shift: [Task], started_at: Seconds, reading: Re
   } else {
     cause.to == started_at
   }
+}
+
+spec fn is_laying_of(task: Task, laid: LaidTile) -> Bool {
+  task.activity is :laying(tile, _) and tile == laid.tile and task.to == laid.laid_at
 }
 
 // What's left of a clock's reading once every hold-up is taken off.

@@ -1,6 +1,6 @@
 import ./crew
 import ./day { Activity, Trip }
-import ./job { Job, WhatIf }
+import ./job { Job, Tiler, WhatIf }
 import ./ledger { Limits }
 import ./words
 
@@ -149,4 +149,16 @@ test "the blame follows the rule on the example job, whatever its patch limit" {
 
 test "the blame follows the rule on the example job, whatever its bucket limit" {
   expect_the_right_blame(Job { bucket_limit_minutes: each(20..=130) }, WhatIf {})
+}
+
+// Few generated jobs have a tiler who's slower than the patch's limit, so this one always has.
+test "no patch is called too big for its first tile" (job: Job, what_if: WhatIf) {
+  set_time_limit(120s)
+  crew_of_one = [Tiler { id: 1, name: "Al", lay_seconds: 300 }]
+  today = crew.work(Job { ..job, crew: crew_of_one, patch_limit_minutes: 5 }, what_if)
+  for i, laid in today.closing.laid {
+    found = behind(today, laid.tile) else continue
+    is_first = i == 0 or today.closing.laid[i - 1].patch != laid.patch
+    if is_first and found.culprit == :patch { expect found.too_big_by is none }
+  }
 }
