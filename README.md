@@ -37,7 +37,7 @@ The program invents a day as a list of each tiler's tasks, and keeps a record of
 - Only tested: the page then looks the same.
 
 **Selecting a doubtful tile jumps to the delay behind it.**
-- Proved: every flagged tile has a delay, and no other tile has. It's on the clock that ran out first, and is one of that tiler's own tasks. It's the hold-up that "What was decided" names, or else the task that ended as the clock started. Beside a hold-up, the patch or the bucket is called too big just when steady work alone passed the limit, and by the right length of time.
+- Proved: every flagged tile has a delay, and no other tile has. It's on the clock that ran out first, and is one of that tiler's own tasks. It's the hold-up that "What was decided" names, or else the task that ended as the clock started. The tile's own laying is found too long just when the patch's clock ran out first and the laying took longer than the patch's limit. Otherwise, beside a hold-up, the patch or the bucket is called too big just when steady work alone passed the limit. Each is by the right length of time.
 - Only tested: the task that ended as the clock started is the mixing or the spreading, and the earliest of equal hold-ups is taken.
 
 **The replays are compared by tiles at risk, mortar wasted, finishing time and cost.**
@@ -87,6 +87,7 @@ It's only tested that a whole day follows from those choices, that each task tak
 - A bucket's clock starts when the mixing ends, and a patch's when the spreading ends. So the mortar spread first is a little older than its clock, but the riskiest tiles go onto the mortar spread last. A tile is laid at the end of its laying, and one that's laid exactly on a limit is sound.
 - The delay behind a tile is looked for on the clock that ran out first, or on the patch's if both ran out in the same second. It's the longest saw trip, stop or scraping that began while that clock was within its limit or right on it, and the earliest if several are as long. If there's none, or steady work alone would have overrun by more, the size of the patch or the bucket is blamed.
 - Steady work is the clock's reading, less every hold-up between its start and the laying. If a hold-up is blamed, and steady work was past the limit and not just on it, the story and the table add that the patch or the bucket was too big, and by how long.
+- If the patch's clock ran out first, and the tile's own laying took longer than the patch's limit and not just as long, no smaller patch would have saved it. The story and the table then say by how long, and don't blame the patch's size. Selecting the tile still jumps to the task that's named above.
 - In a window under 1120 px wide, a story goes above the plan, and the crew go beside the plan or under it. Selecting a tile shows its whole story and as much of the rest as fits. "Watch it happen" lets the story scroll off the top if it has to.
 - On the timeline, a clock that's past its limit has the plan's paler red for "Past limit", and a tile laid too late has the full red.
 - Markers show the tilers' initials if those are all different capitals from A to Z, and otherwise 1, 2 and 3.

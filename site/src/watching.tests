@@ -22,6 +22,7 @@ test "watching is off at first, and its switch changes the day and keeps the tim
 test "the diary and the tiler's task name the clock that forced a scrape or a dump" {
   (is_warmer, hours, minutes, seconds, tiler, task) = each(
     (false, 8, 30, 50, 0, "Scraping up 2.4 kg for the patch’s clock"),
+    (false, 8, 31, 10, 1, "Scraping up 0.8 kg for the patch’s clock"),
     (false, 13, 51, 56, 1, "Scraping up 1.1 kg for the bucket’s clock"),
     (true, 9, 31, 25, 1, "Dumping 0.2 kg"),
     (true, 12, 43, 4, 0, "Dumping 6.0 kg for the bucket’s clock"),

@@ -15,6 +15,9 @@ pub data Finding {
   cause: Task,
   // If a hold-up is blamed, and steady work alone passed the limit too, this is by how long.
   too_big_by: Seconds?,
+  // If the patch's clock is the culprit, and laying this tile alone passed its limit, this is by
+  // how long. No smaller patch would have saved the tile, so the patch's size isn't blamed.
+  laying_overrun: Seconds?,
 }
 
 pub fn Finding.reading(self) -> Reading {
@@ -68,12 +71,28 @@ pub fn behind(today: Day, tile: Size) -> Finding? {
     is_to_blame(found.cause, today.shifts[found.tiler], found.started_at, found.reading())
   }
 
-  // Beside a hold-up, the size of the patch or the bucket is named exactly when steady work alone
-  // passed that clock's limit.
+  // The tile's own laying is named exactly when it took longer than the limit of a patch that's the
+  // culprit.
+  claim if result is some(found) {
+    any task in today.shifts[found.tiler] {
+      is_laying_of(task, found.laid)
+        and if found.culprit == :patch and task.to - task.from > closing.limits.patch {
+          found.laying_overrun is some(overrun)
+            and overrun == task.to - task.from - closing.limits.patch
+        } else {
+          found.laying_overrun is none
+        }
+    }
+  }
+
+  // Otherwise, beside a hold-up, the size of the patch or the bucket is named exactly when steady
+  // work alone passed that clock's limit.
   claim if result is some(found) {
     (age, limit) = (found.reading().age, found.reading().limit)
     steady = steady_work(today.shifts[found.tiler], found.started_at, age)
-    if is_delay_within(found.cause, found.started_at, age - 1) and steady > limit {
+    if is_delay_within(found.cause, found.started_at, age - 1)
+        and steady > limit
+        and found.laying_overrun is none {
       found.too_big_by is some(overrun) and overrun == steady - limit
     } else {
       found.too_big_by is none
@@ -90,7 +109,8 @@ pub fn behind(today: Day, tile: Size) -> Finding? {
   // A hold-up is never blamed alone for a tile that would have been late with no hold-ups.
   claim if result is some(found)
       and found.cause.to != found.started_at
-      and found.too_big_by is none {
+      and found.too_big_by is none
+      and found.laying_overrun is none {
     steady_work(today.shifts[found.tiler], found.started_at, found.reading().age)
       <= found.reading().limit
   }
@@ -114,8 +134,18 @@ pub fn behind(today: Day, tile: Size) -> Finding? {
   cause = cause_of(today.shifts[tiler], started_at, reading)
   overrun = steady_overrun(today.shifts[tiler], started_at, reading)
   has_both_causes = holds_up(cause, started_at, laid.laid_at) and overrun > 0
-  too_big_by = if has_both_causes { some(overrun) } else { none }
-  Finding { laid, tiler, bucket, patch, culprit, started_at, cause, too_big_by }
+  excess = laying_of(today.shifts[tiler], laid).length() - patch.limit
+  laying_overrun = if culprit == :patch and excess > 0 { some(excess) } else { none }
+  too_big_by = if has_both_causes and laying_overrun is none { some(overrun) } else { none }
+  Finding { laid, tiler, bucket, patch, culprit, started_at, cause, too_big_by, laying_overrun }
+}
+
+fn laying_of(shift: [Task], laid: LaidTile) -> Task {
+  claim shift.has(result) and is_laying_of(result, laid)
+
+  shift.first_where(
+    it => it.to == laid.laid_at and it.activity is :laying(tile, _) and tile == laid.tile
+  ) else panic("no task laid the tile")
 }
 
 // How far past its limit a clock is once every hold-up is taken off. It's negative if it's within.

@@ -87,6 +87,7 @@ test "14 of the example's doubtful tiles have both causes in warmer air, and non
   today = crew.work(Job {}, WhatIf { warmer_air })
   findings = today.closing.laid.filter_map(laid => behind(today, laid.tile))
   expect (findings.size, findings.count(it => it.too_big_by is not none)) == (doubtful, with_both)
+  expect findings.all(it => it.laying_overrun is none)
 }
 
 // README.md's rule, worked with a stopwatch. `shift` ends with the laying of a late tile, and the
@@ -133,7 +134,15 @@ fn expect_the_right_blame(job: Job, what_if: WhatIf) {
     (culprit, starter, cause, overrun) = blame_by_stopwatch(until_laid, job.limits(what_if))
       else panic("a tile was laid without mortar")
     expect (finding.culprit, finding.started_at, finding.cause) == (culprit, starter.to, cause)
-    expect finding.too_big_by == overrun
+
+    // No smaller patch would have saved a tile whose own laying outlasted the patch's limit.
+    laying = until_laid[until_laid.size - 1]
+    excess = laying.to - laying.from - job.limits(what_if).patch
+    if culprit == :patch and excess > 0 {
+      expect finding.too_big_by is none and finding.laying_overrun == excess
+    } else {
+      expect finding.too_big_by == overrun and finding.laying_overrun is none
+    }
   }
 }
 
@@ -149,6 +158,19 @@ test "the blame follows the rule on the example job, whatever its patch limit" {
 
 test "the blame follows the rule on the example job, whatever its bucket limit" {
   expect_the_right_blame(Job { bucket_limit_minutes: each(20..=130) }, WhatIf {})
+}
+
+// With these figures the bucket's clock is often the first to run out, and is then blamed as usual.
+test "the blame follows the rule when a tile takes about as long as the patch's limit" {
+  slow = [Tiler { id: 1, name: "Al", lay_seconds: each(250, 251, 300) }]
+  job = Job {
+    crew: slow,
+    patch_tiles: 2,
+    patch_limit_minutes: 5,
+    bucket_limit_minutes: each(20, 120),
+  }
+
+  expect_the_right_blame(job, WhatIf { smaller_patches: each(false, true) })
 }
 
 // Few generated jobs have a tiler who's slower than the patch's limit, so this one always has.

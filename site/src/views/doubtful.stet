@@ -44,6 +44,10 @@ fn line_for(today: Day, finding: Finding) -> Line {
 fn causes_of(today: Day, finding: Finding) -> Text {
   cause = finding.cause
   blamed = "{words.doing(cause.activity, today.floor)}, at {words.time_of_day(cause.from)}"
+  if finding.laying_overrun is some(excess) {
+    return "{blamed}, and laying it alone took {words.length(excess)} too long"
+  }
+
   overrun = finding.too_big_by else return blamed
   "{blamed}, and the {finding.culprit.name} was too big by {words.length(overrun)}"
 }

@@ -2,7 +2,6 @@
 import icons { Icon }
 import ../replay
 import ../rules/clocks { Reading }
-import ../rules/day { Task }
 import ../rules/delay { Finding }
 import ../rules/ledger { Seconds }
 import ../rules/words
@@ -13,8 +12,7 @@ const diary_length = 6
 pub view Story(finding: Finding) {
   tile = replay.today.floor.tiles[finding.laid.tile].name()
   name = replay.today.job.crew[finding.tiler].name
-  cause = finding.cause
-  was_too_much = cause.from < finding.started_at
+  was_too_much = finding.cause.from < finding.started_at
 
   <section id="story" tabindex="-1" aria-label="What went wrong with tile {tile}">
     <header>
@@ -33,9 +31,9 @@ pub view Story(finding: Finding) {
     <Verdict lead="Its bucket had stood for" reading={finding.bucket}/>
     <Verdict lead="Its patch had lain uncovered for" reading={finding.patch}/>
     <ol>
-      if was_too_much { <Cause task={cause}/> }
+      if was_too_much { <Cause finding={finding}/> }
       <Entry time={finding.started_at}>"{name}’s {finding.culprit.name} is ready"</Entry>
-      if not was_too_much { <Cause task={cause}/> }
+      if not was_too_much { <Cause finding={finding}/> }
       <Entry time={finding.started_at + finding.reading().limit}>
         "The {finding.culprit.name} reaches its limit"
       </Entry>
@@ -45,6 +43,12 @@ pub view Story(finding: Finding) {
       <p class="too-big">
         <strong>"The {finding.culprit.name} was also too big"</strong>
         ": steady work alone overran its limit by {words.length(overrun)}."
+      </p>
+    }
+    if finding.laying_overrun is some(overrun) {
+      <p>
+        <strong>"Laying this tile alone"</strong>
+        " took {words.length(overrun)} longer than the patch’s limit."
       </p>
     }
   </section>
@@ -60,17 +64,20 @@ view Verdict(lead: Str, reading: Reading) {
   }
 }
 
-view Cause(task: Task) {
+view Cause(finding: Finding) {
+  task = finding.cause
+
   <Entry time={task.from}>
     <strong>{words.doing(task.activity, replay.today.floor)}</strong>
-    <span class="cost aside">{cost_of(task)}</span>
+    if cost_of(finding) is some(cost) { <span class="cost aside">{cost}</span> }
   </Entry>
 }
 
-fn cost_of(task: Task) -> Text {
-  lost = "{words.length(task.length())} lost"
-  match task.activity {
+fn cost_of(finding: Finding) -> Text? {
+  lost = "{words.length(finding.cause.length())} lost"
+  match finding.cause.activity {
     :mixing(_) => "More than could be used in time"
+    :spreading(_) if finding.laying_overrun is not none => none
     :spreading(_) => "More than could be covered in time"
     :sawing(trip) if trip.wait > 0 => "{lost}, {words.length(trip.wait)} of it queuing"
     else => lost
