@@ -1,7 +1,8 @@
 // The plan and the clocks are in the window together while "Watch it happen" plays.
 import test_tabs { BoundingBox, BrowserTab, css, wait }
 import ./helpers { is_inside, open_job, time_shown }
-import ./rules/job { Job, Tiler }
+import ./rules/crew
+import ./rules/job { Job, Tiler, WhatIf }
 
 with test_tabs
 
@@ -62,14 +63,14 @@ const small_windows = [(390, 844), (390, 600), (719, 600), (720, 600), (767, 844
 // The names are as wide as any. The last tiler is too slow to watch the clocks and lays tiles late,
 // while the others do watch them, and so have the longest tasks to show.
 fn crowded_job(crew_size: Size) -> Job {
-  crew = List.filled_by(crew_size, id => Tiler {
+  tilers = List.filled_by(crew_size, id => Tiler {
     id,
     name: "W".repeat(16),
     lay_seconds: if id + 1 == crew_size { 300 } else { 100 },
   })
 
   Job {
-    crew,
+    crew: tilers,
     air: 30,
     bucket_limit_minutes: 20,
     set_up_seconds: 300,
@@ -114,4 +115,18 @@ test "with no story, the plan, every clock and the time fit any window from 768 
     expect tab.bounding_boxes(css(whole_lesson)).size == tab.count(css(whole_lesson))
     expect (window, height_of(tab, whole_lesson) <= F64(window.1)) == (window, true)
   }
+}
+
+test "the playback controls stay put under the crew, whatever the crew are doing" {
+  set_time_limit(240s)
+  job = crowded_job(each(2, 3))
+  tab = open_job(job, each((390, 844), (720, 1024)))
+  tab.click("Watch the clocks")
+  var drops = List<F64>()
+  for task in crew.work(job, WhatIf { watches_clocks: true }).shifts[0][..16] {
+    tab.type("Time of day", "{task.from}")
+    drops.push((tab.bounding_box(css(".play")).y - tab.bounding_box(css(".plan")).y).round())
+  }
+
+  expect drops.min() == drops.max()
 }

@@ -22,7 +22,7 @@ pub var what_if = WhatIf {}
 pub var speed = Speed.steady
 var selected_tile: Size? = none
 
-// This goes up whenever a tile is selected or watched, even the same one, and a zoomed plan follows.
+// A zoomed plan follows this, which goes up even if the same tile is selected or watched again.
 pub var times_shown = 0
 
 // The work that the time and the selected tile belong to.

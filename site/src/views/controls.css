@@ -2,6 +2,6 @@
 .play { min-width: 6.2rem; }
 .skips { display: flex; }
 
-/* The margin is room for a tiler's task to take more lines as the day plays. */
+/* The margin keeps it in the window if a line above it wraps as the day plays. */
 time { font-size: 1.7rem; font-weight: 500; line-height: 1; scroll-margin-bottom: 3rem; }
 select { width: auto; }

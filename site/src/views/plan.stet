@@ -7,7 +7,9 @@ import ../rules/floor { Floor, Rect }
 import ../rules/ledger { LaidTile }
 import ./framing
 import ./room { Box, Dimensions, Walls }
-import ./sheet { Sheet, footprint, largest_piece, outline, selection_width, sheet_height, sheet_width, tag_for }
+import ./sheet {
+  Sheet, footprint, largest_piece, outline, selection_width, sheet_height, sheet_width, tag_for,
+}
 import ./yard { Markers, Yard }
 
 // With this off, the floor looks as it does to the crew.

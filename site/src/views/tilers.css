@@ -4,7 +4,9 @@ article + article { box-shadow: -1px -1px var(--rule); }
 header { display: grid; grid-template-columns: 1.8rem minmax(0, 1fr); align-items: center; column-gap: 0.4rem; }
 header svg { margin-block: -0.3rem -0.1rem; }
 h2 { font-size: 1.2rem; line-height: 1.2; overflow-wrap: anywhere; }
-.doing { grid-column: 1 / -1; color: var(--crew); }
+
+/* There's room for the longest task, so that the controls below don't move as the day plays. */
+.doing { grid-column: 1 / -1; min-height: 2lh; color: var(--crew); }
 
 .clock { --tone: var(--wet); display: grid; grid-template-columns: 1fr auto; gap: 0.1rem 0.4rem; }
 .clock[data-state=near_limit] { --tone: var(--drying); }
@@ -25,6 +27,7 @@ h3, .age, .gauge { grid-column: 1 / -1; }
   .tilers:has(article:nth-child(3)) {
     & article { padding-inline: 0.35rem; }
     & h2 { font-size: 0.95rem; }
+    & .doing { min-height: 3lh; }
     & h3 { font-size: 0.62rem; letter-spacing: 0; }
     & .age { font-size: 1.2rem; }
     & :is(.doing, .aside, small) { font-size: 0.68rem; }
@@ -34,7 +37,7 @@ h3, .age, .gauge { grid-column: 1 / -1; }
 @media (width >= 70rem), (width >= 45rem) and (orientation: landscape) {
   .tilers { grid-auto-flow: row; grid-auto-rows: 1fr; border-top: 0; border-right: 1px solid var(--rule); }
   article { gap: 1.2vh; padding-block: 1.3vh; }
-  .doing { font-size: 0.92rem; }
+  .doing { min-height: 0; font-size: 0.92rem; }
 
   /* Three tilers only fit beside the plan with each figure on the line of its title. */
   .tilers:has(article:nth-child(3)) {
