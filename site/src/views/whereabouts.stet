@@ -55,24 +55,24 @@ fn kept_out_of(area: Area, usual: [Marker]) -> List<Marker> {
   placed
 }
 
-// A place on the area's edge that's on the sheet and has no other marker. A short step matters
-// most, and then being on the side of their work.
+// A place beside the area that's on the sheet and has no other marker. A short step matters most,
+// and then being on the side of their work.
 fn step_aside(marker: Marker, area: Area, others: [Point]) -> Point {
   claim not area.holds(result)
 
-  spots = [area.left, marker.at.x, area.right].flat_map(x => {
-    [area.top, marker.at.y, area.bottom].map(y => Point { x, y })
+  (middle, lowest) =
+    ((area.left + area.right) / 2.0, min(area.bottom, sheet_height - marker_radius))
+  grid = [area.left, middle, marker.at.x, area.right].flat_map(x => {
+    [area.top, (area.top + lowest) / 2.0, marker.at.y, lowest].map(y => Point { x, y })
   })
 
-  best = spots
-    .filter(spot => not area.holds(spot))
-    .min_by(
-      spot => (
-        spot.y + marker_radius > sheet_height,
-        others.any(other => spot.distance_to(other) < 2.0 * marker_radius),
-        2.0 * spot.distance_to(marker.at) + spot.distance_to(marker.work),
-      )
-    )
+  // In the last row, two others can take up all of the edge that's on the sheet.
+  further_up = Point { x: middle, y: area.top - 1.5 * marker_radius }
+  spots = (grid + [further_up]).filter(spot => not area.holds(spot))
+  best = spots.min_by(spot => {
+    is_taken = others.any(other => spot.distance_to(other) < 2.0 * marker_radius)
+    (is_taken, 2.0 * spot.distance_to(marker.at) + spot.distance_to(marker.work))
+  })
 
   best else panic("an area holds its own corners")
 }

@@ -1,12 +1,12 @@
 import ../rules/crew
 import ../rules/floor { Rect }
-import ../rules/job { Job, Tiler, WhatIf }
+import ../rules/job { Job, Pace, Tiler, WhatIf, at }
 import ./sheet { outline, sheet_height, sheet_width, tag_for }
 
 // How far the middle of a marker is from the nearest point of a rectangle on the floor.
-fn gap(paper: Sheet, at: Point, rect: Rect) -> F64 {
+fn gap(paper: Sheet, point: Point, rect: Rect) -> F64 {
   (near, far) = (paper.point(rect.x, rect.y), paper.point(rect.right(), rect.bottom()))
-  (across, down) = (at.x - at.x.clamp(near.x, far.x), at.y - at.y.clamp(near.y, far.y))
+  (across, down) = (point.x - point.x.clamp(near.x, far.x), point.y - point.y.clamp(near.y, far.y))
   (across * across + down * down).sqrt()
 }
 
@@ -26,7 +26,10 @@ fn expect_clear_markers(today: Day, laid: LaidTile, now: Seconds) {
     if marker == usual[i] { continue }
 
     // One that has made way was on the tile or close to it, and is still close, and in full view.
-    for at in [usual[i].at, marker.at] { expect parts.any(part => gap(paper, at, part) <= 48.0) }
+    for point in [usual[i].at, marker.at] {
+      expect parts.any(part => gap(paper, point, part) <= 48.0)
+    }
+
     expect 16.0 <= marker.at.x <= sheet_width - 16.0 and 16.0 <= marker.at.y <= sheet_height - 16.0
     for other in shown.filter(it => it.tiler != marker.tiler) {
       (across, down) = (other.at.x - marker.at.x, other.at.y - marker.at.y)
@@ -35,12 +38,15 @@ fn expect_clear_markers(today: Day, laid: LaidTile, now: Seconds) {
   }
 }
 
-test "no marker covers the selected tile once it's down, in any job" (job: Job, what_if: WhatIf) {
-  set_time_limit(120s)
-  today = crew.work(job, what_if)
+fn expect_clear_markers_all_day(today: Day) {
   for laid in today.closing.laid {
     for later in [-1, 0, 20, 45, 300] { expect_clear_markers(today, laid, laid.laid_at + later) }
   }
+}
+
+test "no marker covers the selected tile once it's down, in any job" (job: Job, what_if: WhatIf) {
+  set_time_limit(120s)
+  expect_clear_markers_all_day(crew.work(job, what_if))
 }
 
 // Generated crews seldom meet. These three are quick, and keep passing in a narrow room.
@@ -51,5 +57,54 @@ test "markers that make way for a tile don't hide one another" {
   today = crew.work(job, WhatIf {})
   for laid in today.closing.laid {
     for later in 0..600 by 7 { expect_clear_markers(today, laid, laid.laid_at + later) }
+  }
+}
+
+test "a marker finds room beside a tile in the last row, with another on each side" {
+  paces: List<Pace> = [6, 135, 142]
+  job = Job {
+    width_cm: 569,
+    depth_cm: 597,
+    tile_cm: 43,
+    crew: paces.map(lay_seconds => Tiler { id: 0, name: "Al", lay_seconds }),
+    bucket_kilos: 3,
+    patch_tiles: 6,
+    air: 5,
+    bucket_limit_minutes: 20,
+    patch_limit_minutes: 6,
+    mix_minutes: 1,
+    set_up_seconds: 29,
+    spread_seconds: 50,
+    scrape_kilo_seconds: 5,
+    walk_seconds: 79,
+    cut_seconds: 62,
+    coffee_minutes: 0,
+    lunch_minutes: 0,
+    phone_minutes: 69,
+    delivery_minutes: 0,
+    start: at(5, 0),
+    phone_due: at(5, 2),
+  }
+
+  expect_clear_markers_all_day(crew.work(job, WhatIf {}))
+}
+
+// These are the tightest areas: round the smallest tile with no tag, in the open and in the last
+// row, and round the tag of a sliver there.
+test "two other markers never leave one without room, wherever they stand" {
+  set_time_limit(120s)
+  (top, side) = each((300.0, 58.0), (604.0, 58.0), (621.0, 64.0))
+  area = Area { left: 100.0, top, right: 100.0 + side, bottom: top + side }
+  around = List
+    .filled_by(33 * 33, i => {
+      Point { x: 68.0 + F64(i % 33) * 4.0, y: top - 32.0 + F64(i / 33) * 4.0 }
+    })
+    .filter(it => not area.holds(it) and it.y <= 652.0)
+  corner = Point { x: 101.0, y: top + 1.0 }
+  for i, first in around {
+    for second in around[..i] {
+      spot = step_aside(Marker { tiler: 0, at: corner, work: corner }, area, [first, second])
+      expect min(spot.distance_to(first), spot.distance_to(second)) >= 32.0 and spot.y <= 652.0
+    }
   }
 }
