@@ -22,7 +22,7 @@
 
 /* In one column, the clocks and the time of day have to fit under the plan. */
 @media (width < 45rem), (width < 70rem) and (orientation: portrait) {
-  .drawing { max-height: max(13rem, 100dvh - 29rem); }
+  .drawing { max-height: max(12rem, 100dvh - 29rem); }
 }
 
 /* The zoom buttons stand outside the frame, or they could cover a tile or its tag. */
