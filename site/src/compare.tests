@@ -1,25 +1,20 @@
 import test_tabs { css, open_tab, wait }
-import ./helpers { go_to, time_shown }
+import ./helpers { go_to, switch_on, time_shown }
 import ./rules/cost { Cost }
 import ./rules/crew
 import ./rules/job { Job, Prices, WhatIf }
 
 with test_tabs
 
-const smaller_patches = "input[aria-label='Smaller patches']"
-const warmer_air = "input[aria-label='Warmer air']"
-const cuts_beforehand = "input[aria-label='Cuts beforehand']"
-const watches_clocks = "input[aria-label='Watch the clocks']"
-
 test "each switch changes the day, and keeps the time" {
   tab = open_tab("/")
   go_to(tab, 8, 9)
-  tab.click(css(smaller_patches))
+  tab.click("Smaller patches")
   expect tab.texts(css(".doing"))[0] == "Spreading for 5 tiles"
   go_to(tab, 8, 11)
-  tab.click(css(warmer_air))
+  tab.click("Warmer air")
   expect tab.texts(css(".limit"))[..2] == ["limit 84 min", "limit 14 min"]
-  tab.click(css(cuts_beforehand))
+  tab.click("Cuts beforehand")
   expect tab.texts(css(".doing"))[0] == "Cutting 52 tiles beforehand"
   expect time_shown(tab) == "08:11:00"
 }
@@ -34,10 +29,7 @@ test "a card agrees with the end of its own replay" {
 
   tab = open_tab("/")
   tab.click("End of the day")
-  if what_if.smaller_patches { tab.click(css(smaller_patches)) }
-  if what_if.warmer_air { tab.click(css(warmer_air)) }
-  if what_if.cuts_beforehand { tab.click(css(cuts_beforehand)) }
-  if what_if.watches_clocks { tab.click("Watch the clocks") }
+  switch_on(tab, what_if)
 
   at_risk = crew.work(Job {}, what_if).closing.laid.count(tile => tile.is_flagged)
   cost = "${Cost(crew.work(Job {}, what_if), Prices {}).total().with_commas()}"
@@ -68,7 +60,7 @@ test "a card plays its day from the start, and drops the other day's story" {
   tab.double_click("Play: Both precautions at 30 °C")
   wait(1100ms)
   expect time_shown(tab).starts_with("08:04") and tab.count(css("#story")) == 0
-  expect [smaller_patches, warmer_air, cuts_beforehand].all(it => tab.is_checked(css(it)))
+  expect ["Smaller patches", "Warmer air", "Cuts beforehand"].all(it => tab.is_checked(it))
 }
 
 test "a watched ending stands beside its twin, and both have the parts of their costs" {
@@ -88,8 +80,8 @@ test "each of the sixteen can be played, and sets the switches to its own" {
   for number in 0..16 {
     twin = ".comparison article:nth-of-type({number / 2 + 1}) .twin:nth-of-type({number % 2 + 1})"
     tab.click(css("{twin} button"))
-    switches = [watches_clocks, smaller_patches, cuts_beforehand, warmer_air]
-    expect switches.map(it => tab.is_checked(css(it))) == [1, 2, 4, 8].map(bit => number & bit != 0)
+    switches = ["Watch the clocks", "Smaller patches", "Cuts beforehand", "Warmer air"]
+    expect switches.map(it => tab.is_checked(it)) == [1, 2, 4, 8].map(bit => number & bit != 0)
     expect tab.texts(css(".ending dd")) == tab.texts(css("{twin} .figures dd"))
     expect tab.is_visible("Pause") and time_shown(tab).starts_with("08:0")
   }
@@ -99,7 +91,7 @@ test "a switch that's flipped while playing plays on to the new day's end" {
   tab = open_tab("/")
   go_to(tab, 14, 45)
   tab.click("Play")
-  tab.click(css(smaller_patches))
+  tab.click("Smaller patches")
   wait(6s)
   expect time_shown(tab).starts_with("15:00") and tab.is_visible("Replay")
 }
@@ -134,7 +126,7 @@ test "each card draws just the tiles that are at risk on its own day" {
 // Marta's first patch lay open from 08:12:00 to 08:36:22, which is 174% of 14 minutes.
 test "the table and the timeline go by the limits of the warmer air" {
   tab = open_tab("/")
-  tab.click(css(warmer_air))
+  tab.click("Warmer air")
   expect tab.texts(css("tbody strong"))[..2] == ["14 min 13 s", "14 min 41 s"]
   expect tab.count(css(".lane:first-child [d='M 30360 -100 L 30982 -174 V -100 Z']")) == 1
 

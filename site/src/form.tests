@@ -1,6 +1,6 @@
 import json
 import test_tabs { BrowserTab, css, open_blank_tab, open_tab }
-import ./helpers { go_to, time_shown }
+import ./helpers { go_to, load, open_and_save, open_job, save_in_form, saved_text, time_shown }
 import ./rules/floor { Room }
 import ./rules/job { Job, Prices, Tiler, at }
 
@@ -42,7 +42,7 @@ test "each field changes the figure that it names" {
 
   for (label, number) in entries { tab.type(label, "{number}") }
   tab.click("Save")
-  expect json.try_decode<Job>(tab.stored(:local, "job") else "") == Job {
+  expect json.try_decode<Job>(saved_text(tab) else "") == Job {
     width_cm: 310,
     depth_cm: 220,
     tile_cm: 55,
@@ -92,17 +92,14 @@ test "one tiler has to stay, and the example can be restored" {
 test "a job that's saved in another tab replaces this one, and its story" {
   first = open_tab("/")
   first.click("Doubtful tile E2")
-  second = open_form()
-  second.type("Patch limit, min", "10")
-  second.click("Save")
+  second = open_and_save([("Patch limit, min", "10")])
   expect first.count(css("#story")) == 0 and time_shown(first) == "08:00:00"
   expect first.texts(css(".ending b")) == second.texts(css(".ending b"))
 }
 
 test "a saved job that breaks a limit gives way to the example" {
   tab = open_blank_tab()
-  tab.store(:local, "job", `{"width_cm":400,"tile_cm":0}`)
-  tab.visit("/")
+  load(tab, `{"width_cm":400,"tile_cm":0}`)
   expect dimensions(tab) == "6.30 m by 4.60 m"
 }
 
@@ -259,8 +256,7 @@ test "a layout changes nothing but a size that's still a usual one" {
   (width_cm, depth_cm) = each((310, 220), (750, 220), (310, 380), (630, 380), (750, 380))
   (room, usual_width, usual_depth) = each((Room.kitchen, 630, 460), (Room.bathroom, 430, 340))
   hall = Job { ..unusual_job(3), width_cm, depth_cm }
-  tab = open_tab("/")
-  tab.store(:local, "job", json.encode(hall))
+  tab = open_job(hall)
   tab.click("Change them")
   tab.type("Layout", room.name)
   expect_the_form_to_hold(
@@ -280,19 +276,12 @@ test "no field undoes one that was filled in before it, from the top or from the
   expect_the_form_to_hold(tab, job)
 }
 
-fn save_width(tab: BrowserTab, width: Int) {
-  tab.click("Change them")
-  tab.type("Width, cm", "{width}")
-  tab.click("Save")
-}
-
 test "a job that couldn't be saved is saved by trying again" {
   tab = open_tab("/")
   tab.set_storage_full(true)
-  save_width(tab, 500)
+  save_in_form(tab, [("Width, cm", "500")])
   tab.set_storage_full(false)
-  tab.click("Change them")
-  tab.click("Save")
+  save_in_form(tab, [])
   tab.reload()
   expect dimensions(tab) == "5.00 m by 4.60 m"
 }
@@ -300,12 +289,12 @@ test "a job that couldn't be saved is saved by trying again" {
 test "the browser keeps the last Save that it had room for, and only a change restarts the day" {
   set_time_limit(120s)
   tab = open_tab("/")
-  save_width(tab, 300)
+  save_in_form(tab, [("Width, cm", "300")])
   var shown = 3, kept = 3
   for (meters, is_full) in [(each(3, 4), each(false, true)), (each(3, 4), each(false, true))] {
     go_to(tab, 9, 0)
     tab.set_storage_full(is_full)
-    save_width(tab, meters * 100)
+    save_in_form(tab, [("Width, cm", "{meters * 100}")])
     expect dimensions(tab) == "{meters}.00 m by 4.60 m"
     expect time_shown(tab) == if meters == shown { "09:00:00" } else { "08:00:00" }
     shown = meters
@@ -319,10 +308,7 @@ test "the browser keeps the last Save that it had room for, and only a change re
 test "Save asks before it replaces a figure that another tab has just saved" {
   first = open_form()
   first.type("Width, cm", "500")
-  second = open_form()
-  second.type("Width, cm", "400")
-  second.type("Depth, cm", "300")
-  second.click("Save")
+  second = open_and_save([("Width, cm", "400"), ("Depth, cm", "300")])
   first.click("Save")
   expect dimensions(second) == "4.00 m by 3.00 m"
 
@@ -335,9 +321,7 @@ test "Save asks before it replaces a figure that another tab has just saved" {
 }
 
 test "the time to wash a bucket can be changed" {
-  tab = open_form()
-  tab.type("Wash a bucket, min", "10")
-  tab.click("Save")
+  tab = open_and_save([("Wash a bucket, min", "10")])
 
   // Marta starts to wash her first bucket at 09:37:18.
   go_to(tab, 9, 47)

@@ -1,6 +1,8 @@
 // The times of day that the form takes.
 import test_tabs { BrowserTab, css, open_blank_tab, open_tab }
-import ./helpers { attributes, go_to, save_with, time_shown }
+import ./helpers { attributes, go_to, load, open_and_save, open_job, saved_text, time_shown }
+import ./rules/job { Job, at }
+import ./sample_jobs { smallest_room }
 
 with test_tabs
 
@@ -8,7 +10,7 @@ fn ending(tab: BrowserTab) -> Text { tab.texts(css(".ending b"))[..3].join(", ")
 
 test "coffee comes before lunch if they fall due together, and after it if it's due later" {
   (due, first, second) = each(("12:00", "Coffee", "Lunch"), ("12:01", "Lunch", "Coffee"))
-  tab = save_with([("Coffee due", due)])
+  tab = open_and_save([("Coffee due", due)])
   expect ending(tab) == "42 tiles, 4.6 kg, 14:48"
   go_to(tab, 12, 45)
   later = if first == "Coffee" { "12:18" } else { "12:43" }
@@ -23,13 +25,13 @@ test "each stop's time is saved as that stop's" {
     ("Delivery due", "delivery_due"),
     ("Lunch due", "lunch_due"),
   )
-  saved = save_with([(field, "20:00")]).stored(:local, "job")
+  saved = saved_text(open_and_save([(field, "20:00")]))
   expect saved?.contains("\"{key}\":\"20:00\"") == true
 }
 
 test "a stop's time that's out of range is refused" {
-  tab = save_with([("Lunch due", each("04:59", "20:01"))])
-  expect tab.is_visible("Use 05:00 to 20:00.") and tab.stored(:local, "job") is none
+  tab = open_and_save([("Lunch due", each("04:59", "20:01"))])
+  expect tab.is_visible("Use 05:00 to 20:00.") and saved_text(tab) is none
 }
 
 test "a stop has to be due after the start, unless its length is 0" {
@@ -39,16 +41,16 @@ test "a stop has to be due after the start, unless its length is 0" {
     ("Delivery", "The delivery"),
     ("Lunch", "Lunch"),
   )
-  tab = save_with([("{stop} due", "08:00")])
+  tab = open_and_save([("{stop} due", "08:00")])
   expect tab.is_visible("{subject} has to be due after the start, or last 0 min.")
-  expect tab.stored(:local, "job") is none
+  expect saved_text(tab) is none
   if each(false, true) { tab.type("{stop} due", "08:01") } else { tab.type("{stop}, min", "0") }
   tab.click("Save")
-  expect tab.count(css("dialog")) == 0 and tab.stored(:local, "job") is not none
+  expect tab.count(css("dialog")) == 0 and saved_text(tab) is not none
 }
 
 test "a day that's moved whole ends as it did, and opens, starts and replays from its own start" {
-  tab = save_with([
+  tab = open_and_save([
     ("Day starts", "06:30"),
     ("Phone call due", "07:40"),
     ("Coffee due", "08:30"),
@@ -75,13 +77,13 @@ test "a day that's moved whole ends as it did, and opens, starts and replays fro
 }
 
 test "a start that's moved alone meets the stops at other moments" {
-  expect ending(save_with([("Day starts", "07:30")])) == "41 tiles, 1.6 kg, 14:01"
+  expect ending(open_and_save([("Day starts", "07:30")])) == "41 tiles, 1.6 kg, 14:01"
 }
 
 test "the day can't start as the call falls due, unless there's no call" {
-  tab = save_with([("Day starts", "09:10")])
+  tab = open_and_save([("Day starts", "09:10")])
   expect tab.is_visible("The phone call has to be due after the start, or last 0 min.")
-  expect tab.stored(:local, "job") is none
+  expect saved_text(tab) is none
   tab.type("Phone call, min", "0")
   tab.type("Day starts", "09:30")
   tab.click("Save")
@@ -89,31 +91,24 @@ test "the day can't start as the call falls due, unless there's no call" {
 }
 
 test "a start that's out of range is refused" {
-  tab = save_with([("Day starts", each("04:59", "12:01"))])
-  expect tab.is_visible("Use 05:00 to 12:00.") and tab.stored(:local, "job") is none
+  tab = open_and_save([("Day starts", each("04:59", "12:01"))])
+  expect tab.is_visible("Use 05:00 to 12:00.") and saved_text(tab) is none
 }
 
 test "another tab's start restarts this one, and is checked against the stop that's typed here" {
   first = open_tab("/")
   first.click("Change them")
   first.type("Phone call due", "08:30")
-  second = save_with([("Day starts", "09:00")])
+  second = open_and_save([("Day starts", "09:00")])
   expect time_shown(first) == "09:00:00"
-  saved = second.stored(:local, "job")
+  saved = saved_text(second)
   for _ in 0..2 { first.click("Save") }
   expect first.is_visible("The phone call has to be due after the start, or last 0 min.")
-  expect second.stored(:local, "job") == saved
-}
-
-fn open_saved(job: Str) -> BrowserTab {
-  tab = open_blank_tab()
-  tab.store(:local, "job", job)
-  tab.visit("/")
-  tab
+  expect saved_text(second) == saved
 }
 
 test "a day that's over within 3 h 5 min opens at its finish" {
-  tab = open_saved(`{"width_cm":300,"depth_cm":200,"tile_cm":60,"start":"05:00"}`)
+  tab = open_job(Job { ..smallest_room, start: at(5, 0) })
   expect tab.value("Time of day") == tab.attribute("Time of day", "max")
   expect time_shown(tab) < "08:05" and tab.is_visible("Replay")
 }
@@ -128,7 +123,8 @@ const saved_without_times = """
   """
 
 test "a job that was saved without times of day has the example's" {
-  tab = open_saved(saved_without_times)
+  tab = open_blank_tab()
+  load(tab, saved_without_times)
   expect tab.texts(css(".tilers h2")) == ["Ann", "Dev"]
   expect ending(tab) == "31 tiles, 3.6 kg, 14:52" and time_shown(tab) == "11:05:00"
 }

@@ -1,11 +1,10 @@
 // Nothing on the plan hides the selected tile once it's down.
 import test_tabs { BoundingBox, BrowserTab, css }
-import ./helpers { explain, go_to, open_job, time_shown, watch }
+import ./helpers { explain, go_to, laptop, number_in, open_job, time_shown, watch }
 import ./rules/job { Job }
+import ./sample_jobs { largest_room, sliver_job }
 
 with test_tabs
-
-const large_room = Job { width_cm: 800, depth_cm: 600, tile_cm: 30 }
 
 // The tile and any tag have no marker on them, and its tiler's is within a marker's width of it.
 fn expect_marker_beside(tab: BrowserTab, tile: Str, tiler: Str) {
@@ -19,7 +18,7 @@ fn expect_marker_beside(tab: BrowserTab, tile: Str, tiler: Str) {
 }
 
 test "watching D11 in the largest room ends with Marta's marker beside it" {
-  tab = open_job(large_room, (1366, 768))
+  tab = open_job(largest_room, window: laptop)
   tab.press("n")
   watch(tab)
   expect time_shown(tab) == "08:32:49"
@@ -28,7 +27,7 @@ test "watching D11 in the largest room ends with Marta's marker beside it" {
 }
 
 test "watching a sliver ends with Dev's marker clear of its tag" {
-  tab = open_job(Job { width_cm: 601 }, (1366, 768))
+  tab = open_job(sliver_job, window: laptop)
   explain(tab, "D16")
   watch(tab)
   expect time_shown(tab) == "09:05:51" and tab.is_visible(css("[data-tile=D16] .sliver-tag"))
@@ -37,7 +36,7 @@ test "watching a sliver ends with Dev's marker clear of its tag" {
 
 test "H13's ring is in full view, with the markers in the same places after a skip" {
   set_time_limit(120s)
-  tab = open_job(Job {}, (1366, 768))
+  tab = open_job(Job {}, window: laptop)
   explain(tab, "H13")
   watch(tab)
   expect time_shown(tab) == "11:48:34" and tab.is_visible(css("[data-tile=H13] circle.mark"))
@@ -48,31 +47,27 @@ test "H13's ring is in full view, with the markers in the same places after a sk
   expect tab.bounding_boxes(css(".marker")) == places
 }
 
-fn number_in(tab: BrowserTab, selector: Str, name: Str) -> F64 {
-  tab.attribute(css(selector), name)?.to_float() else panic("{selector} has no {name}")
-}
-
 // The left, top, right and bottom of a rectangle, in the room's millimeters.
-fn edges_of(tab: BrowserTab, selector: Str) -> (F64, F64, F64, F64) {
-  (x, y) = (number_in(tab, selector, "x"), number_in(tab, selector, "y"))
-  (x, y, x + number_in(tab, selector, "width"), y + number_in(tab, selector, "height"))
+fn edges_of(tab: BrowserTab, target: Str) -> (F64, F64, F64, F64) {
+  (x, y) = (number_in(tab, target, "x"), number_in(tab, target, "y"))
+  (x, y, x + number_in(tab, target, "width"), y + number_in(tab, target, "height"))
 }
 
 test "the outline goes round the selected tile and any tag, and covers none of either" {
   set_time_limit(120s)
-  job = each(large_room, Job { width_cm: 601, depth_cm: 441 }, Job { width_cm: 300, tile_cm: 60 })
-  tab = open_job(Job { ..job, patch_limit_minutes: 10 }, (1366, 768))
+  job = each(largest_room, Job { width_cm: 601, depth_cm: 441 }, Job { width_cm: 300, tile_cm: 60 })
+  tab = open_job(Job { ..job, patch_limit_minutes: 10 }, window: laptop)
   for _ in 0..12 {
     tab.press("p")
     tab.click("End of the day")
     tile = tab.texts(css("#story h2"))[0].replace("Tile ", "")
-    (left, top, right, bottom) = edges_of(tab, ".selection")
+    (left, top, right, bottom) = edges_of(tab, css(".selection"))
     for part in [".tile[data-tile={tile}]", "[data-tile={tile}] .sliver-tag"] {
       if tab.count(css(part)) == 0 { continue }
-      red = edges_of(tab, part)
+      red = edges_of(tab, css(part))
       gaps = [red.0 - left, red.1 - top, right - red.2, bottom - red.3]
       expect gaps.all(gap => gap > 0.0)
-      expect gaps.all(gap => gap >= number_in(tab, ".selection", "stroke-width") / 2.0)
+      expect gaps.all(gap => gap >= number_in(tab, css(".selection"), "stroke-width") / 2.0)
     }
   }
 }

@@ -1,6 +1,6 @@
 // The plan and the clocks are in the window together while "Watch it happen" plays.
 import test_tabs { BoundingBox, BrowserTab, css, wait }
-import ./helpers { is_inside, open_job, time_shown }
+import ./helpers { WindowSize, is_inside, laptop, open_job, phone, time_shown }
 import ./rules/crew
 import ./rules/job { Job, Tiler, WhatIf }
 
@@ -8,13 +8,13 @@ with test_tabs
 
 const whole_lesson = ".drawing, .clock, .controls time"
 
-fn is_in_window(tab: BrowserTab, window: (Int, Int), selector: Str) -> Bool {
+fn is_in_window(tab: BrowserTab, window: WindowSize, selector: Str) -> Bool {
   whole = BoundingBox { x: 0.0, y: 0.0, width: F64(window.0), height: F64(window.1) }
   boxes = tab.bounding_boxes(css(selector))
   boxes.size == tab.count(css(selector)) and boxes.all(box => is_inside(box, whole))
 }
 
-fn expect_in_view_until_it_stops(tab: BrowserTab, window: (Int, Int), selector: Str) {
+fn expect_in_view_until_it_stops(tab: BrowserTab, window: WindowSize, selector: Str) {
   loop {
     expect (window, is_in_window(tab, window, selector)) == (window, true)
     if tab.texts(css(".play")) != ["Pause"] { return }
@@ -27,7 +27,7 @@ test "N and then W plays with the plan, the clocks and the time in a projector's
   window = each((1024, 768), (1093, 614), (768, 1024))
   with_sam = Job { crew: Job {}.crew + [Tiler { id: 3, name: "Sam", lay_seconds: 110 }] }
   (job, tile, stop) = each((Job {}, "A11", "08:32:30"), (with_sam, "A16", "08:32:08"))
-  tab = open_job(job, window)
+  tab = open_job(job, window: window)
   for key in ["n", "w"] { tab.press(key) }
   expect_in_view_until_it_stops(tab, window, whole_lesson)
   expect tab.texts(css("#story h2")) == ["Tile {tile}"] and time_shown(tab) == stop
@@ -37,9 +37,9 @@ test "N and then W plays with the plan, the clocks and the time in a projector's
 
 test "on a phone it plays with the plan and Dev's clocks in the window" {
   set_time_limit(120s)
-  tab = open_job(Job {}, (390, 844))
+  tab = open_job(Job {}, window: phone)
   for key in ["n", "w"] { tab.press(key) }
-  expect_in_view_until_it_stops(tab, (390, 844), ".drawing, .tilers article:nth-child(2) .clock")
+  expect_in_view_until_it_stops(tab, phone, ".drawing, .tilers article:nth-child(2) .clock")
   expect time_shown(tab) == "08:32:30"
 }
 
@@ -83,7 +83,7 @@ test "in any window, from anywhere on the page, a tile is watched with its lesso
   set_time_limit(240s)
   job = crowded_job(each(1..=3))
   is_large = each(true, false)
-  tab = open_job(job, (1366, 768), has_touch: each(false, true))
+  tab = open_job(job, window: laptop, has_touch: each(false, true))
   tab.click("Watch the clocks")
   tab.type("Speed", "fast")
   tab.press("n")
@@ -108,7 +108,7 @@ fn height_of(tab: BrowserTab, selector: Str) -> F64 {
 
 test "with no story, the plan, every clock and the time fit any window from 768 by 600" {
   set_time_limit(240s)
-  tab = open_job(crowded_job(each(1..=3)), (1366, 768), has_touch: each(false, true))
+  tab = open_job(crowded_job(each(1..=3)), window: laptop, has_touch: each(false, true))
   tab.click("Watch the clocks")
   for window in large_windows {
     tab.resize(window.0, window.1)
@@ -120,7 +120,7 @@ test "with no story, the plan, every clock and the time fit any window from 768 
 test "the playback controls stay put under the crew, whatever the crew are doing" {
   set_time_limit(240s)
   job = crowded_job(each(2, 3))
-  tab = open_job(job, each((390, 844), (720, 1024)))
+  tab = open_job(job, window: each(phone, (720, 1024)))
   tab.click("Watch the clocks")
   var drops = List<F64>()
   for task in crew.work(job, WhatIf { watches_clocks: true }).shifts[0][..16] {

@@ -1,5 +1,6 @@
 import test_tabs { css, open_tab, wait }
-import ./helpers { time_shown }
+import ./helpers { open_job, time_shown }
+import ./rules/job { Job }
 
 with test_tabs
 
@@ -31,8 +32,7 @@ test "keys that are pressed in a dialog leave the replay alone" {
 }
 
 test "a day with nothing at risk says so, and has no tile to step to" {
-  tab = open_tab("/")
-  tab.store(:local, "job", `{"bucket_limit_minutes":300,"patch_limit_minutes":60}`)
+  tab = open_job(Job { bucket_limit_minutes: 300, patch_limit_minutes: 60 })
   tab.press("n")
   expect tab.is_visible("Every tile goes down in time on this day.")
   expect tab.is_visible("No tile is at risk on this day.")

@@ -1,17 +1,13 @@
 // The labels along the timeline and round the plan.
-import json
-import test_tabs { BrowserTab, css, open_tab }
+import test_tabs { css }
+import ./helpers { number_in, open_job }
 import ./rules/job { Job, Tiler, at }
+import ./sample_jobs { overnight_job, smallest_room }
 
 with test_tabs
 
 test "the hours of a job that runs past midnight say which day they're on" {
-  tab = open_tab("/")
-  tab.store(
-    :local,
-    "job",
-    `{"width_cm":800,"depth_cm":600,"tile_cm":30,"crew":[{"id":1,"name":"Al"}]}`,
-  )
+  tab = open_job(overnight_job)
   expect tab.texts(css(".ending b"))[2] == "day 2, 07:34"
   expect tab.texts(css(".hours span"))[5..] == ["23:00", "02:00 day 2", "05:00 day 2"]
 }
@@ -31,9 +27,8 @@ test "the marks stay on whole hours, whenever the day starts" {
 
 fn expect_the_hours_in_place(job: Job) {
   start = F64(Int(job.start)) / 60.0
-  tab = open_tab("/")
-  tab.store(:local, "job", json.encode(job))
-  finish = tab.attribute("Time of day", "max")?.to_float() else panic("the slider has no end")
+  tab = open_job(job)
+  finish = number_in(tab, "Time of day", "max")
   for width in [1280, 730, 360] {
     tab.resize(width, 720)
     expect not tab.overflows_horizontally(css("html"))
@@ -51,13 +46,8 @@ fn expect_the_hours_in_place(job: Job) {
   }
 }
 
-fn number_in(tab: BrowserTab, target: Str, attribute: Str) -> F64 {
-  tab.attribute(target, attribute)?.to_float() else panic("the attribute isn't a number")
-}
-
 test "the number of a narrow last column isn't out in the yard" {
-  tab = open_tab("/")
-  tab.store(:local, "job", `{"width_cm":305,"depth_cm":200,"tile_cm":60}`)
+  tab = open_job(Job { ..smallest_room, width_cm: 305 })
 
   // The right wall is at 856 on the sheet.
   expect number_in(tab, css(".grid-name", text: "6"), "x") <= 856.0
@@ -68,8 +58,7 @@ test "each column's number and each row's letter is in line with its tiles" {
   tile_cm = each(30, 47, 60)
   leftover = each(0, 1, tile_cm / 3, tile_cm - 1)
   job = Job { tile_cm, width_cm: 10 * tile_cm + leftover, depth_cm: 8 * tile_cm - leftover }
-  tab = open_tab("/")
-  tab.store(:local, "job", json.encode(job))
+  tab = open_job(job)
   squares = tab.bounding_boxes(css(".chalk"))
   (names, labels) = (tab.texts(css(".grid-name")), tab.bounding_boxes(css(".grid-name")))
   for i, tile in job.floor().tiles {

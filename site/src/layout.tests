@@ -1,7 +1,7 @@
-import json
 import test_tabs { BrowserTab, css, open_tab }
-import ./helpers { go_to, time_shown }
-import ./rules/job { Job, Pace, Prices, Tiler }
+import ./helpers { go_to, laptop, open_job, time_shown }
+import ./rules/job { Job, Pace, Prices, Tiler, WhatIf }
+import ./sample_jobs { largest_room, overnight_job }
 
 with test_tabs
 
@@ -28,13 +28,7 @@ fn crew_at(paces: [Pace]) -> List<Tiler> {
   })
 }
 
-fn watch_on_a_laptop(job: Job) -> BrowserTab {
-  tab = open_tab("/")
-  tab.resize(1366, 768)
-  tab.store(:local, "job", json.encode(job))
-  for switch in ["Watch the clocks", "Warmer air"] { tab.click(switch) }
-  tab
-}
+const watched_in_warmth = WhatIf { watches_clocks: true, warmer_air: true }
 
 fn expect_the_board_to_fit(tab: BrowserTab) {
   board = tab.bounding_box(css(".board"))
@@ -45,14 +39,16 @@ fn expect_the_board_to_fit(tab: BrowserTab) {
 test "the board fits 1366 by 768 with long figures, and with tilers who can't watch" {
   set_time_limit(120s)
   pace: Pace = each(200, 201)
-  tab = watch_on_a_laptop(Job {
+  job = Job {
     crew: crew_at([each(200, 201), pace, pace]),
     bucket_limit_minutes: 20,
     set_up_seconds: 300,
     spread_seconds: 300,
     prices: Prices { hour: 200, kilo: 20.00, lifting: 500 },
-  })
+  }
 
+  tab = open_job(job, what_if: watched_in_warmth, window: laptop)
+  go_to(tab, 8, 0)
   expect_the_board_to_fit(tab)
   tab.resize(360, 720)
   expect not tab.overflows_horizontally(css("html"))
@@ -61,10 +57,8 @@ test "the board fits 1366 by 768 with long figures, and with tilers who can't wa
 // Each tile takes a whole bucket, so the watched day has about the largest figures that any can.
 test "the board fits 1366 by 768 on the longest watched day" {
   set_time_limit(120s)
-  tab = watch_on_a_laptop(Job {
-    width_cm: 800,
-    depth_cm: 600,
-    tile_cm: 30,
+  job = Job {
+    ..largest_room,
     crew: crew_at([200]),
     bucket_kilos: 40,
     bucket_limit_minutes: 20,
@@ -73,8 +67,9 @@ test "the board fits 1366 by 768 on the longest watched day" {
     set_up_seconds: 300,
     spread_seconds: 300,
     prices: Prices { hour: 200, kilo: 20.00, lifting: 500 },
-  })
+  }
 
+  tab = open_job(job, what_if: watched_in_warmth, window: laptop)
   tab.click("End of the day")
   expect tab.count(css(".drawing .tile")) == tab.count(css(".chalk"))
   expect_the_board_to_fit(tab)
@@ -83,7 +78,8 @@ test "the board fits 1366 by 768 on the longest watched day" {
 test "the timeline stays where it is while tilers scrape for a clock" {
   set_time_limit(120s)
   crew = crew_at(List.filled(each(2, 3), Pace(100)))
-  tab = watch_on_a_laptop(Job { crew, bucket_limit_minutes: 20, walk_seconds: 300, cut_seconds: 5 })
+  job = Job { crew, bucket_limit_minutes: 20, walk_seconds: 300, cut_seconds: 5 }
+  tab = open_job(job, what_if: watched_in_warmth, window: laptop)
   go_to(tab, 8, 0)
   before = tab.bounding_box(css(".track"))
   go_to(tab, 8, 22)
@@ -108,20 +104,17 @@ test "a gauge fills by its clock's share of the limit" {
   expect filled[..2] == [18.0, 90.0]
 }
 
-const overnight_job = `{"width_cm":800,"depth_cm":600,"tile_cm":30,"crew":[{"id":1,"name":"Al"}]}`
-
 test "the skip buttons stay under the pointer when the time passes midnight" {
-  tab = open_tab("/")
-  tab.store(:local, "job", overnight_job)
+  tab = open_job(overnight_job)
+  go_to(tab, 8, 0)
   before = tab.bounding_box("End of the day")
   tab.click("End of the day")
   expect tab.bounding_box("End of the day").x == before.x
 }
 
 test "no playback control moves as the day goes by, on any screen" {
-  tab = open_tab("/")
-  tab.resize(each(360, 800, 1280, 1920), 1000)
-  tab.store(:local, "job", overnight_job)
+  tab = open_job(overnight_job, window: (each(360, 800, 1280, 1920), 1000))
+  go_to(tab, 8, 0)
   controls = css(".controls :is(button, select)")
   places = tab.bounding_boxes(controls).map(box => (box.x, box.width))
   for hours in [11, 23, 24, 31] {

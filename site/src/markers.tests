@@ -1,20 +1,16 @@
 // The markers that stand for the tilers.
-import json
-import test_tabs { BrowserTab, css, open_blank_tab }
+import test_tabs { css }
+import ./helpers { open_job }
 import ./rules/job { Job, Name, Tiler }
 
 with test_tabs
 
-fn open_with_crew(names: [Name]) -> BrowserTab {
-  crew = List.filled_by(names.size, id => Tiler { id, name: names[id] })
-  tab = open_blank_tab()
-  tab.store(:local, "job", json.encode(Job { crew }))
-  tab.visit("/")
-  tab
+fn job_for(names: [Name]) -> Job {
+  Job { crew: List.filled_by(names.size, id => Tiler { id, name: names[id] }) }
 }
 
 test "Marta, Mark and Mike have three different markers" {
-  tab = open_with_crew(["Marta", "Mark", "Mike"])
+  tab = open_job(job_for(["Marta", "Mark", "Mike"]))
   expect Set.of(tab.texts(css(".drawing .marker"))).size == 3
 }
 
@@ -23,7 +19,7 @@ test "markers differ even if the names don't, and each stands beside its tiler's
   other: Name = each("Marta", " marta", "Dev", "Марта")
   third: Name = each("Marta", "Zoë", "1")
   names: List<Name> = ["Marta", other, third]
-  tab = open_with_crew(names)
+  tab = open_job(job_for(names))
   markers = tab.texts(css(".drawing .marker"))
   expect Set.of(markers.map(it => it.replace("М", "M").lower_ascii())).size == 3
   for i, name in names {
@@ -33,6 +29,6 @@ test "markers differ even if the names don't, and each stands beside its tiler's
 }
 
 test "a crew keep their initials, unless those could be mixed up" {
-  expect open_with_crew(["Marta", " Dev"]).texts(css(".marker")) == ["M", "D"]
-  expect open_with_crew(["Marta", "Mike"]).texts(css(".marker")) == ["1", "2"]
+  expect open_job(job_for(["Marta", " Dev"])).texts(css(".marker")) == ["M", "D"]
+  expect open_job(job_for(["Marta", "Mike"])).texts(css(".marker")) == ["1", "2"]
 }

@@ -1,8 +1,7 @@
 // Any moment looks the same whether it's reached by playing, skipping or rewinding. app.tests tries
 // long plays of the example, and this tries other jobs, the switches and a selected tile.
-import json
-import test_tabs { BrowserTab, css, open_blank_tab, wait }
-import ./helpers { attributes }
+import test_tabs { BrowserTab, css, wait }
+import ./helpers { attributes, open_job }
 import ./rules/crew
 import ./rules/day { Day }
 import ./rules/job { Job, WhatIf }
@@ -16,15 +15,8 @@ type Selection = first_doubtful | last_doubtful | nothing
 // All that a moment's look may depend on, apart from the time.
 data Setup { job: Job, what_if: WhatIf, selection: Selection, hides_risk: Bool = false }
 
-fn open_with(setup: Setup, browser: Str) -> BrowserTab {
-  tab = open_blank_tab(browser: browser)
-  tab.set_frame_rate(4)
-  tab.store(:local, "job", json.encode(setup.job))
-  tab.visit("/")
-  if setup.what_if.smaller_patches { tab.click(css("input[aria-label='Smaller patches']")) }
-  if setup.what_if.warmer_air { tab.click(css("input[aria-label='Warmer air']")) }
-  if setup.what_if.cuts_beforehand { tab.click(css("input[aria-label='Cuts beforehand']")) }
-  if setup.what_if.watches_clocks { tab.click("Watch the clocks") }
+fn set_up(setup: Setup, browser: Str) -> BrowserTab {
+  tab = open_job(setup.job, what_if: setup.what_if, browser: browser)
   if setup.hides_risk { tab.click("Show risk") }
   match setup.selection {
     :first_doubtful => tab.press("n")
@@ -105,10 +97,7 @@ fn expect_the_same_by_any_way(played: BrowserTab, setup: Setup) {
   has_story = setup.selection != :nothing and today.closing.laid.any(it => it.is_flagged)
   expect played.count(css("#story, .selection, .cause")) == if has_story { 3 } else { 0 }
 
-  for (tab, from) in [
-    (open_with(setup, "skipped"), "Start of the day"),
-    (played, "End of the day"),
-  ] {
+  for (tab, from) in [(set_up(setup, "skipped"), "Start of the day"), (played, "End of the day")] {
     tab.click(from)
     tab.type("Time of day", "{now}")
     expect appearance(tab) == expected
@@ -120,7 +109,7 @@ test "a moment of any job looks the same, however it's reached" (setup: Setup, t
   set_time_limit(120s)
   start = setup.job.start.seconds()
   length = crew.work(setup.job, setup.what_if).finish - start
-  played = open_with(setup, "played")
+  played = set_up(setup, "played")
   played.type("Time of day", "{start + length * through / 256}")
   played.click("Play")
   wait(2100ms)
@@ -137,7 +126,7 @@ test "watching a tile go down ends as skipping there does, with each mix of the 
   }
 
   setup = Setup { job: Job {}, what_if, selection: :last_doubtful }
-  played = open_with(setup, "played")
+  played = set_up(setup, "played")
   played.click("Watch it happen")
   wait(10s)
   tile = crew.work(Job {}, what_if).closing.flagged().last()
@@ -148,7 +137,7 @@ test "watching a tile go down ends as skipping there does, with each mix of the 
 // This needs a real layout, which is too slow to try on every job.
 test "the gauges and the timeline's line are in the same places after a rewind" {
   setup = Setup { job: Job {}, what_if: WhatIf { warmer_air: true }, selection: :first_doubtful }
-  tab = open_with(setup, "played")
+  tab = set_up(setup, "played")
   tab.resize(1440, 1000)
   tab.click("Watch it happen")
   wait(3s)

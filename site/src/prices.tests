@@ -1,6 +1,6 @@
 // The prices that the form takes, and what they make a day cost.
 import test_tabs { BrowserTab, css, open_tab }
-import ./helpers { go_to, save_with, time_shown }
+import ./helpers { go_to, load, open_and_save, save_in_form, saved_text, time_shown }
 
 with test_tabs
 
@@ -16,7 +16,7 @@ fn prices_in_form(tab: BrowserTab) -> List<Text> {
 test "the example and a job that was saved without prices have the first prices" {
   tab = open_tab("/")
   if each(false, true) {
-    tab.store(:local, "job", `{"width_cm":500}`)
+    load(tab, `{"width_cm":500}`)
     expect tab.texts(css(".drawing .length"))[0] == "5.00 m"
   }
 
@@ -25,7 +25,7 @@ test "the example and a job that was saved without prices have the first prices"
 
 test "prices at either end of their ranges are kept after a reload" {
   (first, second, third) = each(("0", "0.00", "0"), ("200", "20.00", "500"))
-  tab = save_with([(hour, first), (kilo, second), (lifting, third)])
+  tab = open_and_save([(hour, first), (kilo, second), (lifting, third)])
   tab.reload()
   expect prices_in_form(tab) == [first, second, third]
 }
@@ -40,12 +40,12 @@ test "any other price is refused with a reason, and nothing is saved" {
     (lifting, "-1", "Use $0 to $500, in whole dollars."),
     (lifting, "501", "Use $0 to $500, in whole dollars."),
   )
-  tab = save_with([(field, text)])
-  expect tab.texts(css(".field-error")) == [reason] and tab.stored(:local, "job") is none
+  tab = open_and_save([(field, text)])
+  expect tab.texts(css(".field-error")) == [reason] and saved_text(tab) is none
 }
 
 test "the cost goes by the prices that were saved" {
-  tab = save_with([(kilo, "1.25")])
+  tab = open_and_save([(kilo, "1.25")])
   tab.click("Watch the clocks")
   expect tab.texts(css(".ending b"))[3] == "$638"
 }
@@ -76,13 +76,7 @@ test "the cheapest replay at each temperature is marked, and no other" {
 }
 
 test "when everything is free, all sixteen tie" {
-  expect cheapest(save_with([(hour, "0"), (kilo, "0"), (lifting, "0")])).size == 16
-}
-
-fn save_in(tab: BrowserTab, field: Str, text: Str) {
-  tab.click("Change them")
-  tab.type(field, text)
-  tab.click("Save")
+  expect cheapest(open_and_save([(hour, "0"), (kilo, "0"), (lifting, "0")])).size == 16
 }
 
 test "a change of prices alone keeps the time and the story, even if it can't be stored" {
@@ -90,7 +84,7 @@ test "a change of prices alone keeps the time and the story, even if it can't be
   tab = open_tab("/")
   tab.set_storage_full(is_full)
   tab.click("Doubtful tile C8")
-  save_in(tab, lifting, "0")
+  save_in_form(tab, [(lifting, "0")])
   expect time_shown(tab) == "08:12:00" and tab.texts(css("#story h2")) == ["Tile C8"]
   expect tab.texts(css(".ending b")) == ["31 tiles", "3.6 kg", "14:52", "$588"]
   expect cheapest(tab) == [
@@ -106,20 +100,20 @@ test "a change of prices alone keeps the time and the story, even if it can't be
 test "another tab's prices keep this one's time and story, but its other changes don't" {
   tab = open_tab("/")
   tab.click("Doubtful tile C8")
-  other = save_with([(lifting, "0")])
+  other = open_and_save([(lifting, "0")])
   expect time_shown(tab) == "08:12:00" and tab.texts(css("#story h2")) == ["Tile C8"]
   expect tab.texts(css(".ending b"))[3] == "$588"
-  _ = save_with([(lifting, "1"), ("Bucket, kg", "20")])
+  _ = open_and_save([(lifting, "1"), ("Bucket, kg", "20")])
   expect time_shown(tab) == "08:00:00" and tab.count(css("#story")) == 0
   go_to(tab, 9, 0)
-  save_in(other, hour, "50")
+  save_in_form(other, [(hour, "50")])
   expect time_shown(tab) == "09:00:00"
 }
 
 test "a saved job plays on through a change of prices" {
-  tab = save_with([("Bucket, kg", "20")])
+  tab = open_and_save([("Bucket, kg", "20")])
   tab.reload()
   tab.click("Play")
-  save_in(tab, kilo, "2")
+  save_in_form(tab, [(kilo, "2")])
   expect tab.is_visible("Pause") and time_shown(tab) >= "11:05"
 }

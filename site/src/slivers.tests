@@ -1,16 +1,16 @@
 // A doubtful tile can be seen and pressed on the plan, however thin it is.
-import json
-import test_tabs { BoundingBox, css, open_tab }
-import ./helpers { attributes, go_to, time_shown }
+import test_tabs { css, open_tab }
+import ./helpers {
+  WindowSize, attributes, go_to, laptop, open_job, save_from_another_tab, shrunk, time_shown,
+}
 import ./rules/floor { Room }
-import ./rules/job { Job, Tiler }
+import ./rules/job { Job }
+import ./sample_jobs { hopeless_job, sliver_job }
 
 with test_tabs
 
 test "a doubtful sliver at the wall has a mark that leads to its delay" {
-  tab = open_tab("/")
-  tab.resize(1366, 768)
-  tab.store(:local, "job", `{"width_cm":601}`)
+  tab = open_job(sliver_job, window: laptop)
   tab.click("End of the day")
   marks = tab.bounding_boxes(css(".drawing .doubtful"))
   expect marks.count(box => min(box.width, box.height) >= 12.0) == 29
@@ -20,8 +20,7 @@ test "a doubtful sliver at the wall has a mark that leads to its delay" {
 }
 
 test "a sliver's mark shows once it's laid, while the risk does, and its place is outlined" {
-  tab = open_tab("/")
-  tab.store(:local, "job", `{"width_cm":601}`)
+  tab = open_job(sliver_job)
   tab.click("Explain tile D16")
 
   // The line is 16 mm outside the tile, which is 400 mm long, and its tag, which is 194 mm wide.
@@ -37,20 +36,10 @@ test "a sliver's mark shows once it's laid, while the risk does, and its place i
   expect tab.count(css(".drawing :is(.doubtful, .flagged, .sliver-tag)")) == 0
 }
 
-// So slow a tiler lays nearly every tile late.
-const hopeless = Job {
-  crew: [Tiler { id: 1, name: "Al", lay_seconds: 300 }],
-  patch_tiles: 2,
-  air: 30,
-  patch_limit_minutes: 5,
-}
-
 // Each cut tile that's doubtful can be pressed up to `reach` pixels from the middle of its mark,
 // and lies over no other tile.
-fn expect_clear_marks(job: Job, window: (Int, Int), reach: F64) {
-  tab = open_tab("/")
-  tab.resize(window.0, window.1)
-  tab.store(:local, "job", json.encode(job))
+fn expect_clear_marks(job: Job, window: WindowSize, reach: F64) {
+  tab = open_job(job, window: window)
   tab.click("End of the day")
   tab.hover("Show risk")
   squares = tab.bounding_boxes(css(".chalk"))
@@ -68,13 +57,7 @@ fn expect_clear_marks(job: Job, window: (Int, Int), reach: F64) {
     }
 
     // Neighbors share the line of their joint.
-    inside = BoundingBox {
-      x: box.x + 1.0,
-      y: box.y + 1.0,
-      width: box.width - 2.0,
-      height: box.height - 2.0,
-    }
-
+    inside = shrunk(box, 1.0)
     for other, square in squares { expect other == i or not inside.overlaps(square) }
     tried += 1
   }
@@ -90,12 +73,12 @@ test "every doubtful tile has a clear mark, at a wall, in a corner or at a fixtu
     (Room.hall, 781, 571, 30),
     (Room.hall, 301, 600, 30),
   )
-  expect_clear_marks(Job { ..hopeless, room, width_cm, depth_cm, tile_cm }, (1366, 768), 4.0)
+  expect_clear_marks(Job { ..hopeless_job(1), room, width_cm, depth_cm, tile_cm }, laptop, 4.0)
 }
 
 test "every doubtful tile has a clear mark in a narrow window too" {
   set_time_limit(480s)
-  job = Job { ..hopeless, width_cm: 781, depth_cm: 541, tile_cm: 60 }
+  job = Job { ..hopeless_job(1), width_cm: 781, depth_cm: 541, tile_cm: 60 }
   expect_clear_marks(job, (each(360, 730, 1120), 900), 2.0)
 }
 
@@ -104,7 +87,7 @@ test "each fixture's name keeps within its fixture, in a room of any shape" {
   room = Room.all[each(0..Room.all.size)]
   tab = open_tab("/")
   for (width_cm, depth_cm) in [(300, 600), (400, 600), (500, 600), (800, 600), (800, 200)] {
-    tab.store(:local, "job", json.encode(Job { room, width_cm, depth_cm, tile_cm: 60 }))
+    save_from_another_tab(tab, Job { room, width_cm, depth_cm, tile_cm: 60 })
     fixtures = tab.bounding_boxes(css(".fixture"))
     for i, name in tab.bounding_boxes(css(".fixture-name")) {
       expect 0.0 <= name.x - fixtures[i].x <= fixtures[i].width - name.width
@@ -114,9 +97,7 @@ test "each fixture's name keeps within its fixture, in a room of any shape" {
 }
 
 test "no tile at risk is too thin to see on a replay's card" {
-  tab = open_tab("/")
-  tab.resize(1366, 768)
-  tab.store(:local, "job", `{"width_cm":601}`)
+  tab = open_job(sliver_job, window: laptop)
   marks = tab.bounding_boxes(css(".comparison article:first-of-type :is(.hollow, .hollow-tag)"))
   expect marks.count(box => min(box.width, box.height) >= 4.0) == 29
 }

@@ -1,5 +1,5 @@
 import test_tabs { BrowserTab, css, open_tab, wait }
-import ./helpers { attributes, explain, go_to, open_job, time_shown }
+import ./helpers { attributes, explain, go_to, laptop, open_job, save_from_another_tab, time_shown }
 import ./rules/job { Job, Tiler }
 
 with test_tabs
@@ -86,7 +86,7 @@ test "a story starts with the spreading only if the patch was too large" {
   tab = open_tab("/")
   tab.click("Doubtful tile B7")
   expect tab.texts(css("#story li"))[0] == "08:12 Marta’s patch is ready"
-  tab.store(:local, "job", `{"patch_limit_minutes":13}`)
+  save_from_another_tab(tab, Job { patch_limit_minutes: 13 })
   go_to(tab, 9, 0)
   tab.click("Doubtful tile D4")
   expect time_shown(tab) == "08:36:22"
@@ -140,7 +140,7 @@ test "the hint doesn't ask for a red tile while the risk is hidden" {
 test "the hint asks for a red tile just when the plan has one to select" {
   tab = open_tab("/")
   if each(false, true) { tab.click("Show risk") }
-  if each(false, true) { tab.click(css("input[aria-label='Cuts beforehand']")) }
+  if each(false, true) { tab.click("Cuts beforehand") }
   for hours in 8..=14 {
     go_to(tab, hours, 30)
     expect tab.has_text(css(".hint"), "red tile") == (tab.count(css(".drawing .doubtful")) > 0)
@@ -174,17 +174,15 @@ test "the story and the table name a patch's size if steady work passed its limi
 }
 
 test "they name the bucket's size if its clock is blamed, and don't repeat a size that's blamed" {
-  tab = open_tab("/")
-  tab.store(:local, "job", `{"patch_limit_minutes":13}`)
+  tab = open_job(Job { patch_limit_minutes: 13 })
   expect causes_shown(tab, "D4") == ["Spreading for 9 tiles, at 08:36"]
-  tab.store(:local, "job", `{"bucket_limit_minutes":60}`)
-  tab.reload()
-  expect causes_shown(tab, "D11") == [
+  other = open_job(Job { bucket_limit_minutes: 60 })
+  expect causes_shown(other, "D11") == [
     "The bucket was also too big: steady work alone overran its limit by 3 min 57 s.",
     "Saw trip with 3 tiles, at 08:12, and the bucket was too big by 3 min 57 s",
   ]
 
-  expect time_shown(tab) == "08:12:00"
+  expect time_shown(other) == "08:12:00"
 }
 
 const slow_dev = Job {
@@ -210,8 +208,8 @@ fn expect_the_laying_blamed(story: Str, seconds: Int) {
 
 test "a patch of one tile isn't called too big" {
   set_time_limit(120s)
-  tab = open_job(slow_dev, (1366, 768))
-  tab.click(css("input[aria-label='Smaller patches']"))
+  tab = open_job(slow_dev, window: laptop)
+  tab.click("Smaller patches")
   (tile, time, seconds, cause) = each(
     ("B9", "08:09:20", 21, "Saw trip with 1 tile, at 08:09"),
     ("A11", "08:40:44", 24, "Spreading for 1 tile, at 08:40"),
@@ -226,7 +224,7 @@ test "a patch of one tile isn't called too big" {
 
 test "a larger patch is only called too big for a tile whose own laying was within the limit" {
   set_time_limit(120s)
-  tab = open_job(slow_dev, (1366, 768))
+  tab = open_job(slow_dev, window: laptop)
   expect_the_laying_blamed(story_of(tab, "A11").0, 24)
 
   // This one takes exactly the limit.

@@ -1,15 +1,16 @@
-import json
 import test_tabs { css, open_tab, wait }
+import ./helpers { save_from_another_tab }
 import ./rules/crew
 import ./rules/job { Job, WhatIf }
 import ./rules/ledger { Kilos }
+import ./sample_jobs { largest_room, overnight_job, smallest_room }
 
 with test_tabs
 
 test "the mortar and the costs on the page add up, at any time of any job" (job: Job, through: u8) {
   set_time_limit(120s)
   tab = open_tab("/")
-  tab.store(:local, "job", json.encode(job))
+  save_from_another_tab(tab, job)
   worked = crew.work(job, WhatIf {})
   now = worked.start() + (worked.finish - worked.start()) * through / 255
   tab.type("Time of day", "{now}")
@@ -29,15 +30,11 @@ test "the mortar and the costs on the page add up, at any time of any job" (job:
 
 test "the largest floor plays, and then gives way to the smallest" {
   tab = open_tab("/")
-  tab.store(:local, "job", `{"width_cm":800,"depth_cm":600,"tile_cm":30}`)
+  save_from_another_tab(tab, largest_room)
   tab.press("p")
   tab.click("Play")
   wait(2s)
-  tab.store(
-    :local,
-    "job",
-    `{"width_cm":300,"depth_cm":200,"tile_cm":60,"crew":[{"id":1,"name":"Al"}]}`,
-  )
+  save_from_another_tab(tab, Job { ..smallest_room, crew: overnight_job.crew })
   tab.click("End of the day")
   expect tab.count(css(".drawing .tile")) == 20
 }

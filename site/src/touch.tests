@@ -1,12 +1,12 @@
 // A finger can scroll the page from the timeline, or set the time on it.
 import test_tabs { BrowserTab, css, wait }
-import ./helpers { open_job, time_shown }
+import ./helpers { open_job, phone, time_shown }
 import ./rules/job { Job }
 
 with test_tabs
 
 fn open_on_a_phone() -> BrowserTab {
-  tab = open_job(Job {}, (390, 844), has_touch: true)
+  tab = open_job(Job {}, window: phone, has_touch: true)
   tab.focus("Time of day")
   tab
 }

@@ -1,6 +1,6 @@
 // What the page shows of a crew who watch the clocks.
 import test_tabs { css, open_tab }
-import ./helpers { attributes, go_to, save_with, time_shown }
+import ./helpers { attributes, go_to, open_and_save, time_shown }
 
 with test_tabs
 
@@ -63,7 +63,7 @@ test "a hurried tile is named under its tiler and in the diary, and goes down li
 }
 
 test "a hurry names the bucket's clock if that runs out first" {
-  tab = save_with([("Air, °C", "23")])
+  tab = open_and_save([("Air, °C", "23")])
   for switch in ["Watch the clocks", "Smaller patches"] { tab.click(switch) }
   go_to(tab, 13, 30, seconds: 21)
   expect tab.texts(css(".doing"))[0] == "Hurrying L2 for the bucket’s clock"
@@ -74,14 +74,14 @@ test "a hurry names the bucket's clock if that runs out first" {
 }
 
 test "a tiler whose allowance is just the limit isn't said to be unable to watch" {
-  tab = save_with([("Patch limit, min", "5"), (pace_of(2), "250")])
+  tab = open_and_save([("Patch limit, min", "5"), (pace_of(2), "250")])
   tab.click("Watch the clocks")
   expect tab.texts(css(".ending b")) == ["0 tiles", "79.6 kg", "22:32", "$1,091"]
   expect tab.count(css(".switches .too-short")) == 0
 }
 
 test "a tiler who can't watch is named, and their late tiles are explained" {
-  tab = save_with([("Patch limit, min", "5"), (pace_of(2), "251")])
+  tab = open_and_save([("Patch limit, min", "5"), (pace_of(2), "251")])
   expect tab.count(css(".switches .too-short")) == 0
   tab.click("Watch the clocks")
   expect tab.texts(css(".switches .too-short"))
@@ -92,7 +92,7 @@ test "a tiler who can't watch is named, and their late tiles are explained" {
 }
 
 test "each tiler who can't watch is named, in just the replays where they can't" {
-  tab = save_with([
+  tab = open_and_save([
     ("Patch limit, min", "5"),
     (pace_of(1), "201"),
     (pace_of(2), "250"),

@@ -1,8 +1,9 @@
 // A zoomed plan moves to show the tile that's selected or watched.
 import test_tabs { BoundingBox, BrowserTab, css, role }
-import ./helpers { explain, is_inside, open_job }
+import ./helpers { explain, is_inside, laptop, open_job, phone, shrunk }
 import ./rules/crew
-import ./rules/job { Job, Tiler, WhatIf }
+import ./rules/job { Job, WhatIf }
+import ./sample_jobs { hopeless_job }
 
 with test_tabs
 
@@ -20,7 +21,7 @@ fn is_framed(tab: BrowserTab) -> Bool {
 
 test "a zoomed plan follows N, W and the table, and can be dragged away" {
   set_time_limit(120s)
-  tab = open_job(Job {}, (1366, 768))
+  tab = open_job(Job {}, window: laptop)
   tab.click("Zoom in")
   size = view_of(tab)[2..]
   tab.press("n")
@@ -41,35 +42,22 @@ test "a zoomed plan follows N, W and the table, and can be dragged away" {
   expect view_of(tab) == before
 }
 
-// Nearly every tile is late. Three tilers take turns, so the next one is seldom close to the last.
-const hopeless = Job {
-  crew: List.filled_by(3, id => Tiler { id, name: "Al", lay_seconds: 300 }),
-  patch_tiles: 2,
-  air: 30,
-  patch_limit_minutes: 5,
-}
-
 // The tile has to be down. A tile that's `inset` pixels from every edge is surely in the frame.
 fn has_in_frame(tab: BrowserTab, tile: Str, inset: F64 = 0.0) -> Bool {
-  BoundingBox { x, y, width, height } = frame_of(tab)
-  inner = BoundingBox {
-    x: x + inset,
-    y: y + inset,
-    width: width - 2.0 * inset,
-    height: height - 2.0 * inset,
-  }
-
+  inner = shrunk(frame_of(tab), inset)
   tab.bounding_boxes(css(".drawing [data-tile={tile}]")).all(part => is_inside(part, inner))
 }
 
 test "at any zoom, the plan moves just when it must to show all of a tile and its tag" {
   set_time_limit(240s)
-  window = each((1366, 768), (1093, 614), (390, 844))
+  window = each(laptop, (1093, 614), phone)
   (width_cm, depth_cm, tile_cm) = each((300, 200, 60), (421, 361, 60))
-  job = Job { ..hopeless, width_cm, depth_cm, tile_cm }
+
+  // Three tilers take turns, so the next tile is seldom close to the last.
+  job = Job { ..hopeless_job(3), width_cm, depth_cm, tile_cm }
   today = crew.work(job, WhatIf {})
   tiles = today.closing.flagged().map(laid => today.floor.tiles[laid.tile].name())
-  tab = open_job(job, window)
+  tab = open_job(job, window: window)
   var index = tiles.size, moves = 0
   for _ in 0..2 {
     tab.click("Zoom in")
@@ -90,7 +78,7 @@ test "at any zoom, the plan moves just when it must to show all of a tile and it
 }
 
 test "a press on a tile that's half out of the frame brings in the rest" {
-  tab = open_job(Job {}, (1366, 768))
+  tab = open_job(Job {}, window: laptop)
   tab.click("End of the day")
   tab.click("Zoom in")
   expect not has_in_frame(tab, "B11")
@@ -103,7 +91,7 @@ test "a press on a tile that's half out of the frame brings in the rest" {
 
 test "the zoom buttons are outside the frame, so they hide no tile that's in it" {
   set_time_limit(120s)
-  tab = open_job(Job {}, (1366, 768), has_touch: each(false, true))
+  tab = open_job(Job {}, window: laptop, has_touch: each(false, true))
   for (width, height) in [(1366, 768), (768, 600), (768, 1024), (719, 600), (390, 844)] {
     tab.resize(width, height)
     expect not tab.bounding_boxes(css(".plan button")).any(it => it.overlaps(frame_of(tab)))
