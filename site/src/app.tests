@@ -1,5 +1,5 @@
-import test_tabs { BrowserTab, css, open_tab, wait }
-import ./helpers { attributes, go_to, time_shown }
+import test_tabs { css, open_tab, wait }
+import ./helpers { time_shown }
 
 with test_tabs
 
@@ -57,45 +57,6 @@ test "an arrow key moves the slider by a minute" {
   tab = open_tab("/")
   tab.press_in("Time of day", "right")
   expect time_shown(tab) == "11:06:00"
-}
-
-// All of the page's text, the slider, the tilers' places and the state of each row of the plan.
-fn appearance(tab: BrowserTab) -> List<Text> {
-  var seen = tab.texts(css("main")) + [tab.value("Time of day")]
-  for name in ["Marta", "Dev"] { seen += attributes(tab, "[data-name={name}]", ["transform"]) }
-  for row in "ABCDEFGHIJKL".chars {
-    for look in ["tile", "flagged", "is-fresh", "is-near_limit", "is-over_limit"] {
-      seen.push("{row} {look} {tab.count(css(".{look}[data-tile^={row}]"))}")
-    }
-  }
-
-  seen
-}
-
-test "a moment looks the same whether it's reached by playing, skipping or rewinding" {
-  set_time_limit(120s)
-  played = open_tab("/")
-  played.set_frame_rate(each(5, 24))
-  played.type("Speed", "fast")
-  go_to(played, 8, 0)
-  played.click("Play")
-  wait(each(2100ms, 13300ms, 17s))
-  played.click("Pause")
-  second = played.value("Time of day")
-  expected = appearance(played)
-
-  skipped = open_tab("/")
-  skipped.type("Speed", "fast")
-  skipped.type("Time of day", second)
-  expect appearance(skipped) == expected
-
-  played.click("End of the day")
-  played.type("Time of day", second)
-  expect appearance(played) == expected
-  played.click("Forward 10 minutes")
-  expect appearance(played) != expected
-  played.click("Back 10 minutes")
-  expect appearance(played) == expected
 }
 
 test "the timeline's line goes where it's pressed, from either direction" {

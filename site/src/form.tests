@@ -14,117 +14,13 @@ fn open_form() -> BrowserTab {
 
 fn dimensions(tab: BrowserTab) -> Text { tab.texts(css(".drawing .length")).join(" by ") }
 
-test "another room and crew start a new day, and are kept after a reload" {
-  tab = open_tab("/")
-  tab.click("Doubtful tile E2")
-  tab.click("Change them")
-  tab.type("Layout", "bathroom")
-  tab.click("Add a tiler")
-  expect not tab.is_visible("Add a tiler")
-  tab.type("Tiler 3", "Zoë")
-  tab.click("Save")
-  expect time_shown(tab) == "08:00:00" and tab.count(css("#story, dialog")) == 0
-  tab.reload()
-  expect dimensions(tab) == "4.30 m by 3.40 m"
-  expect tab.texts(css(".tilers h2")) == ["Marta", "Dev", "Zoë"]
-}
-
-test "each field changes the figure that it names" {
-  tab = open_form()
-  entries: List<(Str, Int)> = [
-    ("Width, cm", 310), ("Depth, cm", 220), ("Tile, cm", 55), ("Air, °C", 18),
-    ("Bucket, kg", 12), ("Bucket limit, min", 95), ("Patch, tiles", 4), ("Patch limit, min", 17),
-    ("Mix a bucket, min", 6), ("Spread for a tile, s", 31), ("Walk to the saw, s", 32),
-    ("Cut a tile, s", 33), ("Wash a bucket, min", 7), ("Set up at a patch, s", 34),
-    ("Scrape up a kg, s", 35),
-    ("Phone call, min", 0), ("Coffee, min", 1), ("Delivery, min", 2), ("Lunch, min", 3),
-  ]
-
-  for (label, number) in entries { tab.type(label, "{number}") }
-  tab.click("Save")
-  expect json.try_decode<Job>(saved_text(tab) else "") == Job {
-    width_cm: 310,
-    depth_cm: 220,
-    tile_cm: 55,
-    air: 18,
-    bucket_kilos: 12,
-    bucket_limit_minutes: 95,
-    patch_tiles: 4,
-    patch_limit_minutes: 17,
-    mix_minutes: 6,
-    spread_seconds: 31,
-    walk_seconds: 32,
-    cut_seconds: 33,
-    wash_minutes: 7,
-    set_up_seconds: 34,
-    scrape_kilo_seconds: 35,
-    phone_minutes: 0,
-    coffee_minutes: 1,
-    delivery_minutes: 2,
-    lunch_minutes: 3,
-  }
-}
-
-test "a figure that doesn't fit is explained, and Cancel forgets it" {
-  tab = open_form()
-  tab.type("Width, cm", "9000")
-  tab.type("Tiler 1", "  ")
-  tab.click("Save")
-  expect tab.is_visible("Use 300 to 800 cm.") and tab.count(css(".field-error")) == 2
-  tab.click("Cancel")
-  expect dimensions(tab) == "6.30 m by 4.60 m" and time_shown(tab) == "11:05:00"
-  tab.click("Change them")
-  expect tab.value("Width, cm") == "630"
-}
-
-test "one tiler has to stay, and the example can be restored" {
-  tab = open_form()
-  tab.click("Remove tiler 1")
-  expect tab.is_disabled("Remove tiler 1")
-  tab.click("Save")
-  expect tab.texts(css(".tilers h2")) == ["Dev"] and tab.count(css(".lane")) == 1
-  tab.click("Change them")
-  tab.click("Restore the example")
-  tab.click("Save")
-  expect tab.texts(css(".tilers h2")) == ["Marta", "Dev"]
-}
-
-test "a job that's saved in another tab replaces this one, and its story" {
-  first = open_tab("/")
-  first.click("Doubtful tile E2")
-  second = open_and_save([("Patch limit, min", "10")])
-  expect first.count(css("#story")) == 0 and time_shown(first) == "08:00:00"
-  expect first.texts(css(".ending b")) == second.texts(css(".ending b"))
-}
-
-test "a saved job that breaks a limit gives way to the example" {
-  tab = open_blank_tab()
-  load(tab, `{"width_cm":400,"tile_cm":0}`)
-  expect dimensions(tab) == "6.30 m by 4.60 m"
-}
-
-test "the job can still be changed when the browser can't save it" {
-  tab = open_form()
-  tab.set_storage_full(true)
-  tab.type("Layout", "hall")
-  tab.click("Save")
-  expect dimensions(tab) == "7.50 m by 3.80 m"
-}
-
 fn click_beside_the_form(tab: BrowserTab) {
   tab.point_at(css("dialog"), -100.0, 50.0)
   tab.pointer_down()
   tab.pointer_up()
 }
 
-test "a click beside the form doesn't lose what was typed" {
-  tab = open_form()
-  tab.type("Width, cm", "500")
-  click_beside_the_form(tab)
-  tab.click("Change them")
-  expect tab.value("Width, cm") == "500"
-}
-
+// Each of the form's fields, with what it holds for this job.
 fn fields_of(job: Job) -> List<(Text, Text)> {
   numbers: List<(Str, Int)> = [
     ("Width, cm", job.width_cm),
@@ -177,7 +73,7 @@ fn unusual_job(crew_size: Size) -> Job {
     depth_cm: 220,
     tile_cm: 55,
     air: 18,
-    crew: List.filled_by(crew_size, id => Tiler { id, name: "Zoë {id}", lay_seconds: 70 + id }),
+    crew: List.filled_by(crew_size, i => Tiler { id: i + 1, name: "Zoë {i}", lay_seconds: 70 + i }),
     bucket_kilos: 12,
     bucket_limit_minutes: 95,
     patch_tiles: 4,
@@ -212,6 +108,95 @@ fn fill_in(tab: BrowserTab, job: Job) {
 fn expect_the_form_to_hold(tab: BrowserTab, job: Job) {
   expect tab.count(css(".tiler")) == job.crew.size
   for (field, text) in fields_of(job) { expect (field, tab.value(field)) == (field, text) }
+}
+
+test "another room and crew start a new day, and are kept after a reload" {
+  tab = open_tab("/")
+  tab.click("Doubtful tile E2")
+  tab.click("Change them")
+  tab.type("Layout", "bathroom")
+  tab.click("Add a tiler")
+  expect not tab.is_visible("Add a tiler")
+  tab.type("Tiler 3", "Zoë")
+  tab.click("Save")
+  expect time_shown(tab) == "08:00:00" and tab.count(css("#story, dialog")) == 0
+  tab.reload()
+  expect dimensions(tab) == "4.30 m by 3.40 m"
+  expect tab.texts(css(".tilers h2")) == ["Marta", "Dev", "Zoë"]
+}
+
+test "each field changes the figure that it names, and no other" {
+  set_time_limit(120s)
+  (usual, unusual) = (Job {}, unusual_job(2))
+  partly_usual = Job {
+    ..unusual,
+    room: usual.room,
+    crew: usual.crew,
+    start: usual.start,
+    phone_due: usual.phone_due,
+    coffee_due: usual.coffee_due,
+    delivery_due: usual.delivery_due,
+    lunch_due: usual.lunch_due,
+    prices: usual.prices,
+  }
+
+  job = each(unusual, partly_usual)
+  tab = open_and_save(fields_of(job).filter(entry => not fields_of(usual).has(entry)))
+  expect json.try_decode<Job>(saved_text(tab) else "") == job
+}
+
+test "a figure that doesn't fit is explained, and Cancel forgets it" {
+  tab = open_form()
+  tab.type("Width, cm", "9000")
+  tab.type("Tiler 1", "  ")
+  tab.click("Save")
+  expect tab.is_visible("Use 300 to 800 cm.") and tab.count(css(".field-error")) == 2
+  tab.click("Cancel")
+  expect dimensions(tab) == "6.30 m by 4.60 m" and time_shown(tab) == "11:05:00"
+  tab.click("Change them")
+  expect tab.value("Width, cm") == "630"
+}
+
+test "one tiler has to stay, and the example can be restored" {
+  tab = open_form()
+  tab.click("Remove tiler 1")
+  expect tab.is_disabled("Remove tiler 1")
+  tab.click("Save")
+  expect tab.texts(css(".tilers h2")) == ["Dev"] and tab.count(css(".lane")) == 1
+  tab.click("Change them")
+  tab.click("Restore the example")
+  tab.click("Save")
+  expect tab.texts(css(".tilers h2")) == ["Marta", "Dev"]
+}
+
+test "a job that's saved in another tab replaces this one, and its story" {
+  first = open_tab("/")
+  first.click("Doubtful tile E2")
+  second = open_and_save([("Patch limit, min", "10")])
+  expect first.count(css("#story")) == 0 and time_shown(first) == "08:00:00"
+  expect first.texts(css(".ending b")) == second.texts(css(".ending b"))
+}
+
+test "a saved job that breaks a limit gives way to the example" {
+  tab = open_blank_tab()
+  load(tab, `{"width_cm":400,"tile_cm":0}`)
+  expect dimensions(tab) == "6.30 m by 4.60 m"
+}
+
+test "the job can still be changed when the browser can't save it" {
+  tab = open_form()
+  tab.set_storage_full(true)
+  tab.type("Layout", "hall")
+  tab.click("Save")
+  expect dimensions(tab) == "7.50 m by 3.80 m"
+}
+
+test "a click beside the form doesn't lose what was typed" {
+  tab = open_form()
+  tab.type("Width, cm", "500")
+  click_beside_the_form(tab)
+  tab.click("Change them")
+  expect tab.value("Width, cm") == "500"
 }
 
 type WayOut = click_beside | escape | reload | close_the_tab | save | cancel

@@ -43,13 +43,13 @@ pub fn save_from_another_tab(tab: BrowserTab, job: Job) {
 pub fn saved_text(tab: BrowserTab) -> Text? { tab.stored(:local, storage_key) }
 
 // Opens the form, types each text into its field, and presses Save.
-pub fn save_in_form(tab: BrowserTab, entries: [(Str, Str)]) {
+pub fn save_in_form(tab: BrowserTab, entries: [(Text, Text)]) {
   tab.click("Change them")
   for (field, text) in entries { tab.type(field, text) }
   tab.click("Save")
 }
 
-pub fn open_and_save(entries: [(Str, Str)]) -> BrowserTab {
+pub fn open_and_save(entries: [(Text, Text)]) -> BrowserTab {
   tab = open_tab("/")
   save_in_form(tab, entries)
   tab

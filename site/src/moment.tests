@@ -1,7 +1,6 @@
-// Any moment looks the same whether it's reached by playing, skipping or rewinding. app.tests tries
-// long plays of the example, and this tries other jobs, the switches and a selected tile.
-import test_tabs { BrowserTab, css, wait }
-import ./helpers { attributes, open_job }
+// Any moment looks the same whether it's reached by playing, skipping or rewinding.
+import test_tabs { BrowserTab, css, open_tab, wait }
+import ./helpers { attributes, go_to, open_job }
 import ./rules/crew
 import ./rules/day { Day }
 import ./rules/job { Job, WhatIf }
@@ -30,7 +29,8 @@ fn set_up(setup: Setup, browser: Str) -> BrowserTab {
 
 // Every text and control, and the parts of the drawings that move.
 fn appearance(tab: BrowserTab) -> List<Text> {
-  var seen = tab.screen().lines().map(line => copy line) + tab.texts(css(".reached"))
+  var seen = tab.screen().lines().map(line => copy line) + tab.texts(css("main, .reached"))
+  seen.push(tab.value("Time of day"))
   var parts: List<Text> = [".selection", ".cause"]
   for tiler in 1..=tab.count(css(".tilers article")) {
     parts.push(".marker:nth-last-child({tiler})")
@@ -41,7 +41,7 @@ fn appearance(tab: BrowserTab) -> List<Text> {
 
   for part in parts {
     if tab.count(css(part)) == 0 { continue }
-    values = attributes(tab, part, ["x", "y", "width", "transform", "data-state"])
+    values = attributes(tab, part, ["x", "y", "width", "transform", "data-name", "data-state"])
     seen.push("{part}: {values.join(" ")}")
   }
 
@@ -103,6 +103,44 @@ fn expect_the_same_by_any_way(played: BrowserTab, setup: Setup) {
     expect appearance(tab) == expected
     expect_the_plan(tab, today, now, setup.hides_risk)
   }
+}
+
+// How many tiles of each of the example's rows have each look.
+fn tiles_by_row(tab: BrowserTab) -> List<Text> {
+  var counts = List<Text>()
+  for row in "ABCDEFGHIJKL".chars {
+    for look in ["tile", "flagged", "is-fresh", "is-near_limit", "is-over_limit"] {
+      counts.push("{row} {look} {tab.count(css(".{look}[data-tile^={row}]"))}")
+    }
+  }
+
+  counts
+}
+
+test "a moment looks the same whether it's reached by playing, skipping or rewinding" {
+  set_time_limit(120s)
+  played = open_tab("/")
+  played.set_frame_rate(each(5, 24))
+  played.type("Speed", "fast")
+  go_to(played, 8, 0)
+  played.click("Play")
+  wait(each(2100ms, 13300ms, 17s))
+  played.click("Pause")
+  second = played.value("Time of day")
+  (expected, rows) = (appearance(played), tiles_by_row(played))
+
+  skipped = open_tab("/")
+  skipped.type("Speed", "fast")
+  skipped.type("Time of day", second)
+  expect appearance(skipped) == expected and tiles_by_row(skipped) == rows
+
+  played.click("End of the day")
+  played.type("Time of day", second)
+  expect appearance(played) == expected and tiles_by_row(played) == rows
+  played.click("Forward 10 minutes")
+  expect appearance(played) != expected
+  played.click("Back 10 minutes")
+  expect appearance(played) == expected and tiles_by_row(played) == rows
 }
 
 test "a moment of any job looks the same, however it's reached" (setup: Setup, through: u8) {

@@ -157,32 +157,39 @@ test "a story that blames a saw trip also says that the patch was too big" {
     == ["The patch was also too big: steady work alone overran its limit by 42 s."]
 }
 
-// What a tile's story adds to its hold-up, and then the causes in its row of the table.
-fn causes_shown(tab: BrowserTab, tile: Str) -> List<Text> {
+data Explanation { story: Text, too_big: List<Text>, in_table: Text }
+
+// Selects a tile, and reads its whole story, what that adds about a size, and its row's delay.
+fn explanation_of(tab: BrowserTab, tile: Str) -> Explanation {
   explain(tab, tile)
-  tab.texts(css(".too-big, tr:has([aria-label='Explain tile {tile}']) > :nth-child(4)"))
+  Explanation {
+    story: tab.texts(css("#story"))[0],
+    too_big: tab.texts(css(".too-big")),
+    in_table: tab.texts(css("tr:has([aria-label='Explain tile {tile}']) > :nth-child(4)"))[0],
+  }
 }
 
 test "the story and the table name a patch's size if steady work passed its limit, and not on it" {
   tab = open_tab("/")
   tab.click("Warmer air")
-  expect causes_shown(tab, "B12") == ["Saw trip with 3 tiles, at 08:12"]
-  expect causes_shown(tab, "A13") == [
-    "The patch was also too big: steady work alone overran its limit by 2 min 4 s.",
-    "Saw trip with 3 tiles, at 08:12, and the patch was too big by 2 min 4 s",
-  ]
+  on_the_limit = explanation_of(tab, "B12")
+  expect on_the_limit.too_big == [] and on_the_limit.in_table == "Saw trip with 3 tiles, at 08:12"
+  past = explanation_of(tab, "A13")
+  expect past.too_big
+    == ["The patch was also too big: steady work alone overran its limit by 2 min 4 s."]
+  expect past.in_table == "Saw trip with 3 tiles, at 08:12, and the patch was too big by 2 min 4 s"
 }
 
 test "they name the bucket's size if its clock is blamed, and don't repeat a size that's blamed" {
-  tab = open_job(Job { patch_limit_minutes: 13 })
-  expect causes_shown(tab, "D4") == ["Spreading for 9 tiles, at 08:36"]
-  other = open_job(Job { bucket_limit_minutes: 60 })
-  expect causes_shown(other, "D11") == [
-    "The bucket was also too big: steady work alone overran its limit by 3 min 57 s.",
-    "Saw trip with 3 tiles, at 08:12, and the bucket was too big by 3 min 57 s",
-  ]
-
-  expect time_shown(other) == "08:12:00"
+  patch = explanation_of(open_job(Job { patch_limit_minutes: 13 }), "D4")
+  expect patch.too_big == [] and patch.in_table == "Spreading for 9 tiles, at 08:36"
+  tab = open_job(Job { bucket_limit_minutes: 60 })
+  bucket = explanation_of(tab, "D11")
+  expect bucket.too_big
+    == ["The bucket was also too big: steady work alone overran its limit by 3 min 57 s."]
+  expect bucket.in_table
+    == "Saw trip with 3 tiles, at 08:12, and the bucket was too big by 3 min 57 s"
+  expect time_shown(tab) == "08:12:00"
 }
 
 const slow_dev = Job {
@@ -192,13 +199,6 @@ const slow_dev = Job {
   ],
   patch_tiles: 2,
   patch_limit_minutes: 5,
-}
-
-// A tile's whole story, and its delay in the table.
-fn story_of(tab: BrowserTab, tile: Str) -> (Text, Text) {
-  explain(tab, tile)
-  delay = tab.texts(css("tr:has([aria-label='Explain tile {tile}']) > :nth-child(4)"))[0]
-  (tab.texts(css("#story"))[0], delay)
 }
 
 fn expect_the_laying_blamed(story: Str, seconds: Int) {
@@ -215,22 +215,22 @@ test "a patch of one tile isn't called too big" {
     ("A11", "08:40:44", 24, "Spreading for 1 tile, at 08:40"),
   )
 
-  (story, delay) = story_of(tab, tile)
+  shown = explanation_of(tab, tile)
   expect time_shown(tab) == time
-  expect_the_laying_blamed(story, seconds)
-  expect delay == "{cause}, and laying it alone took {seconds} s too long"
+  expect_the_laying_blamed(shown.story, seconds)
+  expect shown.in_table == "{cause}, and laying it alone took {seconds} s too long"
   expect tab.texts(css(".ending b")) == ["112 tiles", "41.6 kg", "22:07", "$3,809"]
 }
 
 test "a larger patch is only called too big for a tile whose own laying was within the limit" {
   set_time_limit(120s)
   tab = open_job(slow_dev, window: laptop)
-  expect_the_laying_blamed(story_of(tab, "A11").0, 24)
+  expect_the_laying_blamed(explanation_of(tab, "A11").story, 24)
 
   // This one takes exactly the limit.
-  (on_the_limit, _) = story_of(tab, "D14")
+  on_the_limit = explanation_of(tab, "D14").story
   expect on_the_limit.contains("More than could be covered in time")
   expect on_the_limit.ends_with("D14 is laid, and looks fine")
-  expect story_of(tab, "L13").0
+  expect explanation_of(tab, "L13").story
     .ends_with("The patch was also too big: steady work alone overran its limit by 3 min 30 s.")
 }
