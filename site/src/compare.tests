@@ -1,3 +1,4 @@
+// The four switches, "By the end" and the sixteen replays.
 import test_tabs { css, open_tab, wait }
 import ./helpers { go_to, switch_on, time_shown }
 import ./rules/cost { Cost }

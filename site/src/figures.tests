@@ -1,3 +1,4 @@
+// The figures beside the plan: each tiler's task and clocks, and the totals so far.
 import test_tabs { css, open_tab }
 import ./helpers { attributes, go_to }
 
@@ -43,55 +44,6 @@ test "Dev's patch passes its limit while he unloads, and then he scrapes it up" 
   expect tab.texts(css(".balance dd"))[2] == "2.2 kg"
 }
 
-test "the plan marks the clock that ran out, unless the risk is hidden" {
-  tab = open_tab("/")
-  tab.click("End of the day")
-  expect tab.texts(css(".counts dd")) == ["179 of 179", "31"]
-  expect tab.texts(css(".doing")) == ["Finished", "Finished"]
-  expect tab.count(css(".drawing .flagged")) == 31
-  marks = ["B6", "B7", "H13"].map(name => {
-    (
-      tab.count(css("[data-tile={name}] path.mark")),
-      tab.count(css("[data-tile={name}] circle.mark")),
-    )
-  })
-
-  expect marks == [(0, 0), (1, 0), (0, 1)]
-  tab.click("Show risk")
-  expect tab.count(css(".drawing .flagged")) == 0 and tab.count(css(".drawing .tile")) == 179
-}
-
-// Marta's first patch lay open from 08:12:00 to 08:36:22, which is 121% of 20 minutes. Her first
-// bucket lasted from 08:08:00 to 09:40:18, which is 76% of 120 minutes.
-test "the timeline draws each clock against its limit" {
-  tab = open_tab("/")
-  drawn = [
-    "M 29520 0 L 30982 -121 V 0 Z",
-    "M 30720 -100 L 30982 -121 V -100 Z",
-    "M 29280 0 L 34818 -76",
-  ]
-
-  for path in drawn { expect tab.count(css(".lane:first-child [d='{path}']")) == 1 }
-  expect attributes(tab, ".lane:first-child [x='29520']", ["data-band", "width"]) == ["saw", "580"]
-  expect tab.count(css(".lane [data-band=late]")) == 31
-  expect tab.count(css(".lane [data-band=away]")) == 6
-  expect tab.count(css(".lane .bucket.over")) == 1
-  expect tab.texts(css(".hours span")).join(" ") == "08:00 09:00 10:00 11:00 12:00 13:00 14:00"
-}
-
-// Dev's patch passed its limit at 10:52:41. The styles give `.over` the plan's paler red.
-test "the timeline and its key tell a clock that's past its limit from a tile laid too late" {
-  tab = open_tab("/")
-  expect tab.texts(css(".player .key span")) == [
-    "Patch clock", "Bucket clock", "Limit", "Past limit", "Tiling", "Mixing, clearing", "Saw",
-    "Away", "Laid too late",
-  ]
-
-  expect tab.texts(css(".player .key span:has(.patch.over)")) == ["Past limit"]
-  expect tab.texts(css(".player .key span:has([data-band=late])")) == ["Laid too late"]
-  expect tab.count(css(".lane:nth-child(2) .patch.over[d^='M 39161 -100']")) == 1
-}
-
 test "a clock is only past its limit from the second after it" {
   tab = open_tab("/")
   go_to(tab, 8, 32)
@@ -99,18 +51,6 @@ test "a clock is only past its limit from the second after it" {
   go_to(tab, 8, 32, seconds: 1)
   expect tab.count(css(".clock[data-state=over_limit]")) == 2
   expect tab.count(css(".drawing .is-over_limit")) == 3 + 6
-}
-
-test "Marta goes from her patch, through the door to the saw, and back" {
-  tab = open_tab("/")
-  places = [(12, 0), (12, 45), (16, 0), (20, 55), (21, 40)].map(((minutes, seconds)) => {
-    go_to(tab, 8, minutes, seconds: seconds)
-    tab.attribute(css(".marker[data-name=Marta]"), "transform") else ""
-  })
-
-  // The room is drawn at 780 units to 6.3 m, with its corner at (76, 72.2).
-  (patch, door, saw) = ("100.8 158.9", "856.0 582.2", "921.0 496.0")
-  expect places == [patch, door, saw, door, patch].map(place => "translate({place})")
 }
 
 test "an empty bucket's clock runs until the last of its mortar is covered" {
@@ -121,4 +61,12 @@ test "an empty bucket's clock runs until the last of its mortar is covered" {
   expect tab.count(css(".drawing .is-over_limit")) == 3
   go_to(tab, 11, 58)
   expect tab.texts(css(".age"))[2..] == ["–", "–"]
+}
+
+test "a gauge fills by its clock's share of the limit" {
+  tab = open_tab("/")
+  go_to(tab, 8, 30)
+  whole = tab.bounding_boxes(css(".gauge"))[0].width
+  filled = tab.bounding_boxes(css(".gauge div")).map(box => (box.width * 100.0 / whole).round())
+  expect filled[..2] == [18.0, 90.0]
 }

@@ -1,3 +1,4 @@
+// The form that changes the job: its fields, its drafts and its saving.
 import json
 import test_tabs { BrowserTab, css, open_blank_tab, open_tab }
 import ./helpers { go_to, load, open_and_save, open_job, save_in_form, saved_text, time_shown }

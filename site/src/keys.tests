@@ -1,3 +1,4 @@
+// The keyboard shortcuts.
 import test_tabs { css, open_tab, wait }
 import ./helpers { open_job, time_shown }
 import ./rules/job { Job }

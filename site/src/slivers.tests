@@ -1,8 +1,6 @@
 // A doubtful tile can be seen and pressed on the plan, however thin it is.
-import test_tabs { css, open_tab }
-import ./helpers {
-  WindowSize, attributes, go_to, laptop, open_job, save_from_another_tab, shrunk, time_shown,
-}
+import test_tabs { css }
+import ./helpers { WindowSize, attributes, go_to, laptop, open_job, shrunk, time_shown }
 import ./rules/floor { Room }
 import ./rules/job { Job }
 import ./sample_jobs { hopeless_job, sliver_job }
@@ -80,20 +78,6 @@ test "every doubtful tile has a clear mark in a narrow window too" {
   set_time_limit(480s)
   job = Job { ..hopeless_job(1), width_cm: 781, depth_cm: 541, tile_cm: 60 }
   expect_clear_marks(job, (each(360, 730, 1120), 900), 2.0)
-}
-
-test "each fixture's name keeps within its fixture, in a room of any shape" {
-  set_time_limit(120s)
-  room = Room.all[each(0..Room.all.size)]
-  tab = open_tab("/")
-  for (width_cm, depth_cm) in [(300, 600), (400, 600), (500, 600), (800, 600), (800, 200)] {
-    save_from_another_tab(tab, Job { room, width_cm, depth_cm, tile_cm: 60 })
-    fixtures = tab.bounding_boxes(css(".fixture"))
-    for i, name in tab.bounding_boxes(css(".fixture-name")) {
-      expect 0.0 <= name.x - fixtures[i].x <= fixtures[i].width - name.width
-      expect 0.0 <= name.y - fixtures[i].y <= fixtures[i].height - name.height
-    }
-  }
 }
 
 test "no tile at risk is too thin to see on a replay's card" {

@@ -1,3 +1,4 @@
+// Selecting a doubtful tile and reading its story, the table of those tiles, and the diary.
 import test_tabs { BrowserTab, css, open_tab, wait }
 import ./helpers { attributes, explain, go_to, laptop, open_job, save_from_another_tab, time_shown }
 import ./rules/job { Job, Tiler }

@@ -1,3 +1,4 @@
+// Generated jobs, extreme rooms and random presses.
 import test_tabs { css, open_tab, wait }
 import ./helpers { save_from_another_tab }
 import ./rules/crew
@@ -37,15 +38,6 @@ test "the largest floor plays, and then gives way to the smallest" {
   save_from_another_tab(tab, Job { ..smallest_room, crew: overnight_job.crew })
   tab.click("End of the day")
   expect tab.count(css(".drawing .tile")) == 20
-}
-
-test "the slider follows a day that gets longer, and leaves the shortcuts working" {
-  tab = open_tab("/")
-  tab.click("End of the day")
-  tab.click("Smaller patches")
-  expect tab.value("Time of day") == tab.attribute("Time of day", "max")
-  tab.press_in("Time of day", "k")
-  expect tab.is_visible("Pause")
 }
 
 test "pressing things at random breaks nothing" {

@@ -1,4 +1,4 @@
-// The times of day that the form takes.
+// The start of the day and the times of the stops, as they're set in the form.
 import test_tabs { BrowserTab, css, open_blank_tab, open_tab }
 import ./helpers { attributes, go_to, load, open_and_save, open_job, saved_text, time_shown }
 import ./rules/job { Job, at }
