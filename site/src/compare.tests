@@ -1,6 +1,6 @@
 // The four switches, "By the end" and the sixteen replays.
 import test_tabs { css, open_tab, wait }
-import ./helpers { go_to, switch_on, time_shown }
+import ./helpers { go_to, open_job, switch_on, time_shown }
 import ./rules/cost { Cost }
 import ./rules/crew
 import ./rules/job { Job, Prices, WhatIf }
@@ -133,4 +133,14 @@ test "the table and the timeline go by the limits of the warmer air" {
 
   // Both first buckets were ready at 08:08, and were still in use 84 minutes later.
   expect tab.count(css(".bucket.over[d^='M 34320 -100']")) == 2
+}
+
+test "a figure that a switch doesn't change is called the same" {
+  job = Job { bucket_limit_minutes: 300, patch_limit_minutes: 60 }
+  (what_if, figures) = each(
+    (WhatIf {}, "0 tiles, 1.6 kg, 14:31, $571"),
+    (WhatIf { watches_clocks: true }, "0 tiles same, 1.6 kg same, 14:31 same, $571 same"),
+    (WhatIf { warmer_air: true }, "2 tiles +2, 1.6 kg same, 14:31 same, $621 +$50"),
+  )
+  expect open_job(job, what_if: what_if).texts(css(".ending dd")).join(", ") == figures
 }

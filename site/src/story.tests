@@ -1,7 +1,10 @@
 // Selecting a doubtful tile and reading its story, the table of those tiles, and the diary.
 import test_tabs { BrowserTab, css, open_tab, wait }
-import ./helpers { attributes, explain, go_to, laptop, open_job, save_from_another_tab, time_shown }
-import ./rules/job { Job, Tiler }
+import ./helpers {
+  attributes, explain, go_to, laptop, open_job, save_from_another_tab, time_shown, watch,
+}
+import ./rules/job { Job, Tiler, WhatIf }
+import ./sample_jobs { overnight_job }
 
 with test_tabs
 
@@ -234,4 +237,82 @@ test "a larger patch is only called too big for a tile whose own laying was with
   expect on_the_limit.ends_with("D14 is laid, and looks fine")
   expect explanation_of(tab, "L13").story
     .ends_with("The patch was also too big: steady work alone overran its limit by 3 min 30 s.")
+}
+
+test "a bucket that was too large is blamed on its mixing, and the story adds nothing to that" {
+  tab = open_job(Job { bucket_limit_minutes: 60 }, what_if: WhatIf { cuts_beforehand: true })
+  tab.press("n")
+  expect tab.texts(css("#story h2")) == ["Tile D12"] and time_shown(tab) == "08:43:20"
+  expect tab.texts(css(".verdict")) == ["Its bucket had stood for 60 min 8 s. The limit is 60 min."]
+  expect tab.texts(css("#story li")) == [
+    "08:43 Mixing 22.0 kg More than could be used in time",
+    "08:51 Dev’s bucket is ready",
+    "09:51 The bucket reaches its limit",
+    "09:51 D12 is laid, and looks fine",
+  ]
+
+  shown = explanation_of(tab, "D12")
+  expect shown.story.ends_with("D12 is laid, and looks fine")
+  expect shown.in_table == "Mixing 22.0 kg, at 08:43"
+  expect tab.texts(css(".ending b")) == ["53 tiles", "24.6 kg", "14:30", "$1,936"]
+}
+
+// A10 takes 312 s to lay, which is longer than the patch's limit.
+test "a tile's own laying isn't blamed if its bucket ran out first" {
+  set_time_limit(120s)
+  tab = open_job(Job { ..slow_dev, bucket_limit_minutes: 20 })
+  shown = explanation_of(tab, "A10")
+  expect time_shown(tab) == "08:09:40"
+  expect tab.texts(css(".verdict strong")) == ["21 min 37 s", "5 min 12 s"]
+  expect not shown.story.contains("Laying this tile alone") and not shown.story.contains("too big")
+  expect shown.in_table == "Saw trip with 2 tiles, at 08:09"
+}
+
+test "watching a patch's last tile stops with no patch clock, and the story has the reading" {
+  tab = open_job(Job {})
+  tab.click("Doubtful tile E2")
+  watch(tab)
+  expect time_shown(tab) == "09:28:00" and tab.texts(css(".doing"))[0] == "Spreading for 4 tiles"
+  expect tab.texts(css(".age"))[..2] == ["80 min 00 s", "–"]
+  expect tab.texts(css(".detail"))[1] == "No open patch"
+  expect tab.texts(css(".verdict strong")) == ["29 min 8 s"]
+  go_to(tab, 9, 27, seconds: 59)
+  expect [".age", ".detail", ".limit"].map(part => tab.texts(css(part))[1])
+    == ["29 min 07 s", "1 tile to go", "past its 20 min limit"]
+}
+
+test "the table sorts by a clock's reading, and N still goes by the order of laying" {
+  tab = open_tab("/")
+  heading = css("th button", text: "Patch uncovered")
+  tiles_and_readings = css("tbody tr > :is(:first-child, :last-child)")
+  tab.click(heading)
+  expect tab.texts(tiles_and_readings)[..6]
+    == ["H13", "2 min 7 s", "G12", "3 min 50 s", "H12", "5 min 50 s"]
+  tab.click(heading)
+  expect tab.texts(tiles_and_readings)[..6]
+    == ["B13", "30 min 21 s", "E2", "29 min 8 s", "A13", "28 min 14 s"]
+  tab.press("n")
+  expect tab.texts(css("#story h2")) == ["Tile A11"]
+}
+
+test "a story's times say which day they're on, after midnight" {
+  set_time_limit(120s)
+  tab = open_job(overnight_job)
+  tab.press("p")
+  expect tab.texts(css("#story h2")) == ["Tile T26"] and time_shown(tab) == "day 2, 05:09:30"
+  expect tab.texts(css("#story time"))
+    == ["day 2, 05:04", "day 2, 05:09", "day 2, 05:24", "day 2, 05:26"]
+}
+
+test "an entry in the diary pauses the replay at its time, and selects nothing to watch" {
+  tab = open_tab("/")
+  go_to(tab, 8, 37)
+  tab.click("Play")
+  tab.click("08:12 Dev: Saw trip with 3 tiles")
+  for presses_w in [false, true] {
+    if presses_w { tab.press("w") }
+    wait(1s)
+    expect time_shown(tab) == "08:12:00" and tab.texts(css(".play")) == ["Play"]
+    expect tab.count(css("#story")) == 0
+  }
 }

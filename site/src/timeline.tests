@@ -120,3 +120,13 @@ test "the slider follows a day that gets longer, and leaves the shortcuts workin
   tab.press_in("Time of day", "k")
   expect tab.is_visible("Pause")
 }
+
+test "the left and down arrows go back a minute, and the up arrow goes forward" {
+  tab = open_tab("/")
+  times = ["left", "down", "up"].map(key => {
+    tab.press_in("Time of day", key)
+    time_shown(tab)
+  })
+
+  expect times == ["11:04:00", "11:03:00", "11:04:00"]
+}
