@@ -1,5 +1,5 @@
-import ./day { Culprit }
 import ./job { ClockTime, Prices, StartTime, Tiler, at, hour }
+import ./ledger { MortarClock }
 
 fn tasks_of(worked: Day) -> List<Task> { worked.shifts.flat_map(shift => shift) }
 
@@ -102,7 +102,7 @@ fn expect_the_habits_with_mortar(worked: Day, tiler: Size) {
   for task in worked.shifts[tiler] {
     var is_stiff = 4 * (task.from - mixed_at) > 5 * limits.bucket
     var is_crusted = task.from - spread_at > 2 * limits.patch
-    var most_tiles = job.patch_size(worked.what_if), first_out: Culprit? = none
+    var most_tiles = job.patch_size(worked.what_if), first_out: MortarClock? = none
     var is_worth_hurrying = false
     if allowance is some(seconds) {
       bucket_has = mixed_at + limits.bucket - task.from
@@ -149,7 +149,8 @@ fn expect_the_habits_with_mortar(worked: Day, tiler: Size) {
         expect mortar == left and open.is_empty()
         is_of_no_use = to_lay.is_empty() or left < needed_for(worked, to_lay[..1])
         expect is_stiff or is_of_no_use
-        expect clock == if is_of_no_use or allowance is none { none } else { some(Culprit.bucket) }
+        expect clock
+          == if is_of_no_use or allowance is none { none } else { some(MortarClock.bucket) }
         left = 0.0
       }
       :stopped(stop) => expect open.is_empty() or stop is :phone_call | :delivery
@@ -442,7 +443,8 @@ fn marta_with(names: [Str], bucket_margin: Seconds) -> (Site, List<Size>) {
 const noon = 12 * hour
 
 test "a last tile is hurried from when its allowance won't fit, until hurrying would be too late" {
-  (bucket_margin, clock) = each((-1, Culprit.bucket), (0, Culprit.patch), (1, Culprit.patch))
+  (bucket_margin, clock) =
+    each((-1, MortarClock.bucket), (0, MortarClock.patch), (1, MortarClock.patch))
   (site, tiles) = marta_with(["C3"], bucket_margin)
   good_until = noon + min(0, bucket_margin)
   expect site.choose(0, good_until - 120) == :laying(tiles[0], none)

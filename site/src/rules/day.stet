@@ -1,7 +1,7 @@
 // A day's record: what each tiler did, and what happened to the mortar.
 import ./floor { Floor }
 import ./job { Job, WhatIf }
-import ./ledger { Event, Kilos, Ledger, Seconds }
+import ./ledger { Event, Kilos, Ledger, MortarClock, Seconds }
 
 // Stops that fall due together are taken in this order.
 pub table Stop | is_break: Bool {
@@ -14,20 +14,17 @@ pub table Stop | is_break: Bool {
 // A trip to the saw is a walk there, a wait for the saw to be free, the cuts and a walk back.
 pub data Trip { tiles: List<Size>, wait: Seconds }
 
-// One of the two clocks, as the one that runs out first.
-pub type Culprit = bucket | patch
-
 // `hurried_for` and `forced_by` are none unless the tiler is watching the clocks, and one of them
 // is the reason.
 pub type Activity =
   | cutting_ahead(count: Int)
   | mixing(mortar: Kilos)
   | spreading(tiles: List<Size>)
-  | laying(tile: Size, hurried_for: Culprit?)
+  | laying(tile: Size, hurried_for: MortarClock?)
   | sawing(Trip)
   | stopped(Stop)
-  | scraping(mortar: Kilos, forced_by: Culprit?)
-  | washing(mortar: Kilos, forced_by: Culprit?)
+  | scraping(mortar: Kilos, forced_by: MortarClock?)
+  | washing(mortar: Kilos, forced_by: MortarClock?)
 
 pub data Task { activity: Activity, from: Seconds, to: Seconds }
 

@@ -1,7 +1,7 @@
 // Finds the delay behind a flagged tile.
 import ./clocks { Reading }
-import ./day { Culprit, Day, Task }
-import ./ledger { LaidTile, Seconds }
+import ./day { Day, Task }
+import ./ledger { LaidTile, MortarClock, Seconds }
 
 pub data Finding {
   laid: LaidTile,
@@ -9,7 +9,7 @@ pub data Finding {
   bucket: Reading,
   patch: Reading,
   // The clock that ran out first, and when it was started.
-  culprit: Culprit,
+  culprit: MortarClock,
   started_at: Seconds,
   // This is a hold-up, or else the mixing or spreading of more than could be used in time.
   cause: Task,
@@ -124,12 +124,8 @@ pub fn behind(today: Day, tile: Size) -> Finding? {
   laid = try books.laid.first_where(it => it.tile == tile and it.is_flagged)
   tiler = books.buckets[books.patches[laid.patch].bucket].tiler
   (bucket, patch) = clocks.when_laid(books, laid)
-  (culprit, reading) = if bucket.age - bucket.limit > patch.age - patch.limit {
-    (Culprit.bucket, bucket)
-  } else {
-    (Culprit.patch, patch)
-  }
-
+  culprit = books.first_to_run_out(books.patches[laid.patch])
+  reading = if culprit == :bucket { bucket } else { patch }
   started_at = laid.laid_at - reading.age
   cause = cause_of(today.shifts[tiler], started_at, reading)
   overrun = steady_overrun(today.shifts[tiler], started_at, reading)

@@ -93,13 +93,13 @@ test "14 of the example's doubtful tiles have both causes in warmer air, and non
 // README.md's rule, worked with a stopwatch. `shift` ends with the laying of a late tile, and the
 // answer is the clock that ran out, the task that started it, the task that's blamed, and any
 // overrun of steady work that's named beside a hold-up.
-fn blame_by_stopwatch(shift: [Task], limits: Limits) -> (Culprit, Task, Task, Seconds?)? {
+fn blame_by_stopwatch(shift: [Task], limits: Limits) -> (MortarClock, Task, Task, Seconds?)? {
   mix = try shift.find_last_where(task => task.activity is :mixing(_))
   spread = try shift.find_last_where(task => task.activity is :spreading(_))
   (culprit, first, limit) = if shift[mix].to + limits.bucket < shift[spread].to + limits.patch {
-    (Culprit.bucket, mix, limits.bucket)
+    (MortarClock.bucket, mix, limits.bucket)
   } else {
-    (Culprit.patch, spread, limits.patch)
+    (MortarClock.patch, spread, limits.patch)
   }
 
   var stopwatch = 0, steady = 0, longest = 0, blamed = shift[first]

@@ -7,6 +7,9 @@ pub type Seconds = Int
 // Mortar is counted in the same tenths that are shown, so the figures on the page add up too.
 pub type Kilos = Decimal(1)
 
+// Mortar has two clocks: the age of its bucket, and how long its patch has lain uncovered.
+pub type MortarClock = bucket | patch
+
 // How long mortar stays good in its bucket, and uncovered on the floor.
 pub data Limits { bucket: Seconds, patch: Seconds }
 
@@ -177,6 +180,11 @@ spec fn is_worked_on(before: [Patch], after: [Patch], patch: Size, mortar: Kilos
 // The last second at which a tile can go onto this patch without being flagged.
 pub fn Ledger.good_until(self, patch: Patch) -> Seconds {
   min(patch.spread_at + @limits.patch, @buckets[patch.bucket].mixed_at + @limits.bucket)
+}
+
+// The clock that sets `good_until`. If both run out in the same second, it's the patch's.
+pub fn Ledger.first_to_run_out(self, patch: Patch) -> MortarClock {
+  if @good_until(patch) == patch.spread_at + @limits.patch { :patch } else { :bucket }
 }
 
 // The books as they stood at `now`. They're worked out afresh from the start of the day, so they

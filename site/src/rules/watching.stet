@@ -1,8 +1,7 @@
 // How a tiler who watches the clocks judges what can still be laid in time. They foresee no stop or
 // saw trip, and exactly on a limit is in time.
-import ./day { Culprit }
 import ./job { Job, Name, Tiler, WhatIf }
-import ./ledger { Ledger, Limits, Patch, Seconds }
+import ./ledger { Ledger, Limits, MortarClock, Patch, Seconds }
 
 // The time that a watching tiler allows for each tile.
 pub type Allowance = Seconds where it > 0
@@ -77,13 +76,11 @@ pub spec fn has_time_to_watch(job: Job, what_if: WhatIf, tiler: Tiler) -> Bool {
 }
 
 // The first of a patch's clocks to run out, if a tile that went down at `time` would be too late.
-pub fn runs_out_before(books: Ledger, patch: Patch, time: Seconds) -> Culprit? {
+pub fn runs_out_before(books: Ledger, patch: Patch, time: Seconds) -> MortarClock? {
   spec bucket_ends = books.buckets[patch.bucket].mixed_at + books.limits.bucket
   spec patch_ends = patch.spread_at + books.limits.patch
   claim (result is not none) == (time > bucket_ends or time > patch_ends)
   claim if result is some(clock) { (clock == :bucket) == (bucket_ends < patch_ends) }
 
-  good_until = books.good_until(patch)
-  if time <= good_until { return none }
-  if good_until == patch.spread_at + books.limits.patch { :patch } else { :bucket }
+  if time > books.good_until(patch) { books.first_to_run_out(patch) } else { none }
 }

@@ -86,7 +86,7 @@ test "a tiler can watch until one tile doesn't fit in a just-mixed bucket's limi
 test "a scrape names the clock that runs out first, or the patch's on a tie" {
   // Marta's bucket is ready at 08:08, and her patch at 08:12. Both run out while she's at the saw.
   (bucket_limit_minutes, clock) =
-    each((23, Culprit.bucket), (24, Culprit.patch), (25, Culprit.patch))
+    each((23, MortarClock.bucket), (24, MortarClock.patch), (25, MortarClock.patch))
   today = crew.work(Job { bucket_limit_minutes, cut_seconds: 200 }, watched)
   expect today.shifts[marta][3].activity == :scraping(4.0, clock)
 }

@@ -1,9 +1,9 @@
 // How times, money, tasks and tilers are put into words.
 import ./cost { Dollars }
-import ./day { Activity, Culprit, Stop }
+import ./day { Activity, Stop }
 import ./floor { Floor }
 import ./job { Crew, Name, hour, minute }
-import ./ledger { Seconds }
+import ./ledger { MortarClock, Seconds }
 
 pub fn clock_time(time: Seconds) -> Text {
   "{(time / hour % 24).zero_pad(2)}:{(time / minute % 60).zero_pad(2)}"
@@ -47,8 +47,8 @@ pub fn doing(activity: Activity, floor: Floor) -> Text {
   }
 }
 
-fn reason(culprit: Culprit?) -> Text {
-  if culprit is some(clock) { " for the {clock.name}’s clock" } else { "" }
+fn reason(running_out: MortarClock?) -> Text {
+  if running_out is some(clock) { " for the {clock.name}’s clock" } else { "" }
 }
 
 table stopped_for(stop: Stop) -> Str {
