@@ -95,7 +95,7 @@ fn start_over() {
 pub fn select(tile: Size) {
   found = delay.behind(@today, tile) else return
   @selected_tile = tile
-  skip_to(found.cause.from)
+  skip_to(found.delay.from)
 
   // The tile hasn't been laid at that time, so it can't keep the focus.
   Window.focus("story")
@@ -117,7 +117,7 @@ pub fn clear_selection() { @selected_tile = none }
 // Plays from the delay until the selected tile is down.
 pub fn watch_finding() {
   found = @finding else return
-  skip_to(found.cause.from)
+  skip_to(found.delay.from)
   @head = @head.playing_until(found.laid.laid_at)
   show_lesson(found.tiler)
 }

@@ -20,7 +20,7 @@ test "selecting a doubtful tile jumps to the delay behind it" {
   expect tab.texts(css(".verdict"))
     == ["Its patch had lain uncovered for 29 min 8 s. The limit is 20 min."]
   expect tab.texts(css("#story time")) == ["08:58", "09:10", "09:18", "09:28"]
-  expect tab.texts(css(".cost")) == ["14 min lost"]
+  expect tab.texts(css(".remark")) == ["14 min lost"]
 
   // E2's corner is at (400, 1600), and the middle of the line is 16 mm outside it.
   expect attributes(tab, ".selection", ["x", "y"]) == ["384", "1584"]
@@ -43,7 +43,7 @@ test "a tile on an old bucket leads back to the delivery, an hour before" {
 test "watching it happen stops as the tile is laid, and Play then goes on" {
   tab = open_tab("/")
   tab.click("Doubtful tile A11")
-  expect tab.texts(css(".cost")) == ["12 min 10 s lost, 6 min 40 s of it queuing"]
+  expect tab.texts(css(".remark")) == ["12 min 10 s lost, 6 min 40 s of it queuing"]
   tab.click("Watch it happen")
   wait(2s)
   tab.click("Watch it happen")
@@ -95,7 +95,7 @@ test "a story starts with the spreading only if the patch was too large" {
   tab.click("Doubtful tile D4")
   expect time_shown(tab) == "08:36:22"
   expect tab.texts(css("#story time")) == ["08:36", "08:40", "08:53", "08:54"]
-  expect tab.texts(css(".cost")) == ["More than could be covered in time"]
+  expect tab.texts(css(".remark")) == ["More than could be covered in time"]
 }
 
 // Dev's bucket was ready at 11:56:19 and his patch at 13:07:42, and I14 was down at 13:25:06.

@@ -3,6 +3,22 @@ import ./clocks { Reading }
 import ./day { Day, Task }
 import ./ledger { LaidTile, MortarClock, Seconds }
 
+// How far past a clock's limit something went.
+pub type Overrun = Seconds where it > 0
+
+// What a flagged tile is blamed on. A hold-up is a saw trip, a stop or a scraping.
+pub type Blame =
+  // Steady work alone would have been in time.
+  | hold_up
+  // Steady work alone passed the limit too, so the patch or the bucket was also too big.
+  | hold_up_and_size(Overrun)
+  // Laying this one tile also took longer than the patch's limit.
+  | hold_up_and_laying(Overrun)
+  // More was mixed or spread than could be used in time.
+  | size
+  // Laying this one tile took longer than the patch's limit, so no smaller patch would have done.
+  | laying(Overrun)
+
 pub data Finding {
   laid: LaidTile,
   tiler: Size,
@@ -11,14 +27,13 @@ pub data Finding {
   // The clock that ran out first, and when it was started.
   culprit: MortarClock,
   started_at: Seconds,
-  // This is a hold-up, or else the mixing or spreading of more than could be used in time.
-  cause: Task,
-  // If a hold-up is blamed, and steady work alone passed the limit too, this is by how long.
-  too_big_by: Seconds?,
-  // If the patch's clock is the culprit, and laying this tile alone passed its limit, this is by
-  // how long. No smaller patch would have saved the tile, so the patch's size isn't blamed.
-  laying_overrun: Seconds?,
+  blame: Blame,
+  // The task that selecting the tile jumps to. It's the hold-up if `blame` has one, and otherwise
+  // the mixing or the spreading that started the clock.
+  delay: Task,
 }
+  // A tile's own laying is only ever held against the patch's clock.
+  where culprit == :patch or blame is not :laying(_) | :hold_up_and_laying(_)
 
 pub fn Finding.reading(self) -> Reading {
   if @culprit == :bucket { @bucket } else { @patch }
@@ -68,7 +83,13 @@ pub fn behind(today: Day, tile: Size) -> Finding? {
   }
 
   claim if result is some(found) {
-    is_to_blame(found.cause, today.shifts[found.tiler], found.started_at, found.reading())
+    is_to_blame(found.delay, today.shifts[found.tiler], found.started_at, found.reading())
+  }
+
+  // The blame has a hold-up exactly when the delay is one.
+  claim if result is some(found) {
+    (found.blame is :hold_up | :hold_up_and_size(_) | :hold_up_and_laying(_))
+      == is_delay_within(found.delay, found.started_at, found.reading().age - 1)
   }
 
   // The tile's own laying is named exactly when it took longer than the limit of a patch that's the
@@ -77,10 +98,10 @@ pub fn behind(today: Day, tile: Size) -> Finding? {
     any task in today.shifts[found.tiler] {
       is_laying_of(task, found.laid)
         and if found.culprit == :patch and task.to - task.from > closing.limits.patch {
-          found.laying_overrun is some(overrun)
+          found.blame is :laying(overrun) | :hold_up_and_laying(overrun)
             and overrun == task.to - task.from - closing.limits.patch
         } else {
-          found.laying_overrun is none
+          found.blame is not :laying(_) | :hold_up_and_laying(_)
         }
     }
   }
@@ -90,34 +111,33 @@ pub fn behind(today: Day, tile: Size) -> Finding? {
   claim if result is some(found) {
     (age, limit) = (found.reading().age, found.reading().limit)
     steady = steady_work(today.shifts[found.tiler], found.started_at, age)
-    if is_delay_within(found.cause, found.started_at, age - 1)
+    if is_delay_within(found.delay, found.started_at, age - 1)
         and steady > limit
-        and found.laying_overrun is none {
-      found.too_big_by is some(overrun) and overrun == steady - limit
+        and found.blame is not :laying(_) | :hold_up_and_laying(_) {
+      found.blame is :hold_up_and_size(overrun) and overrun == steady - limit
     } else {
-      found.too_big_by is none
+      found.blame is not :hold_up_and_size(_)
     }
   }
 
   // A patch is only called too big if a smaller one could have had time for the tile.
-  claim if result is some(found) and found.culprit == :patch and found.too_big_by is not none {
+  claim if result is some(found)
+      and found.culprit == :patch
+      and found.blame is :size | :hold_up_and_size(_) {
     any task in today.shifts[found.tiler] {
       is_laying_of(task, found.laid) and task.to - task.from <= closing.limits.patch
     }
   }
 
   // A hold-up is never blamed alone for a tile that would have been late with no hold-ups.
-  claim if result is some(found)
-      and found.cause.to != found.started_at
-      and found.too_big_by is none
-      and found.laying_overrun is none {
+  claim if result is some(found) and found.blame is :hold_up {
     steady_work(today.shifts[found.tiler], found.started_at, found.reading().age)
       <= found.reading().limit
   }
 
   // Nobody is blamed for a clock that hadn't run out, or for another tiler's task.
   claim if result is some(found) {
-    found.reading().age > found.reading().limit and today.shifts[found.tiler].has(found.cause)
+    found.reading().age > found.reading().limit and today.shifts[found.tiler].has(found.delay)
   }
 
   books = today.closing
@@ -127,13 +147,20 @@ pub fn behind(today: Day, tile: Size) -> Finding? {
   culprit = books.first_to_run_out(books.patches[laid.patch])
   reading = if culprit == :bucket { bucket } else { patch }
   started_at = laid.laid_at - reading.age
-  cause = cause_of(today.shifts[tiler], started_at, reading)
-  overrun = steady_overrun(today.shifts[tiler], started_at, reading)
-  has_both_causes = holds_up(cause, started_at, laid.laid_at) and overrun > 0
-  excess = laying_of(today.shifts[tiler], laid).length() - patch.limit
-  laying_overrun = if culprit == :patch and excess > 0 { some(excess) } else { none }
-  too_big_by = if has_both_causes and laying_overrun is none { some(overrun) } else { none }
-  Finding { laid, tiler, bucket, patch, culprit, started_at, cause, too_big_by, laying_overrun }
+  shift = today.shifts[tiler]
+  delay = delay_in(shift, started_at, reading)
+  is_held_up = holds_up(delay, started_at, laid.laid_at)
+  laying_over = laying_of(shift, laid).length() - patch.limit
+  steady_over = steady_overrun(shift, started_at, reading)
+  blame: Blame = if culprit == :patch and laying_over > 0 {
+    if is_held_up { :hold_up_and_laying(laying_over) } else { :laying(laying_over) }
+  } else if is_held_up {
+    if steady_over > 0 { :hold_up_and_size(steady_over) } else { :hold_up }
+  } else {
+    :size
+  }
+
+  Finding { laid, tiler, bucket, patch, culprit, started_at, blame, delay }
 }
 
 fn laying_of(shift: [Task], laid: LaidTile) -> Task {
@@ -151,10 +178,9 @@ fn steady_overrun(shift: [Task], started_at: Seconds, reading: Reading) -> Secon
   reading.age - lost - reading.limit
 }
 
-// The longest hold-up to begin while the mortar was still good is blamed, unless steady work alone
-// would have overrun the limit by more than that. Then the fault was in the task that started the
-// clock.
-fn cause_of(shift: [Task], started_at: Seconds, reading: Reading) -> Task {
+// The delay is the longest hold-up to begin while the mortar was still good, unless steady work
+// alone would have overrun the limit by more than that. Then it's the task that started the clock.
+fn delay_in(shift: [Task], started_at: Seconds, reading: Reading) -> Task {
   claim shift.has(result) and is_to_blame(result, shift, started_at, reading)
 
   overrun = steady_overrun(shift, started_at, reading)

@@ -7,8 +7,8 @@ import ./words
 fn blame(job: Job, name: Str) -> Text? {
   today = crew.work(job, WhatIf {})
   found = try behind(today, try today.floor.tiles.find_where(tile => tile.name() == name))
-  doing = words.doing(found.cause.activity, today.floor)
-  "{job.crew[found.tiler].name}'s {found.culprit.name}: {doing} at {words.time_of_day(found.cause.from)}"
+  doing = words.doing(found.delay.activity, today.floor)
+  "{job.crew[found.tiler].name}'s {found.culprit.name}: {doing} at {words.time_of_day(found.delay.from)}"
 }
 
 test "a late tile is put down to the longest hold-up on the clock that ran out" {
@@ -31,8 +31,8 @@ test "a patch or a bucket that was too large is blamed itself" {
     Task { activity: :laying(0, none), from: 15, to: 115 },
   ]
 
-  expect cause_of(shift, 10, Reading { age: 105, limit: 95 }) == shift[1]
-  expect cause_of(shift, 10, Reading { age: 105, limit: 94 }) == shift[0]
+  expect delay_in(shift, 10, Reading { age: 105, limit: 95 }) == shift[1]
+  expect delay_in(shift, 10, Reading { age: 105, limit: 94 }) == shift[0]
 }
 
 test "a hold-up isn't blamed if the mortar was already past its limit" {
@@ -43,8 +43,8 @@ test "a hold-up isn't blamed if the mortar was already past its limit" {
     Task { activity: :laying(0, none), from: 70, to: 75 },
   ]
 
-  expect cause_of(shift, 10, Reading { age: 65, limit: 20 }) == shift[1]
-  expect cause_of(shift, 10, Reading { age: 65, limit: 40 }) == shift[2]
+  expect delay_in(shift, 10, Reading { age: 65, limit: 20 }) == shift[1]
+  expect delay_in(shift, 10, Reading { age: 65, limit: 40 }) == shift[2]
 }
 
 test "a hold-up that begins right on the limit can be blamed, since the mortar is still good" {
@@ -67,7 +67,7 @@ test "saw trips, stops and scraping are hold-ups, and the first of two equal one
     Task { activity: :laying(0, none), from: 60, to: 90 },
   ]
 
-  expect cause_of(shift, 10, Reading { age: 80, limit: 70 }) == shift[2]
+  expect delay_in(shift, 10, Reading { age: 80, limit: 70 }) == shift[2]
 }
 
 test "when both clocks have run out, the first to do so is blamed" {
@@ -86,8 +86,9 @@ test "14 of the example's doubtful tiles have both causes in warmer air, and non
   (warmer_air, doubtful, with_both) = each((true, 95, 14), (false, 31, 0))
   today = crew.work(Job {}, WhatIf { warmer_air })
   findings = today.closing.laid.filter_map(laid => behind(today, laid.tile))
-  expect (findings.size, findings.count(it => it.too_big_by is not none)) == (doubtful, with_both)
-  expect findings.all(it => it.laying_overrun is none)
+  expect findings.size == doubtful
+  expect findings.count(it => it.blame is :hold_up_and_size(_)) == with_both
+  expect findings.all(it => it.blame is not :laying(_) | :hold_up_and_laying(_))
 }
 
 // README.md's rule, worked with a stopwatch. `shift` ends with the laying of a late tile, and the
@@ -127,21 +128,24 @@ fn expect_the_right_blame(job: Job, what_if: WhatIf) {
     expect (found is not none) == laid.is_flagged
     finding = found else continue
     shift = today.shifts[finding.tiler]
-    expect shift.has(finding.cause) and finding.cause.to < laid.laid_at
+    expect shift.has(finding.delay) and finding.delay.to < laid.laid_at
 
     until_laid = shift.filter(task => task.to <= laid.laid_at)
     expect until_laid.last()?.activity == :laying(laid.tile, none) and finding.laid == laid
     (culprit, starter, cause, overrun) = blame_by_stopwatch(until_laid, job.limits(what_if))
       else panic("a tile was laid without mortar")
-    expect (finding.culprit, finding.started_at, finding.cause) == (culprit, starter.to, cause)
+    expect (finding.culprit, finding.started_at, finding.delay) == (culprit, starter.to, cause)
 
     // No smaller patch would have saved a tile whose own laying outlasted the patch's limit.
     laying = until_laid[until_laid.size - 1]
     excess = laying.to - laying.from - job.limits(what_if).patch
     if culprit == :patch and excess > 0 {
-      expect finding.too_big_by is none and finding.laying_overrun == excess
+      expect finding.blame
+        == if cause == starter { :laying(excess) } else { :hold_up_and_laying(excess) }
+    } else if overrun is some(seconds) {
+      expect finding.blame == :hold_up_and_size(seconds)
     } else {
-      expect finding.too_big_by == overrun and finding.laying_overrun is none
+      expect finding.blame == if cause == starter { :size } else { :hold_up }
     }
   }
 }
@@ -181,6 +185,8 @@ test "no patch is called too big for its first tile" (job: Job, what_if: WhatIf)
   for i, laid in today.closing.laid {
     found = behind(today, laid.tile) else continue
     is_first = i == 0 or today.closing.laid[i - 1].patch != laid.patch
-    if is_first and found.culprit == :patch { expect found.too_big_by is none }
+    if is_first and found.culprit == :patch {
+      expect found.blame is not :size | :hold_up_and_size(_)
+    }
   }
 }

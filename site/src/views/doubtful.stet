@@ -37,19 +37,20 @@ fn line_for(today: Day, finding: Finding) -> Line {
     tiler: today.job.crew[finding.tiler].name,
     bucket_age: finding.bucket.age,
     patch_age: finding.patch.age,
-    cause: causes_of(today, finding),
+    cause: delay_in_words(today, finding),
   }
 }
 
-fn causes_of(today: Day, finding: Finding) -> Text {
-  cause = finding.cause
-  blamed = "{words.doing(cause.activity, today.floor)}, at {words.time_of_day(cause.from)}"
-  if finding.laying_overrun is some(excess) {
-    return "{blamed}, and laying it alone took {words.length(excess)} too long"
+fn delay_in_words(today: Day, finding: Finding) -> Text {
+  task = finding.delay
+  named = "{words.doing(task.activity, today.floor)}, at {words.time_of_day(task.from)}"
+  match finding.blame {
+    :hold_up | :size => named
+    :hold_up_and_size(overrun) =>
+      "{named}, and the {finding.culprit.name} was too big by {words.length(overrun)}"
+    :laying(overrun) | :hold_up_and_laying(overrun) =>
+      "{named}, and laying it alone took {words.length(overrun)} too long"
   }
-
-  overrun = finding.too_big_by else return blamed
-  "{blamed}, and the {finding.culprit.name} was too big by {words.length(overrun)}"
 }
 
 fn lines_for(today: Day) -> List<Line> {

@@ -3,7 +3,7 @@ header { display: flex; align-items: center; gap: 0.25rem; }
 h2 { margin-right: auto; font-size: 1.2rem; }
 strong { color: var(--late); }
 .hint { padding: 0.4rem 0.7rem; background: var(--desk); border-radius: var(--radius); }
-.cost { display: block; }
+.remark { display: block; }
 
 /* The entries hang on a thread, and each bead fills once its time has come. */
 ol { padding: 0; list-style: none; }

@@ -2,8 +2,9 @@
 import icons { Icon }
 import ../replay
 import ../rules/clocks { Reading }
+import ../rules/day { Task }
 import ../rules/delay { Finding }
-import ../rules/ledger { Seconds }
+import ../rules/ledger { MortarClock, Seconds }
 import ../rules/words
 import ./plan
 
@@ -11,8 +12,6 @@ const diary_length = 6
 
 pub view Story(finding: Finding) {
   tile = replay.today.floor.tiles[finding.laid.tile].name()
-  name = replay.today.job.crew[finding.tiler].name
-  was_too_much = finding.cause.from < finding.started_at
 
   <section id="story" tabindex="-1" aria-label="What went wrong with tile {tile}">
     <header>
@@ -31,26 +30,13 @@ pub view Story(finding: Finding) {
     <Verdict lead="Its bucket had stood for" reading={finding.bucket}/>
     <Verdict lead="Its patch had lain uncovered for" reading={finding.patch}/>
     <ol>
-      if was_too_much { <Cause finding={finding}/> }
-      <Entry time={finding.started_at}>"{name}’s {finding.culprit.name} is ready"</Entry>
-      if not was_too_much { <Cause finding={finding}/> }
+      <Beginning finding={finding}/>
       <Entry time={finding.started_at + finding.reading().limit}>
         "The {finding.culprit.name} reaches its limit"
       </Entry>
       <Entry time={finding.laid.laid_at}>"{tile} is laid, and looks fine"</Entry>
     </ol>
-    if finding.too_big_by is some(overrun) {
-      <p class="too-big">
-        <strong>"The {finding.culprit.name} was also too big"</strong>
-        ": steady work alone overran its limit by {words.length(overrun)}."
-      </p>
-    }
-    if finding.laying_overrun is some(overrun) {
-      <p>
-        <strong>"Laying this tile alone"</strong>
-        " took {words.length(overrun)} longer than the patch’s limit."
-      </p>
-    }
+    <Postscript finding={finding}/>
   </section>
 }
 
@@ -64,23 +50,66 @@ view Verdict(lead: Str, reading: Reading) {
   }
 }
 
-view Cause(finding: Finding) {
-  task = finding.cause
+// The delay and the start of the clock, in the order that they came.
+view Beginning(finding: Finding) {
+  match finding.blame {
+    :hold_up | :hold_up_and_size(_) | :hold_up_and_laying(_) => {
+      <ClockStarts finding={finding}/>
+      <Delay task={finding.delay} remark={time_lost(finding.delay)}/>
+    }
+    :size => {
+      <Delay task={finding.delay} remark={too_much(finding.culprit)}/>
+      <ClockStarts finding={finding}/>
+    }
+    :laying(_) => {
+      <Delay task={finding.delay}/>
+      <ClockStarts finding={finding}/>
+    }
+  }
+}
 
+view ClockStarts(finding: Finding) {
+  name = replay.today.job.crew[finding.tiler].name
+
+  <Entry time={finding.started_at}>"{name}’s {finding.culprit.name} is ready"</Entry>
+}
+
+view Delay(task: Task, remark: Str? = none) {
   <Entry time={task.from}>
     <strong>{words.doing(task.activity, replay.today.floor)}</strong>
-    if cost_of(finding) is some(cost) { <span class="cost aside">{cost}</span> }
+    if remark is some(text) { <span class="remark aside">{text}</span> }
   </Entry>
 }
 
-fn cost_of(finding: Finding) -> Text? {
-  lost = "{words.length(finding.cause.length())} lost"
-  match finding.cause.activity {
-    :mixing(_) => "More than could be used in time"
-    :spreading(_) if finding.laying_overrun is not none => none
-    :spreading(_) => "More than could be covered in time"
+fn time_lost(hold_up: Task) -> Text {
+  lost = "{words.length(hold_up.length())} lost"
+  match hold_up.activity {
     :sawing(trip) if trip.wait > 0 => "{lost}, {words.length(trip.wait)} of it queuing"
     else => lost
+  }
+}
+
+table too_much(clock: MortarClock) -> Str {
+  :bucket => "More than could be used in time"
+  :patch  => "More than could be covered in time"
+}
+
+// Whatever is blamed that the entries don't show.
+view Postscript(finding: Finding) {
+  match finding.blame {
+    :hold_up | :size => {}
+    :hold_up_and_size(overrun) => {
+      <p class="too-big">
+        <strong>"The {finding.culprit.name} was also too big"</strong>
+        ": steady work alone overran its limit by {words.length(overrun)}."
+      </p>
+    }
+    :laying(overrun) | :hold_up_and_laying(overrun) => {
+      <p>
+        <strong>"Laying this tile alone"</strong>
+        " took {words.length(overrun)} longer than the patch’s limit."
+      </p>
+    }
   }
 }
 

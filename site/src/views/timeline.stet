@@ -144,9 +144,9 @@ view Lane(tiler: Size) {
     if replay.finding is some(finding) and finding.tiler == tiler {
       <rect
         class="cause"
-        x={finding.cause.from}
+        x={finding.delay.from}
         y="-162"
-        width={finding.cause.length()}
+        width={finding.delay.length()}
         height="209"
       />
     }
