@@ -1,13 +1,12 @@
 // Invents a day by having the crew work through the job. Unless they watch the clocks, they only
 // throw mortar away once it looks bad, which is well after it has gone bad.
-import random
 import ./day { Activity, Day, Stop, Task, Trip }
-import ./floor { Floor }
-import ./job { Job, Prices, WhatIf, minute }
-import ./ledger { Change, Event, Kilos, Ledger, Seconds }
+import ./job { Job, Prices, WhatIf }
+import ./ledger { Change, Event, Ledger, Seconds }
+import ./mortar { batch_for, mortar_for, next_patch }
+import ./stops
+import ./timing
 import ./watching { Allowance }
-
-const grams_per_square_meter = 5000
 
 // The crew notice these at a percentage of the limit.
 const stiff_bucket_percent = 125
@@ -144,53 +143,13 @@ fn Site.new(job: Job, what_if: WhatIf) -> Site {
   routes = floor.routes(job.crew.size)
   workers = List.filled_by(routes.size, tiler => {
     allowance = watching.allowance_for(job, what_if, job.crew[tiler])
-    Worker { route: routes[tiler], stops_to_come: stops_for(job, tiler), allowance }
+    Worker { route: routes[tiler], stops_to_come: stops.of_tiler(job, tiler), allowance }
   })
 
   shifts = List.filled(workers.size, List<Task>())
   closing = Ledger(job.limits(what_if))
   finish = job.start.seconds()
   Site { day: Day { job, what_if, floor, shifts, events: [], closing, finish }, workers }
-}
-
-fn stops_for(job: Job, tiler: Int) -> List<Stop> {
-  // Everyone has the breaks. The first tiler takes the call, and the last unloads the delivery.
-  claim result.has(:coffee) == (job.coffee_minutes > 0)
-  claim result.has(:lunch) == (job.lunch_minutes > 0)
-  claim result.has(:phone_call) == (job.phone_minutes > 0 and tiler == 0)
-  claim result.has(:delivery) == (job.delivery_minutes > 0 and tiler + 1 == job.crew.size)
-
-  Stop.all.filter(stop => stop_length(job, stop) > 0).filter(stop => match stop {
-    :phone_call => tiler == 0
-    :delivery => tiler == job.crew.size - 1
-    :coffee | :lunch => true
-  })
-}
-
-fn stop_length(job: Job, stop: Stop) -> Seconds {
-  match stop {
-    :phone_call => job.phone_minutes * minute
-    :coffee => job.coffee_minutes * minute
-    :delivery => job.delivery_minutes * minute
-    :lunch => job.lunch_minutes * minute
-  }
-}
-
-// A stop falls due at the same time however the day is replayed.
-fn due_time(job: Job, stop: Stop) -> Seconds {
-  match stop {
-    :phone_call => job.phone_due.seconds()
-    :coffee => job.coffee_due.seconds()
-    :delivery => job.delivery_due.seconds()
-    :lunch => job.lunch_due.seconds()
-  }
-}
-
-fn mortar_for(floor: Floor, tiles: [Size]) -> Kilos {
-  tiles.sum(tile => {
-    grams = floor.tiles[tile].area() * grams_per_square_meter / 1_000_000
-    Kilos.units(max(1, grams.ceil_div(100)))
-  })
 }
 
 fn Site.first_to_finish(self) -> (Size, Task)? {
@@ -223,7 +182,7 @@ fn Site.begin_next(edit self, tiler: Size, now: Seconds) {
   claim identical(@day, old @day)
 
   activity = @choose(tiler, now) else return
-  to = now + @time_for(tiler, activity)
+  to = now + timing.time_for(@day.job, @day.job.crew[tiler], activity)
   if activity is :sawing(_) { @saw_free_at = to - @day.job.walk_seconds }
   @workers[tiler].task = Task { activity, from: now, to }
 }
@@ -272,12 +231,11 @@ fn Site.choose(self, tiler: Size, now: Seconds) -> Activity? {
     return :washing(@day.closing.buckets[try worker.bucket].mortar, none)
   }
 
-  // A break waits until the patch is covered, but a call or a delivery doesn't.
-  ready = worker.stops_to_come.filter(stop => {
-    due_time(@day.job, stop) <= now and (worker.patch is none or not stop.is_break)
-  })
+  has_open_patch = worker.patch is not none
+  if stops.next(@day.job, worker.stops_to_come, has_open_patch, now) is some(stop) {
+    return :stopped(stop)
+  }
 
-  if ready.min_by(it => (due_time(@day.job, it), Int(it))) is some(stop) { return :stopped(stop) }
   if worker.patch is some(patch) { @cover(tiler, patch, now) } else { @prepare(worker, now) }
 }
 
@@ -344,7 +302,7 @@ fn Site.cover(self, tiler: Size, number: Size, now: Seconds) -> Activity {
     if watching.runs_out_before(@day.closing, patch, now + seconds) is some(clock) {
       // After a stop or a saw trip it can be too late even to hurry, and the tile would be
       // doubtful.
-      down_at = now + watching.time_to_hurry(@day.job.crew[tiler])
+      down_at = now + timing.time_to_hurry(@day.job.crew[tiler])
       is_in_time = down_at <= @day.closing.good_until(patch)
       if patch.uncovered is [last] and not @needs_saw(last) and is_in_time {
         return :laying(last, clock)
@@ -389,9 +347,9 @@ fn Site.prepare(self, worker: Worker, now: Seconds) -> Activity {
     watching.is_in_time(@day.job, @day.closing.limits, seconds, bucket_age, spread.size)
   }
 
-  number = worker.bucket else return :mixing(@batch_for(worker.route))
+  number = worker.bucket else return :mixing(batch_for(@day, worker.route))
   bucket = @day.closing.buckets[number]
-  tiles = @next_patch(worker.route, bucket.mortar)
+  tiles = next_patch(@day, worker.route, bucket.mortar)
   if tiles.is_empty() { return :washing(bucket.mortar, none) }
 
   (age, limits) = (now - bucket.mixed_at, @day.closing.limits)
@@ -402,52 +360,6 @@ fn Site.prepare(self, worker: Worker, now: Seconds) -> Activity {
     is_stiff = age * 100 > limits.bucket * stiff_bucket_percent
     if is_stiff { :washing(bucket.mortar, none) } else { :spreading(tiles) }
   }
-}
-
-// A full bucket, or for the last few tiles, enough whole kilos to finish.
-fn Site.batch_for(self, route: [Size]) -> Kilos {
-  kilos_needed = mortar_for(@day.floor, route).units.ceil_div(10)
-  Kilos.units(min(kilos_needed, @day.job.bucket_kilos) * 10)
-}
-
-// A patch ends early where the mortar runs out, or where the route jumps past a fixture.
-fn Site.next_patch(self, route: [Size], mortar: Kilos) -> List<Size> {
-  floor = @day.floor
-  var tiles = List<Size>()
-  for i in 0..min(route.size, @day.job.patch_size(@day.what_if)) {
-    if mortar_for(floor, route[..=i]) > mortar { break }
-    if i > 0 and not tiles.any(tile => floor.tiles[tile].touches(floor.tiles[route[i]])) { break }
-    tiles.push(route[i])
-  }
-
-  tiles
-}
-
-fn Site.time_for(self, tiler: Size, activity: Activity) -> Seconds {
-  // A hurried tile takes three quarters of the laying time, rounded down, whichever tile it is.
-  claim if activity is :laying(_, some(_)) {
-    0 <= 3 * @day.job.crew[tiler].lay_seconds - 4 * result < 4
-  }
-
-  job = @day.job
-  match activity {
-    :cutting_ahead(count) => count * job.cut_seconds
-    :mixing(_) => job.mix_minutes * minute
-    :spreading(tiles) => job.time_to_spread(tiles.size)
-    :laying(tile, none) => job.crew[tiler].lay_seconds * awkwardness(tile) / 100
-    :laying(_, some(_)) => watching.time_to_hurry(job.crew[tiler])
-    :sawing(trip) => 2 * job.walk_seconds + trip.wait + trip.tiles.size * job.cut_seconds
-    :stopped(stop) => stop_length(job, stop)
-    :scraping(mortar, _) => job.set_up_seconds + mortar.units * job.scrape_kilo_seconds / 10
-    :washing(..) => job.wash_minutes * minute
-  }
-}
-
-// Some tiles take longer to bed than others. It's a percentage that goes by the tile alone, so that
-// each replay has the same luck. A watching tiler's allowance covers the worst.
-fn awkwardness(tile: Size) -> Int {
-  var luck = random.new(tile)
-  80 + luck.below(41)
 }
 
 // A task changes the books at the moment that it ends.

@@ -1,5 +1,5 @@
-import ./job { ClockTime, Prices, StartTime, Tiler, at, hour }
-import ./ledger { MortarClock }
+import ./job { ClockTime, Prices, StartTime, Tiler, at, hour, minute }
+import ./ledger { Kilos, MortarClock }
 
 fn tasks_of(worked: Day) -> List<Task> { worked.shifts.flat_map(shift => shift) }
 
@@ -363,31 +363,6 @@ test "cutting beforehand takes its time out of the morning" {
   }
 }
 
-fn stops_taken(worked: Day) -> List<List<Stop>> {
-  worked.shifts.map(shift => {
-    shift.filter_map(task => if task.activity is :stopped(stop) { stop } else { none })
-  })
-}
-
-test "every replay of the example has the same stops" (what_if: WhatIf) {
-  stops = stops_taken(work(Job {}, what_if))
-  expect stops[0] == [:phone_call, :coffee, :lunch]
-  expect stops[1] == [:coffee, :delivery, :lunch]
-}
-
-test "a slower replay can run into a stop that the first day missed" {
-  job = Job { room: :bathroom, width_cm: 430, depth_cm: 340 }
-  expect stops_taken(work(job, WhatIf {}))[1] == []
-  expect stops_taken(work(job, WhatIf { smaller_patches: true }))[1] == [:coffee]
-}
-
-test "of three tilers, the first takes the call and the last unloads the delivery" {
-  // They're slow enough that all are still at work at noon.
-  crew = List.filled_by(3, id => Tiler { id, name: "Tiler {id}", lay_seconds: 300 })
-  expect stops_taken(work(Job { crew }, WhatIf {}))
-    == [[:phone_call, :coffee, :lunch], [:coffee, :lunch], [:coffee, :delivery, :lunch]]
-}
-
 test "stops are taken as they fell due, in any order and with any ties" {
   // All four fall due during the first mix, or else while the first patch is open.
   first = each(1, 13)
@@ -402,15 +377,6 @@ test "stops are taken as they fell due, in any order and with any ties" {
   }
 
   expect_a_sound_day(job, WhatIf {})
-}
-
-test "a break that's waiting for the patch doesn't hold back a call that fell due after it" {
-  // Marta's first patch is open from 08:12, and she has none while she mixes.
-  (coffee_due, phone_due) = (at(8, 13), at(8, 14))
-  expect stops_taken(work(Job { coffee_due, phone_due }, WhatIf {}))[0][..2]
-    == [:phone_call, :coffee]
-  early = Job { coffee_due: at(8, 3), phone_due: at(8, 4) }
-  expect stops_taken(work(early, WhatIf {}))[0][..2] == [:coffee, :phone_call]
 }
 
 test "a bucket is used until it's a quarter past its limit, and a patch until twice its limit" {
@@ -465,39 +431,4 @@ test "a last tile that needs a cut is only hurried once it has been cut" {
   trip = Trip { tiles, wait: 0 }
   site.complete(0, Task { activity: :sawing(trip), from: noon - 330, to: noon - 100 })
   expect site.choose(0, noon - 100) == :laying(tiles[0], :patch)
-}
-
-type Slowness = Int where 1 <= it <= 10
-
-// Every working time is a multiple of `slowness`.
-fn job_at(slowness: Slowness) -> Job {
-  Job {
-    crew: [Tiler { id: 1, name: "Ann", lay_seconds: 30 * slowness }],
-    mix_minutes: slowness,
-    wash_minutes: 2 * slowness,
-    set_up_seconds: 17 * slowness,
-    spread_seconds: 7 * slowness,
-    scrape_kilo_seconds: 20 * slowness,
-    walk_seconds: 11 * slowness,
-    cut_seconds: 13 * slowness,
-    coffee_minutes: 3 * slowness,
-    lunch_minutes: 4 * slowness,
-    phone_minutes: 5 * slowness,
-    delivery_minutes: 6 * slowness,
-  }
-}
-
-test "no part of any task takes a time that the job can't change" (slowness: Slowness) {
-  (quick, slow) = (Site(job_at(1), WhatIf {}), Site(job_at(slowness), WhatIf {}))
-  for what_if in [WhatIf {}, WhatIf { cuts_beforehand: true }, WhatIf { watches_clocks: true }] {
-    for task in tasks_of(work(Job {}, what_if)) {
-      (short, long) = (quick.time_for(0, task.activity), slow.time_for(0, task.activity))
-      match task.activity {
-        // Laying is rounded down to a second, and a wait for the saw is someone else's work.
-        :laying(..) => expect long / slowness == short
-        :sawing(trip) => expect long - trip.wait == (short - trip.wait) * slowness
-        else => expect long == short * slowness
-      }
-    }
-  }
 }

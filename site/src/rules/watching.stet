@@ -2,8 +2,9 @@
 // saw trip, and exactly on a limit is in time.
 import ./job { Job, Name, Tiler, WhatIf }
 import ./ledger { Ledger, Limits, MortarClock, Patch, Seconds }
+import ./timing
 
-// The time that a watching tiler allows for each tile.
+// The time that a watching tiler allows for each tile, which covers the most awkward one.
 pub type Allowance = Seconds where it > 0
 
 // It's none for a tiler who isn't watching.
@@ -13,13 +14,10 @@ pub fn allowance_for(job: Job, what_if: WhatIf, tiler: Tiler) -> Allowance? {
   claim (result is not none) == (what_if.watches_clocks and has_time_to_watch(job, what_if, tiler))
   claim if result is some(seconds) { seconds == wanted }
 
-  allowance = tiler.lay_seconds * 120 / 100
+  allowance = timing.slowest_laying(tiler)
   can_watch = fits(job, job.limits(what_if), allowance, 0, 1)
   if what_if.watches_clocks and can_watch { allowance } else { none }
 }
-
-// The time that a hurried tile takes, however awkward it is.
-pub fn time_to_hurry(tiler: Tiler) -> Seconds { tiler.lay_seconds * 3 / 4 }
 
 // The tilers who are asked to watch the clocks, but for whom the limits are too short.
 pub fn unable(job: Job, what_if: WhatIf) -> List<Name> {
