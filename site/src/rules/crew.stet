@@ -1,6 +1,7 @@
-// Invents a day by having the crew work through the job. Unless they watch the clocks, they only
-// throw mortar away once it looks bad, which is well after it has gone bad.
+// Invents a day by having the crew work through the job. Whichever task ends first is written into
+// the books, and its tiler begins another, which choices.stet picks.
 import ./day { Activity, Day, Stop, Task, Trip }
+import ./habits
 import ./job { Job, Prices, WhatIf }
 import ./ledger { Change, Event, Ledger, Seconds }
 import ./mortar { batch_for, mortar_for, next_patch }
@@ -8,9 +9,7 @@ import ./stops
 import ./timing
 import ./watching { Allowance }
 
-// The crew notice these at a percentage of the limit.
-const stiff_bucket_percent = 125
-const crusted_patch_percent = 200
+part choices
 
 type Worker {
   // The tiles that are still to lay, in order.
@@ -80,64 +79,6 @@ fn work_through(job: Job, what_if: WhatIf) -> Day {
   site.day
 }
 
-// No task ends after the finishing time, and some tiler's last one ends on it.
-spec fn ends_with_its_last_task(today: Day) -> Bool {
-  shifts = today.shifts
-  shifts.all(shift => shift.all(task => task.to <= today.finish))
-    and (shifts.all(shift => shift.is_empty())
-      or shifts.any(shift => shift.last()?.to == today.finish))
-}
-
-// With the switch on, any doubtful tile was laid by a tiler for whom the limits are too short.
-spec fn watching_tilers_are_never_late(today: Day) -> Bool {
-  books = today.closing
-  every laid in books.laid {
-    if laid.is_flagged and today.what_if.watches_clocks {
-      today.job.crew.get(books.buckets[books.patches[laid.patch].bucket].tiler) is some(tiler)
-        and not watching.has_time_to_watch(today.job, today.what_if, tiler)
-    }
-  }
-}
-
-// Nobody hurries with the switch off, or if the limits are too short for them to watch.
-spec fn only_watching_tilers_hurry(today: Day) -> Bool {
-  every number, shift in today.shifts {
-    every task in shift {
-      if task.activity is :laying(_, some(_)) {
-        today.what_if.watches_clocks
-          and today.job.crew.get(number) is some(tiler)
-          and watching.has_time_to_watch(today.job, today.what_if, tiler)
-      }
-    }
-  }
-}
-
-// Their bucket and patch are booked to them.
-spec fn Worker.works_with_own_mortar(self, tiler: Int, books: Ledger) -> Bool {
-  (if @bucket is some(held) {
-    held < books.buckets.size and books.buckets[held].tiler == tiler
-  })
-    and if @patch is some(open) {
-      open < books.patches.size and books.buckets[books.patches[open].bucket].tiler == tiler
-    }
-}
-
-// If they watch the clocks, a tile that they're laying will be down within both limits.
-spec fn Worker.will_be_in_time(self, task: Task, books: Ledger) -> Bool {
-  if @allowance is not none and task.activity is :laying(..) and @patch is some(open) {
-    patch = books.patches[open]
-    task.to - patch.spread_at <= books.limits.patch
-      and task.to - books.buckets[patch.bucket].mixed_at <= books.limits.bucket
-  }
-}
-
-// If they're hurrying a tile, they watch the clocks, and it's all that's uncovered of their patch.
-spec fn Worker.hurries_only_a_last_tile(self, task: Task, books: Ledger) -> Bool {
-  if task.activity is :laying(tile, some(_)) {
-    @allowance is not none and @patch is some(open) and books.patches[open].uncovered == [tile]
-  }
-}
-
 fn Site.new(job: Job, what_if: WhatIf) -> Site {
   floor = job.floor()
   routes = floor.routes(job.crew.size)
@@ -170,12 +111,6 @@ fn Site.first_to_finish(self) -> (Size, Task)? {
   busy.min_by(((_, task)) => task.to)
 }
 
-spec fn Site.is_next_to_end(self, task: Task) -> Bool {
-  @day.finish <= task.to and every worker in @workers {
-    if worker.task is some(other) { task.to <= other.to }
-  }
-}
-
 fn Site.begin_next(edit self, tiler: Size, now: Seconds) {
   proved require now == @day.finish
 
@@ -185,181 +120,6 @@ fn Site.begin_next(edit self, tiler: Size, now: Seconds) {
   to = now + timing.time_for(@day.job, @day.job.crew[tiler], activity)
   if activity is :sawing(_) { @saw_free_at = to - @day.job.walk_seconds }
   @workers[tiler].task = Task { activity, from: now, to }
-}
-
-// It's none when the tiler has nothing left to do.
-fn Site.choose(self, tiler: Size, now: Seconds) -> Activity? {
-  // Nobody stops early, leaves a patch open for a break, or goes home with tiles or a bucket left.
-  spec them = @workers[tiler]
-  claim if result is some(:stopped(stop)) { can_take(them, @day.job, stop, now) }
-  claim if result is none { them.route.is_empty() and them.bucket is none }
-
-  // While there are tiles to lay, a stop that can be taken gives way only to one that's ahead of it
-  // in the queue, or to the cuts that open the day. So a break that has to wait holds nothing back.
-  claim every stop: Stop {
-    if can_take(them, @day.job, stop, now) and not them.route.is_empty() {
-      result is some(:cutting_ahead(_))
-        or (result is some(:stopped(taken))
-          and queue_place(@day.job, taken) <= queue_place(@day.job, stop))
-    }
-  }
-
-  // While there are tiles to lay, a tiler who isn't watching throws mortar away just when it looks
-  // bad, and one who is, just when the next tile wouldn't be in time and can't be hurried.
-  spec books = @day.closing
-  claim if them.patch is some(open) and result is some(:scraping(..) | :laying(..) | :sawing(_)) {
-    (result is some(:scraping(..)))
-      == (is_out_of_time(books, open, them.allowance, now) and not @can_hurry(tiler, open, now))
-  }
-
-  claim if them.bucket is some(held)
-      and not them.route.is_empty()
-      and result is some(:washing(..) | :spreading(_)) {
-    it = books.buckets[held]
-    is_too_old = must_dump(@day, them.allowance, now - it.mixed_at)
-    (result is some(:washing(..)))
-      == (is_too_old or it.mortar < mortar_for(@day.floor, them.route[..1]))
-  }
-
-  worker = @workers[tiler]
-  if now == @day.start() and @day.what_if.cuts_beforehand {
-    cuts = @day.floor.tiles.count(tile => tile.needs_cut)
-    if cuts > 0 { return :cutting_ahead(cuts) }
-  }
-
-  if worker.route.is_empty() {
-    return :washing(@day.closing.buckets[try worker.bucket].mortar, none)
-  }
-
-  has_open_patch = worker.patch is not none
-  if stops.next(@day.job, worker.stops_to_come, has_open_patch, now) is some(stop) {
-    return :stopped(stop)
-  }
-
-  if worker.patch is some(patch) { @cover(tiler, patch, now) } else { @prepare(worker, now) }
-}
-
-// The minute at which a stop falls due, and then its turn in a tie.
-spec fn queue_place(job: Job, stop: Stop) -> (Int, Int) {
-  match stop {
-    :phone_call => (Int(job.phone_due), 1)
-    :coffee => (Int(job.coffee_due), 2)
-    :delivery => (Int(job.delivery_due), 3)
-    :lunch => (Int(job.lunch_due), 4)
-  }
-}
-
-spec fn can_take(worker: Worker, job: Job, stop: Stop, now: Seconds) -> Bool {
-  worker.stops_to_come.has(stop)
-    and queue_place(job, stop).0 * 60 <= now
-    and (worker.patch is none or stop is :phone_call | :delivery)
-}
-
-spec fn is_out_of_time(books: Ledger, open: Size, allowance: Allowance?, now: Seconds) -> Bool {
-  patch_age = now - books.patches[open].spread_at
-  bucket_age = now - books.buckets[books.patches[open].bucket].mixed_at
-  seconds = allowance else return patch_age > 2 * books.limits.patch
-  patch_age + seconds > books.limits.patch or bucket_age + seconds > books.limits.bucket
-}
-
-// They're watching, one tile is left, it needs no trip to the saw, and hurrying would get it down
-// within both limits.
-spec fn Site.can_hurry(self, tiler: Size, open: Size, now: Seconds) -> Bool {
-  (books, patch) = (@day.closing, @day.closing.patches[open])
-  [tile] = patch.uncovered else return false
-  down_at = now + 3 * @day.job.crew[tiler].lay_seconds / 4
-  @workers[tiler].allowance is not none
-    and (not @day.floor.tiles[tile].needs_cut or @day.what_if.cuts_beforehand or @cut.has(tile))
-    and down_at - patch.spread_at <= books.limits.patch
-    and down_at - books.buckets[patch.bucket].mixed_at <= books.limits.bucket
-}
-
-spec fn must_dump(today: Day, allowance: Allowance?, bucket_age: Int) -> Bool {
-  seconds = allowance else return 4 * bucket_age > 5 * today.closing.limits.bucket
-  not watching.is_in_time(today.job, today.closing.limits, seconds, bucket_age, 1)
-}
-
-// What to do with a patch that's open.
-fn Site.cover(self, tiler: Size, number: Size, now: Seconds) -> Activity {
-  // A patch that's out of time has its last tile hurried if it can be, and is otherwise scraped up.
-  spec allowed = @workers[tiler].allowance
-  spec is_pressed = is_out_of_time(@day.closing, number, allowed, now)
-  claim (result is :laying(_, some(_))) == (is_pressed and @can_hurry(tiler, number, now))
-  claim (result is :scraping(..)) == (is_pressed and not @can_hurry(tiler, number, now))
-
-  // Only a watching tiler names a clock, and a hurry names the one that a scrape would have.
-  spec open = @day.closing.patches[number]
-  claim if result is :scraping(_, clock) | :laying(_, clock) {
-    if allowed is some(seconds) {
-      clock == watching.runs_out_before(@day.closing, open, now + seconds)
-    } else {
-      clock is none
-    }
-  }
-
-  patch = @day.closing.patches[number]
-  if @workers[tiler].allowance is some(seconds) {
-    if watching.runs_out_before(@day.closing, patch, now + seconds) is some(clock) {
-      // After a stop or a saw trip it can be too late even to hurry, and the tile would be
-      // doubtful.
-      down_at = now + timing.time_to_hurry(@day.job.crew[tiler])
-      is_in_time = down_at <= @day.closing.good_until(patch)
-      if patch.uncovered is [last] and not @needs_saw(last) and is_in_time {
-        return :laying(last, clock)
-      }
-
-      return :scraping(mortar_for(@day.floor, patch.uncovered), clock)
-    }
-  } else if (now - patch.spread_at) * 100 > @day.closing.limits.patch * crusted_patch_percent {
-    return :scraping(mortar_for(@day.floor, patch.uncovered), none)
-  }
-
-  if not @needs_saw(patch.uncovered[0]) { return :laying(patch.uncovered[0], none) }
-  wait = max(0, @saw_free_at - (now + @day.job.walk_seconds))
-  :sawing(Trip { tiles: patch.uncovered.filter(tile => @needs_saw(tile)), wait })
-}
-
-fn Site.needs_saw(self, tile: Size) -> Bool {
-  @day.floor.tiles[tile].needs_cut and not @day.what_if.cuts_beforehand and not @cut.has(tile)
-}
-
-// What to do between patches.
-fn Site.prepare(self, worker: Worker, now: Seconds) -> Activity {
-  // A bucket is dumped just when it's too low for a tile, or too old. Only a watching tiler names
-  // its clock, and only if it isn't too low.
-  claim (result is :mixing(_)) == (worker.bucket is none)
-  claim if worker.bucket is some(held) and not worker.route.is_empty() {
-    it = @day.closing.buckets[held]
-    if it.mortar < mortar_for(@day.floor, worker.route[..1]) {
-      result == :washing(it.mortar, none)
-    } else if must_dump(@day, worker.allowance, now - it.mixed_at) {
-      result == :washing(it.mortar, if worker.allowance is none { none } else { :bucket })
-    } else {
-      result is :spreading(_)
-    }
-  }
-
-  // A watching tiler only spreads for what would all be laid in time.
-  claim if result is :spreading(spread)
-      and worker.allowance is some(seconds)
-      and worker.bucket is some(held) {
-    bucket_age = now - @day.closing.buckets[held].mixed_at
-    watching.is_in_time(@day.job, @day.closing.limits, seconds, bucket_age, spread.size)
-  }
-
-  number = worker.bucket else return :mixing(batch_for(@day, worker.route))
-  bucket = @day.closing.buckets[number]
-  tiles = next_patch(@day, worker.route, bucket.mortar)
-  if tiles.is_empty() { return :washing(bucket.mortar, none) }
-
-  (age, limits) = (now - bucket.mixed_at, @day.closing.limits)
-  if worker.allowance is some(allowance) {
-    count = watching.tiles_in_time(@day.job, limits, allowance, age, tiles.size)
-    if count == 0 { :washing(bucket.mortar, :bucket) } else { :spreading(tiles[..count]) }
-  } else {
-    is_stiff = age * 100 > limits.bucket * stiff_bucket_percent
-    if is_stiff { :washing(bucket.mortar, none) } else { :spreading(tiles) }
-  }
 }
 
 // A task changes the books at the moment that it ends.
@@ -425,5 +185,71 @@ fn Worker.move_on(edit self, done: Activity, books: Ledger) {
     :washing(..) => @bucket = none
     :stopped(stop) => @stops_to_come.retain(other => other != stop)
     :cutting_ahead(_) | :sawing(_) => {}
+  }
+}
+
+// The rest of this file words the rules for the claims, apart from the code that they check.
+
+// No task ends after the finishing time, and some tiler's last one ends on it.
+spec fn ends_with_its_last_task(today: Day) -> Bool {
+  shifts = today.shifts
+  shifts.all(shift => shift.all(task => task.to <= today.finish))
+    and (shifts.all(shift => shift.is_empty())
+      or shifts.any(shift => shift.last()?.to == today.finish))
+}
+
+// With the switch on, any doubtful tile was laid by a tiler for whom the limits are too short.
+spec fn watching_tilers_are_never_late(today: Day) -> Bool {
+  books = today.closing
+  every laid in books.laid {
+    if laid.is_flagged and today.what_if.watches_clocks {
+      today.job.crew.get(books.buckets[books.patches[laid.patch].bucket].tiler) is some(tiler)
+        and not watching.has_time_to_watch(today.job, today.what_if, tiler)
+    }
+  }
+}
+
+// Nobody hurries with the switch off, or if the limits are too short for them to watch.
+spec fn only_watching_tilers_hurry(today: Day) -> Bool {
+  every number, shift in today.shifts {
+    every task in shift {
+      if task.activity is :laying(_, some(_)) {
+        today.what_if.watches_clocks
+          and today.job.crew.get(number) is some(tiler)
+          and watching.has_time_to_watch(today.job, today.what_if, tiler)
+      }
+    }
+  }
+}
+
+spec fn Site.is_next_to_end(self, task: Task) -> Bool {
+  @day.finish <= task.to and every worker in @workers {
+    if worker.task is some(other) { task.to <= other.to }
+  }
+}
+
+// Their bucket and patch are booked to them.
+spec fn Worker.works_with_own_mortar(self, tiler: Int, books: Ledger) -> Bool {
+  (if @bucket is some(held) {
+    held < books.buckets.size and books.buckets[held].tiler == tiler
+  })
+    and if @patch is some(open) {
+      open < books.patches.size and books.buckets[books.patches[open].bucket].tiler == tiler
+    }
+}
+
+// If they watch the clocks, a tile that they're laying will be down within both limits.
+spec fn Worker.will_be_in_time(self, task: Task, books: Ledger) -> Bool {
+  if @allowance is not none and task.activity is :laying(..) and @patch is some(open) {
+    patch = books.patches[open]
+    task.to - patch.spread_at <= books.limits.patch
+      and task.to - books.buckets[patch.bucket].mixed_at <= books.limits.bucket
+  }
+}
+
+// If they're hurrying a tile, they watch the clocks, and it's all that's uncovered of their patch.
+spec fn Worker.hurries_only_a_last_tile(self, task: Task, books: Ledger) -> Bool {
+  if task.activity is :laying(tile, some(_)) {
+    @allowance is not none and @patch is some(open) and books.patches[open].uncovered == [tile]
   }
 }

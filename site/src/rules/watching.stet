@@ -1,7 +1,9 @@
-// How a tiler who watches the clocks judges what can still be laid in time. They foresee no stop or
-// saw trip, and exactly on a limit is in time.
+// What a tiler who watches the clocks does in place of habits.stet. They go by what can still be
+// laid in time. They foresee no stop or saw trip, and exactly on a limit is in time.
+import ./day { Activity, Day }
 import ./job { Job, Name, Tiler, WhatIf }
-import ./ledger { Ledger, Limits, MortarClock, Patch, Seconds }
+import ./ledger { Bucket, Ledger, Limits, MortarClock, Patch, Seconds }
+import ./mortar { mortar_for }
 import ./timing
 
 // The time that a watching tiler allows for each tile, which covers the most awkward one.
@@ -31,8 +33,51 @@ pub fn unable(job: Job, what_if: WhatIf) -> List<Name> {
   job.crew.filter(tiler => allowance_for(job, what_if, tiler) is none).map(tiler => tiler.name)
 }
 
+// What they do about the age of an open patch. It's none if they carry on as usual.
+pub fn mind_the_patch(
+  today: Day,
+  tiler: Tiler,
+  allowance: Allowance,
+  patch: Patch,
+  next_needs_saw: Bool,
+  now: Seconds,
+) -> Activity? {
+  clock = try runs_out_before(today.closing, patch, now + allowance)
+
+  // After a stop or a saw trip it can be too late even to hurry, and the tile would be doubtful.
+  has_time_to_hurry = now + timing.time_to_hurry(tiler) <= today.closing.good_until(patch)
+  if patch.uncovered is [last] and not next_needs_saw and has_time_to_hurry {
+    return :laying(last, clock)
+  }
+
+  :scraping(mortar_for(today.floor, patch.uncovered), clock)
+}
+
+// The first of a patch's clocks to run out, if a tile that went down at `time` would be too late.
+pub fn runs_out_before(books: Ledger, patch: Patch, time: Seconds) -> MortarClock? {
+  spec bucket_ends = books.buckets[patch.bucket].mixed_at + books.limits.bucket
+  spec patch_ends = patch.spread_at + books.limits.patch
+  claim (result is not none) == (time > bucket_ends or time > patch_ends)
+  claim if result is some(clock) { (clock == :bucket) == (bucket_ends < patch_ends) }
+
+  if time > books.good_until(patch) { books.first_to_run_out(patch) } else { none }
+}
+
+// `tiles` is the usual next patch, which the bucket has enough for.
+pub fn spread_or_dump(
+  today: Day,
+  allowance: Allowance,
+  bucket: Bucket,
+  tiles: [Size],
+  now: Seconds,
+) -> Activity {
+  age = now - bucket.mixed_at
+  count = tiles_in_time(today.job, today.closing.limits, allowance, age, tiles.size)
+  if count == 0 { :washing(bucket.mortar, :bucket) } else { :spreading(tiles[..count]) }
+}
+
 // How many tiles of the usual patch to spread for, from a bucket of this age.
-pub fn tiles_in_time(
+fn tiles_in_time(
   job: Job,
   limits: Limits,
   allowance: Allowance,
@@ -71,14 +116,4 @@ pub spec fn is_in_time(
 
 pub spec fn has_time_to_watch(job: Job, what_if: WhatIf, tiler: Tiler) -> Bool {
   is_in_time(job, job.limits(what_if), tiler.lay_seconds + tiler.lay_seconds / 5, 0, 1)
-}
-
-// The first of a patch's clocks to run out, if a tile that went down at `time` would be too late.
-pub fn runs_out_before(books: Ledger, patch: Patch, time: Seconds) -> MortarClock? {
-  spec bucket_ends = books.buckets[patch.bucket].mixed_at + books.limits.bucket
-  spec patch_ends = patch.spread_at + books.limits.patch
-  claim (result is not none) == (time > bucket_ends or time > patch_ends)
-  claim if result is some(clock) { (clock == :bucket) == (bucket_ends < patch_ends) }
-
-  if time > books.good_until(patch) { books.first_to_run_out(patch) } else { none }
 }

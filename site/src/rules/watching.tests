@@ -1,6 +1,5 @@
 import ./cost { Cost }
 import ./crew
-import ./day { Activity, Day }
 import ./job { Pace, hour, minute }
 import ./words
 
