@@ -6,6 +6,7 @@ import widgets/shortcuts
 import widgets/tooltips
 import ./keys
 import ./replay
+import ./spotlight
 import ./views/compare { Comparison, Switches }
 import ./views/controls { Controls }
 import ./views/doubtful { DoubtfulTiles }
@@ -30,7 +31,7 @@ view Page() {
     keys.perform(chosen)
   }
 
-  <main id="top" on.keydown={hear(event)}>
+  <main id={spotlight.top_id} on.keydown={hear(event)}>
     <Masthead/>
     <div class="board">
       <Switches/>

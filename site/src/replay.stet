@@ -1,4 +1,5 @@
 // The state of the replay. A moment is the day and a second in it, and the rest follows from those.
+// Nothing here scrolls, zooms or moves the focus, which is left to spotlight.stet.
 import storage
 import ./rules/crew
 import ./rules/delay
@@ -15,6 +16,14 @@ pub table Speed | minutes_a_second: Int {
   fast          | 15
 }
 
+const skip_minutes = 10
+
+// The buttons and the keys have the same two skips.
+pub table Skip | label: Str                       | seconds: Seconds {
+  back         | "Back {skip_minutes} minutes"    | -skip_minutes * minute
+  forward      | "Forward {skip_minutes} minutes" | skip_minutes * minute
+}
+
 live saved_job = storage.slot("job", Job {}, on.outside_change: follow_job())
 pub live job = @saved_job.value
 
@@ -22,8 +31,8 @@ pub var what_if = WhatIf {}
 pub var speed = Speed.steady
 var selected_tile: Size? = none
 
-// A zoomed plan follows this, which goes up even if the same tile is selected or watched again.
-pub var times_shown = 0
+// With this off, the floor looks as it does to the crew.
+pub var shows_risk = true
 
 // The work that the time and the selected tile belong to.
 var work_shown = @job.at_usual_prices()
@@ -59,6 +68,8 @@ pub fn play_or_pause() {
 
 pub fn set_speed(chosen: Speed) { @speed = chosen }
 
+pub fn set_shows_risk(is_on: Bool) { @shows_risk = is_on }
+
 // The other day is shown at the same time, or if this one was over, at its own end.
 pub fn suppose(change: WhatIf) {
   (time, was_over) = (@now, @now == @today.finish)
@@ -71,7 +82,6 @@ pub fn play_from_start(change: WhatIf) {
   @what_if = change
   start_over()
   play_or_pause()
-  Window.scroll_to("top")
 }
 
 pub fn change_job(changed: Job) {
@@ -96,20 +106,16 @@ pub fn select(tile: Size) {
   found = delay.behind(@today, tile) else return
   @selected_tile = tile
   skip_to(found.delay.from)
-
-  // The tile hasn't been laid at that time, so it can't keep the focus.
-  Window.focus("story")
-  show_lesson(found.tiler)
-  Window.scroll_into_view("story")
 }
 
-// Steps through the doubtful tiles in the order that they were laid, going round at the ends.
-pub fn select_neighbor(step: Int) {
+// The doubtful tile that's `step` on from the selected one, in the order that they were laid and
+// going round at the ends. It's none on a day that has none.
+pub fn neighbor(step: Int) -> Size? {
   flagged = @today.closing.flagged()
-  if flagged.is_empty() { return }
+  if flagged.is_empty() { return none }
   current = flagged.find_where(laid => laid.tile == @selected_tile)
   next = if current is some(index) { index + step } else { min(step, 0) }
-  select(flagged[next.floor_mod(flagged.size)].tile)
+  flagged[next.floor_mod(flagged.size)].tile
 }
 
 pub fn clear_selection() { @selected_tile = none }
@@ -119,15 +125,6 @@ pub fn watch_finding() {
   found = @finding else return
   skip_to(found.delay.from)
   @head = @head.playing_until(found.laid.laid_at)
-  show_lesson(found.tiler)
-}
-
-// Brings the selected tile and its tiler's clocks into view.
-fn show_lesson(tiler: Size) {
-  @times_shown += 1
-
-  // Each scroll goes only as far as it has to, so if the window can't hold them all, the last wins.
-  for id in ["time-of-day", "tilers", "tiler-{tiler}", "floor-plan"] { Window.scroll_into_view(id) }
 }
 
 task play {

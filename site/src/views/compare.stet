@@ -4,6 +4,7 @@ import ../rules/cost { Dollars }
 import ../rules/job { WhatIf, extra_warmth }
 import ../rules/outcome { Outcome }
 import ../rules/words
+import ../spotlight
 import ./room { Box }
 import ./sheet { outline, tag_for }
 
@@ -112,7 +113,7 @@ view Twin(title: Str, ending: Outcome) {
       <button
         class="small"
         aria-label="Play: {title} at {air} °C{if what_if.watches_clocks { ", watched" } else { "" }}"
-        on.click={replay.play_from_start(what_if)}
+        on.click={spotlight.play_from_start(what_if)}
       >
         "Play"
       </button>

@@ -1,8 +1,8 @@
 // The buttons that play, skip and rewind, and the time of day.
 import icons { Icon }
-import ../replay { Speed }
-import ../rules/job { minute }
+import ../replay { Skip, Speed }
 import ../rules/words
+import ../spotlight
 
 pub view Controls() {
   <div class="controls">
@@ -19,18 +19,18 @@ pub view Controls() {
       }
     </button>
     <div class="skips">
-      <Skip label="Start of the day" on.press={replay.skip_to(replay.today.start())}>
+      <SkipButton label="Start of the day" on.press={replay.skip_to(replay.today.start())}>
         <Icon name={icons.skip_back}/>
-      </Skip>
-      <Skip label="Back 10 minutes" on.press={replay.skip_by(-10 * minute)}>
+      </SkipButton>
+      <SkipButton label={Skip.back.label} on.press={replay.skip_by(Skip.back.seconds)}>
         <Icon name={icons.rewind}/>
-      </Skip>
-      <Skip label="Forward 10 minutes" on.press={replay.skip_by(10 * minute)}>
+      </SkipButton>
+      <SkipButton label={Skip.forward.label} on.press={replay.skip_by(Skip.forward.seconds)}>
         <Icon name={icons.fast_forward}/>
-      </Skip>
-      <Skip label="End of the day" on.press={replay.skip_to(replay.today.finish)}>
+      </SkipButton>
+      <SkipButton label="End of the day" on.press={replay.skip_to(replay.today.finish)}>
         <Icon name={icons.skip_forward}/>
-      </Skip>
+      </SkipButton>
     </div>
     <select aria-label="Speed" value={replay.speed} on.change={replay.set_speed(value)}>
       for speed in Speed.all {
@@ -38,11 +38,11 @@ pub view Controls() {
       }
     </select>
     // It grows at midnight, so it would move any control that came after it.
-    <time id="time-of-day">{words.exact_time(replay.now)}</time>
+    <time id={spotlight.time_id}>{words.exact_time(replay.now)}</time>
   </div>
 }
 
-view Skip(label: Str, children: view(), on.press) {
+view SkipButton(label: Str, children: view(), on.press) {
   <button class="ghost icon" aria-label={label} data-tip={label} on.click={on.press()}>
     children()
   </button>

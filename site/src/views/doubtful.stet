@@ -7,6 +7,7 @@ import ../rules/day { Day }
 import ../rules/delay { Finding }
 import ../rules/ledger { Seconds }
 import ../rules/words
+import ../spotlight
 
 pub data Line {
   number: Size,
@@ -79,7 +80,7 @@ pub view DoubtfulTiles() {
             <button
               class="link row-link"
               aria-label="Explain tile {line.tile}"
-              on.click={replay.select(line.number)}
+              on.click={spotlight.select(line.number)}
             >
               {line.tile}
             </button>

@@ -5,15 +5,13 @@ import ../replay
 import ../rules/clocks { Freshness }
 import ../rules/floor { Floor, Rect }
 import ../rules/ledger { LaidTile }
+import ../spotlight
 import ./framing
 import ./room { Box, Dimensions, Walls }
 import ./sheet {
   Sheet, footprint, largest_piece, outline, selection_width, sheet_height, sheet_width, tag_for,
 }
 import ./yard { Markers, Yard }
-
-// With this off, the floor looks as it does to the crew.
-pub var shows_risk = true
 
 live ground = replay.today.floor
 live paper = Sheet(@ground)
@@ -23,8 +21,8 @@ live to_millimeters = "translate({@paper.left} {@paper.top}) scale({@paper.scale
 pub view Plan() {
   var zoom = Zoom()
 
-  task follow_the_tile {
-    restart on replay.times_shown
+  task frame_the_tile {
+    restart on spotlight.framing_requests
 
     finding = replay.finding else return
     if @zoom.scale == 1.0 { return }
@@ -34,7 +32,7 @@ pub view Plan() {
   }
 
   <section class="plan" aria-label="The floor">
-    <Zoomable id="floor-plan" label="Floor plan" zoom={edit @zoom} most={4.0}>
+    <Zoomable id={spotlight.plan_id} label="Floor plan" zoom={edit @zoom} most={4.0}>
       <svg class="drawing" viewBox="0 0 {sheet_width} {sheet_height}">
         <g transform={@to_millimeters}>
           <ChalkLines floor={@ground}/>
@@ -43,7 +41,7 @@ pub view Plan() {
         </g>
         <Walls floor={@ground} paper={@paper}/>
         <Dimensions floor={@ground} paper={@paper}/>
-        if @shows_risk { <Tags/> }
+        if replay.shows_risk { <Tags/> }
         <Selection/>
         <Yard paper={@paper}/>
         <Markers paper={@paper}/>
@@ -64,7 +62,7 @@ view OpenMortar() {
   for i, patch in replay.books.patches key i {
     for number in patch.uncovered {
       tile = @ground.tiles[number]
-      state = if @shows_risk {
+      state = if replay.shows_risk {
         clocks.worse_of(replay.books, patch, replay.now)
       } else {
         Freshness.fresh
@@ -78,7 +76,7 @@ view OpenMortar() {
 view Laid(laid: LaidTile) {
   tile = @ground.tiles[laid.tile]
 
-  if not (laid.is_flagged and @shows_risk) {
+  if not (laid.is_flagged and replay.shows_risk) {
     <Box class="tile" data-tile={tile.name()} of={outline(@ground, tile)}/>
   } else if @tags[laid.tile] is none {
     <Doubtful laid={laid} piece={largest_piece(tile)}>
@@ -90,7 +88,7 @@ view Laid(laid: LaidTile) {
       role="presentation"
       data-tile={tile.name()}
       of={outline(@ground, tile)}
-      on.click={replay.select(laid.tile)}
+      on.click={spotlight.select(laid.tile)}
     />
   }
 }
@@ -117,8 +115,8 @@ view Doubtful(laid: LaidTile, piece: Rect, children: view()) {
     tabindex="-1"
     aria-label="Doubtful tile {tile.name()}"
     data-tile={tile.name()}
-    on.click={replay.select(laid.tile)}
-    on.keydown.enter={replay.select(laid.tile)}
+    on.click={spotlight.select(laid.tile)}
+    on.keydown.enter={spotlight.select(laid.tile)}
   >
     children()
     <g transform="translate({piece.x + piece.width / 2} {piece.y + piece.height / 2}) scale({size})">
@@ -148,16 +146,24 @@ view Marks(for_bucket: Bool = false, for_patch: Bool = false) {
 view Key() {
   <div class="key aside">
     <Sample look="mortar is-fresh" label="Fresh"/>
-    if @shows_risk {
+    if replay.shows_risk {
       <Sample look="mortar is-near_limit" label="Near limit"/>
       <Sample look="mortar is-over_limit" label="Past limit"/>
     }
     <Sample look="tile" label="Laid"/>
-    if @shows_risk {
+    if replay.shows_risk {
       <Sample look="tile flagged" label="Patch too old" for_patch={true}/>
       <Sample look="tile flagged" label="Bucket too old" for_bucket={true}/>
     }
-    <label><input type="checkbox" role="switch" checked={edit @shows_risk}/>"Show risk"</label>
+    <label>
+      <input
+        type="checkbox"
+        role="switch"
+        checked={replay.shows_risk}
+        on.change={replay.set_shows_risk(checked)}
+      />
+      "Show risk"
+    </label>
   </div>
 }
 

@@ -6,17 +6,17 @@ import ../rules/day { Task }
 import ../rules/delay { Finding }
 import ../rules/ledger { MortarClock, Seconds }
 import ../rules/words
-import ./plan
+import ../spotlight
 
 const diary_length = 6
 
 pub view Story(finding: Finding) {
   tile = replay.today.floor.tiles[finding.laid.tile].name()
 
-  <section id="story" tabindex="-1" aria-label="What went wrong with tile {tile}">
+  <section id={spotlight.story_id} tabindex="-1" aria-label="What went wrong with tile {tile}">
     <header>
       <h2>"Tile {tile}"</h2>
-      <button class="small" on.click={replay.watch_finding()}>
+      <button class="small" on.click={spotlight.watch()}>
         <Icon name={icons.play}/>"Watch it happen"
       </button>
       <button
@@ -118,7 +118,7 @@ pub view Diary() {
 
   <section class="diary" aria-label="Diary">
     <p class="hint">
-      if not plan.shows_risk {
+      if not replay.shows_risk {
         "This is the floor as the crew sees it. Turn on Show risk to see more."
       } else if today.closing.flagged().is_empty() {
         "Every tile goes down in time on this day."

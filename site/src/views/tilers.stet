@@ -3,10 +3,11 @@ import ../replay
 import ../rules/clocks { Reading }
 import ../rules/job { minute }
 import ../rules/words
+import ../spotlight
 import ./yard { Disc }
 
 pub view Tilers() {
-  <section id="tilers" class="tilers" aria-label="The crew and their clocks">
+  <section id={spotlight.crew_id} class="tilers" aria-label="The crew and their clocks">
     for number, tiler in replay.today.job.crew key number {
       <Tiler number={number} name={tiler.name} sign={words.markers(replay.today.job.crew)[number]}/>
     }
@@ -19,7 +20,7 @@ view Tiler(number: Size, name: Str, sign: Char) {
   bucket = clocks.bucket_in_use(replay.books, number)
   patch = clocks.open_patch(replay.books, number)
 
-  <article id="tiler-{number}">
+  <article id={spotlight.tiler_id(number)}>
     <header>
       <svg viewBox="-15 -15 30 30" role="img" aria-label="Marker {sign}">
         <Disc sign={sign}/>
