@@ -28,11 +28,7 @@ rect { shape-rendering: crispEdges; }
 
 .future::before { content: ""; position: absolute; top: -4px; left: -7px; padding: 6px; border-radius: 50%; background: var(--ink); }
 
-/* The slider takes the pointer and the keys, and the edge of the future stands in for its thumb. */
-input { position: absolute; inset: 0; width: 100%; height: 100%; margin: 0; padding: 0; border: 0; appearance: none; opacity: 0; cursor: ew-resize; touch-action: pan-y pinch-zoom; }
-input::-webkit-slider-thumb { appearance: none; width: 1px; height: 7rem; border: 0; }
-input::-moz-range-thumb { width: 1px; height: 7rem; border: 0; }
-.track:has(:focus-visible) { outline: 2px solid var(--crew); outline-offset: 2px; }
+.track:has(:global(:focus-visible)) { outline: 2px solid var(--crew); outline-offset: 2px; }
 
 .hours { position: relative; grid-column: 2; height: 1.1rem; font-size: 0.72rem; }
 .hours span { position: absolute; translate: -50% 2px; text-align: center; white-space: nowrap; }

@@ -2,9 +2,10 @@
 import ../replay
 import ../rules/clocks { Run }
 import ../rules/day { Activity, Day }
-import ../rules/job { hour, minute }
+import ../rules/job { hour }
 import ../rules/ledger { Seconds }
 import ../rules/words
+import ./time_slider { TimeSlider }
 
 table Band | label: Str {
   tiling   | "Tiling"
@@ -29,51 +30,7 @@ fn percent_through(time: Seconds) -> F64 {
   F64(time - start) * 100.0 / F64(replay.today.finish - start)
 }
 
-fn time_under(pointer: PointerEvent) -> Seconds {
-  start = replay.today.start()
-  seconds = F64(replay.today.finish - start) * pointer.x / pointer.width
-  start + (seconds.round().to_int() else panic("the timeline has no width"))
-}
-
-// The slider can stop at any second, which is too fine a step for the arrow keys.
-table seconds_for(key: Str) -> Seconds? {
-  "ArrowLeft" or "ArrowDown" => -minute
-  "ArrowRight" or "ArrowUp"  => minute
-  else                       => none
-}
-
-// A slider takes a value as soon as it's touched, even by a finger that goes on to scroll the page.
-// So it's ignored while one is down, and the time is set here once the finger has tapped or slid.
-type Finger = lifted | undecided(x: F64, y: F64) | sliding | scrolling
-
-// By the time that a finger has gone this many pixels, the browser has chosen whether to scroll.
-const least_slide = 20.0
-
 pub view Timeline() {
-  var finger = Finger.lifted
-
-  fn press(event: PointerEvent) {
-    @finger = match @finger {
-      _ if not (event.touch or event.pen) => :lifted
-      :lifted => :undecided(event.client_x, event.client_y)
-      else => :scrolling
-    }
-  }
-
-  fn move(event: PointerEvent) {
-    if @finger is :undecided(x, y) {
-      (across, down) = ((event.client_x - x).abs(), (event.client_y - y).abs())
-      if across > max(down, least_slide) { @finger = :sliding }
-    }
-
-    if @finger is :sliding { replay.skip_to(time_under(event)) }
-  }
-
-  fn lift(event: PointerEvent) {
-    if @finger is :undecided(..) | :sliding { replay.skip_to(time_under(event)) }
-    @finger = :lifted
-  }
-
   <div class="timeline">
     <div class="names aside">
       for i, tiler in replay.today.job.crew key i { <span>{tiler.name}</span> }
@@ -81,26 +38,7 @@ pub view Timeline() {
     <div class="track">
       for tiler in 0..replay.today.shifts.size { <Lane tiler={tiler}/> }
       <div class="future" style.left="{percent_through(replay.now)}%"></div>
-      <input
-        type="range"
-        aria-label="Time of day"
-        aria-valuetext={words.exact_time(replay.now)}
-        min={replay.today.start()}
-        max={replay.today.finish}
-        value={replay.now}
-        on.input={if @finger is :lifted { replay.skip_to(value) }}
-        on.pointerdown={press(event)}
-        on.pointermove={move(event)}
-        on.pointerup={lift(event)}
-        on.pointercancel={@finger = :scrolling}
-        on.touchend={@finger = :lifted}
-        on.touchcancel={@finger = :lifted}
-        on.keydown={
-          replay.skip_by(seconds_for(event.key) else return)
-          event.prevent_default()
-          event.stop_propagation()
-        }
-      />
+      <TimeSlider/>
     </div>
     <Hours/>
   </div>
