@@ -19,11 +19,20 @@ const tag_side = 24.0
 // The line that goes round the selected tile.
 pub const selection_width = 4.0
 
+// A marker is a disc with a rim, half of which lies outside the disc.
+pub const disc_radius = 15.0
+pub const rim_width = 2.0
+pub const marker_radius = disc_radius + rim_width / 2.0
+
 pub data Point { x: F64, y: F64 }
 
 pub fn Point.moved(self, right: F64, down: F64) -> Point { Point { x: @x + right, y: @y + down } }
 
 pub fn Point.distance_to(self, other: Point) -> F64 { (other.x - @x).hypot(other.y - @y) }
+
+// Where a tiler is drawn. `work` is the place of the tiler's task, which they may still be walking
+// to.
+pub data Marker { key tiler: Size, at: Point, work: Point }
 
 pub data Area { left: F64, top: F64, right: F64, bottom: F64 }
 

@@ -2,7 +2,7 @@
 article { display: grid; align-content: start; gap: 0.7rem; padding: 0.8rem 1rem; }
 article + article { box-shadow: -1px -1px var(--rule); }
 header { display: grid; grid-template-columns: 1.8rem minmax(0, 1fr); align-items: center; column-gap: 0.4rem; }
-header svg { margin-block: -0.3rem -0.1rem; }
+.sign { margin-block: -0.3rem -0.1rem; }
 h2 { font-size: 1.2rem; line-height: 1.2; overflow-wrap: anywhere; }
 
 /* There's room for the longest task, so that the controls below don't move as the day plays. */

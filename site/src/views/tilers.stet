@@ -4,7 +4,7 @@ import ../rules/clocks { Reading }
 import ../rules/job { minute }
 import ../rules/words
 import ../spotlight
-import ./yard { Disc }
+import ./yard { MarkerIcon }
 
 pub view Tilers() {
   <section id={spotlight.crew_id} class="tilers" aria-label="The crew and their clocks">
@@ -22,9 +22,7 @@ view Tiler(number: Size, name: Str, sign: Char) {
 
   <article id={spotlight.tiler_id(number)}>
     <header>
-      <svg viewBox="-15 -15 30 30" role="img" aria-label="Marker {sign}">
-        <Disc sign={sign}/>
-      </svg>
+      <MarkerIcon class="sign" sign={sign}/>
       <h2>{name}</h2>
       <p class="doing">{doing}</p>
     </header>

@@ -2,13 +2,15 @@
 // backward when the day does.
 import ../rules/day { Day, Task }
 import ../rules/ledger { LaidTile, Seconds }
-import ./sheet { Area, Point, Sheet, footprint, largest_piece, selection_width, sheet_height }
+import ./making_way
+import ./sheet { Marker, Point, Sheet, footprint, largest_piece, marker_radius, selection_width }
 
 // A change of place that isn't a trip to the saw is drawn as taking this long.
 const moving_time = 40
 
-// This takes in a marker's rim.
-const marker_radius = 16.0
+// Tilers at one station stand side by side below it, with a little gap between their markers.
+const station_spacing = 2.0 * marker_radius + 2.0
+const station_drop = 46.0
 
 pub table Station | label: Str {
   saw             | "Saw"
@@ -21,9 +23,6 @@ pub fn station_on(paper: Sheet, station: Station) -> Point {
   Point { x: paper.right + 82.0, y: 450.0 - F64(Int(station)) * 160.0 }
 }
 
-// `work` is the place of the tiler's task, which they may still be walking to.
-pub data Marker { key tiler: Size, at: Point, work: Point }
-
 // A marker for each tiler who hasn't gone home. They keep off the selected tile once it's down.
 pub fn markers(today: Day, paper: Sheet, now: Seconds, selected: LaidTile?) -> List<Marker> {
   var usual = List<Marker>()
@@ -34,47 +33,7 @@ pub fn markers(today: Day, paper: Sheet, now: Seconds, selected: LaidTile?) -> L
   laid = selected else return usual
   if now < laid.laid_at { return usual }
   tile = footprint(today.floor, today.floor.tiles[laid.tile])
-  kept_out_of(paper.area_around(tile, selection_width + marker_radius), usual)
-}
-
-fn kept_out_of(area: Area, usual: [Marker]) -> List<Marker> {
-  // No marker is left in the area, none is lost, and only those that were in it have moved.
-  claim every marker in result { not area.holds(marker.at) }
-  claim result.size == usual.size
-  claim every i, marker in usual {
-    result[i].tiler == marker.tiler and (area.holds(marker.at) or identical(result[i], marker))
-  }
-
-  var placed = copy usual
-  for i, marker in usual {
-    if not area.holds(marker.at) { continue }
-    others = placed.map(it => it.at).filter(at => not area.holds(at))
-    placed[i].at = step_aside(marker, area, others)
-  }
-
-  placed
-}
-
-// A place beside the area that's on the sheet and has no other marker. A short step matters most,
-// and then being on the side of their work.
-fn step_aside(marker: Marker, area: Area, others: [Point]) -> Point {
-  claim not area.holds(result)
-
-  (middle, lowest) =
-    ((area.left + area.right) / 2.0, min(area.bottom, sheet_height - marker_radius))
-  grid = [area.left, middle, marker.at.x, area.right].flat_map(x => {
-    [area.top, (area.top + lowest) / 2.0, marker.at.y, lowest].map(y => Point { x, y })
-  })
-
-  // In the last row, two others can take up all of the edge that's on the sheet.
-  further_up = Point { x: middle, y: area.top - 1.5 * marker_radius }
-  spots = (grid + [further_up]).filter(spot => not area.holds(spot))
-  best = spots.min_by(spot => {
-    is_taken = others.any(other => spot.distance_to(other) < 2.0 * marker_radius)
-    (is_taken, 2.0 * spot.distance_to(marker.at) + spot.distance_to(marker.work))
-  })
-
-  best else panic("an area holds its own corners")
+  making_way.kept_out_of(paper.area_around(tile, selection_width + marker_radius), usual)
 }
 
 // It's none once the tiler has gone home.
@@ -111,9 +70,8 @@ fn place_for(today: Day, paper: Sheet, tiler: Size, task: Task) -> Point {
     :stopped(_) => :van
   }
 
-  // Tilers at one station stand side by side.
-  offset = F64(2 * tiler + 1 - today.shifts.size) * 17.0
-  station_on(paper, station).moved(offset, 46.0)
+  places_from_middle = F64(tiler) - F64(today.shifts.size - 1) / 2.0
+  station_on(paper, station).moved(places_from_middle * station_spacing, station_drop)
 }
 
 // Anyone who goes in or out does so by the door.

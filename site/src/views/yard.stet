@@ -1,7 +1,7 @@
 // The saw, the mixer and the van, and the tilers who go between them and the floor.
 import ../replay
 import ../rules/words
-import ./sheet { Sheet }
+import ./sheet { Sheet, disc_radius, rim_width }
 import ./whereabouts { Station, station_on }
 
 pub view Yard(paper: Sheet) {
@@ -43,6 +43,15 @@ pub view Markers(paper: Sheet) {
   }
 }
 
-pub view Disc(sign: Char) {
-  <g class="disc"><circle r="15"/><text>"{sign}"</text></g>
+// A marker by itself, to go beside a tiler's name.
+pub view MarkerIcon(sign: Char, ...svg) {
+  (corner, side) = (-disc_radius, 2.0 * disc_radius)
+
+  <svg viewBox="{corner} {corner} {side} {side}" role="img" aria-label="Marker {sign}" ...>
+    <Disc sign={sign}/>
+  </svg>
+}
+
+view Disc(sign: Char) {
+  <g class="disc"><circle r={disc_radius} stroke-width={rim_width}/><text>"{sign}"</text></g>
 }
