@@ -1,4 +1,5 @@
 @import "stet/look";
+@import "./layouts.css";
 
 @palette { color: #2c5f7c; gray: neutral; buttons: ink }
 
@@ -20,11 +21,6 @@
   --better: light-dark(#22704a, #72cf9e);
   --away: light-dark(#a08bc4, #9a82c9);
   --crew: light-dark(#1f5673, #9fd2ee);
-}
-
-/* The board should fill a projector's screen, and still fit on a small laptop's. */
-@media (width >= 70rem), (width >= 45rem) and (orientation: landscape) {
-  html { font-size: clamp(87.5%, min(1.8vh, 1.12vw), 150%); }
 }
 
 html, body {

@@ -33,6 +33,8 @@ view Page() {
 
   <main id={spotlight.top_id} on.keydown={hear(event)}>
     <Masthead/>
+    // layouts.css arranges the board. It keeps room for each line above and below the plan, so tell
+    // it of any that you add.
     <div class="board">
       <Switches/>
       <Plan/>

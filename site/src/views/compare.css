@@ -1,4 +1,4 @@
-.switches { grid-column: 1 / -1; display: flex; flex-wrap: wrap; align-items: center; gap: 0.5rem 1.3rem; padding: 0.5rem 1rem; border-bottom: 1px solid var(--rule); }
+.switches { display: flex; flex-wrap: wrap; align-items: center; gap: 0.5rem 1.3rem; padding: 0.5rem 1rem; border-bottom: 1px solid var(--rule); }
 .switches h2 { width: 4.8rem; }
 .switches label { align-items: center; cursor: pointer; }
 .switch-words { display: grid; line-height: 1.25; }
@@ -42,19 +42,3 @@ svg { width: 100%; max-height: 13rem; overflow: visible; }
 .joints { stroke: var(--paper); stroke-width: 0.6; }
 .built-in { fill: var(--paper); stroke: var(--ink); stroke-width: 0.7; }
 .walls { fill: none; stroke: var(--ink); stroke-width: 1.2; }
-
-@media (width < 70rem) {
-  .comparison { grid-template-columns: repeat(2, minmax(0, 1fr)); }
-  .ending { flex-basis: 100%; }
-  .ending h2 { flex: none; width: 5.5rem; }
-  .ending .figures { flex: 1; grid-template-columns: repeat(4, 1fr); }
-}
-
-@media (width < 45rem) {
-  .switches { display: grid; grid-template-columns: repeat(2, 1fr); align-items: start; gap: 0.5rem 0.3rem; }
-  .switches > h2, .ending { grid-column: 1 / -1; width: 100%; }
-  .switches label { font-size: 0.82rem; }
-  .ending h2 { width: 3.6rem; }
-  .ending .figures { grid-template-columns: repeat(2, 1fr); }
-  .comparison { grid-template-columns: minmax(0, 1fr); }
-}

@@ -155,6 +155,7 @@ view Thumbnail(at_risk: [Size]) {
   </svg>
 }
 
+// Under the switches this adds a line above the plan, which layouts.css allows for.
 view TooShort(ending: Outcome) {
   if not ending.unable_to_watch.is_empty() {
     <p class="too-short aside worse">

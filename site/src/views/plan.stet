@@ -32,7 +32,13 @@ pub view Plan() {
   }
 
   <section class="plan" aria-label="The floor">
-    <Zoomable id={spotlight.plan_id} label="Floor plan" zoom={edit @zoom} most={4.0}>
+    <Zoomable
+      id={spotlight.plan_id}
+      class="plan-viewer"
+      label="Floor plan"
+      zoom={edit @zoom}
+      most={4.0}
+    >
       <svg class="drawing" viewBox="0 0 {sheet_width} {sheet_height}">
         <g transform={@to_millimeters}>
           <ChalkLines floor={@ground}/>

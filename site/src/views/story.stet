@@ -13,7 +13,12 @@ const diary_length = 6
 pub view Story(finding: Finding) {
   tile = replay.today.floor.tiles[finding.laid.tile].name()
 
-  <section id={spotlight.story_id} tabindex="-1" aria-label="What went wrong with tile {tile}">
+  <section
+    id={spotlight.story_id}
+    class="story"
+    tabindex="-1"
+    aria-label="What went wrong with tile {tile}"
+  >
     <header>
       <h2>"Tile {tile}"</h2>
       <button class="small" on.click={spotlight.watch()}>

@@ -17,32 +17,3 @@ h3, .age, .gauge { grid-column: 1 / -1; }
 .age small { color: inherit; font-size: 0.85rem; line-height: 0; }
 .gauge { background: var(--rule); }
 .gauge div { height: 3px; background: var(--tone); }
-
-@media (width < 45rem) {
-  .clock { grid-template-columns: 1fr; grid-template-rows: auto auto auto 1.1rem 1.1rem; }
-  .doing { font-size: 0.82rem; }
-  article { gap: 0.4rem; padding-block: 0.5rem; }
-
-  /* Three tilers only fit across a phone in smaller type. */
-  .tilers:has(article:nth-child(3)) {
-    & article { padding-inline: 0.35rem; }
-    & h2 { font-size: 0.95rem; }
-    & .doing { min-height: 3lh; }
-    & h3 { font-size: 0.62rem; letter-spacing: 0; }
-    & .age { font-size: 1.2rem; }
-    & :is(.doing, .aside, small) { font-size: 0.68rem; }
-  }
-}
-
-@media (width >= 70rem), (width >= 45rem) and (orientation: landscape) {
-  .tilers { grid-auto-flow: row; grid-auto-rows: 1fr; border-top: 0; border-right: 1px solid var(--rule); }
-  article { gap: 1.2vh; padding-block: 1.3vh; }
-  .doing { min-height: 0; font-size: 0.92rem; }
-
-  /* Three tilers only fit beside the plan with each figure on the line of its title. */
-  .tilers:has(article:nth-child(3)) {
-    & article { gap: 0.3rem; padding-block: 0.5rem; }
-    & h3 { grid-area: 1 / 1 / 2 / -1; align-self: center; letter-spacing: 0; }
-    & .age { grid-row: 1; justify-self: end; font-size: 1.25rem; }
-  }
-}

@@ -37,7 +37,3 @@ rect { shape-rendering: crispEdges; }
 
 .key { display: flex; flex-wrap: wrap; gap: 0.1rem 0.8rem; font-size: 0.75rem; }
 .key span { display: flex; align-items: center; gap: 0.3rem; }
-
-@media (width < 45rem) {
-  .hours span:nth-child(even) { visibility: hidden; }
-}
