@@ -1,4 +1,4 @@
-/* Every rule that depends on the size of the window is in this file. There are four layouts.
+/* Every media query is in this file. There are four layouts.
 
    Layout          Window                         The crew are        A story is
    Three columns   70rem (1120 px) or wider       left of the plan    right of the plan
